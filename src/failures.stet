@@ -1,0 +1,257 @@
+// Finds the resources, and the pairs of them, whose loss would leave a role short.
+import ./reliance { Reach, ResourceId }
+
+// One running copy of a service, and all that it relies on.
+pub data Spare { process: ResourceId, reach: Reach }
+pub data Role { name: Text, needs: Size, spares: List<Spare> }
+
+// A role that's short already is reported as that. If it took part in the search, every resource
+// would be a failure point, and would hide the pairs of the other roles.
+pub fn Role.is_short(self) -> Bool { @spares.size < @needs }
+
+// Losing `a` and `b` takes a role from enough copies to too few. For one resource, pass it twice.
+pub spec fn is_fatal(roles: [Role], a: ResourceId, b: ResourceId) -> Bool {
+  any role in roles { survivors(role, a, b) < role.needs <= role.spares.size }
+}
+
+spec fn survivors(role: Role, a: ResourceId, b: ResourceId) -> Int {
+  role.spares.count(spare => not spare.reach.has(a) and not spare.reach.has(b))
+}
+
+// For each role, whether each of its spares is lost along with some resource.
+pub type Effect = List<List<Bool>>
+
+// Resources with the same effect form a group. Two copies that have a hundred files each make ten
+// thousand pairs of files, but only one pair of groups.
+pub type GroupId = Size
+
+pub data Findings {
+  group_of: List<GroupId>,  // by resource
+  effects: List<Effect>,    // by group
+  singles: List<GroupId>,
+  pairs: List<(GroupId, GroupId)>,  // the lower id comes first
+}
+
+spec fn lists_single(findings: Findings, a: ResourceId) -> Bool {
+  findings.singles.has(findings.group_of[a])
+}
+
+spec fn lists_pair(findings: Findings, a: ResourceId, b: ResourceId) -> Bool {
+  findings.pairs.has((findings.group_of[a], findings.group_of[b]))
+    or findings.pairs.has((findings.group_of[b], findings.group_of[a]))
+}
+
+pub fn find(roles: [Role], resource_count: Size) -> Findings {
+  claim result.group_of.size == resource_count
+
+  // Just the right resources are listed alone, and just the right pairs.
+  claim every a in 0..resource_count { lists_single(result, a) == is_fatal(roles, a, a) }
+  claim every a in 0..resource_count {
+    every b in 0..resource_count {
+      lists_pair(result, a, b)
+        == (is_fatal(roles, a, b) and not is_fatal(roles, a, a) and not is_fatal(roles, b, b))
+    }
+  }
+
+  // Nothing is listed both alone and in a pair.
+  claim every a in 0..resource_count {
+    every b in 0..resource_count {
+      if lists_single(result, a) { not lists_pair(result, a, b) }
+    }
+  }
+
+  (group_of, effects) = group_by_effect(roles, resource_count)
+  prove every a in 0..resource_count {
+    every b in 0..resource_count {
+      are_fatal(roles, effects[group_of[a]], effects[group_of[b]]) == is_fatal(roles, a, b)
+        and are_fatal(roles, effects[group_of[b]], effects[group_of[a]]) == is_fatal(roles, a, b)
+    }
+  } by {
+    effects_decide(roles, a, b, effects[group_of[a]], effects[group_of[b]])
+  }
+
+  (singles, pairs) = fatal_groups(roles, effects)
+  Findings { group_of, effects, singles, pairs }
+}
+
+// Returns the resources in each group.
+pub fn Findings.members(self) -> List<List<ResourceId>> {
+  claim result.size == @effects.size
+  claim every resource, group in @group_of { group < result.size and result[group].has(resource) }
+  claim every group, listed in result {
+    every id in listed { @group_of.get(id) == group }
+  }
+
+  var members = List.filled(@effects.size, List<ResourceId>())
+  for resource, group in @group_of { members[group].push(resource) }
+  members
+}
+
+fn group_by_effect(roles: [Role], resource_count: Size) -> (List<GroupId>, List<Effect>) {
+  claim result.0.size == resource_count
+  claim every resource, group in result.0 {
+    group < result.1.size and is_effect_of(roles, resource, result.1[group])
+  }
+
+  var group_of = List<GroupId>(), effects = List<Effect>(), known = Map<Effect, GroupId>()
+  for resource in 0..resource_count {
+    invariant group_of.size == resource
+    invariant every key, group in known { group < effects.size and effects[group] == key }
+    invariant every done, group in group_of {
+      group < effects.size and is_effect_of(roles, done, effects[group])
+    }
+
+    effect = effect_of(roles, resource)
+    if not known.has(effect) {
+      known[effect] = effects.size
+      effects.push(effect)
+    }
+
+    group_of.push(known[effect])
+  }
+
+  (group_of, effects)
+}
+
+fn effect_of(roles: [Role], resource: ResourceId) -> Effect {
+  claim is_effect_of(roles, resource, result)
+
+  roles.map(role => role.spares.map(spare => spare.reach.has(resource)))
+}
+
+fn fatal_groups(roles: [Role], effects: [Effect]) -> (List<GroupId>, List<(GroupId, GroupId)>) {
+  claim every group, effect in effects { result.0.has(group) == are_fatal(roles, effect, effect) }
+  claim every first in 0..effects.size {
+    every second in 0..effects.size {
+      result.1.has((first, second)) == is_minimal_pair(roles, effects, first, second)
+    }
+  }
+
+  is_single = effects.map(effect => leaves_short(roles, effect, effect))
+  var singles = List<GroupId>(), pairs = List<(GroupId, GroupId)>()
+  for first in 0..effects.size {
+    invariant every group in 0..effects.size {
+      singles.has(group) == (group < first and is_single[group])
+    }
+
+    invariant every a in 0..effects.size {
+      every b in 0..effects.size {
+        pairs.has((a, b)) == (a < first and is_minimal_pair(roles, effects, a, b))
+      }
+    }
+
+    if is_single[first] {
+      singles.push(first)
+      continue
+    }
+
+    for second in first + 1..effects.size {
+      invariant every a in 0..effects.size {
+        every b in 0..effects.size {
+          pairs.has((a, b))
+            == ((a < first or (a == first and b < second))
+              and is_minimal_pair(roles, effects, a, b))
+        }
+      }
+
+      if not is_single[second] and leaves_short(roles, effects[first], effects[second]) {
+        pairs.push((first, second))
+      }
+    }
+  }
+
+  (singles, pairs)
+}
+
+fn leaves_short(roles: [Role], first: Effect, second: Effect) -> Bool {
+  claim result == are_fatal(roles, first, second)
+
+  for at, role in roles {
+    if role.shortfall(first[at], second[at]) is not none { return true }
+  }
+
+  false
+}
+
+// Returns how many copies would be left after both losses, if that makes the role short.
+pub fn Role.shortfall(self, first: [Bool], second: [Bool]) -> Size? {
+  claim (result is not none) == (standing(first, second, @spares.size) < @needs <= @spares.size)
+  claim if result is some(count) { count == standing(first, second, @spares.size) }
+
+  var left: Size = 0
+  for at in 0..@spares.size {
+    invariant left == standing(first, second, at)
+
+    if not first[at] and not second[at] { left += 1 }
+  }
+
+  if left < @needs and not @is_short() { left } else { none }
+}
+
+// The rest shows that searching groups gives the same answer as searching resources.
+
+spec fn is_effect_of(roles: [Role], resource: ResourceId, effect: Effect) -> Bool {
+  effect.size == roles.size
+    and every at, role in roles { marks_lost(role.spares, resource, effect[at]) }
+}
+
+spec fn marks_lost(spares: [Spare], resource: ResourceId, lost: [Bool]) -> Bool {
+  lost.size == spares.size and every at, spare in spares { lost[at] == spare.reach.has(resource) }
+}
+
+// How many of the first `count` spares neither loss takes.
+spec fn standing(first: [Bool], second: [Bool], count: Int) -> Int {
+  if count <= 0 { return 0 }
+  stands = first.get(count - 1) == false and second.get(count - 1) == false
+  standing(first, second, count - 1) + if stands { 1 } else { 0 }
+}
+
+spec fn are_fatal(roles: [Role], first: Effect, second: Effect) -> Bool {
+  any at, role in roles {
+    at < first.size
+      and at < second.size
+      and standing(first[at], second[at], role.spares.size) < role.needs <= role.spares.size
+  }
+}
+
+spec fn is_minimal_pair(roles: [Role], effects: [Effect], a: Int, b: Int) -> Bool {
+  0 <= a < b < effects.size
+    and are_fatal(roles, effects[a], effects[b])
+    and not are_fatal(roles, effects[a], effects[a])
+    and not are_fatal(roles, effects[b], effects[b])
+}
+
+proof fn effects_decide(
+  roles: [Role],
+  a: ResourceId,
+  b: ResourceId,
+  first: Effect,
+  second: Effect,
+) {
+  require is_effect_of(roles, a, first), is_effect_of(roles, b, second)
+  claim are_fatal(roles, first, second) == is_fatal(roles, a, b)
+  claim are_fatal(roles, second, first) == is_fatal(roles, a, b)
+
+  prove every at, role in roles {
+    standing(first[at], second[at], role.spares.size) == survivors(role, a, b)
+      and standing(second[at], first[at], role.spares.size) == survivors(role, a, b)
+  } by {
+    counts_agree(role.spares, a, b, first[at], second[at], role.spares.size)
+  }
+}
+
+proof fn counts_agree(
+  spares: [Spare],
+  a: ResourceId,
+  b: ResourceId,
+  first: [Bool],
+  second: [Bool],
+  count: Int,
+) {
+  require marks_lost(spares, a, first), marks_lost(spares, b, second), 0 <= count <= spares.size
+  claim standing(first, second, count)
+    == spares[..count].count(spare => not spare.reach.has(a) and not spare.reach.has(b))
+  claim standing(second, first, count) == standing(first, second, count)
+
+  if count > 0 { counts_agree(spares, a, b, first, second, count - 1) }
+}
