@@ -1,0 +1,30 @@
+// What was seen of the machine, as plain values.
+import ./printable
+
+pub type Pid = Int
+pub type State = running | stopped | ended
+
+pub data Process {
+  pid: Pid,
+  parent: Pid,  // 0 if it has none
+  name: List<u8>,
+  state: State = :running,
+  start_time: Int = 0,
+}
+
+pub type Processes = Map<Pid, Process>
+
+pub fn Process.title(self) -> Text { "{printable.escape(@name)}[{@pid}]" }
+
+// Returns the parent, its parent and so on, as far as they can be seen. The table isn't read in one
+// instant, so reused ids could form a cycle, and the list stops short of one.
+pub fn ancestors(processes: Processes, pid: Pid) -> List<Pid> {
+  var found = Set<Pid>(), current = pid
+  while processes.get(current) is some(process) {
+    current = process.parent
+    if current == 0 or current == pid or found.has(current) { break }
+    found.add(current)
+  }
+
+  found.keys()
+}

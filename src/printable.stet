@@ -1,0 +1,35 @@
+// Any process can choose its own name, and the names of its files, so they're escaped before
+// they're shown.
+import printf
+
+// Writes a byte as %XX if it could forge a line of the report, or control the terminal. Wildcards
+// are escaped too, so that a line that's copied from the report into a plan matches only itself.
+pub fn escape(name: [u8]) -> Text {
+  var text = "", at = 0
+  while at < name.size {
+    if name.decode_char(at) is some((char, size)) and is_plain(char) {
+      text.push_char(char)
+      at += size
+    } else {
+      text.add("%{Int(name[at]).hex(2)}")
+      at += 1
+    }
+  }
+
+  text
+}
+
+// For the administrator's own words, whose wildcards have to stay readable.
+pub fn message(text: Str) -> Text { printf.replace_control_chars(text) }
+
+fn is_plain(char: Char) -> Bool {
+  Int(char) >= 0x20 and not char.is_unsafe_to_print() and char is not '%' | '*' | '?' | '\\'
+}
+
+expect escape("/srv/carte détaillée") == "/srv/carte détaillée"
+expect escape("a\n\u{1b}[2J*?\\%") == "a%0a%1b[2J%2a%3f%5c%25"
+expect escape([0xff, 'a']) == "%ffa"
+
+test "different names stay different" (name: List<u8>) {
+  expect escape(name).bytes.percent_decode() == name
+}

@@ -1,0 +1,45 @@
+// Reads the running machine from /proc.
+import io
+import unix
+import ./machine { Pid, Process, Processes }
+import ./proc_formats
+
+// Returns every process that this user can see, except the tool itself.
+pub fn processes() -> Processes {
+  var found = Map<Pid, Process>()
+  for pid in numbers_in("/proc") {
+    if pid == unix.Process.pid() { continue }
+
+    // One that's left out is reported later, if it's named or something leads to it.
+    found[pid] = read_process(pid) else continue
+  }
+
+  found
+}
+
+// Returns none if the process has gone, or is hidden from this user.
+fn read_process(pid: Pid) -> Process? {
+  contents = io.read("/proc/{pid}/stat") catch e {
+    if e.reason is :denied or has_gone(pid) { return none }
+    fail e
+  }
+
+  proc_formats.parse_stat(contents) else fail io.error("/proc/{pid}/stat", :invalid)
+}
+
+// Returns none if the process has gone.
+pub fn command(pid: Pid) -> List<u8>? {
+  contents = io.read("/proc/{pid}/cmdline") catch e {
+    if has_gone(pid) { return none }
+    fail e
+  }
+
+  proc_formats.parse_command(contents)
+}
+
+// A read that races with a process's exit fails in several ways, so the error alone doesn't say.
+fn has_gone(pid: Pid) -> Bool { not io.exists("/proc/{pid}") }
+
+fn numbers_in(folder: Path) -> List<Int> {
+  io.list_names(folder).filter_map(name => name.to_int()).sorted()
+}

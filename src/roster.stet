@@ -1,0 +1,82 @@
+// Finds the running copies of each role.
+import glob
+import io
+import system
+import ./machine { Pid, Processes }
+import ./plan { Plan, Selector }
+import ./printable
+import ./proc
+
+// The kernel keeps only this much of a process's name.
+const max_name_bytes = 15
+
+pub data Role { name: Text, needs: Size, copies: List<Pid> }
+pub data Roster { roles: List<Role> = [], warnings: List<Text> = [] }
+
+pub fn Roster.of(wanted: Plan, processes: Processes) -> Roster {
+  var roster = Roster {}
+  for role in wanted.roles {
+    var copies = Set<Pid>()  // A process that two lines name is still one copy.
+    for entry in role.entries {
+      line = "line {entry.line_number} ({printable.message(entry.text)})"
+      found = select(entry.selector, processes) catch e {
+        roster.warnings.push("{line} was left out: {printable.message("{e}")}")
+        continue
+      }
+
+      if found.is_empty() { roster.warnings.push("{line} matches no running process") }
+      copies.extend(found)
+    }
+
+    chosen = Role { name: printable.message(role.name), needs: role.needs, copies: copies.keys() }
+    roster.warnings.append(chosen.doubts(processes))
+    roster.roles.push(chosen)
+  }
+
+  roster
+}
+
+fn select(selector: Selector, processes: Processes) -> List<Pid> {
+  running = processes.values().filter(process => process.state is not :ended)
+  matching = match selector {
+    :pid(pid) => running.filter(process => process.pid == pid)
+    :pidfile(path) => {
+      pid = read_pidfile(system.any_path(path))
+      running.filter(process => process.pid == pid)
+    }
+    :name(name) => running.filter(process => {
+      process.name == name.bytes or process.name == name.bytes.first_items(max_name_bytes)
+    })
+    :command(pattern) => running.filter(process => {
+      proc.command(process.pid) is some(command) and glob.matches_wildcard(pattern, command)
+    })
+  }
+
+  matching.map(process => process.pid)
+}
+
+// Only the first line counts, since some programs keep more facts below it.
+fn read_pidfile(path: Path) -> Pid {
+  // Reading a pipe would take data that's meant for someone else.
+  if io.stat(path) is some(stat) and stat.kind is not :file { fail io.error(path, :not_file) }
+  plan.parse_positive(io.read(path).cut('\n').0.trim()) else fail io.error(path, :invalid)
+}
+
+// Reasons to think that the role has fewer real copies than were counted.
+fn Role.doubts(self, processes: Processes) -> List<Text> {
+  var doubts = List<Text>()
+  for pid in @copies {
+    title = processes[pid].title()
+    if processes[pid].state is :stopped {
+      doubts.push("{title} counts as a copy of {@name}, but it's stopped")
+    }
+
+    if machine.ancestors(processes, pid).first_where(above => @copies.has(above)) is some(above) {
+      doubts.push(
+        "{title} counts as a copy of {@name}, but may be only a worker of {processes[above].title()}"
+      )
+    }
+  }
+
+  doubts
+}
