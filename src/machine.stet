@@ -16,6 +16,10 @@ pub type Processes = Map<Pid, Process>
 
 pub fn Process.title(self) -> Text { "{printable.escape(@name)}[{@pid}]" }
 
+pub fn title(processes: Processes, pid: Pid) -> Text {
+  if processes.get(pid) is some(process) { process.title() } else { "unknown[{pid}]" }
+}
+
 // Returns the parent, its parent and so on, as far as they can be seen. The table isn't read in one
 // instant, so reused ids could form a cycle, and the list stops short of one.
 pub fn ancestors(processes: Processes, pid: Pid) -> List<Pid> {

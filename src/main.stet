@@ -4,8 +4,11 @@
 import cli
 import io
 import system
+import ./assessment { Assessment }
+import ./inference
 import ./plan
 import ./proc
+import ./report
 import ./roster { Roster }
 
 // Lists the single and paired failures that would take down redundant processes.
@@ -21,14 +24,11 @@ fn run(options: Options) -> u8 {
   contents = io.reader_or_stdin(options.plan.path()).read_all()
   wanted = plan.parse(contents.utf8() else return report_error("the plan isn't UTF-8"))
   processes = proc.processes()
-  found = Roster.of(wanted, processes)
-  for role in found.roles {
-    titles = role.copies.map(pid => processes[pid].title())
-    Console.print("{role.name} needs {role.needs} of {titles.size}: {titles.join(", ")}")
-  }
-
-  for warning in found.warnings { Console.print(warning) }
-  0
+  named = Roster.of(wanted, processes)
+  (graph, ids) = inference.infer(processes, named.copies())
+  outcome = Assessment.of(graph, named, ids)
+  io.write_stdout(report.render(outcome))
+  outcome.verdict().exit_code
 }
 
 fn report_error(message: Str) -> u8 {

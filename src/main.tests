@@ -69,3 +69,76 @@ test "a plan that can't be used ends the run with 2" with scenarios {
     expect run_command("").exit_code == 2
   })
 }
+
+const paging = "role paging needs 1\nname pagerd\n"
+
+test "separate supervisors are a pair, and the one above them is a single failure" with scenarios {
+  with_pagers(() => {
+    start(50, "runsvdir")
+    start(61, "runsv", parent: 50)
+    start(62, "runsv", parent: 50)
+    start(101, "pagerd", parent: 61)
+    start(102, "pagerd", parent: 62)
+    stdout = """
+      Roles
+        paging needs 1 of 2: pagerd[101], pagerd[102]
+
+      Single failures
+        Losing any one of these leaves paging with 0 (needs 1).
+        Each takes down pagerd[101], pagerd[102]:
+          process runsvdir[50]
+            assumed from /proc/101/stat: pagerd[101] is a child of runsv[61]
+            assumed from /proc/61/stat: runsv[61] is a child of runsvdir[50]
+            assumed from /proc/102/stat: pagerd[102] is a child of runsv[62]
+            assumed from /proc/62/stat: runsv[62] is a child of runsvdir[50]
+
+      Paired failures
+        Losing one from group 1 and one from group 2 leaves paging with 0 (needs 1).
+
+        Each in group 1 takes down pagerd[101]:
+          process pagerd[101]
+            named in the plan
+          process runsv[61]
+            assumed from /proc/101/stat: pagerd[101] is a child of runsv[61]
+
+        Each in group 2 takes down pagerd[102]:
+          process pagerd[102]
+            named in the plan
+          process runsv[62]
+            assumed from /proc/102/stat: pagerd[102] is a child of runsv[62]
+
+      Found 1 single failure and 4 paired failures. None was tested.
+
+      """
+
+    expect check(paging) == CommandResult { exit_code: 1, stdout }
+  })
+}
+
+test "the exit code says whether the spares are independent" with scenarios {
+  with_pagers(() => {
+    expect check(paging).exit_code == 0
+    expect check("role paging needs 2\nname pagerd").exit_code == 1
+    expect check("{paging}pid 999").exit_code == 3
+
+    short = check("role paging needs 3\nname pagerd")
+    expect short.exit_code == 1 and short.stdout.contains("(ALREADY SHORT)")
+  })
+}
+
+test "a parent that can't be seen prevents an all-clear" with scenarios {
+  with_pagers(() => {
+    start(101, "pagerd", parent: 70)
+    outcome = check(paging)
+    expect outcome.exit_code == 3 and outcome.stdout.contains("unknown[70] can't be seen")
+  })
+}
+
+test "reused ids that make the ancestry a cycle don't hang the tool" with scenarios {
+  with_pagers(() => {
+    start(101, "pagerd", parent: 70)
+    start(70, "sh", parent: 71)
+    start(71, "sh", parent: 70)
+    expect check(paging).exit_code == 0
+  })
+}

@@ -5,12 +5,17 @@ pub type ResourceId = Size
 
 // `label` is how people know it, as in "file /srv/units.db". Two resources may have the same label,
 // and `detail` then tells them apart.
-pub data Resource { label: Text, detail: Text = "", reliances: List<Reliance> = [] }
+pub data Resource {
+  label: Text,
+  detail: Text = "",
+  reliances: List<Reliance> = [],
+  blind_spots: List<Text> = [],  // reasons why it may have reliances that aren't listed
+}
 
 // An assumption that a resource is lost if `target` is.
 pub data Reliance {
   target: ResourceId,
-  statement: Text,  // as in "process pagerd[20] is a child of process runsv[10]"
+  statement: Text,  // as in "pagerd[20] is a child of runsv[10]"
   source: Text,     // the place in /proc that it was inferred from
   is_struck: Bool = false,
 }

@@ -36,6 +36,8 @@ pub fn Roster.of(wanted: Plan, processes: Processes) -> Roster {
   roster
 }
 
+pub fn Roster.copies(self) -> Set<Pid> { Set.of(@roles.flat_map(role => role.copies)) }
+
 fn select(selector: Selector, processes: Processes) -> List<Pid> {
   running = processes.values().filter(process => process.state is not :ended)
   matching = match selector {
