@@ -5,4 +5,4 @@ limits src/main.stet
   // The links in /proc lead to files anywhere, and a plan may name any pid file.
   may read anything
   nobody may use programs, network, ProcessControl, files except files.read
-  only src/main, src/proc, src/roster may use files.read
+  only src/main, src/proc, src/roster, src/survey may use files.read

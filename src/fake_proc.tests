@@ -1,5 +1,20 @@
 // Builds a /proc on a scenario's simulated disk.
+import file_details
+import system { Disk, Fs }
+import unix { FileControl, FileInfo }
 import server/scenarios { main_host }
+
+// A path is on the disk that its first folder names, as /shared/units.db is.
+const mount_table = """
+  1 0 8:1 / /shared rw - ext4 /dev/sda1 rw
+  2 0 8:2 / /east rw - xfs /dev/sda2 rw
+  3 0 8:3 / /west rw - xfs /dev/sda3 rw
+  """
+
+fn mount_id(path: Str) -> Int {
+  at = ["/shared/", "/east/", "/west/"].find_where(point => path.starts_with(point))
+  1 + (at else panic("{path} is on no disk"))
+}
 
 pub fn write(path: Str, contents: [u8]) {
   main_host().edit_disk(disk => disk.write_file(path, contents))
@@ -7,7 +22,29 @@ pub fn write(path: Str, contents: [u8]) {
 
 pub fn deny(path: Str) { main_host().edit_disk(disk => disk.denied.push(path)) }
 
+fn link(target: Str, at: Str) {
+  main_host().edit_disk(disk => {
+    with Fs, Disk, FileInfo, FileControl = edit disk {
+      file_details.make_symlink(system.any_path(target), system.any_path(at)) catch e {
+        panic("couldn't make a link: {e}")
+      }
+    }
+  })
+}
+
+// The new process holds nothing that can be lost.
 pub fn start(pid: Int, name: Str, parent: Int = 0, state: Str = "S") {
+  write("/proc/self/mountinfo", mount_table)
+  write("/proc/{pid}/mountinfo", mount_table)
   write("/proc/{pid}/stat", "{pid} ({name}) {state} {parent}{" 0".repeat(17)} 500 0\n")
   write("/proc/{pid}/cmdline", "/bin/{name}\0--id\0{pid}\0")
+  write("/proc/{pid}/maps", "")
+  write("/proc/{pid}/fd/.keep", "")
+  write("/proc/{pid}/fdinfo/.keep", "")
+}
+
+pub fn open(pid: Int, number: Int, path: Str) {
+  write(path, "")
+  write("/proc/{pid}/fdinfo/{number}", "flags:\t02\nmnt_id:\t{mount_id(path)}\n")
+  link(path, "/proc/{pid}/fd/{number}")
 }

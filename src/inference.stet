@@ -1,45 +1,105 @@
-// Turns what was seen of the machine into a graph of possible reliance.
-import ./machine { Pid, Processes }
+// Builds the graph of possible reliance, working outward from the copies.
+import ./machine { FileKey, FileSystem, Holding, Pid }
+import ./mounts { Device }
+import ./printable
 import ./reliance { Graph, Reliance, Resource, ResourceId }
+import ./survey { Survey }
+
+// What makes two sightings the same resource.
+type Identity = process(Pid) | file(FileKey) | file_system(Device)
 
 type Builder {
+  survey: read Survey,
   graph: Graph = Graph {},
-  process_ids: Map<Pid, ResourceId> = Map(),
+  ids: Map<Identity, ResourceId> = Map(),
+  stated: Set<(ResourceId, ResourceId, Text)> = Set(),
   unvisited: Deque<Pid> = Deque(),
 }
 
-// Returns all that the copies may rely on, and the id of each process in that graph.
-pub fn infer(processes: Processes, copies: Set<Pid>) -> (Graph, Map<Pid, ResourceId>) {
-  var builder = Builder {}
-  for pid in copies { _ = builder.process_id(processes, pid) }
-  while builder.unvisited.pop_front() is some(pid) { builder.add_parent(processes, pid) }
-  (builder.graph, builder.process_ids)
+// Returns all that the copies may rely on, and the id of each copy in that graph.
+pub fn infer(seen: Survey, copies: Set<Pid>) -> (Graph, Map<Pid, ResourceId>) {
+  var builder = Builder { survey: seen }, copy_ids = Map<Pid, ResourceId>()
+  for pid in copies { copy_ids[pid] = builder.process_id(pid) }
+  while builder.unvisited.pop_front() is some(pid) { builder.visit(pid) }
+  (builder.graph, copy_ids)
 }
 
-fn Builder.process_id(edit self, processes: Processes, pid: Pid) -> ResourceId {
-  if @process_ids.get(pid) is some(id) { return id }
-
-  id = @graph.resources.size
-  title = machine.title(processes, pid)
-  @graph.resources.push(Resource { label: "process {title}" })
-  @process_ids[pid] = id
-  if processes.has(pid) {
-    @unvisited.push_back(pid)
-  } else {
+fn Builder.visit(edit self, pid: Pid) {
+  id = @process_id(pid)
+  title = @title(pid)
+  process = @survey.processes.get(pid) else {
     @graph.resources[id].blind_spots.push("{title} can't be seen, so nor can what it relies on")
+    return
+  }
+
+  if process.parent != 0 {
+    parent = @process_id(process.parent)
+    @assume(id, parent, "{title} is a child of {@title(process.parent)}", "/proc/{pid}/stat")
+  }
+
+  details = @survey.examine(process)
+  @graph.resources[id].blind_spots.extend(details.blind_spots)
+  for holding in details.holdings {
+    file = @file_id(holding)
+    @assume(id, file, "{title} {holding.how.verb} {name_of(holding)}", holding.source)
+  }
+}
+
+// A file that's open twice is still one reliance.
+fn Builder.assume(edit self, from: ResourceId, target: ResourceId, statement: Str, source: Str) {
+  key: (ResourceId, ResourceId, Text) = (from, target, statement)
+  if @stated.has(key) { return }
+  @stated.add(key)
+  @graph.resources[from].reliances.push(Reliance { target, statement, source })
+}
+
+fn Builder.add(edit self, identity: Identity, take resource: Resource) -> ResourceId {
+  id = @graph.resources.size
+  @ids[identity] = id
+  @graph.resources.push(resource)
+  id
+}
+
+fn Builder.title(self, pid: Pid) -> Text { machine.title(@survey.processes, pid) }
+
+fn Builder.process_id(edit self, pid: Pid) -> ResourceId {
+  if @ids.get(:process(pid)) is some(id) { return id }
+
+  @unvisited.push_back(pid)
+  @add(:process(pid), Resource { label: "process {@title(pid)}" })
+}
+
+fn Builder.file_id(edit self, holding: Holding) -> ResourceId {
+  if @ids.get(:file(holding.key)) is some(id) { return id }
+
+  name = name_of(holding)
+  id = @add(:file(holding.key), Resource {
+    label: if holding.path is none { name } else { "{holding.kind.noun} {name}" },
+    detail: "inode {holding.key.inode} on {holding.key.device.name()}",
+  })
+
+  if holding.file_system is some(file_system) {
+    target = @file_system_id(file_system)
+    @assume(id, target, "{name} is on {@graph.resources[target].label}", holding.source)
   }
 
   id
 }
 
-fn Builder.add_parent(edit self, processes: Processes, pid: Pid) {
-  process = processes[pid]
-  if process.parent == 0 { return }
+fn name_of(holding: Holding) -> Text {
+  path = holding.path else return "unnamed {holding.kind.noun} {holding.key.inode}"
+  printable.escape(path)
+}
 
-  target = @process_id(processes, process.parent)
-  @graph.resources[@process_ids[pid]].reliances.push(Reliance {
-    target,
-    statement: "{process.title()} is a child of {machine.title(processes, process.parent)}",
-    source: "/proc/{pid}/stat",
+fn Builder.file_system_id(edit self, file_system: FileSystem) -> ResourceId {
+  device = file_system.device
+  if @ids.get(:file_system(device)) is some(id) { return id }
+
+  @add(:file_system(device), match file_system.mount {
+    some(mount) => Resource {
+      label: "file system {printable.escape(mount.point)}",
+      detail: "{printable.escape(mount.kind)} on {device.name()}",
+    }
+    none => Resource { label: "file system {device.name()}", detail: "no mount was found" }
   })
 }

@@ -1,4 +1,5 @@
 // What was seen of the machine, as plain values.
+import ./mounts { Device, Mount }
 import ./printable
 
 pub type Pid = Int
@@ -32,3 +33,34 @@ pub fn ancestors(processes: Processes, pid: Pid) -> List<Pid> {
 
   found.keys()
 }
+
+// Identifies a file, whatever name it was opened by.
+pub data FileKey { device: Device, inode: Int }
+
+pub table Kind | noun: Str {
+  file         | "file"
+  folder       | "folder"
+  device       | "device"
+}
+
+pub table Hold   | verb: Str {
+  descriptor     | "has open"
+  executable     | "runs"
+  mapping        | "maps"
+  working_folder | "works in"
+}
+
+// `mount` is none if it has been detached, or is out of the process's sight.
+pub data FileSystem { device: Device, mount: Mount? }
+
+// Something that a process has hold of.
+pub data Holding {
+  how: Hold,
+  kind: Kind,
+  key: FileKey,
+  path: List<u8>?,           // none if the kernel gives no name, as for a deleted file
+  file_system: FileSystem?,  // none for a device, or for shared memory
+  source: Text,
+}
+
+pub data Details { holdings: List<Holding> = [], blind_spots: List<Text> = [] }

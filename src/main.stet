@@ -10,6 +10,7 @@ import ./plan
 import ./proc
 import ./report
 import ./roster { Roster }
+import ./survey { Survey }
 
 // Lists the single and paired failures that would take down redundant processes.
 data Options {
@@ -25,7 +26,7 @@ fn run(options: Options) -> u8 {
   wanted = plan.parse(contents.utf8() else return report_error("the plan isn't UTF-8"))
   processes = proc.processes()
   named = Roster.of(wanted, processes)
-  (graph, ids) = inference.infer(processes, named.copies())
+  (graph, ids) = inference.infer(Survey.new(processes), named.copies())
   outcome = Assessment.of(graph, named, ids)
   io.write_stdout(report.render(outcome))
   outcome.verdict().exit_code

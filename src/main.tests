@@ -1,6 +1,6 @@
 // These tests run the real main on a simulated machine.
 import server/scenarios { CommandResult, run_command }
-import ./fake_proc { deny, start, write }
+import ./fake_proc { deny, open, start, write }
 
 // Runs a test on a machine with two copies of pagerd, which share nothing yet.
 fn with_pagers(scene: fn()) {
@@ -140,5 +140,72 @@ test "reused ids that make the ancestry a cycle don't hang the tool" with scenar
     start(70, "sh", parent: 71)
     start(71, "sh", parent: 70)
     expect check(paging).exit_code == 0
+  })
+}
+
+// The resources that a report lists as single failures.
+fn singles(outcome: CommandResult) -> List<Text> {
+  section = outcome.stdout.cut_text("Single failures\n").1 else return []
+  lines = section.cut_text("Paired failures\n").0.cut_text("Warnings\n").0.lines()
+  resources = lines.filter(line => line.starts_with("    ") and not line.starts_with("     "))
+  resources.map(line => "{line.trim().cut_text(" (").0}").sorted()
+}
+
+test "a shared file is a single failure, and so is its file system" with scenarios {
+  with_pagers(() => {
+    open(101, 3, "/shared/units.db")
+    open(102, 4, "/shared/units.db")
+    outcome = check(paging)
+    expect singles(outcome) == ["file /shared/units.db", "file system /shared"]
+    expect outcome.stdout.contains("from /proc/102/fd/4: pagerd[102] has open /shared/units.db\n")
+    expect outcome.stdout.contains("/shared/units.db is on file system /shared\n")
+  })
+}
+
+test "separate files share a file system, or form a pair of them" with scenarios {
+  with_pagers(() => {
+    open(101, 3, "/east/a.log")
+    open(102, 3, "/west/b.log")
+    outcome = check(paging)
+    expect outcome.exit_code == 0 and outcome.stdout.contains("and 9 paired failures")
+
+    open(102, 4, "/east/b.log")
+    expect singles(check(paging)) == ["file system /east"]
+  })
+}
+
+test "a supervisor's files count, and so do mapped ones" with scenarios {
+  with_pagers(() => {
+    start(61, "runsv")
+    start(101, "pagerd", parent: 61)
+    open(61, 3, "/east/runsv.log")
+    write("/proc/102/maps", "1000-2000 r--s 00000000 08:02 900   /east/tiles\n")
+    expect singles(check(paging)) == ["file system /east"]
+  })
+}
+
+test "whatever can't be read prevents an all-clear" with scenarios {
+  (name, what) = each(
+    ("fd", "open files"),
+    ("fd/3", "open files"),
+    ("fdinfo/3", "open files"),
+    ("maps", "mapped files"),
+    ("mountinfo", "mounts"),
+    ("cwd", "working folder"),
+  )
+
+  with_pagers(() => {
+    open(101, 3, "/east/a.log")
+    deny("/proc/101/{name}")
+    outcome = check(paging)
+    expect outcome.exit_code == 3
+    expect outcome.stdout.contains("the {what} of pagerd[101] couldn't be read: access is denied")
+  })
+}
+
+test "a file's name can't forge a line of the report" with scenarios {
+  with_pagers(() => {
+    open(101, 3, "/east/a\nFound 0")
+    expect check(paging).stdout.contains("has open /east/a%0aFound 0\n")
   })
 }

@@ -2,7 +2,7 @@
 import io
 import unix
 import ./machine { Pid, Process, Processes }
-import ./proc_formats
+import ./proc_formats { DescriptorInfo }
 
 // Returns every process that this user can see, except the tool itself.
 pub fn processes() -> Processes {
@@ -18,7 +18,7 @@ pub fn processes() -> Processes {
 }
 
 // Returns none if the process has gone, or is hidden from this user.
-fn read_process(pid: Pid) -> Process? {
+pub fn read_process(pid: Pid) -> Process? {
   contents = io.read("/proc/{pid}/stat") catch e {
     if e.reason is :denied or has_gone(pid) { return none }
     fail e
@@ -37,9 +37,16 @@ pub fn command(pid: Pid) -> List<u8>? {
   proc_formats.parse_command(contents)
 }
 
+// Returns none if the descriptor has been closed.
+pub fn descriptor_info(pid: Pid, number: Int) -> DescriptorInfo? {
+  path: Path = "/proc/{pid}/fdinfo/{number}"
+  contents = io.read(path) catch io.Error { reason: :missing, .. } { return none }
+  proc_formats.parse_descriptor_info(contents) else fail io.error(path, :invalid)
+}
+
 // A read that races with a process's exit fails in several ways, so the error alone doesn't say.
 fn has_gone(pid: Pid) -> Bool { not io.exists("/proc/{pid}") }
 
-fn numbers_in(folder: Path) -> List<Int> {
+pub fn numbers_in(folder: Path) -> List<Int> {
   io.list_names(folder).filter_map(name => name.to_int()).sorted()
 }

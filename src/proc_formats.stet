@@ -1,6 +1,7 @@
 // The formats of the files in /proc, as proc(5) gives them. A parser returns none for a file that
 // it doesn't understand.
-import ./machine { Process, State }
+import ./machine { FileKey, Process, State }
+import ./mounts { Device }
 
 // A name may hold spaces, newlines and parentheses, so it runs to the last ')' in the file.
 pub fn parse_stat(contents: [u8]) -> Process? {
@@ -24,3 +25,39 @@ table state_of(letter: u8) -> State {
 
 // Returns the arguments with a space between each two.
 pub fn parse_command(contents: [u8]) -> List<u8> { copy contents.replace("\0", " ").trim_end() }
+
+// From /proc/PID/fdinfo/FD. Kernels before 3.15 give no mount.
+pub data DescriptorInfo { flags: Int, mount_id: Int? }
+
+pub fn parse_descriptor_info(contents: [u8]) -> DescriptorInfo? {
+  DescriptorInfo {
+    flags: try (try field(contents, "flags:")).parse_digits(8),
+    mount_id: field(contents, "mnt_id:")?.to_int(),
+  }
+}
+
+fn field(contents: [u8], name: Str) -> [u8]? {
+  line = try contents.split('\n').first_where(each_line => each_line.starts_with(name))
+  line[name.size..].trim()
+}
+
+// Returns the path of each file in /proc/PID/maps. A deleted file's ends in " (deleted)".
+pub fn parse_maps(contents: [u8]) -> Map<FileKey, List<u8>>? {
+  var files = Map<FileKey, List<u8>>()
+  for line in contents.split('\n') {
+    if line.is_empty() { continue }
+    [_, _, _, device, inode, name, ..] = line.words().list() else continue
+    if not name.starts_with("/") { continue }  // The heap, a stack or a kernel object.
+
+    key = FileKey {
+      device: try Device.parse(device, is_hex: true),
+      inode: Int.wrap(try inode.to_u64()),
+    }
+
+    if not files.has(key) {
+      files[key] = line[try line.find('/')..].replace("\\012", "\n")
+    }
+  }
+
+  files
+}

@@ -11,7 +11,29 @@ expect parse_stat("20 (a) T {stat_tail}")?.state == :stopped
 expect parse_stat(each("", "20 (a", "20 (a) S 7")) is none
 expect parse_command("mapd\0--site\0north\0") == "mapd --site north".bytes
 
+expect parse_descriptor_info("pos:\t0\nflags:\t0100001\nmnt_id:\t28\nino:\t3\n")
+  == DescriptorInfo { flags: 0o100001, mount_id: 28 }
+
+expect parse_descriptor_info("pos:\t0\n") is none
+
+test "each mapped file is listed once, and plain memory isn't" {
+  maps = """
+    00400000-00401000 r--p 00000000 fe:01 77      /opt/county maps/mapd
+    00401000-00402000 r-xp 00001000 fe:01 77      /opt/county maps/mapd
+    01a00000-01b00000 rw-p 00000000 00:00 0       [heap]
+    7f000000-7f001000 rw-p 00000000 00:00 0\u{20}
+    7f001000-7f002000 rw-s 00000000 00:0e 9       anon_inode:[io_uring]
+    7f002000-7f003000 rw-s 00000000 00:01 18446744073709551615 /a\\012b (deleted)
+    """
+
+  files = parse_maps(maps) else panic("the sample is valid")
+  expect files.map((key, path) => (key.device.name(), key.inode, path.utf8_lossy()))
+    == [("254:1", 77, "/opt/county maps/mapd"), ("0:1", -1, "/a\nb (deleted)")]
+}
+
 test "no contents make a parser panic" (contents: List<u8>) {
   _ = parse_stat(contents)
   _ = parse_command(contents)
+  _ = parse_descriptor_info(concat(["flags:", contents]))
+  _ = parse_maps(concat(["0-1 r--p 0 8:1 ", contents]))
 }

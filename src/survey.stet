@@ -1,0 +1,142 @@
+// Reads what processes have hold of. Their files are examined through the links in /proc, and are
+// never read, so a pipe loses no data and a device sees no visitor.
+import io
+import system { Disk }
+import unix { FileInfo, Metadata }
+import ./machine { Details, FileKey, FileSystem, Hold, Holding, Kind, Pid, Process, Processes }
+import ./mounts { Device, Mount, View }
+import ./proc
+import ./proc_formats
+
+// Processes are examined one at a time, as they turn out to matter. The files of the others are
+// left alone, since examining one on a dead network disk would hang.
+pub type Survey { pub readonly processes: Processes, our_mounts: List<Mount> }
+
+pub fn Survey.new(take processes: Processes) -> Survey {
+  Survey { processes, our_mounts: read_mounts("/proc/self/mountinfo") }
+}
+
+fn read_mounts(path: Path) -> List<Mount> {
+  mounts.parse(io.read(path)) else fail io.error(path, :invalid)
+}
+
+// One process's examination, and what it has found so far.
+type Visit { process: read Process, view: View, details: Details = Details {} }
+
+pub fn Survey.examine(self, process: Process) -> Details {
+  var details = Details {}
+  their_mounts = read_mounts("/proc/{process.pid}/mountinfo") catch e {
+    details.blind_spots.push(unreadable(process, "mounts", e))
+    List<Mount>()
+  }
+
+  var visit = Visit { process, view: View { ours: @our_mounts, theirs: their_mounts }, details }
+  visit.add_descriptors() catch e { visit.miss("open files", e) }
+  visit.add_mappings() catch e { visit.miss("mapped files", e) }
+  visit.add_link("cwd", :working_folder, none) catch e { visit.miss("working folder", e) }
+
+  // Otherwise, a process that has just ended would seem to rely on nothing.
+  now = proc.read_process(process.pid)
+  if now?.start_time != process.start_time or now?.state == :ended {
+    visit.details.blind_spots.push("{process.title()} ended while it was being examined")
+  }
+
+  visit.details
+}
+
+fn unreadable(process: Process, what: Str, error: io.Error) -> Text {
+  "the {what} of {process.title()} couldn't be read: {error.reason}"
+}
+
+fn Visit.miss(edit self, what: Str, error: io.Error) {
+  @details.blind_spots.push_unique(unreadable(@process, what, error))
+}
+
+fn Visit.add_descriptors(edit self) {
+  for number in proc.numbers_in("/proc/{@process.pid}/fd") {
+    @add_descriptor(number) catch e { @miss("open files", e) }
+  }
+}
+
+fn Visit.add_descriptor(edit self, number: Int) {
+  info = proc.descriptor_info(@process.pid, number) else return
+  @add_link("fd/{number}", :descriptor, info.mount_id)
+}
+
+fn Visit.add_mappings(edit self) {
+  maps_path: Path = "/proc/{@process.pid}/maps"
+  files = proc_formats.parse_maps(io.read(maps_path)) else fail io.error(maps_path, :invalid)
+  executable = path_of(link(@process.pid, "exe"))
+  for key, path in files {
+    if path == "/dev/zero".bytes { continue }  // That's an old way to ask for plain memory.
+    @details.holdings.push(Holding {
+      how: if path == executable { :executable } else { :mapping },
+      kind: :file,
+      key,
+      path,
+      file_system: file_system_of(key.device, path.ends_with(" (deleted)"), @view),
+      source: "/proc/{@process.pid}/maps",
+    })
+  }
+}
+
+// Adds what one of the process's links leads to, if that's something that can be lost.
+fn Visit.add_link(edit self, name: Str, how: Hold, mount_id: Int?) {
+  target = link(@process.pid, name)
+  found = follow(target) else return
+  kind = kind_of(found) else return
+  path = path_of(target)
+  device = @view.device_of(Device.unpack(found.device), mount_id, path)
+  is_deleted = found.links == 0
+  @details.holdings.push(Holding {
+    how,
+    kind,
+    key: FileKey { device, inode: found.inode },
+    path,
+    file_system: if kind is :device { none } else { file_system_of(device, is_deleted, @view) },
+    source: "/proc/{@process.pid}/{name}",
+  })
+}
+
+// Returns none if the link itself has gone, as when a descriptor was closed a moment ago. This
+// doesn't use `file_details.metadata`, which takes a link to an unnamed pipe for a missing file.
+fn follow(target: Path) -> Metadata? {
+  match FileInfo.stat(:path(target), true) {
+    :ok(metadata) => metadata
+    :failed(:missing) if FileInfo.stat(:path(target), false) is :failed(:missing) => none
+    :failed(reason) => fail io.error(target, reason)
+  }
+}
+
+// `name` never comes from outside. The opt-out lets the link lead out of /proc, as they all do.
+fn link(pid: Pid, name: Str) -> Path { system.any_path("/proc/{pid}/{name}") }
+
+// The name is only for people to read, so a file that has none is still a holding.
+fn path_of(target: Path) -> List<u8>? {
+  :ok(text) = Disk.real_path(target) else return none
+  system.encode_file_name(text)
+}
+
+fn kind_of(found: Metadata) -> Kind? {
+  match found.kind {
+    :file | :link => :file
+    :folder => :folder
+    :char_device if is_stateless(found) => none
+    :char_device | :block_device => :device
+
+    // Every epoll and eventfd has the same inode, of no known kind, though they share nothing.
+    :pipe | :socket | :unknown => none
+  }
+}
+
+// /dev/null, zero, full, random and urandom.
+fn is_stateless(device: Metadata) -> Bool {
+  device.major == 1 and device.minor is 3 | 5 | 7 | 8 | 9
+}
+
+// Shared memory and memfds look like deleted files, on a diskless file system that's never mounted.
+fn file_system_of(device: Device, is_deleted: Bool, view: View) -> FileSystem? {
+  mount = view.mount_of(device)
+  if mount is none and device.major == 0 and is_deleted { return none }
+  FileSystem { device, mount }
+}
