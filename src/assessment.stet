@@ -1,7 +1,7 @@
 // Everything that a run concludes.
 import ./failures { Findings, Role, Spare }
 import ./machine { Pid }
-import ./reliance { Graph, ResourceId }
+import ./reliance { Graph, Reliance, ResourceId }
 import ./roster { Roster }
 
 pub type Assessment {
@@ -33,7 +33,17 @@ pub fn Assessment.of(take graph: Graph, named: Roster, ids: Map<Pid, ResourceId>
   Assessment { graph, roles, findings, warnings }
 }
 
-pub fn is_relied_on(roles: [Role], id: ResourceId) -> Bool {
+// Returns the reliances of all that some copy still relies on, including the struck ones.
+pub fn Assessment.reliances(self) -> List<Reliance> {
+  var reliances = List<Reliance>()
+  for id, resource in @graph.resources {
+    if is_relied_on(@roles, id) { reliances.extend(resource.reliances) }
+  }
+
+  reliances
+}
+
+fn is_relied_on(roles: [Role], id: ResourceId) -> Bool {
   roles.any(role => role.spares.any(spare => spare.reach.has(id)))
 }
 

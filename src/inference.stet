@@ -1,6 +1,7 @@
 // Builds the graph of possible reliance, working outward from the copies.
 import ./machine { FileKey, FileSystem, Holding, Pid }
 import ./mounts { Device }
+import ./plan { Strike }
 import ./printable
 import ./reliance { Graph, Reliance, Resource, ResourceId }
 import ./survey { Survey }
@@ -10,21 +11,30 @@ type Identity = process(Pid) | file(FileKey) | file_system(Device)
 
 type Builder {
   survey: read Survey,
+  strikes: [Strike],
   graph: Graph = Graph {},
   ids: Map<Identity, ResourceId> = Map(),
   stated: Set<(ResourceId, ResourceId, Text)> = Set(),
   unvisited: Deque<Pid> = Deque(),
+  visited: Set<Pid> = Set(),
 }
 
 // Returns all that the copies may rely on, and the id of each copy in that graph.
-pub fn infer(seen: Survey, copies: Set<Pid>) -> (Graph, Map<Pid, ResourceId>) {
-  var builder = Builder { survey: seen }, copy_ids = Map<Pid, ResourceId>()
-  for pid in copies { copy_ids[pid] = builder.process_id(pid) }
+pub fn infer(seen: Survey, copies: Set<Pid>, strikes: [Strike]) -> (Graph, Map<Pid, ResourceId>) {
+  var builder = Builder { survey: seen, strikes }, copy_ids = Map<Pid, ResourceId>()
+  for pid in copies {
+    copy_ids[pid] = builder.process_id(pid)
+    builder.unvisited.push_back(pid)
+  }
+
   while builder.unvisited.pop_front() is some(pid) { builder.visit(pid) }
   (builder.graph, copy_ids)
 }
 
 fn Builder.visit(edit self, pid: Pid) {
+  if @visited.has(pid) { return }
+  @visited.add(pid)
+
   id = @process_id(pid)
   title = @title(pid)
   process = @survey.processes.get(pid) else {
@@ -33,8 +43,8 @@ fn Builder.visit(edit self, pid: Pid) {
   }
 
   if process.parent != 0 {
-    parent = @process_id(process.parent)
-    @assume(id, parent, "{title} is a child of {@title(process.parent)}", "/proc/{pid}/stat")
+    statement = "{title} is a child of {@title(process.parent)}"
+    @assume_on_process(id, process.parent, statement, "/proc/{pid}/stat")
   }
 
   details = @survey.examine(process)
@@ -45,12 +55,24 @@ fn Builder.visit(edit self, pid: Pid) {
   }
 }
 
+// A process that only a struck reliance leads to is never examined.
+fn Builder.assume_on_process(edit self, from: ResourceId, pid: Pid, statement: Str, source: Str) {
+  target = @process_id(pid)
+  @assume(from, target, statement, source)
+  if not @is_struck(statement) { @unvisited.push_back(pid) }
+}
+
+fn Builder.is_struck(self, statement: Str) -> Bool {
+  @strikes.any(strike => strike.matches(statement))
+}
+
 // A file that's open twice is still one reliance.
 fn Builder.assume(edit self, from: ResourceId, target: ResourceId, statement: Str, source: Str) {
   key: (ResourceId, ResourceId, Text) = (from, target, statement)
   if @stated.has(key) { return }
   @stated.add(key)
-  @graph.resources[from].reliances.push(Reliance { target, statement, source })
+  is_struck = @is_struck(statement)
+  @graph.resources[from].reliances.push(Reliance { target, statement, source, is_struck })
 }
 
 fn Builder.add(edit self, identity: Identity, take resource: Resource) -> ResourceId {
@@ -65,7 +87,6 @@ fn Builder.title(self, pid: Pid) -> Text { machine.title(@survey.processes, pid)
 fn Builder.process_id(edit self, pid: Pid) -> ResourceId {
   if @ids.get(:process(pid)) is some(id) { return id }
 
-  @unvisited.push_back(pid)
   @add(:process(pid), Resource { label: "process {@title(pid)}" })
 }
 

@@ -1,4 +1,4 @@
-// spares PLAN
+// spares [--graph] PLAN
 //
 // Lists the single and paired failures that would leave a role of the plan short.
 import cli
@@ -15,6 +15,7 @@ import ./survey { Survey }
 // Lists the single and paired failures that would take down redundant processes.
 data Options {
   plan: cli.FileOrDash,  // names each role's processes, and how many have to survive
+  graph: Bool,           // also list every reliance, including those that are struck out
 }
 
 Options is cli.Cli { plan as "PLAN" }
@@ -26,9 +27,9 @@ fn run(options: Options) -> u8 {
   wanted = plan.parse(contents.utf8() else return report_error("the plan isn't UTF-8"))
   processes = proc.processes()
   named = Roster.of(wanted, processes)
-  (graph, ids) = inference.infer(Survey.new(processes), named.copies())
+  (graph, ids) = inference.infer(Survey.new(processes), named.copies(), wanted.strikes)
   outcome = Assessment.of(graph, named, ids)
-  io.write_stdout(report.render(outcome))
+  io.write_stdout(report.render(outcome, wanted.strikes, options.graph))
   outcome.verdict().exit_code
 }
 

@@ -1,16 +1,22 @@
 // The administrator's plan: which processes make up each role, and how many have to survive.
+import glob
 
 pub type Positive = Size where it > 0
 
-pub data Plan { roles: List<Role> = [] }
+pub data Plan { roles: List<Role> = [], strikes: List<Strike> = [] }
 pub data Role { name: Text, needs: Positive, entries: List<Entry> = [] }
 
 // A line that names some of a role's processes. `text` is the line as it was written.
 pub data Entry { selector: Selector, line_number: Size, text: Text }
 pub type Selector = pid(Positive) | pidfile(Text) | name(Text) | command(Text)
 
+// Strikes out each assumption whose whole statement matches `pattern`.
+pub data Strike { pattern: Text, line_number: Size }
+
+pub fn Strike.matches(self, statement: Str) -> Bool { glob.matches_wildcard(@pattern, statement) }
+
 pub table Problem | message: Str {
-  unknown_line    | "expected role, pid, pidfile, name or command"
+  unknown_line    | "expected role, pid, pidfile, name, command or strike"
   no_value        | "something has to follow that word"
   bad_role        | "expected 'role NAME needs COUNT', with a count of 1 or more"
   repeated_role   | "there's already a role with that name"
@@ -50,6 +56,9 @@ fn Plan.add(edit self, line: Str, line_number: Size) {
   keyword = line[..keyword_size]
   value = line[keyword_size..].trim()
   if keyword == "role" { return @add_role(value) }
+  if keyword == "strike" {
+    return @strikes.push(Strike { pattern: required(value), line_number })
+  }
 
   selector = parse_selector(keyword, value)
   if @roles.is_empty() { fail Problem.outside_role }

@@ -30,7 +30,7 @@ expect refusal("role a needs {each("0", "-1", "x", "1 2", "", "99999999999999999
   == (1, :bad_role)
 
 expect refusal("role a needs 1\npid {each("0", "-1", "1 2", "")}") == (2, :bad_pid)
-expect refusal("role a needs 1\n{each("name", "pidfile", "command")}") == (2, :no_value)
+expect refusal("role a needs 1\n{each("name", "pidfile", "command", "strike")}") == (2, :no_value)
 expect refusal("role a needs 1\npids 1") == (2, :unknown_line)
 expect refusal("role a needs 1\npid 1\nrole a needs 1") == (3, :repeated_role)
 expect refusal("\nrole a needs 1\nrole b needs 1\npid 1") == (2, :empty_role)

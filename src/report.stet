@@ -1,15 +1,20 @@
 // Words an assessment for the administrator.
 import ./assessment { Assessment }
 import ./failures { GroupId, Spare }
+import ./plan { Strike }
+import ./printable
 import ./reliance { Graph, Link, Reliance, ResourceId }
 
-pub fn render(outcome: Assessment) -> Text {
+pub fn render(outcome: Assessment, strikes: [Strike], shows_graph: Bool) -> Text {
   members = outcome.findings.members()
+  reliances = outcome.reliances()
   sections = [
     section("Roles", roles(outcome)),
+    section("Reliances", if shows_graph { indented(reliances.map(assumption)) } else { "" }),
     section("Single failures", singles(outcome, members)),
     section("Paired failures", pairs(outcome, members)),
-    section("Warnings", outcome.warnings.map(warning => "  {warning}\n").join("")),
+    section("Struck out", indented(strikes.map(strike => describe_strike(strike, reliances)))),
+    section("Warnings", indented(outcome.warnings)),
   ]
 
   sections.join("") + summary(outcome, members)
@@ -18,6 +23,8 @@ pub fn render(outcome: Assessment) -> Text {
 fn section(title: Str, body: Str) -> Text {
   if body.is_empty() { "" } else { "{title}\n{body}\n" }
 }
+
+fn indented(lines: [Text]) -> Text { lines.map(line => "  {line}\n").join("") }
 
 fn roles(outcome: Assessment) -> Text {
   var text = ""
@@ -112,7 +119,15 @@ fn evidence(lost: [Spare], target: ResourceId, is_listed: fn(ResourceId) -> Bool
 }
 
 // The statement comes last, so that it's easy to copy into the plan.
-fn assumption(reliance: Reliance) -> Text { "assumed from {reliance.source}: {reliance.statement}" }
+fn assumption(reliance: Reliance) -> Text {
+  "{if reliance.is_struck { "struck out, " } else { "" }}assumed from {reliance.source}: {reliance.statement}"
+}
+
+fn describe_strike(strike: Strike, reliances: [Reliance]) -> Text {
+  count = reliances.count(reliance => strike.matches(reliance.statement))
+  matched = count.with_noun("assumption", "assumptions")
+  "line {strike.line_number} matches {matched}: {printable.message(strike.pattern)}"
+}
 
 fn titles(graph: Graph, spares: [Spare]) -> Text {
   spares.map(spare => graph.resources[spare.process].label.trim_prefix("process ")).join(", ")
