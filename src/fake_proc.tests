@@ -45,6 +45,30 @@ pub fn start(pid: Int, name: Str, parent: Int = 0, state: Str = "S") {
 
 pub fn open(pid: Int, number: Int, path: Str) {
   write(path, "")
-  write("/proc/{pid}/fdinfo/{number}", "flags:\t02\nmnt_id:\t{mount_id(path)}\n")
+  add_descriptor(pid, number, path, "02")
+}
+
+pub table End | flags: Str {
+  reading     | "00"
+  writing     | "01"
+}
+
+// Opens one end of the pipe with that name. Each pipe is on the disk /shared.
+pub fn open_pipe(pid: Int, number: Int, name: Str, end: End) {
+  write("/shared/.keep", "")
+  main_host().edit_disk(disk => {
+    with Fs, Disk, FileInfo, FileControl = edit disk {
+      file_details.make_pipe("/shared/{name}", 0o600) catch e {
+        if e.reason is not :exists { panic("couldn't make a pipe: {e}") }
+      }
+    }
+  })
+
+  add_descriptor(pid, number, "/shared/{name}", end.flags)
+}
+
+// This is the fdinfo of a kernel that gives no inode. The scripts in test/ cover the newer form.
+fn add_descriptor(pid: Int, number: Int, path: Str, flags: Str) {
+  write("/proc/{pid}/fdinfo/{number}", "flags:\t{flags}\nmnt_id:\t{mount_id(path)}\n")
   link(path, "/proc/{pid}/fd/{number}")
 }

@@ -1,6 +1,7 @@
 // Reads the running machine from /proc.
 import io
-import unix
+import system
+import unix { FileInfo, Metadata }
 import ./machine { Pid, Process, Processes }
 import ./proc_formats { DescriptorInfo }
 
@@ -44,8 +45,21 @@ pub fn descriptor_info(pid: Pid, number: Int) -> DescriptorInfo? {
   proc_formats.parse_descriptor_info(contents) else fail io.error(path, :invalid)
 }
 
+// Returns none if the link itself has gone, as when a descriptor was closed a moment ago. This
+// doesn't use `file_details.metadata`, which takes a link to an unnamed pipe for a missing file.
+pub fn follow(target: Path) -> Metadata? {
+  match FileInfo.stat(:path(target), true) {
+    :ok(metadata) => metadata
+    :failed(:missing) if FileInfo.stat(:path(target), false) is :failed(:missing) => none
+    :failed(reason) => fail io.error(target, reason)
+  }
+}
+
+// `name` never comes from outside. The opt-out lets the link lead out of /proc, as they all do.
+pub fn link(pid: Pid, name: Str) -> Path { system.any_path("/proc/{pid}/{name}") }
+
 // A read that races with a process's exit fails in several ways, so the error alone doesn't say.
-fn has_gone(pid: Pid) -> Bool { not io.exists("/proc/{pid}") }
+pub fn has_gone(pid: Pid) -> Bool { not io.exists("/proc/{pid}") }
 
 pub fn numbers_in(folder: Path) -> List<Int> {
   io.list_names(folder).filter_map(name => name.to_int()).sorted()

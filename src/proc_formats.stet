@@ -26,13 +26,25 @@ table state_of(letter: u8) -> State {
 // Returns the arguments with a space between each two.
 pub fn parse_command(contents: [u8]) -> List<u8> { copy contents.replace("\0", " ").trim_end() }
 
-// From /proc/PID/fdinfo/FD. Kernels before 3.15 give no mount.
-pub data DescriptorInfo { flags: Int, mount_id: Int? }
+// From /proc/PID/fdinfo/FD. Older kernels give no mount or inode.
+pub data DescriptorInfo { flags: Int, mount_id: Int?, inode: Int? }
+
+const access_mode = 0o3
+const read_only = 0
+const write_only = 1
+const read_write = 2
+const path_only = 0o10000000  // O_PATH, which only names the file
+
+pub fn DescriptorInfo.can_read(self) -> Bool { @has_mode(read_only) or @has_mode(read_write) }
+pub fn DescriptorInfo.can_write(self) -> Bool { @has_mode(write_only) or @has_mode(read_write) }
+
+fn DescriptorInfo.has_mode(self, mode: Int) -> Bool { (@flags & (access_mode | path_only)) == mode }
 
 pub fn parse_descriptor_info(contents: [u8]) -> DescriptorInfo? {
   DescriptorInfo {
     flags: try (try field(contents, "flags:")).parse_digits(8),
     mount_id: field(contents, "mnt_id:")?.to_int(),
+    inode: field(contents, "ino:")?.to_u64().map(inode => Int.wrap(inode)),
   }
 }
 

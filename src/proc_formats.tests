@@ -12,9 +12,21 @@ expect parse_stat(each("", "20 (a", "20 (a) S 7")) is none
 expect parse_command("mapd\0--site\0north\0") == "mapd --site north".bytes
 
 expect parse_descriptor_info("pos:\t0\nflags:\t0100001\nmnt_id:\t28\nino:\t3\n")
-  == DescriptorInfo { flags: 0o100001, mount_id: 28 }
+  == DescriptorInfo { flags: 0o100001, mount_id: 28, inode: 3 }
 
 expect parse_descriptor_info("pos:\t0\n") is none
+
+test "the flags say which ends a descriptor holds" {
+  (flags, ends) = each(
+    (0o2000000, (true, false)),
+    (0o4001, (false, true)),
+    (0o100002, (true, true)),
+    (0o10000000, (false, false)),
+  )
+
+  info = DescriptorInfo { flags, mount_id: none, inode: none }
+  expect (info.can_read(), info.can_write()) == ends
+}
 
 test "each mapped file is listed once, and plain memory isn't" {
   maps = """

@@ -2,7 +2,7 @@
 // never read, so a pipe loses no data and a device sees no visitor.
 import io
 import system { Disk }
-import unix { FileInfo, Metadata }
+import unix { Metadata }
 import ./machine { Details, FileKey, FileSystem, Hold, Holding, Kind, Pid, Process, Processes }
 import ./mounts { Device, Mount, View }
 import ./proc
@@ -66,7 +66,7 @@ fn Visit.add_descriptor(edit self, number: Int) {
 fn Visit.add_mappings(edit self) {
   maps_path: Path = "/proc/{@process.pid}/maps"
   files = proc_formats.parse_maps(io.read(maps_path)) else fail io.error(maps_path, :invalid)
-  executable = path_of(link(@process.pid, "exe"))
+  executable = path_of(proc.link(@process.pid, "exe"))
   for key, path in files {
     if path == "/dev/zero".bytes { continue }  // That's an old way to ask for plain memory.
     @details.holdings.push(Holding {
@@ -82,8 +82,8 @@ fn Visit.add_mappings(edit self) {
 
 // Adds what one of the process's links leads to, if that's something that can be lost.
 fn Visit.add_link(edit self, name: Str, how: Hold, mount_id: Int?) {
-  target = link(@process.pid, name)
-  found = follow(target) else return
+  target = proc.link(@process.pid, name)
+  found = proc.follow(target) else return
   kind = kind_of(found) else return
   path = path_of(target)
   device = @view.device_of(Device.unpack(found.device), mount_id, path)
@@ -97,19 +97,6 @@ fn Visit.add_link(edit self, name: Str, how: Hold, mount_id: Int?) {
     source: "/proc/{@process.pid}/{name}",
   })
 }
-
-// Returns none if the link itself has gone, as when a descriptor was closed a moment ago. This
-// doesn't use `file_details.metadata`, which takes a link to an unnamed pipe for a missing file.
-fn follow(target: Path) -> Metadata? {
-  match FileInfo.stat(:path(target), true) {
-    :ok(metadata) => metadata
-    :failed(:missing) if FileInfo.stat(:path(target), false) is :failed(:missing) => none
-    :failed(reason) => fail io.error(target, reason)
-  }
-}
-
-// `name` never comes from outside. The opt-out lets the link lead out of /proc, as they all do.
-fn link(pid: Pid, name: Str) -> Path { system.any_path("/proc/{pid}/{name}") }
 
 // The name is only for people to read, so a file that has none is still a holding.
 fn path_of(target: Path) -> List<u8>? {

@@ -1,0 +1,63 @@
+// Finds who holds each end of a pipe. The kernel doesn't say, so it takes a look at the descriptors
+// of every process.
+import ./machine { FileKey, Pid }
+import ./mounts { Device }
+import ./proc
+
+pub data Ends { readers: Set<Pid> = Set(), writers: Set<Pid> = Set() }
+
+data Descriptor { pid: Pid, number: Int, reads: Bool, writes: Bool }
+
+pub type Index {
+  by_inode: Map<Int, List<Descriptor>> = Map(),
+  known: Map<FileKey, Ends> = Map(),
+  pub readonly is_complete: Bool,  // false if some process's descriptors couldn't be read
+}
+
+pub fn Index.scan() -> Index {
+  // If /proc is mounted with hidepid, other users' processes aren't even listed. Init is one.
+  var index = Index { is_complete: proc.read_process(1) is not none }
+  for pid in proc.numbers_in("/proc") {
+    index.add_process(pid) catch _ {
+      if not proc.has_gone(pid) { index.is_complete = false }
+    }
+  }
+
+  index
+}
+
+fn Index.add_process(edit self, pid: Pid) {
+  for number in proc.numbers_in("/proc/{pid}/fd") {
+    info = proc.descriptor_info(pid, number) else continue
+
+    // fdinfo has the inode from Linux 5.14 on, which spares us a visit to the file's own disk.
+    inode = info.inode else proc.follow(proc.link(pid, "fd/{number}"))?.inode else continue
+    descriptor = Descriptor { pid, number, reads: info.can_read(), writes: info.can_write() }
+    @by_inode.get_or_insert(inode, []).push(descriptor)
+  }
+}
+
+pub fn Index.ends(edit self, pipe: FileKey) -> Ends {
+  if @known.get(pipe) is some(ends) { return ends }
+
+  var ends = Ends {}
+  for descriptor in @by_inode.get(pipe.inode) else [] {
+    is_match = descriptor.leads_to(pipe) catch _ {
+      @is_complete = false
+      continue
+    }
+
+    if is_match and descriptor.reads { ends.readers.add(descriptor.pid) }
+    if is_match and descriptor.writes { ends.writers.add(descriptor.pid) }
+  }
+
+  @known[pipe] = ends
+  ends
+}
+
+// Files on other disks may have the same inode number as the pipe.
+fn Descriptor.leads_to(self, pipe: FileKey) -> Bool {
+  found = proc.follow(proc.link(@pid, "fd/{@number}")) else return false
+  found.kind is :pipe
+    and pipe == FileKey { device: Device.unpack(found.device), inode: found.inode }
+}
