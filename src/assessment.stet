@@ -25,12 +25,12 @@ pub fn Assessment.of(take graph: Graph, named: Roster, ids: Map<Pid, ResourceId>
   })
 
   findings = failures.find(roles, graph.resources.size)
-  var warnings = copy named.warnings
+  var warnings = Set.of(named.warnings)
   for id, resource in graph.resources {
     if is_relied_on(roles, id) { warnings.extend(resource.blind_spots) }
   }
 
-  Assessment { graph, roles, findings, warnings }
+  Assessment { graph, roles, findings, warnings: warnings.keys() }
 }
 
 // Returns the reliances of all that some copy still relies on, including the struck ones.

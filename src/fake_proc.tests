@@ -67,6 +67,15 @@ pub fn open_pipe(pid: Int, number: Int, name: Str, end: End) {
   add_descriptor(pid, number, "/shared/{name}", end.flags)
 }
 
+pub fn pipe_inode(name: Str) -> Int {
+  main_host().edit_disk(disk => {
+    with Fs, Disk, FileInfo, FileControl = edit disk {
+      :ok(found) = FileInfo.stat(:path("/shared/{name}"), true) else panic("there's no such pipe")
+      found.inode
+    }
+  })
+}
+
 // This is the fdinfo of a kernel that gives no inode. The scripts in test/ cover the newer form.
 fn add_descriptor(pid: Int, number: Int, path: Str, flags: Str) {
   write("/proc/{pid}/fdinfo/{number}", "flags:\t{flags}\nmnt_id:\t{mount_id(path)}\n")

@@ -1,6 +1,8 @@
 // Builds the graph of possible reliance, working outward from the copies.
 import ./machine { FileKey, FileSystem, Holding, Pid }
 import ./mounts { Device }
+import ./partners { Rule }
+import ./pipes { Index }
 import ./plan { Strike }
 import ./printable
 import ./reliance { Graph, Reliance, Resource, ResourceId }
@@ -9,29 +11,44 @@ import ./survey { Survey }
 // What makes two sightings the same resource.
 type Identity = process(Pid) | file(FileKey) | file_system(Device)
 
+// A process is downstream if it only matters because it takes another's output, as a logger does.
+// It has less to do when one of its inputs ends, but isn't assumed to fail.
+type Side = upstream | downstream
+
 type Builder {
   survey: read Survey,
   strikes: [Strike],
+  rule: read Rule,
+  index: Index,
   graph: Graph = Graph {},
   ids: Map<Identity, ResourceId> = Map(),
   stated: Set<(ResourceId, ResourceId, Text)> = Set(),
-  unvisited: Deque<Pid> = Deque(),
+  unvisited: Deque<(Pid, Side)> = Deque(),
   visited: Set<Pid> = Set(),
 }
 
 // Returns all that the copies may rely on, and the id of each copy in that graph.
-pub fn infer(seen: Survey, copies: Set<Pid>, strikes: [Strike]) -> (Graph, Map<Pid, ResourceId>) {
-  var builder = Builder { survey: seen, strikes }, copy_ids = Map<Pid, ResourceId>()
-  for pid in copies {
+pub fn infer(seen: Survey, rule: Rule, strikes: [Strike]) -> (Graph, Map<Pid, ResourceId>) {
+  var builder = Builder { survey: seen, strikes, rule, index: Index.scan() }
+  var copy_ids = Map<Pid, ResourceId>()
+  for pid in rule.copies {
     copy_ids[pid] = builder.process_id(pid)
-    builder.unvisited.push_back(pid)
+    builder.schedule(pid, :upstream)
   }
 
-  while builder.unvisited.pop_front() is some(pid) { builder.visit(pid) }
+  while builder.unvisited.pop_front() is some((pid, side)) { builder.visit(pid, side) }
   (builder.graph, copy_ids)
 }
 
-fn Builder.visit(edit self, pid: Pid) {
+// Upstream processes go first, so one that's on both sides is visited as upstream.
+fn Builder.schedule(edit self, pid: Pid, side: Side) {
+  match side {
+    :upstream => @unvisited.push_front((pid, side))
+    :downstream => @unvisited.push_back((pid, side))
+  }
+}
+
+fn Builder.visit(edit self, pid: Pid, side: Side) {
   if @visited.has(pid) { return }
   @visited.add(pid)
 
@@ -44,22 +61,57 @@ fn Builder.visit(edit self, pid: Pid) {
 
   if process.parent != 0 {
     statement = "{title} is a child of {@title(process.parent)}"
-    @assume_on_process(id, process.parent, statement, "/proc/{pid}/stat")
+    @assume_on_process(id, process.parent, side, statement, "/proc/{pid}/stat")
   }
 
   details = @survey.examine(process)
   @graph.resources[id].blind_spots.extend(details.blind_spots)
   for holding in details.holdings {
-    file = @file_id(holding)
-    @assume(id, file, "{title} {holding.how.verb} {name_of(holding)}", holding.source)
+    if holding.kind is :pipe {
+      @add_pipe(pid, side, holding)
+    } else {
+      file = @file_id(holding)
+      @assume(id, file, "{title} {holding.how.verb} {name_of(holding)}", holding.source)
+    }
+  }
+}
+
+fn Builder.add_pipe(edit self, pid: Pid, side: Side, holding: Holding) {
+  is_reading = holding.how is :read_end
+  if is_reading and side is :downstream and not @rule.keeps_all { return }
+
+  ends = @index.ends(holding.key)
+  relied_on = @rule.partners(pid, is_reading, ends) else return
+  id = @process_id(pid)
+  pipe = @file_id(holding)
+  statement = "{@title(pid)} {holding.how.verb} {name_of(holding)}"
+  @assume(id, pipe, statement, holding.source)
+  for partner in relied_on {
+    whole = "{statement}, {if is_reading { "written" } else { "read" }} by {@title(partner)}"
+    source = "{holding.source} and /proc/{partner}/fd"
+    @assume_on_process(id, partner, if is_reading { :upstream } else { :downstream }, whole, source)
+  }
+
+  edit blind_spots = @graph.resources[pipe].blind_spots
+  if not @index.is_complete {
+    blind_spots.push_unique("some processes couldn't be read, so pipe partners may be missing")
+  } else if ends.opposite(is_reading).is_empty() {
+    blind_spots.push_unique("{statement}, but no process was seen at its other end")
   }
 }
 
 // A process that only a struck reliance leads to is never examined.
-fn Builder.assume_on_process(edit self, from: ResourceId, pid: Pid, statement: Str, source: Str) {
+fn Builder.assume_on_process(
+  edit self,
+  from: ResourceId,
+  pid: Pid,
+  side: Side,
+  statement: Str,
+  source: Str,
+) {
   target = @process_id(pid)
   @assume(from, target, statement, source)
-  if not @is_struck(statement) { @unvisited.push_back(pid) }
+  if not @is_struck(statement) { @schedule(pid, side) }
 }
 
 fn Builder.is_struck(self, statement: Str) -> Bool {

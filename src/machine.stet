@@ -41,6 +41,7 @@ pub table Kind | noun: Str {
   file         | "file"
   folder       | "folder"
   device       | "device"
+  pipe         | "pipe"
 }
 
 pub table Hold   | verb: Str {
@@ -48,6 +49,8 @@ pub table Hold   | verb: Str {
   executable     | "runs"
   mapping        | "maps"
   working_folder | "works in"
+  read_end       | "reads from"
+  write_end      | "writes to"
 }
 
 // `mount` is none if it has been detached, or is out of the process's sight.
@@ -59,7 +62,7 @@ pub data Holding {
   kind: Kind,
   key: FileKey,
   path: List<u8>?,           // none if the kernel gives no name, as for a deleted file
-  file_system: FileSystem?,  // none for a device, or for shared memory
+  file_system: FileSystem?,  // none for a device, an unnamed pipe or shared memory
   source: Text,
 }
 

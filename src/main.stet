@@ -1,11 +1,13 @@
-// spares [--graph] PLAN
+// spares [--graph] [--all-pipes] PLAN
 //
 // Lists the single and paired failures that would leave a role of the plan short.
 import cli
 import io
 import system
+import unix
 import ./assessment { Assessment }
 import ./inference
+import ./partners { Rule }
 import ./plan
 import ./proc
 import ./report
@@ -16,6 +18,7 @@ import ./survey { Survey }
 data Options {
   plan: cli.FileOrDash,  // names each role's processes, and how many have to survive
   graph: Bool,           // also list every reliance, including those that are struck out
+  all_pipes: Bool,       // assume that supervisors and loggers need all their pipes too
 }
 
 Options is cli.Cli { plan as "PLAN" }
@@ -27,7 +30,9 @@ fn run(options: Options) -> u8 {
   wanted = plan.parse(contents.utf8() else return report_error("the plan isn't UTF-8"))
   processes = proc.processes()
   named = Roster.of(wanted, processes)
-  (graph, ids) = inference.infer(Survey.new(processes), named.copies(), wanted.strikes)
+  copies = named.copies()
+  rule = Rule.new(processes, copies, unix.Process.pid(), options.all_pipes)
+  (graph, ids) = inference.infer(Survey.new(processes), rule, wanted.strikes)
   outcome = Assessment.of(graph, named, ids)
   io.write_stdout(report.render(outcome, wanted.strikes, options.graph))
   outcome.verdict().exit_code

@@ -1,10 +1,11 @@
 // These tests run the real main on a simulated machine.
 import server/scenarios { CommandResult, run_command }
-import ./fake_proc { deny, open, start, write }
+import ./fake_proc { deny, open, open_pipe, pipe_inode, start, write }
 
 // Runs a test on a machine with two copies of pagerd, which share nothing yet.
 fn with_pagers(scene: fn()) {
   scenarios.run(main, autostart: false, () => {
+    start(1, "init")
     start(101, "pagerd")
     start(102, "pagerd")
     scene()
@@ -148,8 +149,16 @@ fn singles(outcome: CommandResult) -> List<Text> {
   section = outcome.stdout.cut_text("Single failures\n").1 else return []
   lines = section.cut_text("Paired failures\n").0.cut_text("Warnings\n").0.lines()
   resources = lines.filter(line => line.starts_with("    ") and not line.starts_with("     "))
-  resources.map(line => "{line.trim().cut_text(" (").0}").sorted()
+  resources.map(line => resource_in(line.trim())).sorted()
 }
+
+// The simulated disk gives every pipe the same real path, so pipes are told apart by their inodes.
+fn resource_in(line: Str) -> Text {
+  (label, some(detail)) = line.cut_text(" (inode ") else return line.cut_text(" (").0
+  if label.starts_with("pipe ") { "pipe {detail.cut(' ').0}" } else { label }
+}
+
+fn pipe(name: Str) -> Text { "pipe {pipe_inode(name)}" }
 
 test "a shared file is a single failure, and so is its file system" with scenarios {
   with_pagers(() => {
@@ -263,5 +272,90 @@ test "a process that's been struck out causes no warning" with scenarios {
     deny("/proc/61/fd")
     expect check("{paging}strike * has open *").stdout.contains("Warnings")
     expect check("{paging}strike * has open *\nstrike * is a child of *").exit_code == 0
+  })
+}
+
+// The fake pipes have names, and so a file system, which these tests aren't about.
+const piped = "{paging}strike * is on file system *\n"
+
+fn connect(writer: Int, reader: Int, name: Str, number: Int) {
+  open_pipe(writer, number, name, :writing)
+  open_pipe(reader, number, name, :reading)
+}
+
+test "writers of one pipe rely on it and on its reader, and not on each other" with scenarios {
+  with_pagers(() => {
+    start(70, "logger")
+    open(70, 9, "/east/log")
+    connect(101, 70, "log", 1)
+    connect(102, 70, "log", 2)
+    outcome = check(piped)
+    expect singles(outcome) == ["file /east/log", pipe("log"), "process logger[70]"]
+    expect outcome.stdout.contains("/proc/102/fd/2 and /proc/70/fd: pagerd[102] writes to ")
+    expect outcome.stdout.count(", read by logger[70]\n") == 2
+  })
+}
+
+test "a logger doesn't need its inputs, unless all pipes are asked for" with scenarios {
+  with_pagers(() => {
+    start(70, "logger")
+    connect(101, 70, "a", 1)
+    connect(102, 70, "b", 2)
+    expect singles(check(piped)) == ["process logger[70]"]
+    expect singles(check(piped, "--all-pipes")).has("process pagerd[101]")
+  })
+}
+
+test "a supervisor doesn't need the copies that it's piped to" with scenarios {
+  with_pagers(() => {
+    start(61, "super")
+    for pid in [101, 102] {
+      start(pid, "pagerd", parent: 61)
+      connect(61, pid, "in{pid}", pid)
+      connect(pid, 61, "out{pid}", pid + 10)
+    }
+
+    expect singles(check(piped)) == ["process super[61]"]
+    expect singles(check(piped, "--all-pipes")).has("process pagerd[101]")
+
+    // It does need a child that isn't a copy.
+    start(80, "radio", parent: 61)
+    connect(80, 61, "feed", 5)
+    expect singles(check(piped)) == [pipe("feed"), "process radio[80]", "process super[61]"]
+  })
+}
+
+test "a feed is followed upstream, even through a process that also takes output" with scenarios {
+  with_pagers(() => {
+    start(80, "radio")
+    open_pipe(80, 3, "feed", :writing)
+    for (pid, decoder) in [(101, 71), (102, 72)] {
+      start(decoder, "decoder")
+      connect(pid, decoder, "acks{pid}", 1)
+      connect(decoder, pid, "calls{pid}", 2)
+      open_pipe(decoder, 3, "feed", :reading)
+    }
+
+    // The radio is stuck if a decoder is, so that has to be struck out to part the two sides.
+    expect singles(check(piped)).has("process decoder[71]")
+    expect singles(check("{piped}strike radio[80] writes to *, read by *"))
+      == [pipe("feed"), "process radio[80]"]
+  })
+}
+
+test "a pipe whose partners may be hidden prevents an all-clear" with scenarios {
+  with_pagers(() => {
+    open_pipe(101, 1, "log", :writing)
+    outcome = check(piped)
+    expect outcome.exit_code == 3
+      and outcome.stdout.contains("no process was seen at its other end")
+
+    start(70, "logger")
+    open_pipe(70, 0, "log", :reading)
+    expect check(piped).exit_code == 0
+
+    deny("/proc/1/fd")
+    expect check(piped).exit_code == 3
+    expect check("{piped}strike * writes to *").exit_code == 0
   })
 }

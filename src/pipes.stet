@@ -6,6 +6,10 @@ import ./proc
 
 pub data Ends { readers: Set<Pid> = Set(), writers: Set<Pid> = Set() }
 
+pub fn Ends.opposite(self, is_reading: Bool) -> read Set<Pid> {
+  if is_reading { @writers } else { @readers }
+}
+
 data Descriptor { pid: Pid, number: Int, reads: Bool, writes: Bool }
 
 pub type Index {

@@ -33,7 +33,7 @@ pub fn Survey.examine(self, process: Process) -> Details {
   var visit = Visit { process, view: View { ours: @our_mounts, theirs: their_mounts }, details }
   visit.add_descriptors() catch e { visit.miss("open files", e) }
   visit.add_mappings() catch e { visit.miss("mapped files", e) }
-  visit.add_link("cwd", :working_folder, none) catch e { visit.miss("working folder", e) }
+  visit.add_working_folder() catch e { visit.miss("working folder", e) }
 
   // Otherwise, a process that has just ended would seem to rely on nothing.
   now = proc.read_process(process.pid)
@@ -60,7 +60,14 @@ fn Visit.add_descriptors(edit self) {
 
 fn Visit.add_descriptor(edit self, number: Int) {
   info = proc.descriptor_info(@process.pid, number) else return
-  @add_link("fd/{number}", :descriptor, info.mount_id)
+  held = @follow("fd/{number}", :descriptor, info.mount_id) else return
+  if held.kind is not :pipe { return @details.holdings.push(held) }
+  if info.can_read() { @details.holdings.push(Holding { ..held, how: :read_end }) }
+  if info.can_write() { @details.holdings.push(Holding { ..held, how: :write_end }) }
+}
+
+fn Visit.add_working_folder(edit self) {
+  if @follow("cwd", :working_folder, none) is some(held) { @details.holdings.push(held) }
 }
 
 fn Visit.add_mappings(edit self) {
@@ -80,22 +87,24 @@ fn Visit.add_mappings(edit self) {
   }
 }
 
-// Adds what one of the process's links leads to, if that's something that can be lost.
-fn Visit.add_link(edit self, name: Str, how: Hold, mount_id: Int?) {
+// Returns what one of the process's links leads to, if that's something that can be lost.
+fn Visit.follow(self, name: Str, how: Hold, mount_id: Int?) -> Holding? {
   target = proc.link(@process.pid, name)
-  found = proc.follow(target) else return
-  kind = kind_of(found) else return
+  found = try proc.follow(target)
+  kind = try kind_of(found)
   path = path_of(target)
-  device = @view.device_of(Device.unpack(found.device), mount_id, path)
-  is_deleted = found.links == 0
-  @details.holdings.push(Holding {
+  reported = Device.unpack(found.device)
+  device = @view.device_of(reported, mount_id, path)
+  is_nameless = found.links == 0 or (kind is :pipe and path is none)
+  Holding {
     how,
     kind,
-    key: FileKey { device, inode: found.inode },
+    // A pipe is matched against other stats, and a file against maps, which has the mount's device.
+    key: FileKey { device: if kind is :pipe { reported } else { device }, inode: found.inode },
     path,
-    file_system: if kind is :device { none } else { file_system_of(device, is_deleted, @view) },
+    file_system: if kind is :device { none } else { file_system_of(device, is_nameless, @view) },
     source: "/proc/{@process.pid}/{name}",
-  })
+  }
 }
 
 // The name is only for people to read, so a file that has none is still a holding.
@@ -108,11 +117,12 @@ fn kind_of(found: Metadata) -> Kind? {
   match found.kind {
     :file | :link => :file
     :folder => :folder
+    :pipe => :pipe
     :char_device if is_stateless(found) => none
     :char_device | :block_device => :device
 
     // Every epoll and eventfd has the same inode, of no known kind, though they share nothing.
-    :pipe | :socket | :unknown => none
+    :socket | :unknown => none
   }
 }
 
@@ -121,9 +131,10 @@ fn is_stateless(device: Metadata) -> Bool {
   device.major == 1 and device.minor is 3 | 5 | 7 | 8 | 9
 }
 
-// Shared memory and memfds look like deleted files, on a diskless file system that's never mounted.
-fn file_system_of(device: Device, is_deleted: Bool, view: View) -> FileSystem? {
+// Shared memory and unnamed pipes are on diskless file systems of the kernel's, which nobody
+// mounts.
+fn file_system_of(device: Device, is_nameless: Bool, view: View) -> FileSystem? {
   mount = view.mount_of(device)
-  if mount is none and device.major == 0 and is_deleted { return none }
+  if mount is none and device.major == 0 and is_nameless { return none }
   FileSystem { device, mount }
 }

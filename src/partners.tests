@@ -1,0 +1,21 @@
+import ./machine { Process }
+
+// 10 runs the wrapper 11, which runs the copy 12, which has the worker 13. 10 also runs 14.
+fn partners_of(holder: Pid, readers: [Pid], writers: [Pid], copies: [Pid] = [12]) -> List<Pid>? {
+  family = [(10, 0), (11, 10), (12, 11), (13, 12), (14, 10)]
+  processes = Map.of(family, ((pid, parent)) => (pid, Process { pid, parent, name: [] }))
+  named = Set.of(copies)
+  rule = Rule.new(processes, named, tool: 99, keeps_all: false)
+  ends = Ends { readers: Set.of(readers), writers: Set.of(writers) }
+  rule.partners(holder, readers.has(holder), ends)
+}
+
+expect partners_of(10, [10], [11, 12, 13]) is none
+expect partners_of(10, [10], [12, 14]) == [14]
+expect partners_of(12, [10], [11, 12, 13]) == [10]
+expect partners_of(12, [12], [13]) == [13]
+expect partners_of(10, [10], [12], copies: [10, 12]) == [12]
+
+// The tool is nobody's partner.
+expect partners_of(10, [10], [99]) is none
+expect partners_of(12, [14, 99], [12]) == [14]
