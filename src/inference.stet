@@ -1,6 +1,6 @@
 // Builds the graph of possible reliance, working outward from the copies.
 import ./machine { FileKey, FileSystem, Holding, Pid }
-import ./mounts { Device }
+import ./mounts { Device, Mount }
 import ./partners { Rule }
 import ./pipes { Index }
 import ./plan { Strike }
@@ -168,11 +168,31 @@ fn Builder.file_system_id(edit self, file_system: FileSystem) -> ResourceId {
   device = file_system.device
   if @ids.get(:file_system(device)) is some(id) { return id }
 
-  @add(:file_system(device), match file_system.mount {
-    some(mount) => Resource {
-      label: "file system {printable.escape(mount.point)}",
-      detail: "{printable.escape(mount.kind)} on {device.name()}",
-    }
-    none => Resource { label: "file system {device.name()}", detail: "no mount was found" }
+  mount = file_system.mount else {
+    label = "file system {device.name()}"
+    return @add(:file_system(device), Resource { label, detail: "no mount was found" })
+  }
+
+  id = @add(:file_system(device), Resource {
+    label: "file system {printable.escape(mount.point)}",
+    detail: "{printable.escape(mount.kind)} on {device.name()}",
   })
+
+  @add_layers(id, mount)
+  id
+}
+
+// Each container has an overlay of its own, which hides that they're all on one disk of the host's.
+fn Builder.add_layers(edit self, overlay: ResourceId, mount: Mount) {
+  label = @graph.resources[overlay].label
+  for layer in mount.layers {
+    host = mounts.holding(@survey.our_mounts, layer)
+    if host is some(below) and below.device != mount.device {
+      target = @file_system_id(FileSystem { device: below.device, mount: below })
+      statement = "{label} has a layer on {@graph.resources[target].label}"
+      @assume(overlay, target, statement, "/proc/*/mountinfo, mount {mount.id}")
+    } else {
+      @graph.resources[overlay].blind_spots.push_unique("a layer of {label} couldn't be located")
+    }
+  }
 }

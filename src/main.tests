@@ -359,3 +359,24 @@ test "a pipe whose partners may be hidden prevents an all-clear" with scenarios 
     expect check("{piped}strike * writes to *").exit_code == 0
   })
 }
+
+// Gives a process a container's root, with one mapped file in it.
+fn contain(pid: Int, layer: Str) {
+  write("/proc/{pid}/mountinfo", "{pid} 0 0:{pid} / / rw - overlay overlay rw,upperdir={layer}\n")
+  write("/proc/{pid}/maps", "1000-2000 r-xp 00000000 00:{pid.hex(2)} 900   /bin/pagerd\n")
+}
+
+test "containers share the file system that holds their layers" with scenarios {
+  with_pagers(() => {
+    contain(101, "/east/a")
+    contain(102, "/west/b")
+    expect check(paging).exit_code == 0
+
+    contain(102, "/east/b")
+    expect singles(check(paging)) == ["file system /east"]
+
+    contain(102, "relative/b")
+    outcome = check(paging)
+    expect outcome.exit_code == 3 and outcome.stdout.contains("couldn't be located")
+  })
+}

@@ -25,7 +25,8 @@ pub data Mount {
   device: Device,
   is_whole: Bool,  // false for a bind mount of a part of the file system
   point: List<u8>,
-  kind: List<u8>,  // such as ext4
+  kind: List<u8>,          // such as ext4
+  layers: List<List<u8>>,  // the folders that an overlay is made from
 }
 
 // Reads /proc/PID/mountinfo.
@@ -41,14 +42,29 @@ pub fn parse(contents: [u8]) -> List<Mount>? {
 fn parse_line(line: [u8]) -> Mount? {
   (front, some(back)) = line.cut_bytes(" - ") else return none
   [id, _, device, root, point, ..] = front.split(' ').list() else return none
-  [kind, ..] = back.split(' ').list() else return none
+  [kind, _, options, ..] = back.split(' ').list() else return none
   Mount {
     id: try id.to_int(),
     device: try Device.parse(device),
     is_whole: root == "/".bytes,
     point: unescape(point),
     kind: unescape(kind),
+    layers: if kind == "overlay".bytes { parse_layers(options) } else { [] },
   }
+}
+
+fn parse_layers(options: [u8]) -> List<List<u8>> {
+  var layers = List<List<u8>>()
+  for option in options.split(',') {
+    (name, some(folders)) = option.cut('=') else continue
+    if name.utf8() is some("upperdir" | "lowerdir" | "lowerdir+" | "datadir+") {
+      for folder in folders.split(':') {
+        if not folder.is_empty() { layers.push(unescape(folder)) }
+      }
+    }
+  }
+
+  layers
 }
 
 // The kernel writes a space as \040, and a few other bytes likewise.
@@ -72,7 +88,7 @@ fn octal_byte(field: [u8], at: Int) -> u8? {
 }
 
 // Returns the mount that `path` is under. Of two at one point, the later one covers the earlier.
-fn holding(mounts: [Mount], path: [u8]) -> Mount? {
+pub fn holding(mounts: [Mount], path: [u8]) -> Mount? {
   mounts.filter(mount => is_within(path, mount.point)).reversed().max_by(mount => mount.point.size)
 }
 

@@ -40,6 +40,12 @@ test "a file whose mount has been detached keeps its own device" {
   expect view.device_of(device(0, 77), 99, "/home/ann".bytes) == device(0, 77)
 }
 
+test "an overlay lists its layers" {
+  line = "30 1 0:50 / / rw - overlay overlay rw,lowerdir=/a:/b\\040c::/d,upperdir=/up,workdir=/w"
+  mount = parse_line(line) else panic("the sample is valid")
+  expect mount.layers.map(layer => layer.utf8_lossy()) == ["/a", "/b c", "/d", "/up"]
+}
+
 test "no contents make the parser panic" (contents: List<u8>) {
   _ = parse(concat(["20 1 8:1 / ", contents, " rw - ext4 a rw"]))
 }

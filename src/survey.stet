@@ -10,7 +10,7 @@ import ./proc_formats
 
 // Processes are examined one at a time, as they turn out to matter. The files of the others are
 // left alone, since examining one on a dead network disk would hang.
-pub type Survey { pub readonly processes: Processes, our_mounts: List<Mount> }
+pub type Survey { pub readonly processes: Processes, pub readonly our_mounts: List<Mount> }
 
 pub fn Survey.new(take processes: Processes) -> Survey {
   Survey { processes, our_mounts: read_mounts("/proc/self/mountinfo") }
