@@ -23,7 +23,8 @@ type Builder {
   graph: Graph = Graph {},
   ids: Map<Identity, ResourceId> = Map(),
   stated: Set<(ResourceId, ResourceId, Text)> = Set(),
-  unvisited: Deque<(Pid, Side)> = Deque(),
+  upstream: Deque<Pid> = Deque(),
+  downstream: Deque<Pid> = Deque(),
   visited: Set<Pid> = Set(),
 }
 
@@ -36,16 +37,21 @@ pub fn infer(seen: Survey, rule: Rule, strikes: [Strike]) -> (Graph, Map<Pid, Re
     builder.schedule(pid, :upstream)
   }
 
-  while builder.unvisited.pop_front() is some((pid, side)) { builder.visit(pid, side) }
+  while builder.next_to_visit() is some((pid, side)) { builder.visit(pid, side) }
   (builder.graph, copy_ids)
 }
 
-// Upstream processes go first, so one that's on both sides is visited as upstream.
 fn Builder.schedule(edit self, pid: Pid, side: Side) {
   match side {
-    :upstream => @unvisited.push_front((pid, side))
-    :downstream => @unvisited.push_back((pid, side))
+    :upstream => @upstream.push_back(pid)
+    :downstream => @downstream.push_back(pid)
   }
+}
+
+// Upstream processes go first, so one that's on both sides is visited as upstream.
+fn Builder.next_to_visit(edit self) -> (Pid, Side)? {
+  if @upstream.pop_front() is some(pid) { return (pid, :upstream) }
+  (try @downstream.pop_front(), :downstream)
 }
 
 fn Builder.visit(edit self, pid: Pid, side: Side) {
