@@ -108,7 +108,8 @@ test "separate supervisors are a pair, and the one above them is a single failur
           process runsv[62]
             assumed from /proc/102/stat: pagerd[102] is a child of runsv[62]
 
-      Found 1 single failure and 4 paired failures. None was tested.
+      Found 1 single failure and 4 paired failures.
+      None was tested. Sockets, and the disks beneath file systems, aren't examined.
 
       """
 

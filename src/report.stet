@@ -137,7 +137,8 @@ fn summary(outcome: Assessment, members: [List<ResourceId>]) -> Text {
   single_count = outcome.findings.singles.sum(group => members[group].size)
   pair_count = outcome.findings.pairs.sum(((a, b)) => members[a].size * members[b].size)
   var text = "Found {single_count.with_noun("single failure", "single failures")}"
-  text.add(" and {pair_count.with_noun("paired failure", "paired failures")}. None was tested.\n")
+  text.add(" and {pair_count.with_noun("paired failure", "paired failures")}.\n")
+  text.add("None was tested. Sockets, and the disks beneath file systems, aren't examined.\n")
   for role in outcome.roles {
     if role.is_short() {
       text.add("{role.name} is short already, so it wasn't searched.\n")

@@ -1,0 +1,124 @@
+#!/usr/bin/env python3
+"""Tries the built program on real processes, for what a simulated /proc can't show."""
+import ctypes
+import mmap
+import os
+import select
+import socket
+import sys
+
+sys.dont_write_bytecode = True
+from stage import Stage, check, role, singles
+
+HERE = os.getcwd()
+NO_DISKS = "strike * is on file system *\n"
+
+
+def create(name):
+    descriptor = os.open(name, os.O_RDWR | os.O_CREAT)
+    os.ftruncate(descriptor, 4096)
+    return descriptor
+
+
+def expect_singles(plan, expected):
+    result = check(plan)
+    assert singles(result) == sorted(expected), result.stdout
+    return result
+
+
+def kernel_objects_are_not_shared(stage):
+    def setup():
+        return open("/dev/null"), select.epoll(), socket.socketpair(), os.memfd_create("own")
+
+    copies = [stage.start("pagerd", setup=setup) for _ in range(2)]
+    assert expect_singles(role(copies), []).returncode == 0
+
+
+def separate_files_share_a_file_system(stage):
+    copies = [stage.start("pagerd", keep=[create(name)]) for name in ("a.log", "b.log")]
+    result = check(role(copies))
+    [only] = singles(result)
+    assert only.startswith("file system /") and result.returncode == 1, result.stdout
+
+
+def a_file_is_known_by_its_inode(stage):
+    first = stage.start("pagerd", keep=[create("units")])
+    os.link("units", "alias")
+    linked = stage.start("pagerd", keep=[create("alias")])
+    expect_singles(role([first, linked]) + NO_DISKS, [f"file {HERE}/units"])
+
+    os.remove("units")
+    replaced = stage.start("pagerd", keep=[create("units")])
+    expect_singles(role([first, replaced]) + NO_DISKS, [])
+    expect_singles(role([first, linked]) + NO_DISKS, [f"file {HERE}/units (deleted)"])
+
+    inode = os.stat("alias").st_ino
+    os.remove("alias")
+    expect_singles(role([first, linked]) + NO_DISKS, [f"unnamed file {inode}"])
+
+
+def a_mapping_and_a_descriptor_are_one_file(stage):
+    def map_and_close():
+        # Python's own mmap would keep a descriptor.
+        descriptor = create("tiles")
+        ctypes.CDLL(None).mmap(None, 4096, mmap.PROT_READ, mmap.MAP_SHARED, descriptor, 0)
+        os.close(descriptor)
+
+    copies = [stage.start("mapd", setup=map_and_close), stage.start("mapd", keep=[create("tiles")])]
+    expect_singles(role(copies) + NO_DISKS, [f"file {HERE}/tiles"])
+
+
+def a_supervisor_is_shared(stage):
+    def fork_copies():
+        for _ in range(2):
+            if os.fork() == 0:
+                with open("/proc/self/comm", "w") as comm:
+                    comm.write(f"copy{script}")
+                return
+
+    script = os.getpid()
+    supervisor = stage.start("a) S 1 (\n", setup=fork_copies)
+    plan = f"role paging needs 1\nname copy{script}\n"
+    expect_singles(plan, [f"process a) S 1 (%0a[{supervisor}]"])
+
+
+def pipes_are_followed_and_left_unread(stage):
+    log_out, log_in = os.pipe()
+    os.mkfifo("feed")
+    feed_out = os.open("feed", os.O_RDONLY | os.O_NONBLOCK)
+    feed_in = os.open("feed", os.O_WRONLY)
+    logger = stage.start("logger", keep=[log_out])
+    radio = stage.start("radio", keep=[feed_in])
+    copies = [stage.start("pagerd", keep=[log_in, feed_out]) for _ in range(2)]
+    os.write(log_in, b"paged")
+    os.write(feed_in, b"call")
+    log_inode = os.fstat(log_in).st_ino
+    for descriptor in (log_out, log_in, feed_out, feed_in):
+        os.close(descriptor)
+
+    expect_singles(
+        role(copies) + NO_DISKS + "strike radio[*] writes to *, read by *\n",
+        [
+            f"unnamed pipe {log_inode}",
+            f"pipe {HERE}/feed",
+            f"process logger[{logger}]",
+            f"process radio[{radio}]",
+        ],
+    )
+
+    for path, waiting in ((f"/proc/{logger}/fd/{log_out}", b"paged"), ("feed", b"call")):
+        assert os.read(os.open(path, os.O_RDONLY | os.O_NONBLOCK), 9) == waiting
+
+
+for test in (
+    kernel_objects_are_not_shared,
+    separate_files_share_a_file_system,
+    a_file_is_known_by_its_inode,
+    a_mapping_and_a_descriptor_are_one_file,
+    a_supervisor_is_shared,
+    pipes_are_followed_and_left_unread,
+):
+    with Stage() as stage:
+        test(stage)
+        for pid in stage.pids:
+            assert os.waitpid(pid, os.WNOHANG | os.WUNTRACED) == (0, 0), "a process was stopped"
