@@ -10,6 +10,18 @@ pub type Assessment {
   pub readonly findings: Findings,
   pub readonly warnings: List<Text>,
 }
+  // Each spare's reach comes from this graph, and the findings come from those spares.
+  claim every role in @roles {
+    every spare in role.spares { reliance.is_reach_of(@graph, spare.process, spare.reach) }
+  }
+  claim failures.is_exact(@findings, @roles, @graph.resources.size)
+
+  // What couldn't be seen is reported, if any copy relies on it.
+  claim every id, resource in @graph.resources {
+    if is_relied_on(@roles, id) {
+      every spot in resource.blind_spots { @warnings.has(spot) }
+    }
+  }
 
 pub table Verdict | exit_code: u8 {
   independent     | 0
@@ -18,6 +30,15 @@ pub table Verdict | exit_code: u8 {
 }
 
 pub fn Assessment.of(take graph: Graph, named: Roster, ids: Map<Pid, ResourceId>) -> Assessment {
+  claim identical(result.graph, old graph)
+  claim every warning in named.warnings { result.warnings.has(warning) }
+  claim result.roles.size == named.roles.size
+  claim every at, role in named.roles {
+    result.roles[at].needs == role.needs
+      and result.roles[at].spares.size == role.copies.size
+      and every place, pid in role.copies { ids.get(pid) == result.roles[at].spares[place].process }
+  }
+
   roles = named.roles.map(role => Role {
     name: role.name,
     needs: role.needs,
@@ -25,12 +46,31 @@ pub fn Assessment.of(take graph: Graph, named: Roster, ids: Map<Pid, ResourceId>
   })
 
   findings = failures.find(roles, graph.resources.size)
-  var warnings = Set.of(named.warnings)
+  warnings = with_blind_spots(named.warnings, graph, roles)
+  Assessment { graph, roles, findings, warnings }
+}
+
+fn with_blind_spots(earlier: [Text], graph: Graph, roles: [Role]) -> List<Text> {
+  claim every warning in earlier { result.has(warning) }
+  claim every id, resource in graph.resources {
+    if is_relied_on(roles, id) {
+      every spot in resource.blind_spots { result.has(spot) }
+    }
+  }
+
+  var warnings = Set.of(earlier)
   for id, resource in graph.resources {
+    invariant every warning in earlier { warnings.has(warning) }
+    invariant every done in 0..id {
+      if is_relied_on(roles, done) {
+        every spot in graph.resources[done].blind_spots { warnings.has(spot) }
+      }
+    }
+
     if is_relied_on(roles, id) { warnings.extend(resource.blind_spots) }
   }
 
-  Assessment { graph, roles, findings, warnings: warnings.keys() }
+  warnings.keys()
 }
 
 // Returns the reliances of all that some copy still relies on, including the struck ones.
@@ -49,6 +89,13 @@ fn is_relied_on(roles: [Role], id: ResourceId) -> Bool {
 
 // Pairs don't count against a machine, since losing both of two copies is always one.
 pub fn Assessment.verdict(self) -> Verdict {
+  // An all-clear is never given to a machine that one loss could leave short, or one with a doubt.
+  claim if result.exit_code == 0 {
+    @warnings.is_empty()
+      and (every role in @roles { role.needs <= role.spares.size })
+      and every id in 0..@graph.resources.size { not failures.is_fatal(@roles, id, id) }
+  }
+
   if not @findings.singles.is_empty() or @roles.any(role => role.is_short()) { return :exposed }
   if @warnings.is_empty() { :independent } else { :uncertain }
 }

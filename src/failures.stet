@@ -41,17 +41,20 @@ spec fn lists_pair(findings: Findings, a: ResourceId, b: ResourceId) -> Bool {
     or findings.pairs.has((findings.group_of[b], findings.group_of[a]))
 }
 
-pub fn find(roles: [Role], resource_count: Size) -> Findings {
-  claim result.group_of.size == resource_count
-
-  // Just the right resources are listed alone, and just the right pairs.
-  claim every a in 0..resource_count { lists_single(result, a) == is_fatal(roles, a, a) }
-  claim every a in 0..resource_count {
-    every b in 0..resource_count {
-      lists_pair(result, a, b)
-        == (is_fatal(roles, a, b) and not is_fatal(roles, a, a) and not is_fatal(roles, b, b))
+// Just the right resources are listed alone, and just the right pairs.
+pub spec fn is_exact(findings: Findings, roles: [Role], resource_count: Size) -> Bool {
+  findings.group_of.size == resource_count
+    and (every a in 0..resource_count { lists_single(findings, a) == is_fatal(roles, a, a) })
+    and every a in 0..resource_count {
+      every b in 0..resource_count {
+        lists_pair(findings, a, b)
+          == (is_fatal(roles, a, b) and not is_fatal(roles, a, a) and not is_fatal(roles, b, b))
+      }
     }
-  }
+}
+
+pub fn find(roles: [Role], resource_count: Size) -> Findings {
+  claim is_exact(result, roles, resource_count)
 
   // Nothing is listed both alone and in a pair.
   claim every a in 0..resource_count {
