@@ -34,7 +34,7 @@ fn run(options: Options) -> u8 {
   rule = Rule.new(processes, copies, unix.Process.pid(), options.all_pipes)
   (graph, ids) = inference.infer(Survey.new(processes), rule, wanted.strikes)
   outcome = Assessment.of(graph, named, ids)
-  io.write_stdout(report.render(outcome, wanted.strikes, options.graph))
+  io.with_stdout(add => add(report.render(outcome, wanted.strikes, options.graph)))
   outcome.verdict().exit_code
 }
 

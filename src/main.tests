@@ -381,3 +381,22 @@ test "containers share the file system that holds their layers" with scenarios {
     expect outcome.exit_code == 3 and outcome.stdout.contains("couldn't be located")
   })
 }
+
+test "a process that has ended by the time it's examined prevents an all-clear" with scenarios {
+  with_pagers(() => {
+    start(61, "runsv", state: "Z")
+    start(101, "pagerd", parent: 61)
+    outcome = check(paging)
+    expect outcome.exit_code == 3
+    expect outcome.stdout.contains("runsv[61] ended while it was being examined")
+  })
+}
+
+test "a reader that goes away ends the tool quietly" with scenarios {
+  with_pagers(() => {
+    write("plan", paging)
+    process = scenarios.start_command("plan")
+    process.close_output()
+    expect process.wait_for_exit(1m) == 141
+  })
+}

@@ -6,6 +6,7 @@ import os
 import select
 import socket
 import sys
+import threading
 
 sys.dont_write_bytecode = True
 from stage import Stage, check, role, singles
@@ -110,7 +111,29 @@ def pipes_are_followed_and_left_unread(stage):
         assert os.read(os.open(path, os.O_RDONLY | os.O_NONBLOCK), 9) == waiting
 
 
+def other_processes_come_and_go(stage):
+    def churn():
+        def forever():
+            while True:
+                descriptors = os.pipe()
+                if os.fork() == 0:
+                    os._exit(0)
+                os.wait()
+                for descriptor in descriptors:
+                    os.close(descriptor)
+
+        threading.Thread(target=forever, daemon=True).start()
+
+    for _ in range(2):
+        stage.start("churn", setup=churn)
+    copies = [stage.start("pagerd") for _ in range(2)]
+    for _ in range(50):
+        result = check(role(copies) + "command no such command\n")
+        assert result.returncode == 3 and "matches no running process" in result.stdout, result.stdout
+
+
 for test in (
+    other_processes_come_and_go,
     kernel_objects_are_not_shared,
     separate_files_share_a_file_system,
     a_file_is_known_by_its_inode,
