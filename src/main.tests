@@ -400,3 +400,11 @@ test "a reader that goes away ends the tool quietly" with scenarios {
     expect process.wait_for_exit(1m) == 141
   })
 }
+
+test "a stat file that describes another process is refused" with scenarios {
+  with_pagers(() => {
+    write("/proc/102/stat", "8 (pagerd) S 0{" 0".repeat(17)} 500\n")
+    outcome = check(paging)
+    expect outcome.exit_code == 2 and outcome.stderr.contains("/proc/102/stat")
+  })
+}

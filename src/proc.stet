@@ -25,7 +25,9 @@ pub fn read_process(pid: Pid) -> Process? {
     fail e
   }
 
-  proc_formats.parse_stat(contents) else fail io.error("/proc/{pid}/stat", :invalid)
+  process = proc_formats.parse_stat(contents)
+  if process?.pid != pid { fail io.error("/proc/{pid}/stat", :invalid) }
+  process
 }
 
 // Returns none if the process has gone.
