@@ -18,3 +18,29 @@
    for nothing, and the others still count.
 5. If the tool couldn't see something that matters, it says so, and doesn't give me an all-clear.
 6. Nothing is ever stopped, signaled, started or written to test a finding.
+
+## Other rules
+- A role that's short already is reported as that, and is left out of the search.
+- A line of the plan that matches no running process, or whose pid file can't be read, is a warning
+  and not an error, since a copy may really be down.
+- A process that a role names twice is one copy. One process may be in several roles. A zombie isn't
+  a copy, and nor is the tool itself.
+- A copy that's stopped, or that descends from another copy of its role, counts, with a warning.
+- `name` is compared with the kernel's name for the process, which is cut to 15 bytes.
+- A pid file's first line is its process id. A relative path starts at the working folder.
+- Command lines are never printed, since they may hold secrets.
+- In a name, control characters, bytes that aren't UTF-8, and `% * ? \` are shown as `%xx`. A strike
+  is matched against the name as it's shown.
+- A strike applies to the whole plan, wherever it stands. The report says how many assumptions each
+  one matched, and matching none isn't a warning. A process that only struck reliances lead to isn't
+  examined.
+- A file is known by its file system and inode, so hard links and bind mounts are one file, and a
+  replaced file is another. Files in different btrfs subvolumes may have the same inode, and are then
+  taken for one, which errs toward a finding.
+- /dev/null, zero, full, random and urandom aren't resources, and nor are epolls, eventfds and the
+  like. Devices, shared memory and unnamed pipes are, but they're on no file system.
+- Processes that hold the same end of a pipe don't rely on each other.
+- A supervisor's pipes to a copy's wrappers and workers are left out, like those to the copy. Its pipes
+  to its other children count, and so do all the pipes of a supervisor that's a copy itself.
+- If a copy relies on a pipe, there's a warning when nobody is seen at its other end, or when any
+  process's descriptors can't be read.
