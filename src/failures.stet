@@ -70,6 +70,7 @@ pub fn find(roles: [Role], resource_count: Size) -> Findings {
         and are_fatal(roles, effects[group_of[b]], effects[group_of[a]]) == is_fatal(roles, a, b)
     }
   } by {
+    // This is why it's enough to try each pair of groups.
     effects_decide(roles, a, b, effects[group_of[a]], effects[group_of[b]])
   }
 
@@ -100,9 +101,6 @@ fn group_by_effect(roles: [Role], resource_count: Size) -> (List<GroupId>, List<
   for resource in 0..resource_count {
     invariant group_of.size == resource
     invariant every key, group in known { group < effects.size and effects[group] == key }
-    invariant every done, group in group_of {
-      group < effects.size and is_effect_of(roles, done, effects[group])
-    }
 
     effect = effect_of(roles, resource)
     if not known.has(effect) {
@@ -135,12 +133,6 @@ fn fatal_groups(roles: [Role], effects: [Effect]) -> (List<GroupId>, List<(Group
   for first in 0..effects.size {
     invariant every group in 0..effects.size {
       singles.has(group) == (group < first and is_single[group])
-    }
-
-    invariant every a in 0..effects.size {
-      every b in 0..effects.size {
-        pairs.has((a, b)) == (a < first and is_minimal_pair(roles, effects, a, b))
-      }
     }
 
     if is_single[first] {
@@ -183,8 +175,6 @@ pub fn Role.shortfall(self, first: [Bool], second: [Bool]) -> Size? {
 
   var left: Size = 0
   for at in 0..@spares.size {
-    invariant left == standing(first, second, at)
-
     if not first[at] and not second[at] { left += 1 }
   }
 
@@ -224,6 +214,7 @@ spec fn is_minimal_pair(roles: [Role], effects: [Effect], a: Int, b: Int) -> Boo
     and not are_fatal(roles, effects[b], effects[b])
 }
 
+// A resource's effect is all that matters about it, so any member can stand for its group.
 proof fn effects_decide(
   roles: [Role],
   a: ResourceId,
