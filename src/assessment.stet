@@ -84,6 +84,10 @@ pub fn Assessment.reliances(self) -> List<Reliance> {
 }
 
 fn is_relied_on(roles: [Role], id: ResourceId) -> Bool {
+  claim result == any role in roles {
+    any spare in role.spares { spare.reach.has(id) }
+  }
+
   roles.any(role => role.spares.any(spare => spare.reach.has(id)))
 }
 
