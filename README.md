@@ -22,6 +22,7 @@ Two "copies" that one shell started, and that log to one file:
     strike * runs *
     strike * maps *
     strike * works in *
+    strike * pipe *
     strike * is on file system *
     END
 
