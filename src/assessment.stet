@@ -15,6 +15,7 @@ pub type Assessment {
     every spare in role.spares { reliance.is_reach_of(@graph, spare.process, spare.reach) }
   }
   claim failures.is_exact(@findings, @roles, @graph.resources.size)
+  claim failures.is_well_grouped(@findings, @roles)
 
   // What couldn't be seen is reported, if any copy relies on it.
   claim every id, resource in @graph.resources {
@@ -32,6 +33,10 @@ pub table Verdict | exit_code: u8 {
 pub fn Assessment.of(take graph: Graph, named: Roster, ids: Map<Pid, ResourceId>) -> Assessment {
   claim identical(result.graph, old graph)
   claim every warning in named.warnings { result.warnings.has(warning) }
+  claim every warning in result.warnings {
+    named.warnings.has(warning) or is_blind_spot(result.graph, result.roles, warning)
+  }
+
   claim result.roles.size == named.roles.size
   claim every at, role in named.roles {
     result.roles[at].needs == role.needs
@@ -58,6 +63,8 @@ fn with_blind_spots(earlier: [Text], graph: Graph, roles: [Role]) -> List<Text> 
     }
   }
 
+  claim every warning in result { earlier.has(warning) or is_blind_spot(graph, roles, warning) }
+
   var warnings = Set.of(earlier)
   for id, resource in graph.resources {
     invariant every warning in earlier { warnings.has(warning) }
@@ -71,6 +78,12 @@ fn with_blind_spots(earlier: [Text], graph: Graph, roles: [Role]) -> List<Text> 
   }
 
   warnings.keys()
+}
+
+spec fn is_blind_spot(graph: Graph, roles: [Role], warning: Text) -> Bool {
+  any id, resource in graph.resources {
+    is_relied_on(roles, id) and resource.blind_spots.has(warning)
+  }
 }
 
 // Returns the reliances of all that some copy still relies on, including the struck ones.
@@ -91,13 +104,26 @@ fn is_relied_on(roles: [Role], id: ResourceId) -> Bool {
   roles.any(role => role.spares.any(spare => spare.reach.has(id)))
 }
 
+// A role is short, or one loss would make it so.
+spec fn Assessment.is_exposed(self) -> Bool {
+  (any role in @roles { role.spares.size < role.needs })
+    or any id in 0..@graph.resources.size { failures.is_fatal(@roles, id, id) }
+}
+
 // Pairs don't count against a machine, since losing both of two copies is always one.
 pub fn Assessment.verdict(self) -> Verdict {
+  claim result.exit_code == if @is_exposed() { 1 } else if @warnings.is_empty() { 0 } else { 3 }
+
   // An all-clear is never given to a machine that one loss could leave short, or one with a doubt.
   claim if result.exit_code == 0 {
     @warnings.is_empty()
       and (every role in @roles { role.needs <= role.spares.size })
       and every id in 0..@graph.resources.size { not failures.is_fatal(@roles, id, id) }
+  }
+
+  // A listed group has a member, which is a resource whose loss is fatal.
+  prove if @findings.singles.first() is some(group) {
+    @findings.group_of.find(group) is some(id) and failures.is_fatal(@roles, id, id)
   }
 
   if not @findings.singles.is_empty() or @roles.any(role => role.is_short()) { return :exposed }

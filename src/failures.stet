@@ -53,8 +53,22 @@ pub spec fn is_exact(findings: Findings, roles: [Role], resource_count: Size) ->
     }
 }
 
+// The report describes each listed group by its effect, and adds up the groups' sizes. So each has
+// to have members, which all have that effect, and nothing may be listed twice.
+pub spec fn is_well_grouped(findings: Findings, roles: [Role]) -> Bool {
+  (every resource, group in findings.group_of {
+    group < findings.effects.size and is_effect_of(roles, resource, findings.effects[group])
+  })
+    and (every group in 0..findings.effects.size { findings.group_of.has(group) })
+    and (every group in findings.singles { group < findings.effects.size })
+    and (every pair in findings.pairs { pair.0 < pair.1 < findings.effects.size })
+    and findings.singles.all_distinct(group => group)
+    and findings.pairs.all_distinct(pair => pair)
+}
+
 pub fn find(roles: [Role], resource_count: Size) -> Findings {
   claim is_exact(result, roles, resource_count)
+  claim is_well_grouped(result, roles)
 
   // Nothing is listed both alone and in a pair.
   claim every a in 0..resource_count {
@@ -83,7 +97,7 @@ pub fn Findings.members(self) -> List<List<ResourceId>> {
   claim result.size == @effects.size
   claim every resource, group in @group_of { group < result.size and result[group].has(resource) }
   claim every group, listed in result {
-    every id in listed { @group_of.get(id) == group }
+    listed.all_distinct(id => id) and every id in listed { @group_of.get(id) == group }
   }
 
   var members = List.filled(@effects.size, List<ResourceId>())
@@ -96,6 +110,8 @@ fn group_by_effect(roles: [Role], resource_count: Size) -> (List<GroupId>, List<
   claim every resource, group in result.0 {
     group < result.1.size and is_effect_of(roles, resource, result.1[group])
   }
+
+  claim every group in 0..result.1.size { result.0.has(group) }
 
   var group_of = List<GroupId>(), effects = List<Effect>(), known = Map<Effect, GroupId>()
   for resource in 0..resource_count {
@@ -127,6 +143,10 @@ fn fatal_groups(roles: [Role], effects: [Effect]) -> (List<GroupId>, List<(Group
       result.1.has((first, second)) == is_minimal_pair(roles, effects, first, second)
     }
   }
+
+  claim every group in result.0 { group < effects.size }
+  claim every pair in result.1 { pair.0 < pair.1 < effects.size }
+  claim result.0.all_distinct(group => group) and result.1.all_distinct(pair => pair)
 
   is_single = effects.map(effect => leaves_short(roles, effect, effect))
   var singles = List<GroupId>(), pairs = List<(GroupId, GroupId)>()
