@@ -1,15 +1,19 @@
 // Everything that a run concludes.
 import ./failures { Findings, Role, Spare }
-import ./machine { Pid }
+import ./ledger { Ledger }
+import ./plan { Strike }
 import ./reliance { Graph, Reliance, ResourceId }
 import ./roster { Roster }
 
 pub type Assessment {
   pub readonly graph: Graph,
+  pub readonly strikes: List<Strike>,
   pub readonly roles: List<Role>,
   pub readonly findings: Findings,
   pub readonly warnings: List<Text>,
 }
+  claim ledger.are_strikes_applied(@graph, @strikes)
+
   // Each spare's reach comes from this graph, and the findings come from those spares.
   claim every role in @roles {
     every spare in role.spares { reliance.is_reach_of(@graph, spare.process, spare.reach) }
@@ -30,8 +34,8 @@ pub table Verdict | exit_code: u8 {
   uncertain       | 3
 }
 
-pub fn Assessment.of(take graph: Graph, named: Roster, ids: Map<Pid, ResourceId>) -> Assessment {
-  claim identical(result.graph, old graph)
+pub fn Assessment.of(inferred: Ledger, named: Roster) -> Assessment {
+  claim identical(result.graph, inferred.graph) and result.strikes == inferred.strikes
   claim every warning in named.warnings { result.warnings.has(warning) }
   claim every warning in result.warnings {
     named.warnings.has(warning) or is_blind_spot(result.graph, result.roles, warning)
@@ -41,18 +45,24 @@ pub fn Assessment.of(take graph: Graph, named: Roster, ids: Map<Pid, ResourceId>
   claim every at, role in named.roles {
     result.roles[at].needs == role.needs
       and result.roles[at].spares.size == role.copies.size
-      and every place, pid in role.copies { ids.get(pid) == result.roles[at].spares[place].process }
+      and every place, pid in role.copies {
+        inferred.ids.get(:process(pid)) == result.roles[at].spares[place].process
+      }
   }
 
+  graph = inferred.graph
   roles = named.roles.map(role => Role {
     name: role.name,
     needs: role.needs,
-    spares: role.copies.map(pid => Spare { process: ids[pid], reach: graph.reach(ids[pid]) }),
+    spares: role.copies.map(pid => {
+      process = inferred.ids[:process(pid)]
+      Spare { process, reach: graph.reach(process) }
+    }),
   })
 
   findings = failures.find(roles, graph.resources.size)
   warnings = with_blind_spots(named.warnings, graph, roles)
-  Assessment { graph, roles, findings, warnings }
+  Assessment { graph, strikes: inferred.strikes, roles, findings, warnings }
 }
 
 fn with_blind_spots(earlier: [Text], graph: Graph, roles: [Role]) -> List<Text> {

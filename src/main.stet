@@ -32,9 +32,9 @@ fn run(options: Options) -> u8 {
   named = Roster.of(wanted, processes)
   copies = named.copies()
   rule = Rule.new(processes, copies, unix.Process.pid(), options.all_pipes)
-  (graph, ids) = inference.infer(Survey.new(processes), rule, wanted.strikes)
-  outcome = Assessment.of(graph, named, ids)
-  io.with_stdout(add => add(report.render(outcome, wanted.strikes, options.graph)))
+  inferred = inference.infer(Survey.new(processes), rule, wanted.strikes)
+  outcome = Assessment.of(inferred, named)
+  io.with_stdout(add => add(report.render(outcome, options.graph)))
   outcome.verdict().exit_code
 }
 

@@ -5,7 +5,7 @@ import ./plan { Strike }
 import ./printable
 import ./reliance { Graph, Link, Reliance, ResourceId }
 
-pub fn render(outcome: Assessment, strikes: [Strike], shows_graph: Bool) -> Text {
+pub fn render(outcome: Assessment, shows_graph: Bool) -> Text {
   members = outcome.findings.members()
   reliances = outcome.reliances()
   sections = [
@@ -13,7 +13,10 @@ pub fn render(outcome: Assessment, strikes: [Strike], shows_graph: Bool) -> Text
     section("Reliances", if shows_graph { indented(reliances.map(assumption)) } else { "" }),
     section("Single failures", singles(outcome, members)),
     section("Paired failures", pairs(outcome, members)),
-    section("Struck out", indented(strikes.map(strike => describe_strike(strike, reliances)))),
+    section(
+      "Struck out",
+      indented(outcome.strikes.map(strike => describe_strike(strike, reliances))),
+    ),
     section("Warnings", indented(outcome.warnings)),
   ]
 
