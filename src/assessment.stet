@@ -14,6 +14,9 @@ pub type Assessment {
 }
   claim ledger.are_strikes_applied(@graph, @strikes)
 
+  // No process is counted twice in a role.
+  claim every role in @roles { role.spares.all_distinct(spare => spare.process) }
+
   // Each spare's reach comes from this graph, and the findings come from those spares.
   claim every role in @roles {
     every spare in role.spares { reliance.is_reach_of(@graph, spare.process, spare.reach) }
@@ -45,7 +48,7 @@ pub fn Assessment.of(inferred: Ledger, named: Roster) -> Assessment {
   claim every at, role in named.roles {
     result.roles[at].needs == role.needs
       and result.roles[at].spares.size == role.copies.size
-      and every place, pid in role.copies {
+      and every place, pid in role.copies.keys() {
         inferred.ids.get(:process(pid)) == result.roles[at].spares[place].process
       }
   }
@@ -54,7 +57,7 @@ pub fn Assessment.of(inferred: Ledger, named: Roster) -> Assessment {
   roles = named.roles.map(role => Role {
     name: role.name,
     needs: role.needs,
-    spares: role.copies.map(pid => {
+    spares: role.copies.keys().map(pid => {
       process = inferred.ids[:process(pid)]
       Spare { process, reach: graph.reach(process) }
     }),

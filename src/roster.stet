@@ -10,13 +10,19 @@ import ./proc
 // The kernel keeps only this much of a process's name.
 const max_name_bytes = 15
 
-pub data Role { name: Text, needs: Size, copies: List<Pid> }
+// A process that two lines name is still one copy.
+pub data Role { name: Text, needs: Size, copies: Set<Pid> }
 pub data Roster { roles: List<Role> = [], warnings: List<Text> = [] }
 
 pub fn Roster.of(wanted: Plan, processes: Processes) -> Roster {
+  claim result.roles.size == wanted.roles.size
+  claim every at, role in result.roles {
+    role.needs == wanted.roles[at].needs and every pid in role.copies { is_running(processes, pid) }
+  }
+
   var roster = Roster {}
   for role in wanted.roles {
-    var copies = Set<Pid>()  // A process that two lines name is still one copy.
+    var copies = Set<Pid>()
     for entry in role.entries {
       line = "line {entry.line_number} ({printable.message(entry.text)})"
       found = select(entry.selector, processes) catch e {
@@ -28,7 +34,7 @@ pub fn Roster.of(wanted: Plan, processes: Processes) -> Roster {
       copies.extend(found)
     }
 
-    chosen = Role { name: printable.message(role.name), needs: role.needs, copies: copies.keys() }
+    chosen = Role { name: printable.message(role.name), needs: role.needs, copies }
     roster.warnings.append(chosen.doubts(processes))
     roster.roles.push(chosen)
   }
@@ -36,9 +42,17 @@ pub fn Roster.of(wanted: Plan, processes: Processes) -> Roster {
   roster
 }
 
-pub fn Roster.copies(self) -> Set<Pid> { Set.of(@roles.flat_map(role => role.copies)) }
+spec fn is_running(processes: Processes, pid: Pid) -> Bool {
+  any _, process in processes { process.pid == pid and process.state is not :ended }
+}
+
+pub fn Roster.copies(self) -> Set<Pid> { Set.of(@roles.flat_map(role => role.copies.keys())) }
 
 fn select(selector: Selector, processes: Processes) -> List<Pid> {
+  claim if succeeds {
+    every pid in result { is_running(processes, pid) }
+  }
+
   running = processes.values().filter(process => process.state is not :ended)
   matching = match selector {
     :pid(pid) => running.filter(process => process.pid == pid)
