@@ -5,7 +5,7 @@ import unix { FileControl, FileInfo }
 import server/scenarios { main_host }
 
 // A path is on the disk that its first folder names, as /shared/units.db is.
-const mount_table = """
+pub const mount_table = """
   1 0 8:1 / /shared rw - ext4 /dev/sda1 rw
   2 0 8:2 / /east rw - xfs /dev/sda2 rw
   3 0 8:3 / /west rw - xfs /dev/sda3 rw
@@ -22,7 +22,7 @@ pub fn write(path: Str, contents: [u8]) {
 
 pub fn deny(path: Str) { main_host().edit_disk(disk => disk.denied.push(path)) }
 
-fn link(target: Str, at: Str) {
+pub fn link(target: Str, at: Str) {
   main_host().edit_disk(disk => {
     with Fs, Disk, FileInfo, FileControl = edit disk {
       file_details.make_symlink(system.any_path(target), system.any_path(at)) catch e {
@@ -48,6 +48,11 @@ pub fn open(pid: Int, number: Int, path: Str) {
   add_descriptor(pid, number, path, "02")
 }
 
+pub fn work_in(pid: Int, folder: Str) {
+  write("{folder}/.keep", "")
+  link(folder, "/proc/{pid}/cwd")
+}
+
 pub table End | flags: Str {
   reading     | "00"
   writing     | "01"
@@ -67,10 +72,12 @@ pub fn open_pipe(pid: Int, number: Int, name: Str, end: End) {
   add_descriptor(pid, number, "/shared/{name}", end.flags)
 }
 
-pub fn pipe_inode(name: Str) -> Int {
+pub fn pipe_inode(name: Str) -> Int { inode("/shared/{name}") }
+
+pub fn inode(path: Str) -> Int {
   main_host().edit_disk(disk => {
     with Fs, Disk, FileInfo, FileControl = edit disk {
-      :ok(found) = FileInfo.stat(:path("/shared/{name}"), true) else panic("there's no such pipe")
+      :ok(found) = FileInfo.stat(:path(system.any_path(path)), true) else panic("{path} is missing")
       found.inode
     }
   })

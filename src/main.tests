@@ -1,6 +1,9 @@
 // These tests run the real main on a simulated machine.
 import server/scenarios { CommandResult, run_command }
+import ./drawn { Machine }
 import ./fake_proc { deny, open, open_pipe, pipe_inode, start, write }
+import ./model { Model, Outages }
+import ./printed { Printed }
 
 // Runs a test on a machine with two copies of pagerd, which share nothing yet.
 fn with_pagers(scene: fn()) {
@@ -406,5 +409,35 @@ test "a stat file that describes another process is refused" with scenarios {
     write("/proc/102/stat", "8 (pagerd) S 0{" 0".repeat(17)} 500\n")
     outcome = check(paging)
     expect outcome.exit_code == 2 and outcome.stderr.contains("/proc/102/stat")
+  })
+}
+
+fn outages(shown: Printed) -> Outages {
+  pairs = shown.pair_labels().map(((a, b)) => (resource_in(a), resource_in(b)))
+  Outages {
+    singles: shown.single_labels().map(label => resource_in(label)).sorted(),
+    pairs: pairs.map(((a, b)) => if a < b { (a, b) } else { (b, a) }).sorted(),
+  }
+}
+
+test "a drawn machine gets the model's reliances and failures" (machine: Machine) with scenarios {
+  scenarios.run(main, autostart: false, () => {
+    machine.install()
+    expected = Model.of(machine)
+    outcome = check(expected.plan(), "--graph")
+    shown = Printed.of(outcome.stdout)
+    expect shown.reliances.map(link => (link.statement, link.is_struck)).sorted()
+      == expected.listed()
+    for link in shown.reliances {
+      expect expected.facts.any(
+        fact => (fact.statement, fact.source) == (link.statement, link.source)
+      )
+    }
+
+    expect outages(shown) == expected.outages()
+    expect shown.warnings.is_empty() == not expected.has_warning()
+
+    has_single = not expected.outages().singles.is_empty()
+    expect outcome.exit_code == if has_single { 1 } else if expected.has_warning() { 3 } else { 0 }
   })
 }

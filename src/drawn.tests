@@ -1,0 +1,108 @@
+// Small machines for generated tests, and how to put one in the fake /proc.
+import ./fake_proc
+
+// A parent comes earlier in this list than its children, so the ids are in no order.
+pub const pids = [50, 12, 71, 33, 94, 25]
+
+pub type Slot = Int where 0 <= it < 6
+
+pub table File | path: Str       | disk: Str | device: Str {
+  units        | "/shared/units" | "/shared" | "08:01"
+  east_log     | "/east/log"     | "/east"   | "08:02"
+  east_tiles   | "/east/tiles"   | "/east"   | "08:02"
+  west_log     | "/west/log"     | "/west"   | "08:03"
+}
+
+pub table Folder | path: Str     | disk: Str {
+  east           | "/east/spool" | "/east"
+  west           | "/west/spool" | "/west"
+}
+
+// An overlay that only the container's own processes see. Each of them maps a file in it.
+pub table Container | point: Str | minor: Int | lower: Str | upper: Str {
+  blue              | "/blue"    | 40         | "/east"    | "/west"
+  green             | "/green"   | 41         | "/west"    | "/west"
+}
+
+type Files = List<File> where it.size <= 2
+
+pub data Process {
+  parent: Slot?,  // ignored unless it's an earlier slot
+  open: Files,
+  mapped: File?,
+  program: File?,
+  folder: Folder?,
+  container: Container?,
+}
+
+type Margin = Int where 0 <= it <= 1
+
+// A process may be named twice.
+pub data Role { named: [Slot; 3], to_spare: Margin }
+
+pub table Verb | words: Str {
+  child        | " is a child of "
+  open         | " has open "
+  maps         | " maps "
+  is_on        | " is on file system "
+  layer        | " has a layer on "
+}
+
+// `one` picks a statement by its position among all that the machine has.
+pub type Strike = all(Verb) | all_by(Slot) | all_on(Slot) | one(u8)
+
+type Strikes = List<Strike> where it.size <= 3
+
+pub data Machine { processes: [Process; 6], first: Role, second: Role?, strikes: Strikes }
+
+pub fn title(slot: Int) -> Text { "p[{pids[slot]}]" }
+
+pub fn Machine.parent(self, slot: Int) -> Int? {
+  if @processes[slot].parent is some(above) and above < slot { above } else { none }
+}
+
+pub fn Machine.roles(self) -> List<Role> { [some(@first), @second].filter_map(role => role) }
+pub fn Role.copies(self) -> Set<Int> { Set.of(@named.map(slot => Int(slot))) }
+pub fn Role.needs(self) -> Int { max(@copies().size - @to_spare, 1) }
+
+pub fn Process.maps(self) -> List<File> { [@mapped, @program].filter_map(file => file) }
+
+pub fn Machine.plan(self, patterns: [Text]) -> Text {
+  var plan = ""
+  for at, role in @roles() {
+    plan.add("role r{at} needs {role.needs()}\n")
+    for slot in role.named { plan.add("pid {pids[slot]}\n") }
+  }
+
+  for pattern in patterns { plan.add("strike {pattern}\n") }
+  plan
+}
+
+pub fn Machine.install(self) {
+  fake_proc.start(1, "init")
+  for slot, process in @processes {
+    fake_proc.start(pids[slot], "p", parent: @parent(slot).map(above => pids[above]) else 0)
+    process.install(pids[slot])
+  }
+}
+
+fn Process.install(self, pid: Int) {
+  for number, file in @open { fake_proc.open(pid, number, file.path) }
+  if @folder is some(folder) { fake_proc.work_in(pid, folder.path) }
+
+  var maps = ""
+  for file in @maps() {
+    fake_proc.write(file.path, "")
+    maps.add("1000-2000 r--p 0 {file.device} {fake_proc.inode(file.path)} {file.path}\n")
+  }
+
+  if @program is some(file) { fake_proc.link(file.path, "/proc/{pid}/exe") }
+  if @container is some(box) {
+    layers = "lowerdir={box.lower}/image,upperdir={box.upper}/changes"
+    mount = "9 0 0:{box.minor} / {box.point} rw - overlay overlay rw,{layers}"
+    fake_proc.write("/proc/{pid}/mountinfo", "{fake_proc.mount_table}\n{mount}\n")
+    maps.add("1000-2000 r--p 0 00:{box.minor.hex(2)} 7 {box.point}/app\n")
+  }
+
+  fake_proc.write("/proc/{pid}/maps", maps)
+}

@@ -1,0 +1,154 @@
+// What the tool should say of a drawn machine, worked out slowly from README.md and NOTES.md. It
+// calls none of the tool's code, and knows a resource by its label.
+import ./drawn { Machine, pids, title }
+
+pub data Fact { from: Text, to: Text, statement: Text, source: Text }
+
+type Pattern = whole(Text) | starting(Text) | ending(Text) | containing(Text)
+
+fn Pattern.written(self) -> Text {
+  match self {
+    :whole(text) => text
+    :starting(text) => "{text}*"
+    :ending(text) => "*{text}"
+    :containing(text) => "*{text}*"
+  }
+}
+
+fn Pattern.matches(self, statement: Str) -> Bool {
+  match self {
+    :whole(text) => statement == text
+    :starting(text) => statement.starts_with(text)
+    :ending(text) => statement.ends_with(text)
+    :containing(text) => statement.contains(text)
+  }
+}
+
+pub type Model { machine: Machine, patterns: List<Pattern> = [], pub facts: List<Fact> = [] }
+
+pub fn Model.of(machine: Machine) -> Model {
+  var model = Model { machine }
+  for slot in 0..pids.size { model.add_process(slot) }
+  model.patterns = machine.strikes.filter_map(strike => model.pattern(strike))
+  model
+}
+
+fn Model.pattern(self, strike: drawn.Strike) -> Pattern? {
+  match strike {
+    :all(verb) => :containing(verb.words)
+    :all_by(slot) => :starting(title(slot))
+    :all_on(slot) => :ending(title(slot))
+    :one(_) if @facts.is_empty() => none
+    :one(at) => :whole(@facts[Int(at) % @facts.size].statement)
+  }
+}
+
+pub fn Model.plan(self) -> Text { @machine.plan(@patterns.map(pattern => pattern.written())) }
+
+pub fn Model.is_struck(self, fact: Fact) -> Bool {
+  @patterns.any(pattern => pattern.matches(fact.statement))
+}
+
+fn process(slot: Int) -> Text { "process {title(slot)}" }
+
+fn Model.add(edit self, from: Str, to: Str, statement: Str, source: Str) {
+  @facts.push(Fact { from, to, statement, source })
+}
+
+fn Model.add_process(edit self, slot: Int) {
+  held = @machine.processes[slot]
+  folder = "/proc/{pids[slot]}"
+  if @machine.parent(slot) is some(above) {
+    statement = "{title(slot)} is a child of {title(above)}"
+    @add(process(slot), process(above), statement, "{folder}/stat")
+  }
+
+  for number, file in held.open {
+    @add_file(slot, "has open", "file", file.path, file.disk, "{folder}/fd/{number}")
+  }
+
+  for file in held.maps() {
+    verb = if held.program == file { "runs" } else { "maps" }
+    @add_file(slot, verb, "file", file.path, file.disk, "{folder}/maps")
+  }
+
+  if held.folder is some(place) {
+    @add_file(slot, "works in", "folder", place.path, place.disk, "{folder}/cwd")
+  }
+
+  if held.container is some(box) {
+    @add_file(slot, "maps", "file", "{box.point}/app", box.point, "{folder}/maps")
+    for disk in [box.lower, box.upper] {
+      (overlay, below) = ("file system {box.point}", "file system {disk}")
+      @add(overlay, below, "{overlay} has a layer on {below}", "/proc/*/mountinfo, mount 9")
+    }
+  }
+}
+
+fn Model.add_file(edit self, slot: Int, verb: Str, noun: Str, path: Str, disk: Str, source: Str) {
+  @add(process(slot), "{noun} {path}", "{title(slot)} {verb} {path}", source)
+  @add("{noun} {path}", "file system {disk}", "{path} is on file system {disk}", source)
+}
+
+// The resource, and all that it needs.
+fn Model.needs(self, start: Str) -> Set<Text> {
+  counting = @facts.filter(fact => not @is_struck(fact))
+  var found = Set<Text>()
+  found.add(start)
+  while counting.first_where(fact => found.has(fact.from) and not found.has(fact.to))
+      is some(next) {
+    found.add(next.to)
+  }
+
+  found
+}
+
+fn Model.is_copy(self, slot: Int) -> Bool { @machine.roles().any(role => role.copies().has(slot)) }
+
+fn Model.relied_on(self) -> Set<Text> {
+  var found = Set<Text>()
+  for slot in 0..pids.size {
+    if @is_copy(slot) { found.add_all(@needs(process(slot))) }
+  }
+
+  found
+}
+
+// What --graph lists: each statement and whether it's struck out, sorted.
+pub fn Model.listed(self) -> List<(Text, Bool)> {
+  relied_on = @relied_on()
+  facts = @facts.filter(fact => relied_on.has(fact.from))
+  distinct = Set.of(facts.map(fact => Fact { ..fact, source: "" }))
+  distinct.map(fact => (fact.statement, @is_struck(fact))).sorted()
+}
+
+pub data Outages { singles: List<Text>, pairs: List<(Text, Text)> }
+
+pub fn Model.outages(self) -> Outages {
+  needs = List.filled_by(pids.size, slot => @needs(process(slot)))
+  resources = @relied_on().keys().sorted()
+  singles = resources.filter(a => is_outage(@machine, needs, a, a))
+  others = resources.filter(a => not singles.has(a))
+  var pairs = List<(Text, Text)>()
+  for at, a in others {
+    for b in others[at + 1..] {
+      if is_outage(@machine, needs, a, b) { pairs.push((a, b)) }
+    }
+  }
+
+  Outages { singles, pairs }
+}
+
+fn is_outage(machine: Machine, needs: [Set<Text>], a: Str, b: Str) -> Bool {
+  machine.roles().any(role => {
+    role.copies().count(slot => not needs[slot].has(a) and not needs[slot].has(b)) < role.needs()
+  })
+}
+
+fn Model.is_below(self, slot: Int, ancestor: Int) -> Bool {
+  @machine.parent(slot) is some(above) and (above == ancestor or @is_below(above, ancestor))
+}
+
+pub fn Model.has_warning(self) -> Bool {
+  @machine.roles().any(role => role.named.any(a => role.named.any(b => @is_below(a, b))))
+}
