@@ -1,5 +1,5 @@
 // Small machines for generated tests, and how to put one in the fake /proc.
-import ./fake_proc
+import ./fake_proc { End }
 
 // A parent comes earlier in this list than its children, so the ids are in no order.
 pub const pids = [50, 12, 71, 33, 94, 25]
@@ -24,10 +24,14 @@ pub table Container | point: Str | minor: Int | lower: Str | upper: Str {
   green             | "/green"   | 41         | "/west"    | "/west"
 }
 
+pub type Pipe = calls | logs | alarms
+pub data PipeEnd { holder: Slot, pipe: Pipe, end: End }
+
 type Files = List<File> where it.size <= 2
+type PipeEnds = List<PipeEnd> where it.size <= 8
 
 pub data Process {
-  parent: Slot?,  // ignored unless it's an earlier slot
+  parent: Slot?,  // wraps around to an earlier slot
   open: Files,
   mapped: File?,
   program: File?,
@@ -35,15 +39,20 @@ pub data Process {
   container: Container?,
 }
 
+type Named = List<Slot> where 1 <= it.size <= 3
 type Margin = Int where 0 <= it <= 1
 
 // A process may be named twice.
-pub data Role { named: [Slot; 3], to_spare: Margin }
+pub data Role { named: Named, to_spare: Margin }
 
 pub table Verb | words: Str {
   child        | " is a child of "
   open         | " has open "
   maps         | " maps "
+  reads        | " reads from "
+  writes       | " writes to "
+  read_by      | ", read by "
+  written_by   | ", written by "
   is_on        | " is on file system "
   layer        | " has a layer on "
 }
@@ -53,12 +62,22 @@ pub type Strike = all(Verb) | all_by(Slot) | all_on(Slot) | one(u8)
 
 type Strikes = List<Strike> where it.size <= 3
 
-pub data Machine { processes: [Process; 6], first: Role, second: Role?, strikes: Strikes }
+pub data Machine {
+  processes: [Process; 6],
+  pipe_ends: PipeEnds,
+  first: Role,
+  second: Role?,
+  strikes: Strikes,
+  all_pipes: Bool,
+}
+
+// The number of the descriptor that's at this position in `pipe_ends`.
+pub fn pipe_descriptor(at: Int) -> Int { 10 + at }
 
 pub fn title(slot: Int) -> Text { "p[{pids[slot]}]" }
 
 pub fn Machine.parent(self, slot: Int) -> Int? {
-  if @processes[slot].parent is some(above) and above < slot { above } else { none }
+  if @processes[slot].parent is some(above) and slot > 0 { above % slot } else { none }
 }
 
 pub fn Machine.roles(self) -> List<Role> { [some(@first), @second].filter_map(role => role) }
@@ -78,11 +97,19 @@ pub fn Machine.plan(self, patterns: [Text]) -> Text {
   plan
 }
 
+pub fn Machine.options(self) -> Text {
+  if @all_pipes { "--graph --all-pipes" } else { "--graph" }
+}
+
 pub fn Machine.install(self) {
   fake_proc.start(1, "init")
   for slot, process in @processes {
     fake_proc.start(pids[slot], "p", parent: @parent(slot).map(above => pids[above]) else 0)
     process.install(pids[slot])
+  }
+
+  for at, held in @pipe_ends {
+    fake_proc.open_pipe(pids[held.holder], pipe_descriptor(at), held.pipe.name, held.end)
   }
 }
 

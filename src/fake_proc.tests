@@ -56,6 +56,7 @@ pub fn work_in(pid: Int, folder: Str) {
 pub table End | flags: Str {
   reading     | "00"
   writing     | "01"
+  both        | "02"
 }
 
 // Opens one end of the pipe with that name. Each pipe is on the disk /shared.
@@ -71,6 +72,9 @@ pub fn open_pipe(pid: Int, number: Int, name: Str, end: End) {
 
   add_descriptor(pid, number, "/shared/{name}", end.flags)
 }
+
+// The simulated disk gives this as the real path of every pipe.
+pub const pipe_path = "/here/"
 
 pub fn pipe_inode(name: Str) -> Int { inode("/shared/{name}") }
 

@@ -424,7 +424,7 @@ test "a drawn machine gets the model's reliances and failures" (machine: Machine
   scenarios.run(main, autostart: false, () => {
     machine.install()
     expected = Model.of(machine)
-    outcome = check(expected.plan(), "--graph")
+    outcome = check(expected.plan(), machine.options())
     shown = Printed.of(outcome.stdout)
     expect shown.reliances.map(link => (link.statement, link.is_struck)).sorted()
       == expected.listed()

@@ -1,8 +1,13 @@
 // What the tool should say of a drawn machine, worked out slowly from README.md and NOTES.md. It
 // calls none of the tool's code, and knows a resource by its label.
-import ./drawn { Machine, pids, title }
+import ./drawn { Machine, Pipe, pids, title }
+import ./fake_proc { End, pipe_path }
 
-pub data Fact { from: Text, to: Text, statement: Text, source: Text }
+pub data Fact { from: Text, to: Text, statement: Text, source: Text, way: Way = :other }
+
+// Whether the reliance is on a pipe that's read or its writer, or on one that's written or its
+// reader.
+pub type Way = input | output | other
 
 type Pattern = whole(Text) | starting(Text) | ending(Text) | containing(Text)
 
@@ -26,10 +31,18 @@ fn Pattern.matches(self, statement: Str) -> Bool {
 
 pub type Model { machine: Machine, patterns: List<Pattern> = [], pub facts: List<Fact> = [] }
 
+// The machine has to be installed, since a pipe is known by its inode.
 pub fn Model.of(machine: Machine) -> Model {
   var model = Model { machine }
   for slot in 0..pids.size { model.add_process(slot) }
+  for at, held in machine.pipe_ends {
+    source = "/proc/{pids[held.holder]}/fd/{drawn.pipe_descriptor(at)}"
+    if held.end != :writing { model.add_pipe(held.holder, held.pipe, :input, source) }
+    if held.end != :reading { model.add_pipe(held.holder, held.pipe, :output, source) }
+  }
+
   model.patterns = machine.strikes.filter_map(strike => model.pattern(strike))
+  if not machine.all_pipes { model.drop_inputs_of_loggers() }
   model
 }
 
@@ -49,10 +62,11 @@ pub fn Model.is_struck(self, fact: Fact) -> Bool {
   @patterns.any(pattern => pattern.matches(fact.statement))
 }
 
+fn slots() -> List<Int> { List.filled_by(pids.size, slot => slot) }
 fn process(slot: Int) -> Text { "process {title(slot)}" }
 
-fn Model.add(edit self, from: Str, to: Str, statement: Str, source: Str) {
-  @facts.push(Fact { from, to, statement, source })
+fn Model.add(edit self, from: Str, to: Str, statement: Str, source: Str, way: Way = :other) {
+  @facts.push(Fact { from, to, statement, source, way })
 }
 
 fn Model.add_process(edit self, slot: Int) {
@@ -90,9 +104,54 @@ fn Model.add_file(edit self, slot: Int, verb: Str, noun: Str, path: Str, disk: S
   @add("{noun} {path}", "file system {disk}", "{path} is on file system {disk}", source)
 }
 
+fn pipe_label(pipe: Pipe) -> Text { "pipe {fake_proc.pipe_inode(pipe.name)}" }
+
+// Who holds any end of the pipe but `except`.
+fn Model.holders(self, pipe: Pipe, except: End?) -> List<Int> {
+  ends = @machine.pipe_ends.filter(held => held.pipe == pipe and held.end != except)
+  ends.map(held => Int(held.holder))
+}
+
+fn Model.add_pipe(edit self, slot: Int, pipe: Pipe, way: Way, source: Str) {
+  others = @holders(pipe, none).filter(other => other != slot)
+  if not others.is_empty() and others.all(other => @supervises(slot, other)) { return }
+
+  (verb, done) = if way == :input { ("reads from", "written") } else { ("writes to", "read") }
+  statement = "{title(slot)} {verb} {pipe_path}"
+  @add(process(slot), pipe_label(pipe), statement, source, way)
+  @add(pipe_label(pipe), "file system /shared", "{pipe_path} is on file system /shared", source)
+  for other in @holders(pipe, except: if way == :input { End.reading } else { End.writing }) {
+    if other == slot or @supervises(slot, other) { continue }
+    whole = "{statement}, {done} by {title(other)}"
+    @add(process(slot), process(other), whole, "{source} and /proc/{pids[other]}/fd", way)
+  }
+}
+
+// One branch below `slot` holds both `other` and a copy.
+fn Model.supervises(self, slot: Int, other: Int) -> Bool {
+  if @machine.all_pipes or @is_copy(slot) { return false }
+
+  slots().any(child => {
+    branch = slots().filter(below => below == child or @is_below(below, child))
+    @machine.parent(child) == slot and branch.has(other) and branch.any(below => @is_copy(below))
+  })
+}
+
+// A process only takes output if every chain from a copy to it passes through some output.
+fn Model.drop_inputs_of_loggers(edit self) {
+  var upstream = Set<Text>()
+  for slot in slots().filter(slot => @is_copy(slot)) {
+    upstream.add_all(@reached(process(slot), @facts.filter(fact => fact.way != :output)))
+  }
+
+  @facts.retain(fact => fact.way != :input or upstream.has(fact.from))
+}
+
 // The resource, and all that it needs.
-fn Model.needs(self, start: Str) -> Set<Text> {
-  counting = @facts.filter(fact => not @is_struck(fact))
+fn Model.needs(self, start: Str) -> Set<Text> { @reached(start, @facts) }
+
+fn Model.reached(self, start: Str, facts: [Fact]) -> Set<Text> {
+  counting = facts.filter(fact => not @is_struck(fact))
   var found = Set<Text>()
   found.add(start)
   while counting.first_where(fact => found.has(fact.from) and not found.has(fact.to))
@@ -150,5 +209,10 @@ fn Model.is_below(self, slot: Int, ancestor: Int) -> Bool {
 }
 
 pub fn Model.has_warning(self) -> Bool {
-  @machine.roles().any(role => role.named.any(a => role.named.any(b => @is_below(a, b))))
+  has_worker =
+    @machine.roles().any(role => role.named.any(a => role.named.any(b => @is_below(a, b))))
+  has_worker or @machine.pipe_ends.any(held => {
+    is_one_ended = held.end != :both and @holders(held.pipe, except: held.end).is_empty()
+    is_one_ended and @relied_on().has(pipe_label(held.pipe))
+  })
 }
