@@ -43,4 +43,6 @@
 - A supervisor's pipes to a copy's wrappers and workers are left out, like those to the copy. Its pipes
   to its other children count, and so do all the pipes of a supervisor that's a copy itself.
 - If a copy relies on a pipe, there's a warning when nobody is seen at its other end, or when any
-  process's descriptors can't be read.
+  process's descriptors can't be read. The second is also given for a pipe that's struck out, or left
+  out as a supervisor's, since a hidden partner would still count. A strike that ends in `*` after
+  `read by` or `written by`, or sooner, covers every partner, and so removes it.

@@ -57,8 +57,9 @@ pub table Verb | words: Str {
   layer        | " has a layer on "
 }
 
-// `one` picks a statement by its position among all that the machine has.
-pub type Strike = all(Verb) | all_by(Slot) | all_on(Slot) | one(u8)
+// `one` picks a statement by its position among all that the machine has. `on_pipes` strikes
+// the reliances on pipes themselves, and leaves those on their partners.
+pub type Strike = all(Verb) | all_by(Slot) | all_on(Slot) | on_pipes | one(u8)
 
 type Strikes = List<Strike> where it.size <= 3
 

@@ -78,24 +78,34 @@ fn Builder.visit(edit self, pid: Pid, side: Side) {
   }
 }
 
+const hidden_partners = "some processes couldn't be read, so pipe partners may be missing"
+
 fn Builder.add_pipe(edit self, pid: Pid, side: Side, holding: Holding) {
   is_reading = holding.how is :read_end
   if is_reading and side is :downstream and not @rule.keeps_all { return }
 
   ends = @index.ends(holding.key)
-  relied_on = @rule.partners(pid, is_reading, ends) else return
   id = @process_id(pid)
-  pipe = @file_id(holding)
   statement = "{@title(pid)} {holding.how.verb} {name_of(holding)}"
+  with_partner = "{statement}, {if is_reading { "written" } else { "read" }} by"
+
+  // A hidden partner would count even where the pipe itself doesn't, unless a strike covers any
+  // partner. No name has a star in it, so it takes a wildcard to match this one.
+  if not @index.is_complete and not @ledger.is_struck("{with_partner} *") {
+    @ledger.add_blind_spot(id, hidden_partners)
+  }
+
+  relied_on = @rule.partners(pid, is_reading, ends) else return
+  pipe = @file_id(holding)
   @ledger.assume(id, pipe, statement, holding.source)
   for partner in relied_on {
-    whole = "{statement}, {if is_reading { "written" } else { "read" }} by {@title(partner)}"
+    whole = "{with_partner} {@title(partner)}"
     source = "{holding.source} and /proc/{partner}/fd"
     @assume_on_process(id, partner, if is_reading { :upstream } else { :downstream }, whole, source)
   }
 
   if not @index.is_complete {
-    @ledger.add_blind_spot(pipe, "some processes couldn't be read, so pipe partners may be missing")
+    @ledger.add_blind_spot(pipe, hidden_partners)
   } else if ends.opposite(is_reading).is_empty() {
     @ledger.add_blind_spot(pipe, "{statement}, but no process was seen at its other end")
   }

@@ -364,6 +364,37 @@ test "a pipe whose partners may be hidden prevents an all-clear" with scenarios 
   })
 }
 
+test "a hidden partner prevents an all-clear, though the pipes are struck out" with scenarios {
+  with_pagers(() => {
+    start(70, "logger")
+    connect(101, 70, "a", 1)
+    connect(102, 70, "b", 2)
+    plan = "{piped}strike * writes to {fake_proc.pipe_path}\n"
+    expect singles(check(plan)) == ["process logger[70]"]
+
+    deny("/proc/70/fd")
+    expect check(plan).exit_code == 3
+    expect check("{plan}strike *, read by *").exit_code == 0
+  })
+}
+
+test "a hidden feed prevents an all-clear, on a pipe that seems to be a worker's" with scenarios {
+  with_pagers(() => {
+    start(80, "radio")
+    for (pid, supervisor, worker) in [(101, 61, 111), (102, 62, 112)] {
+      start(supervisor, "super")
+      start(pid, "pagerd", parent: supervisor)
+      start(worker, "worker", parent: pid)
+      connect(worker, supervisor, "feed{pid}", 1)
+      open_pipe(80, pid, "feed{pid}", :writing)
+    }
+
+    expect singles(check(piped)).has("process radio[80]")
+    deny("/proc/80/fd")
+    expect check(piped).exit_code == 3
+  })
+}
+
 // Gives a process a container's root, with one mapped file in it.
 fn contain(pid: Int, layer: Str) {
   write("/proc/{pid}/mountinfo", "{pid} 0 0:{pid} / / rw - overlay overlay rw,upperdir={layer}\n")
@@ -439,5 +470,32 @@ test "a drawn machine gets the model's reliances and failures" (machine: Machine
 
     has_single = not expected.outages().singles.is_empty()
     expect outcome.exit_code == if has_single { 1 } else if expected.has_warning() { 3 } else { 0 }
+  })
+}
+
+type Hidden = stat | fd | fdinfo | maps | mountinfo | cwd
+
+test "what's hidden on a drawn machine never hides a failure without a warning" (
+  machine: Machine,
+  slot: drawn.Slot,
+  hidden: Hidden,
+) with scenarios {
+  scenarios.run(main, autostart: false, () => {
+    machine.install()
+    in_full_view = Model.of(machine)
+    deny("/proc/{drawn.pids[slot]}/{hidden.name}")
+    outcome = check(in_full_view.plan(), machine.options())
+    shown = Printed.of(outcome.stdout)
+    if not shown.warnings.is_empty() {
+      expect outcome.exit_code is 1 | 3
+      return
+    }
+
+    // It may find more, since it can't tell that a hidden process is only a copy's worker.
+    (found, real) = (outages(shown), in_full_view.outages())
+    for single in real.singles { expect found.singles.has(single) }
+    for (a, b) in real.pairs {
+      expect found.pairs.has((a, b)) or found.singles.has(a) or found.singles.has(b)
+    }
   })
 }

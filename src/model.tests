@@ -51,6 +51,7 @@ fn Model.pattern(self, strike: drawn.Strike) -> Pattern? {
     :all(verb) => :containing(verb.words)
     :all_by(slot) => :starting(title(slot))
     :all_on(slot) => :ending(title(slot))
+    :on_pipes => :ending(pipe_path)
     :one(_) if @facts.is_empty() => none
     :one(at) => :whole(@facts[Int(at) % @facts.size].statement)
   }
