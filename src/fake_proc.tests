@@ -48,6 +48,13 @@ pub fn open(pid: Int, number: Int, path: Str) {
   add_descriptor(pid, number, path, "02")
 }
 
+// Its name is on the disk /shared.
+pub fn open_device(pid: Int, number: Int, path: Str) {
+  write(path, "")
+  write("/proc/{pid}/fdinfo/{number}", "flags:\t02\nmnt_id:\t1\n")
+  link(path, "/proc/{pid}/fd/{number}")
+}
+
 pub fn work_in(pid: Int, folder: Str) {
   write("{folder}/.keep", "")
   link(folder, "/proc/{pid}/cwd")

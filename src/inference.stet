@@ -21,6 +21,8 @@ type Builder {
   upstream: Deque<Pid> = Deque(),
   downstream: Deque<Pid> = Deque(),
   visited: Set<Pid> = Set(),
+  devices: Set<ResourceId> = Set(),
+  mounted: Set<ResourceId> = Set(),  // the file systems whose mounts have been seen
 }
 
 // Returns the copies, and all that they may rely on.
@@ -135,22 +137,29 @@ fn Builder.process_id(edit self, pid: Pid) -> ResourceId {
   @ledger.add(:process(pid), "process {@title(pid)}")
 }
 
+// Processes see different mounts, so a later sighting may say where a file is when the first
+// didn't.
 fn Builder.file_id(edit self, holding: Holding) -> ResourceId {
-  if @ledger.ids.get(:file(holding.key)) is some(id) { return id }
+  id = @ledger.ids.get(:file(holding.key)) else @add_file(holding)
+  if holding.kind is :device { @devices.add(id) }  // In a list of mappings, it looks like a file.
 
+  if holding.file_system is some(file_system) and not @devices.has(id) {
+    target = @file_system_id(file_system)
+    if @ledger.graph.resources[id].reliances.is_empty() {
+      @ledger.assume(id, target, "{name_of(holding)} is on {@label(target)}", holding.source)
+    }
+  }
+
+  id
+}
+
+fn Builder.add_file(edit self, holding: Holding) -> ResourceId {
   name = name_of(holding)
-  id = @ledger.add(
+  @ledger.add(
     :file(holding.key),
     label: if holding.path is none { name } else { "{holding.kind.noun} {name}" },
     detail: "inode {holding.key.inode} on {holding.key.device.name()}",
   )
-
-  if holding.file_system is some(file_system) {
-    target = @file_system_id(file_system)
-    @ledger.assume(id, target, "{name} is on {@label(target)}", holding.source)
-  }
-
-  id
 }
 
 fn name_of(holding: Holding) -> Text {
@@ -159,22 +168,24 @@ fn name_of(holding: Holding) -> Text {
 }
 
 fn Builder.file_system_id(edit self, file_system: FileSystem) -> ResourceId {
+  id = @ledger.ids.get(:file_system(file_system.device)) else @add_file_system(file_system)
+  if file_system.mount is some(mount) and @mounted.add(id) { @add_layers(id, mount) }
+  id
+}
+
+fn Builder.add_file_system(edit self, file_system: FileSystem) -> ResourceId {
   device = file_system.device
-  if @ledger.ids.get(:file_system(device)) is some(id) { return id }
+  mount = file_system.mount else return @ledger.add(
+    :file_system(device),
+    "file system {device.name()}",
+    "no mount was found",
+  )
 
-  mount = file_system.mount else {
-    label = "file system {device.name()}"
-    return @ledger.add(:file_system(device), label, "no mount was found")
-  }
-
-  id = @ledger.add(
+  @ledger.add(
     :file_system(device),
     label: "file system {printable.escape(mount.point)}",
     detail: "{printable.escape(mount.kind)} on {device.name()}",
   )
-
-  @add_layers(id, mount)
-  id
 }
 
 // Each container has an overlay of its own, which hides that they're all on one disk of the host's.

@@ -416,6 +416,28 @@ test "containers share the file system that holds their layers" with scenarios {
   })
 }
 
+test "a container's layers count, even if an outsider is seen using it first" with scenarios {
+  (inode, path) = each((900, "/bin/pagerd"), (901, "/bin/tool"), (900, "/bin/pagerd (deleted)"))
+  with_pagers(() => {
+    contain(102, "/east/b")
+    write("/proc/101/maps", "1000-2000 r-xp 00000000 00:{102.hex(2)} {inode}   {path}\n")
+    expect singles(check(paging)).has("file system /east")
+  })
+}
+
+test "a device is on no file system, even if it's mapped too" with scenarios {
+  with_pagers(() => {
+    for (pid, path) in [(101, "/dev/radio1"), (102, "/dev/radio2")] {
+      fake_proc.open_device(pid, 3, path)
+      write("/proc/{pid}/maps", "1000-2000 rw-s 0 08:01 {fake_proc.inode(path)}   {path}\n")
+    }
+
+    expect check(paging).exit_code == 0
+    fake_proc.open_device(102, 4, "/dev/radio1")
+    expect singles(check(paging)) == ["device /dev/radio1"]
+  })
+}
+
 test "a process that has ended by the time it's examined prevents an all-clear" with scenarios {
   with_pagers(() => {
     start(61, "runsv", state: "Z")
