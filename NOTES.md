@@ -29,8 +29,8 @@
 - `name` is compared with the kernel's name for the process, which is cut to 15 bytes.
 - A pid file's first line is its process id. A relative path starts at the working folder.
 - Command lines are never printed, since they may hold secrets.
-- In a name, control characters, bytes that aren't UTF-8, and `% * ? \` are shown as `%xx`. A strike
-  is matched against the name as it's shown.
+- In a name, control characters, bytes that aren't UTF-8, `% * ? \` and a space at either end are
+  shown as `%xx`. A strike is matched against the name as it's shown.
 - A strike applies to the whole plan, wherever it stands. The report says how many assumptions each
   one matched, and matching none isn't a warning. A process that only struck reliances lead to isn't
   examined.

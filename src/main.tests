@@ -261,6 +261,16 @@ test "any statement that's printed can be struck out by copying it" with scenari
   })
 }
 
+test "a copied statement strikes its own reliance, though a name ends in a space" with scenarios {
+  with_pagers(() => {
+    open(101, 3, "/east/log")
+    open(101, 4, "/east/log ")
+    reliances = Printed.of(check(paging, "--graph").stdout).reliances
+    after = Printed.of(check("{paging}strike {reliances[1].statement}", "--graph").stdout).reliances
+    expect after.filter(link => link.is_struck).map(link => link.source) == ["/proc/101/fd/4"]
+  })
+}
+
 test "a resource that only one copy still relies on moves to the pairs" with scenarios {
   with_pagers(() => {
     share_supervisor_and_file()

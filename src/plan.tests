@@ -1,3 +1,5 @@
+import ./printable
+
 test "reads each kind of line" {
   plan = parse("""
     # Dispatch
@@ -36,3 +38,12 @@ expect refusal("role a needs 1\npid 1\nrole a needs 1") == (3, :repeated_role)
 expect refusal("\nrole a needs 1\nrole b needs 1\npid 1") == (2, :empty_role)
 
 test "any text is read or refused" (text: Text) { _ = refusal("role a needs 1\n{text}") }
+
+test "a statement that's copied into a strike matches no other" (name: List<u8>, other: List<u8>) {
+  shown = printable.escape(name)
+  strike = parse("role a needs 1\npid 1\nstrike {shown}[1] has open {shown}/{shown}").strikes[0]
+  for given in [name, other, name.trim()] {
+    text = printable.escape(given)
+    expect strike.matches("{text}[1] has open {text}/{text}") == (given == name)
+  }
+}
