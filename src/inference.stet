@@ -1,12 +1,12 @@
 // Builds the graph of possible reliance, working outward from the copies.
 import ./ledger { Ledger }
-import ./machine { FileSystem, Holding, Pid }
+import ./machine { Details, FileSystem, Holding, Pid, Processes }
 import ./mounts { Mount }
 import ./partners { Rule }
 import ./pipes { Index }
 import ./plan { Strike }
 import ./printable
-import ./reliance { ResourceId }
+import ./reliance { Graph, ResourceId }
 import ./survey { Survey }
 
 // A process is downstream if it only matters because it takes another's output, as a logger does.
@@ -24,18 +24,83 @@ type Builder {
   devices: Set<ResourceId> = Set(),
   mounted: Set<ResourceId> = Set(),  // the file systems whose mounts have been seen
 }
+  claim misses_no_process(self)
+  claim every method except [next_to_visit] { continues(self, old self) }
+
+// Each process that something relies on has been visited, or will be.
+spec fn misses_no_process(builder: Builder) -> Bool {
+  every identity, id in builder.ledger.ids {
+    if identity is :process(pid) and is_needed(builder.ledger.graph, id) {
+      is_scheduled(builder, pid)
+    }
+  }
+}
+
+spec fn continues(after: Builder, before: Builder) -> Bool {
+  ledger.extends(after.ledger, before.ledger)
+    and identical(after.survey, before.survey)
+    and identical(after.visited, before.visited)
+    and every pid: Pid {
+      if is_scheduled(before, pid) { is_scheduled(after, pid) }
+    }
+}
+
+spec fn is_scheduled(builder: Builder, pid: Pid) -> Bool {
+  builder.visited.has(pid)
+    or builder.upstream.items().has(pid)
+    or builder.downstream.items().has(pid)
+}
+
+// Some reliance on the resource isn't struck out.
+spec fn is_needed(graph: Graph, id: ResourceId) -> Bool {
+  any resource in graph.resources {
+    any reliance in resource.reliances { reliance.target == id and not reliance.is_struck }
+  }
+}
+
+// The graph has the process's reliance on its parent, or says that the process can't be seen.
+spec fn is_followed(made: Ledger, processes: Processes, pid: Pid) -> Bool {
+  id = made.ids.get(:process(pid)) else return false
+  resource = made.graph.resources.get(id) else return false
+  process = processes.get(pid) else return resource.blind_spots.size > 0
+  process.parent == 0 or any reliance in resource.reliances {
+    made.ids.get(:process(process.parent)) == reliance.target
+  }
+}
 
 // Returns the copies, and all that they may rely on.
 pub fn infer(seen: Survey, rule: Rule, strikes: [Strike]) -> Ledger {
   claim if succeeds { result.strikes == strikes }
 
+  // The search starts at every copy, and no strike stops it at a process that's still relied on.
+  claim if succeeds {
+    every pid in rule.copies { is_followed(result, seen.processes, pid) }
+  }
+
+  claim if succeeds {
+    every identity, id in result.ids {
+      if identity is :process(pid) and is_needed(result.graph, id) {
+        is_followed(result, seen.processes, pid)
+      }
+    }
+  }
+
   var builder = Builder { survey: seen, rule, index: Index.scan(), ledger: Ledger.new(strikes) }
   for pid in rule.copies {
+    invariant every named in rule.copies { _rest.has(named) or is_scheduled(builder, named) }
+
     _ = builder.process_id(pid)
     builder.schedule(pid, :upstream)
   }
 
-  while builder.next_to_visit() is some((pid, side)) { builder.visit(pid, side) }
+  while builder.next_to_visit() is some((pid, side)) {
+    invariant builder.ledger.strikes == strikes and identical(builder.survey, seen)
+    invariant every named in rule.copies { is_scheduled(builder, named) }
+    invariant every done in builder.visited { is_followed(builder.ledger, seen.processes, done) }
+
+    builder.visit(pid, side)
+  }
+
   builder.ledger
 }
 
@@ -48,13 +113,23 @@ fn Builder.schedule(edit self, pid: Pid, side: Side) {
 
 // Upstream processes go first, so one that's on both sides is visited as upstream.
 fn Builder.next_to_visit(edit self) -> (Pid, Side)? {
-  if @upstream.pop_front() is some(pid) { return (pid, :upstream) }
-  (try @downstream.pop_front(), :downstream)
+  claim if result is none { @upstream.is_empty() and @downstream.is_empty() }
+  claim every pid in @visited { (old @visited).has(pid) or result?.0 == pid }
+  claim every pid: Pid {
+    if is_scheduled(old self, pid) { is_scheduled(self, pid) }
+  }
+
+  claim identical(@ledger, old @ledger) and identical(@survey, old @survey)
+
+  loop {
+    side: Side = if @upstream.is_empty() { :downstream } else { :upstream }
+    pid = try (@upstream.pop_front() else @downstream.pop_front())
+    if @visited.add(pid) { return (pid, side) }
+  }
 }
 
 fn Builder.visit(edit self, pid: Pid, side: Side) {
-  if @visited.has(pid) { return }
-  @visited.add(pid)
+  claim if succeeds { is_followed(@ledger, @survey.processes, pid) }
 
   id = @process_id(pid)
   title = @title(pid)
@@ -68,15 +143,42 @@ fn Builder.visit(edit self, pid: Pid, side: Side) {
     @assume_on_process(id, process.parent, side, statement, "/proc/{pid}/stat")
   }
 
-  details = @survey.examine(process)
-  for reason in details.blind_spots { @ledger.add_blind_spot(id, reason) }
-  for holding in details.holdings {
+  @add_details(pid, side, @survey.examine(process))
+}
+
+fn Builder.add_details(edit self, pid: Pid, side: Side, details: Details) {
+  // Nothing that the survey reports is dropped, apart from the pipes that don't count.
+  claim @ledger.ids.get(:process(pid)) is some(id)
+    and are_recorded(@ledger, id, details.blind_spots, details.holdings)
+
+  id = @process_id(pid)
+  title = @title(pid)
+  for at, reason in details.blind_spots {
+    invariant misses_no_process(self) and continues(self, old self)
+    invariant @ledger.ids.get(:process(pid)) == id
+    invariant are_recorded(@ledger, id, details.blind_spots[..at], [])
+
+    @ledger.add_blind_spot(id, reason)
+  }
+
+  for at, holding in details.holdings {
+    invariant misses_no_process(self) and continues(self, old self)
+    invariant @ledger.ids.get(:process(pid)) == id
+    invariant are_recorded(@ledger, id, details.blind_spots, details.holdings[..at])
+
     if holding.kind is :pipe {
       @add_pipe(pid, side, holding)
     } else {
-      file = @file_id(holding)
-      @ledger.assume(id, file, "{title} {holding.how.verb} {name_of(holding)}", holding.source)
+      _ = @assume_on_file(id, holding, "{title} {holding.how.verb} {name_of(holding)}")
     }
+  }
+}
+
+spec fn are_recorded(made: Ledger, id: ResourceId, reasons: [Text], holdings: [Holding]) -> Bool {
+  resource = made.graph.resources.get(id) else return false
+  (every reason in reasons { resource.blind_spots.has(reason) }) and every holding in holdings {
+    holding.kind is :pipe
+      or any reliance in resource.reliances { made.ids.get(:file(holding.key)) == reliance.target }
   }
 }
 
@@ -98,9 +200,10 @@ fn Builder.add_pipe(edit self, pid: Pid, side: Side, holding: Holding) {
   }
 
   relied_on = @rule.partners(pid, is_reading, ends) else return
-  pipe = @file_id(holding)
-  @ledger.assume(id, pipe, statement, holding.source)
+  pipe = @assume_on_file(id, holding, statement)
   for partner in relied_on {
+    invariant misses_no_process(self) and continues(self, old self)
+
     whole = "{with_partner} {@title(partner)}"
     source = "{holding.source} and /proc/{partner}/fd"
     @assume_on_process(id, partner, if is_reading { :upstream } else { :downstream }, whole, source)
@@ -122,9 +225,26 @@ fn Builder.assume_on_process(
   statement: Str,
   source: Str,
 ) {
+  claim @ledger.ids.get(:process(pid)) is some(id)
+    and ledger.states(@ledger.graph, from, id, statement)
+
   target = @process_id(pid)
-  @ledger.assume(from, target, statement, source)
   if not @ledger.is_struck(statement) { @schedule(pid, side) }
+  @ledger.assume(from, target, statement, source)
+}
+
+fn Builder.assume_on_file(
+  edit self,
+  from: ResourceId,
+  holding: Holding,
+  statement: Str,
+) -> ResourceId {
+  claim @ledger.ids.get(:file(holding.key)) == result
+  claim ledger.states(@ledger.graph, from, result, statement)
+
+  file = @file_id(holding)
+  @ledger.assume(from, file, statement, holding.source)
+  file
 }
 
 fn Builder.title(self, pid: Pid) -> Text { machine.title(@survey.processes, pid) }
@@ -132,6 +252,8 @@ fn Builder.title(self, pid: Pid) -> Text { machine.title(@survey.processes, pid)
 fn Builder.label(self, id: ResourceId) -> Text { @ledger.graph.resources[id].label }
 
 fn Builder.process_id(edit self, pid: Pid) -> ResourceId {
+  claim @ledger.ids.get(:process(pid)) == result
+
   if @ledger.ids.get(:process(pid)) is some(id) { return id }
 
   @ledger.add(:process(pid), "process {@title(pid)}")
@@ -140,6 +262,8 @@ fn Builder.process_id(edit self, pid: Pid) -> ResourceId {
 // Processes see different mounts, so a later sighting may say where a file is when the first
 // didn't.
 fn Builder.file_id(edit self, holding: Holding) -> ResourceId {
+  claim @ledger.ids.get(:file(holding.key)) == result
+
   id = @ledger.ids.get(:file(holding.key)) else @add_file(holding)
   if holding.kind is :device { @devices.add(id) }  // In a list of mappings, it looks like a file.
 
@@ -168,6 +292,8 @@ fn name_of(holding: Holding) -> Text {
 }
 
 fn Builder.file_system_id(edit self, file_system: FileSystem) -> ResourceId {
+  claim @ledger.ids.get(:file_system(file_system.device)) == result
+
   id = @ledger.ids.get(:file_system(file_system.device)) else @add_file_system(file_system)
   if file_system.mount is some(mount) and @mounted.add(id) { @add_layers(id, mount) }
   id
@@ -192,6 +318,8 @@ fn Builder.add_file_system(edit self, file_system: FileSystem) -> ResourceId {
 fn Builder.add_layers(edit self, overlay: ResourceId, mount: Mount) {
   label = @label(overlay)
   for layer in mount.layers {
+    invariant misses_no_process(self) and continues(self, old self)
+
     host = mounts.holding(@survey.our_mounts, layer)
     if host is some(below) and below.device != mount.device {
       target = @file_system_id(FileSystem { device: below.device, mount: below })

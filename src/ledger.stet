@@ -21,15 +21,15 @@ pub type Ledger {
     every second, second_id in @ids { (first_id == second_id) == (first == second) }
   }
 
+  claim every resource in @graph.resources {
+    every reliance in resource.reliances { reliance.target < @graph.resources.size }
+  }
+
   claim are_strikes_applied(@graph, @strikes)
   claim every key in @stated { states(@graph, key.0, key.1, key.2) }
 
   // Nothing that has been recorded is ever changed or taken out.
-  claim every method {
-    @strikes == old @strikes
-      and (every identity, id in old @ids { @ids.get(identity) == id })
-      and grows_into(old @graph, @graph)
-  }
+  claim every method { extends(self, old self) }
 
 // A reliance is struck out exactly when some strike matches its statement.
 pub spec fn are_strikes_applied(graph: Graph, strikes: [Strike]) -> Bool {
@@ -49,6 +49,12 @@ pub spec fn states(graph: Graph, from: Int, target: Int, statement: Str) -> Bool
   0 <= from < graph.resources.size and any reliance in graph.resources[from].reliances {
     reliance.target == target and reliance.statement == statement
   }
+}
+
+pub spec fn extends(after: Ledger, before: Ledger) -> Bool {
+  after.strikes == before.strikes
+    and (every identity, id in before.ids { after.ids.get(identity) == id })
+    and grows_into(before.graph, after.graph)
 }
 
 spec fn grows_into(before: Graph, after: Graph) -> Bool {
@@ -82,6 +88,8 @@ pub fn Ledger.add(
 
 // A file that's open twice is still one reliance.
 pub fn Ledger.assume(edit self, from: ResourceId, target: ResourceId, statement: Str, source: Str) {
+  require target < @graph.resources.size
+
   // The reliance counts unless a strike matches it, whatever else has been struck out.
   claim states(@graph, from, target, statement)
   claim is_matched(@strikes, statement) or reliance.relies_directly(@graph, from, target)
