@@ -41,12 +41,16 @@ test "a line that finds no copy is reported" with scenarios {
     ("pid 103", "matches no running process"),
     ("pidfile absent", "was left out: \"absent\": no such file or folder"),
     ("pidfile junk", "was left out: \"junk\""),
+    ("pidfile /shared/fifo", "was left out: \"/shared/fifo\": it's a pipe, a socket or a device"),
+    ("command *", "was left out: \"/proc/1/cmdline\": access is denied"),
   )
 
   with_pagers(() => {
     write("junk", "secret\n")
     start(103, "hidden")
     deny("/proc/103/stat")
+    deny("/proc/1/cmdline")
+    open_pipe(1, 3, "fifo", :writing)
     outcome = check("role paging needs 1\nname pagerd\n{line}")
     expect outcome.stdout.contains("line 3 ({line}) {warning}")
   })
@@ -213,6 +217,44 @@ test "whatever can't be read prevents an all-clear" with scenarios {
     outcome = check(paging)
     expect outcome.exit_code == 3
     expect outcome.stdout.contains("the {what} of pagerd[101] couldn't be read: access is denied")
+  })
+}
+
+test "whatever can't be understood prevents an all-clear" with scenarios {
+  (name, contents, what) = each(
+    ("fdinfo/3", "pos:\t0\n", "open files"),
+    ("maps", "1000-2000 r--p 0 disk 900 /east/tiles\n", "mapped files"),
+    ("mountinfo", "1 0 8:1 / /\n", "mounts"),
+  )
+
+  with_pagers(() => {
+    open(101, 3, "/east/a.log")
+    write("/proc/101/{name}", contents)
+    outcome = check(paging)
+    expect outcome.exit_code == 3
+    expect outcome.stdout.contains("the {what} of pagerd[101] couldn't be read")
+  })
+}
+
+test "a descriptor that has just been closed doesn't hide the others" with scenarios {
+  with_pagers(() => {
+    write("/proc/101/fd/2", "")  // It has no fdinfo any more.
+    for pid in [101, 102] { open(pid, 3, "/east/a.log") }
+    outcome = check(paging)
+    expect singles(outcome) == ["file /east/a.log", "file system /east"]
+    expect not outcome.stdout.contains("Warnings")
+  })
+}
+
+test "a command line is never printed" with scenarios {
+  with_pagers(() => {
+    for pid in [101, 102] {
+      write("/proc/{pid}/cmdline", "pagerd\0--password\0hunter2\0")
+    }
+
+    outcome = check("role paging needs 2\ncommand pagerd *", "--graph")
+    expect outcome.stdout.contains("needs 2 of 2")
+    expect not outcome.stdout.contains("hunter2") and outcome.stderr == ""
   })
 }
 

@@ -41,3 +41,19 @@ test "a process that can't be read makes the index incomplete" with scenarios {
     expect scenarios.run_command("").stdout == "[103] [101, 102] false\n"
   })
 }
+
+test "so does a descriptor that has the pipe's inode, but can't be followed" with scenarios {
+  with_pipe(() => {
+    fake_proc.write("/proc/102/fdinfo/1", "flags:\t01\nino:\t{fake_proc.pipe_inode("log")}\n")
+    expect scenarios.run_command("").stdout == "[103] [101, 102] true\n"
+    deny("/proc/102/fd/1")
+    expect scenarios.run_command("").stdout == "[103] [101] false\n"
+  })
+}
+
+test "a file with the pipe's inode number isn't taken for it" with scenarios {
+  with_pipe(() => {
+    fake_proc.write("/proc/1/fdinfo/3", "flags:\t02\nino:\t{fake_proc.pipe_inode("log")}\n")
+    expect scenarios.run_command("").stdout == "[103] [101, 102] true\n"
+  })
+}

@@ -5,11 +5,12 @@ import mmap
 import os
 import select
 import socket
+import subprocess
 import sys
 import threading
 
 sys.dont_write_bytecode = True
-from stage import Stage, check, role, singles
+from stage import OUTSIDE, Stage, check, role, singles
 
 HERE = os.getcwd()
 NO_DISKS = "strike * is on file system *\n"
@@ -107,8 +108,18 @@ def pipes_are_followed_and_left_unread(stage):
         ],
     )
 
+    assert "was left out" in check(role(copies) + "pidfile feed\n").stdout
     for path, waiting in ((f"/proc/{logger}/fd/{log_out}", b"paged"), ("feed", b"call")):
         assert os.read(os.open(path, os.O_RDONLY | os.O_NONBLOCK), 9) == waiting
+
+
+def the_tool_is_no_copy(stage):
+    # The plan's own name makes the tool's command line the only one that matches.
+    name = f"plan{os.getpid()}"
+    with open(name, "w") as plan:
+        plan.write(f"role paging needs 1\ncommand * {name}\n" + OUTSIDE)
+    result = subprocess.run([os.environ["PROGRAM"], name], capture_output=True, text=True)
+    assert "paging needs 1 of 0 (ALREADY SHORT)" in result.stdout, result.stdout
 
 
 def other_processes_come_and_go(stage):
@@ -134,6 +145,7 @@ def other_processes_come_and_go(stage):
 
 for test in (
     other_processes_come_and_go,
+    the_tool_is_no_copy,
     kernel_objects_are_not_shared,
     separate_files_share_a_file_system,
     a_file_is_known_by_its_inode,
