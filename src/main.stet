@@ -26,6 +26,17 @@ Options is cli.Cli { plan as "PLAN" }
 const error_code: u8 = 2
 
 fn run(options: Options) -> u8 {
+  // The strikes that are applied are the plan's.
+  claim before report.render(shown, _) {
+    last plan.parse returned parsed and shown.strikes == parsed.strikes
+  }
+
+  // The exit code is the verdict on what was reported. Without a report, it's an error.
+  claim if succeeds {
+    (every report.render(shown, _) returned _ { result == shown.verdict().exit_code })
+      and (report.render called or result == 2)
+  }
+
   contents = io.reader_or_stdin(options.plan.path()).read_all()
   wanted = plan.parse(contents.utf8() else return report_error("the plan isn't UTF-8"))
   processes = proc.processes()
