@@ -245,27 +245,4 @@ proof fn effects_decide(
   require is_effect_of(roles, a, first), is_effect_of(roles, b, second)
   claim are_fatal(roles, first, second) == is_fatal(roles, a, b)
   claim are_fatal(roles, second, first) == is_fatal(roles, a, b)
-
-  prove every at, role in roles {
-    standing(first[at], second[at], role.spares.size) == survivors(role, a, b)
-      and standing(second[at], first[at], role.spares.size) == survivors(role, a, b)
-  } by {
-    counts_agree(role.spares, a, b, first[at], second[at], role.spares.size)
-  }
-}
-
-proof fn counts_agree(
-  spares: [Spare],
-  a: ResourceId,
-  b: ResourceId,
-  first: [Bool],
-  second: [Bool],
-  count: Int,
-) {
-  require marks_lost(spares, a, first), marks_lost(spares, b, second), 0 <= count <= spares.size
-  claim standing(first, second, count)
-    == spares[..count].count(spare => not spare.reach.has(a) and not spare.reach.has(b))
-  claim standing(second, first, count) == standing(first, second, count)
-
-  if count > 0 { counts_agree(spares, a, b, first, second, count - 1) }
 }

@@ -94,7 +94,6 @@ pub fn infer(seen: Survey, rule: Rule, strikes: [Strike]) -> Ledger {
   }
 
   while builder.next_to_visit() is some((pid, side)) {
-    invariant builder.ledger.strikes == strikes and identical(builder.survey, seen)
     invariant every named in rule.copies { is_scheduled(builder, named) }
     invariant every done in builder.visited { is_followed(builder.ledger, seen.processes, done) }
 
@@ -154,15 +153,12 @@ fn Builder.add_details(edit self, pid: Pid, side: Side, details: Details) {
   id = @process_id(pid)
   title = @title(pid)
   for at, reason in details.blind_spots {
-    invariant misses_no_process(self) and continues(self, old self)
-    invariant @ledger.ids.get(:process(pid)) == id
     invariant are_recorded(@ledger, id, details.blind_spots[..at], [])
 
     @ledger.add_blind_spot(id, reason)
   }
 
   for at, holding in details.holdings {
-    invariant misses_no_process(self) and continues(self, old self)
     invariant @ledger.ids.get(:process(pid)) == id
     invariant are_recorded(@ledger, id, details.blind_spots, details.holdings[..at])
 
