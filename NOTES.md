@@ -8,6 +8,10 @@
 - **Which pipe partners count?** If every process relied on every partner, a supervisor or a logger
   that collects the output of two copies would make each copy a failure point for the other, and
   hide every pair. So those two cases are left out unless `--all-pipes` is given.
+- **Should a file system with no visible mount be a warning?** If neither the tool nor any process
+  that uses it shows its mount, it's listed as "no mount was found", with no warning. It could be an
+  overlay, whose layers are then missed. But the kernel's own file systems look the same, so a
+  warning would often be false.
 
 ## Rules that must always hold
 1. If losing one resource, or two, would leave a role short, I'm told.
@@ -37,6 +41,8 @@
 - A file is known by its file system and inode, so hard links and bind mounts are one file, and a
   replaced file is another. Files in different btrfs subvolumes may have the same inode, and are then
   taken for one, which errs toward a finding.
+- Files and file systems are named as they were first seen. An overlay's layers count if any process
+  that uses it shows its mount.
 - /dev/null, zero, full, random and urandom aren't resources, and nor are epolls, eventfds and the
   like. Devices, shared memory and unnamed pipes are, but they're on no file system.
 - Processes that hold the same end of a pipe don't rely on each other.

@@ -85,18 +85,41 @@ a copy's children, other than as pipe partners. It can hang on a dead network di
 process in the graph.
 
 ## What's proved, and what's tested
-Proved, for any graph of reliances:
+Proved about building the graph, whatever is read from /proc:
+- Each copy was seen running, and counts once in its role. Different copies are different resources.
+  Which processes a line of the plan matches is only tested.
+- A reliance is struck out exactly when one of the plan's strikes matches its statement. Once a
+  reliance is in the graph, nothing changes it or takes it out. Reading the plan, and the wording of
+  the statements, are only tested.
+- Every copy is followed to its parent, and so is every process that an unstruck reliance leads to,
+  whatever else is struck out. One that can't be seen is recorded as a blind spot.
+- The step that records a process's files, folders, devices and blind spots drops none of them.
+  Finding them, and passing them to that step, are only tested.
+
+Proved about the search, for any graph:
 - A copy counts as lost with a resource exactly when a chain of reliances leads from it to that
   resource, with no link struck out.
 - The search finds exactly the resources whose loss takes a role from enough copies to too few, and
-  exactly the pairs that do so where neither member does alone.
-- The verdict for exit code 0 is only reached if no role is short, no one resource would leave one
-  short, and there's no warning. Each blind spot that was recorded for something that a copy relies
-  on becomes a warning.
+  exactly the pairs that do so where neither member does alone. It finds none twice.
+- The warnings are just those about the plan's lines and copies, and the blind spots that were
+  recorded for something that a copy relies on.
+- A run that prints its report exits with 1 exactly when a role is short, or one resource would leave
+  one short. Otherwise it exits with 3 if there's a warning, and with 0 if there's none.
 
-The build enforces that the program can't write a file, use the network, or start or signal a process.
+The proofs are about runs that finish. They don't show that the tool never panics or hangs. The build
+enforces that it can't write a file, use the network, or start or signal a process.
 
-Only tested: reading the plan and /proc, building the graph from them, matching strikes, noticing
-blind spots, and printing the findings and their evidence. The tests use a simulated /proc, a slow
-model of the search, and real processes. Overlays, btrfs and unreadable processes are tested only on
-made-up /proc files. By hand, 1,000 copies with 100,000 open files took 5 seconds.
+Only tested, on generated cases:
+- **Which reliances there are.** The whole tool runs on small drawn machines, with families, files,
+  overlays, pipes, roles and strikes, with and without `--all-pipes`. Its reliances, failures and
+  exit code have to be those of a slow model (src/model.tests).
+- **Noticing blind spots.** When one process's entry in such a /proc can't be read, no failure may
+  go missing without a warning.
+- **The printed report.** Reports of drawn graphs are read back. Their singles, pairs, groups and
+  totals have to be a model's, each link has to be marked as assumed, and the links have to lead from
+  every lost copy to what's listed.
+
+Only tested, on chosen cases: reading the plan and the formats of /proc, finding the copies, hard
+links, deleted files, devices and unnamed pipes. Some of those tests use real processes. Overlays,
+btrfs and unreadable processes are tested only on made-up /proc files. By hand, 1,000 copies with
+100,000 open files took 5 seconds.
