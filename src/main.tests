@@ -35,6 +35,17 @@ test "a long name matches the part that the kernel keeps" with scenarios {
   })
 }
 
+test "another program whose long name starts the same doesn't earn an all-clear" with scenarios {
+  with_pagers(() => {
+    for (pid, service) in [(103, "paging"), (104, "mapping")] {
+      start(pid, "dispatch-servic")
+      write("/proc/{pid}/cmdline", "/bin/dispatch-service-{service}\0")
+    }
+
+    expect check("role paging needs 1\nname dispatch-service-paging").exit_code == 3
+  })
+}
+
 test "a line that finds no copy is reported" with scenarios {
   (line, warning) = each(
     ("pid 999", "matches no running process"),
