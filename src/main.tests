@@ -46,6 +46,33 @@ test "another program whose long name starts the same doesn't earn an all-clear"
   })
 }
 
+// Names on both sides of the kernel's limit, which start alike.
+data Program { shared_bytes: SharedBytes, is_marked: Bool, is_script: Bool }
+type SharedBytes = Int where 13 <= it <= 17
+
+fn Program.name(self) -> Text {
+  "{"dispatch services".first_bytes(@shared_bytes)}{if @is_marked { "2" } else { "" }}"
+}
+
+test "the undoubted copies are just the programs that have the name" (programs: [Program; 4])
+    with scenarios {
+  wanted = programs[0].name()
+  with_pagers(() => {
+    for at, program in programs {
+      start(200 + at, program.name().first_bytes(15))
+      interpreter = if program.is_script { "/bin/sh\0-e\0" } else { "" }
+      write("/proc/{200 + at}/cmdline", "{interpreter}/opt/{program.name()}\0--peer\0{wanted}\0")
+    }
+
+    shown = Printed.of(check("role paging needs 1\nname {wanted}").stdout)
+    for at, program in programs {
+      mark = "[{200 + at}]"
+      is_doubted = shown.warnings.any(warning => warning.contains(mark))
+      expect (shown.roles[0].contains(mark) and not is_doubted) == (program.name() == wanted)
+    }
+  })
+}
+
 test "a line that finds no copy is reported" with scenarios {
   (line, warning) = each(
     ("pid 999", "matches no running process"),
