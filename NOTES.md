@@ -30,7 +30,9 @@
 - A process that a role names twice is one copy. One process may be in several roles. A zombie isn't
   a copy, and nor is the tool itself.
 - A copy that's stopped, or that descends from another copy of its role, counts, with a warning.
-- `name` is compared with the kernel's name for the process, which is cut to 15 bytes.
+- `name` is compared with the kernel's name for the process, which is cut to 15 bytes. The rest is
+  taken from the first file name in the command line that starts the same. If that doesn't give the
+  plan's name, the process counts, with a warning.
 - A pid file's first line is its process id. A relative path starts at the working folder.
 - Command lines are never printed, since they may hold secrets.
 - In a name, control characters, bytes that aren't UTF-8, `% * ? \` and a space at either end are

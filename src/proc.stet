@@ -31,13 +31,20 @@ pub fn read_process(pid: Pid) -> Process? {
 }
 
 // Returns none if the process has gone.
-pub fn command(pid: Pid) -> List<u8>? {
-  contents = io.read("/proc/{pid}/cmdline") catch e {
-    if has_gone(pid) { return none }
+pub fn command(process: Process) -> List<u8>? {
+  proc_formats.parse_command(try read_cmdline(process))
+}
+
+// Returns the name as it was before the kernel cut it, if the command line shows that.
+pub fn whole_name(process: Process) -> List<u8>? {
+  proc_formats.find_name(try read_cmdline(process), process.name)
+}
+
+fn read_cmdline(process: Process) -> List<u8>? {
+  io.read("/proc/{process.pid}/cmdline") catch e {
+    if has_gone(process.pid) { return none }
     fail e
   }
-
-  proc_formats.parse_command(contents)
 }
 
 // Returns none if the descriptor has been closed.

@@ -26,6 +26,13 @@ table state_of(letter: u8) -> State {
 // Returns the arguments with a space between each two.
 pub fn parse_command(contents: [u8]) -> List<u8> { copy contents.replace("\0", " ").trim_end() }
 
+// Returns the first file name in a command line that begins with `start`. A script's comes after
+// its interpreter's.
+pub fn find_name(contents: [u8], start: [u8]) -> List<u8>? {
+  names = contents.split('\0').map(argument => argument.cut_last('/').1 else argument)
+  copy try names.first_where(name => name.starts_with(start))
+}
+
 // From /proc/PID/fdinfo/FD. Older kernels give no mount or inode.
 pub data DescriptorInfo { flags: Int, mount_id: Int?, inode: Int? }
 

@@ -2,7 +2,7 @@
 import glob
 import io
 import system
-import ./machine { Pid, Processes }
+import ./machine { Pid, Process, Processes }
 import ./plan { Plan, Selector }
 import ./printable
 import ./proc
@@ -31,6 +31,14 @@ pub fn Roster.of(wanted: Plan, processes: Processes) -> Roster {
       }
 
       if found.is_empty() { roster.warnings.push("{line} matches no running process") }
+      for pid in found {
+        if entry.selector is :name(name) and not is_surely_named(processes[pid], name) {
+          roster.warnings.push(
+            "{line} matches {processes[pid].title()}, whose name may only start the same"
+          )
+        }
+      }
+
       copies.extend(found)
     }
 
@@ -64,11 +72,17 @@ fn select(selector: Selector, processes: Processes) -> List<Pid> {
       process.name == name.bytes or process.name == name.bytes.first_items(max_name_bytes)
     })
     :command(pattern) => running.filter(process => {
-      proc.command(process.pid) is some(command) and glob.matches_wildcard(pattern, command)
+      proc.command(process) is some(command) and glob.matches_wildcard(pattern, command)
     })
   }
 
   matching.map(process => process.pid)
+}
+
+fn is_surely_named(process: Process, name: Str) -> Bool {
+  if process.name.size != max_name_bytes { return true }
+  whole = proc.whole_name(process) catch _ { return false }
+  (whole else process.name) == name.bytes
 }
 
 // Only the first line counts, since some programs keep more facts below it.
