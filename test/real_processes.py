@@ -4,13 +4,15 @@ import ctypes
 import mmap
 import os
 import select
+import signal
 import socket
 import subprocess
 import sys
 import threading
+import time
 
 sys.dont_write_bytecode = True
-from stage import OUTSIDE, Stage, check, role, singles
+from stage import LIFETIME_SECONDS, OUTSIDE, Stage, check, role, singles
 
 HERE = os.getcwd()
 NO_DISKS = "strike * is on file system *\n"
@@ -113,6 +115,20 @@ def pipes_are_followed_and_left_unread(stage):
         assert os.read(os.open(path, os.O_RDONLY | os.O_NONBLOCK), 9) == waiting
 
 
+def a_copy_outlives_its_main_thread(stage):
+    def end_main_thread_on_request():
+        threading.Thread(target=time.sleep, args=[LIFETIME_SECONDS]).start()
+        signal.signal(signal.SIGUSR1, lambda *_: ctypes.CDLL(None).pthread_exit(None))
+
+    calls = create("calls")
+    copies = [stage.start("pagerd", [calls], end_main_thread_on_request) for _ in range(2)]
+    while ") Z " not in open(f"/proc/{copies[0]}/stat").read():
+        os.kill(copies[0], signal.SIGUSR1)
+        time.sleep(0.05)
+    result = expect_singles(role(copies) + NO_DISKS, [f"file {HERE}/calls"])
+    assert "Warnings" not in result.stdout, result.stdout
+
+
 def the_tool_is_no_copy(stage):
     # The plan's own name makes the tool's command line the only one that matches.
     name = f"plan{os.getpid()}"
@@ -146,6 +162,7 @@ def other_processes_come_and_go(stage):
 for test in (
     other_processes_come_and_go,
     the_tool_is_no_copy,
+    a_copy_outlives_its_main_thread,
     kernel_objects_are_not_shared,
     separate_files_share_a_file_system,
     a_file_is_known_by_its_inode,
