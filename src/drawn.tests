@@ -37,6 +37,7 @@ pub data Process {
   program: File?,
   folder: Folder?,
   container: Container?,
+  has_ended_main_thread: Bool,
 }
 
 type Named = List<Slot> where 1 <= it.size <= 3
@@ -81,6 +82,14 @@ pub fn Machine.parent(self, slot: Int) -> Int? {
   if @processes[slot].parent is some(above) and slot > 0 { above % slot } else { none }
 }
 
+fn Machine.parent_pid(self, slot: Int) -> Int { @parent(slot).map(above => pids[above]) else 0 }
+
+// The folder in /proc that shows what the process holds.
+pub fn Machine.entry(self, slot: Int) -> Text {
+  pid = pids[slot]
+  if @processes[slot].has_ended_main_thread { fake_proc.thread_folder(pid) } else { "/proc/{pid}" }
+}
+
 pub fn Machine.roles(self) -> List<Role> { [some(@first), @second].filter_map(role => role) }
 pub fn Role.copies(self) -> Set<Int> { Set.of(@named.map(slot => Int(slot))) }
 pub fn Role.needs(self) -> Int { max(@copies().size - @to_spare, 1) }
@@ -105,12 +114,18 @@ pub fn Machine.options(self) -> Text {
 pub fn Machine.install(self) {
   fake_proc.start(1, "init")
   for slot, process in @processes {
-    fake_proc.start(pids[slot], "p", parent: @parent(slot).map(above => pids[above]) else 0)
+    fake_proc.start(pids[slot], "p", @parent_pid(slot))
     process.install(pids[slot])
   }
 
   for at, held in @pipe_ends {
     fake_proc.open_pipe(pids[held.holder], pipe_descriptor(at), held.pipe.name, held.end)
+  }
+
+  for slot, process in @processes {
+    if process.has_ended_main_thread {
+      fake_proc.end_main_thread(pids[slot], "p", @parent_pid(slot))
+    }
   }
 }
 

@@ -32,16 +32,48 @@ pub fn link(target: Str, at: Str) {
   })
 }
 
+fn stat_line(pid: Int, name: Str, parent: Int, state: Str) -> Text {
+  "{pid} ({name}) {state} {parent}{" 0".repeat(17)} 500 0\n"
+}
+
 // The new process holds nothing that can be lost.
 pub fn start(pid: Int, name: Str, parent: Int = 0, state: Str = "S") {
   write("/proc/self/mountinfo", mount_table)
   write("/proc/{pid}/mountinfo", mount_table)
-  write("/proc/{pid}/stat", "{pid} ({name}) {state} {parent}{" 0".repeat(17)} 500 0\n")
+  write("/proc/{pid}/stat", stat_line(pid, name, parent, state))
   write("/proc/{pid}/cmdline", "/bin/{name}\0--id\0{pid}\0")
   write("/proc/{pid}/maps", "")
   write("/proc/{pid}/fd/.keep", "")
   write("/proc/{pid}/fdinfo/.keep", "")
 }
+
+// Where a process is described once its main thread has ended.
+pub fn thread_folder(pid: Int) -> Text { "/proc/{pid}/task/{pid + 1000}" }
+
+// The process's own entry becomes a zombie's, and only another thread's shows what it holds.
+pub fn end_main_thread(pid: Int, name: Str, parent: Int) {
+  move("/proc/{pid}", "/aside")
+  start(pid, name, parent, state: "Z")
+  write("/proc/{pid}/task/{pid}/stat", stat_line(pid, name, parent, "Z"))
+  move("/aside", thread_folder(pid))
+  write("{thread_folder(pid)}/stat", stat_line(pid + 1000, name, parent, "S"))
+}
+
+fn move(from: Str, to: Str) {
+  main_host().edit_disk(disk => {
+    with Fs, Disk, FileInfo, FileControl = edit disk {
+      expect FileControl.rename_new_in(folder_of(from), name_of(from), folder_of(to), name_of(to))
+        is :done
+    }
+  })
+}
+
+fn folder_of(path: Str) -> system.OpenFile {
+  :ok(folder) = FileInfo.open_parent(system.any_path(path), :manage) else panic("it has no folder")
+  folder
+}
+
+fn name_of(path: Str) -> Str { path.cut_last('/').1 else path }
 
 pub fn open(pid: Int, number: Int, path: Str) {
   write(path, "")

@@ -595,7 +595,7 @@ test "what's hidden on a drawn machine never hides a failure without a warning" 
   scenarios.run(main, autostart: false, () => {
     machine.install()
     in_full_view = Model.of(machine)
-    deny("/proc/{drawn.pids[slot]}/{hidden.name}")
+    deny("{machine.entry(slot)}/{hidden.name}")
     outcome = check(in_full_view.plan(), machine.options())
     shown = Printed.of(outcome.stdout)
     if not shown.warnings.is_empty() {

@@ -36,7 +36,7 @@ pub fn Model.of(machine: Machine) -> Model {
   var model = Model { machine }
   for slot in 0..pids.size { model.add_process(slot) }
   for at, held in machine.pipe_ends {
-    source = "/proc/{pids[held.holder]}/fd/{drawn.pipe_descriptor(at)}"
+    source = "{machine.entry(held.holder)}/fd/{drawn.pipe_descriptor(at)}"
     if held.end != :writing { model.add_pipe(held.holder, held.pipe, :input, source) }
     if held.end != :reading { model.add_pipe(held.holder, held.pipe, :output, source) }
   }
@@ -72,10 +72,10 @@ fn Model.add(edit self, from: Str, to: Str, statement: Str, source: Str, way: Wa
 
 fn Model.add_process(edit self, slot: Int) {
   held = @machine.processes[slot]
-  folder = "/proc/{pids[slot]}"
+  folder = @machine.entry(slot)
   if @machine.parent(slot) is some(above) {
     statement = "{title(slot)} is a child of {title(above)}"
-    @add(process(slot), process(above), statement, "{folder}/stat")
+    @add(process(slot), process(above), statement, "/proc/{pids[slot]}/stat")
   }
 
   for number, file in held.open {
@@ -124,7 +124,7 @@ fn Model.add_pipe(edit self, slot: Int, pipe: Pipe, way: Way, source: Str) {
   for other in @holders(pipe, except: if way == :input { End.reading } else { End.writing }) {
     if other == slot or @supervises(slot, other) { continue }
     whole = "{statement}, {done} by {title(other)}"
-    @add(process(slot), process(other), whole, "{source} and /proc/{pids[other]}/fd", way)
+    @add(process(slot), process(other), whole, "{source} and {@machine.entry(other)}/fd", way)
   }
 }
 
