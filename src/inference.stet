@@ -1,6 +1,6 @@
 // Builds the graph of possible reliance, working outward from the copies.
 import ./ledger { Ledger }
-import ./machine { Details, FileSystem, Holding, Pid, Processes }
+import ./machine { Details, FileSystem, Holding, Pid, Processes, Task }
 import ./mounts { Mount }
 import ./partners { Rule }
 import ./pipes { Index }
@@ -201,7 +201,8 @@ fn Builder.add_pipe(edit self, pid: Pid, side: Side, holding: Holding) {
     invariant misses_no_process(self) and continues(self, old self)
 
     whole = "{with_partner} {@title(partner)}"
-    source = "{holding.source} and /proc/{partner}/fd"
+    task = @survey.processes.get(partner)?.task() else Task { pid: partner }
+    source = "{holding.source} and {task.folder()}/fd"
     @assume_on_process(id, partner, if is_reading { :upstream } else { :downstream }, whole, source)
   }
 

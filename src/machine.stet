@@ -11,6 +11,16 @@ pub data Process {
   name: List<u8>,
   state: State = :running,
   start_time: Int = 0,
+  thread: Pid? = none,  // one that's still alive, if the main thread isn't
+}
+
+// The thread through which a process is examined. It's the main one if `thread` is none.
+pub data Task { pid: Pid, thread: Pid? = none }
+
+pub fn Process.task(self) -> Task { Task { pid: @pid, thread: @thread } }
+
+pub fn Task.folder(self) -> Text {
+  if @thread is some(thread) { "/proc/{@pid}/task/{thread}" } else { "/proc/{@pid}" }
 }
 
 pub type Processes = Map<Pid, Process>

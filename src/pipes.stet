@@ -1,6 +1,6 @@
 // Finds who holds each end of a pipe. The kernel doesn't say, so it takes a look at the descriptors
 // of every process.
-import ./machine { FileKey, Pid }
+import ./machine { FileKey, Pid, Task }
 import ./mounts { Device }
 import ./proc
 
@@ -10,7 +10,7 @@ pub fn Ends.opposite(self, is_reading: Bool) -> read Set<Pid> {
   if is_reading { @writers } else { @readers }
 }
 
-data Descriptor { pid: Pid, number: Int, reads: Bool, writes: Bool }
+data Descriptor { task: Task, number: Int, reads: Bool, writes: Bool }
 
 pub type Index {
   by_inode: Map<Int, List<Descriptor>> = Map(),
@@ -23,7 +23,7 @@ pub fn Index.scan() -> Index {
   var index = Index { is_complete: proc.read_process(1) is not none }
   for pid in proc.numbers_in("/proc") {
     index.add_process(pid) catch _ {
-      if not proc.has_gone(pid) { index.is_complete = false }
+      if not proc.has_gone(Task { pid }) { index.is_complete = false }
     }
   }
 
@@ -31,12 +31,18 @@ pub fn Index.scan() -> Index {
 }
 
 fn Index.add_process(edit self, pid: Pid) {
-  for number in proc.numbers_in("/proc/{pid}/fd") {
-    info = proc.descriptor_info(pid, number) else continue
+  var task = Task { pid }, numbers = proc.numbers_in(proc.path(task, "fd"))
+  if numbers.is_empty() and proc.other_live_thread(pid) is some(thread) {
+    task.thread = thread.pid
+    numbers = proc.numbers_in(proc.path(task, "fd"))
+  }
+
+  for number in numbers {
+    info = proc.descriptor_info(task, number) else continue
 
     // fdinfo has the inode from Linux 5.14 on, which spares us a visit to the file's own disk.
-    inode = info.inode else proc.follow(proc.link(pid, "fd/{number}"))?.inode else continue
-    descriptor = Descriptor { pid, number, reads: info.can_read(), writes: info.can_write() }
+    inode = info.inode else proc.follow(proc.path(task, "fd/{number}"))?.inode else continue
+    descriptor = Descriptor { task, number, reads: info.can_read(), writes: info.can_write() }
     @by_inode.get_or_insert(inode, []).push(descriptor)
   }
 }
@@ -51,8 +57,8 @@ pub fn Index.ends(edit self, pipe: FileKey) -> Ends {
       continue
     }
 
-    if is_match and descriptor.reads { ends.readers.add(descriptor.pid) }
-    if is_match and descriptor.writes { ends.writers.add(descriptor.pid) }
+    if is_match and descriptor.reads { ends.readers.add(descriptor.task.pid) }
+    if is_match and descriptor.writes { ends.writers.add(descriptor.task.pid) }
   }
 
   @known[pipe] = ends
@@ -61,7 +67,7 @@ pub fn Index.ends(edit self, pipe: FileKey) -> Ends {
 
 // Files on other disks may have the same inode number as the pipe.
 fn Descriptor.leads_to(self, pipe: FileKey) -> Bool {
-  found = proc.follow(proc.link(@pid, "fd/{@number}")) else return false
+  found = proc.follow(proc.path(@task, "fd/{@number}")) else return false
   found.kind is :pipe
     and pipe == FileKey { device: Device.unpack(found.device), inode: found.inode }
 }

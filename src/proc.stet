@@ -2,7 +2,7 @@
 import io
 import system
 import unix { FileInfo, Metadata }
-import ./machine { Pid, Process, Processes }
+import ./machine { Pid, Process, Processes, Task }
 import ./proc_formats { DescriptorInfo }
 
 // Returns every process that this user can see, except the tool itself.
@@ -20,13 +20,39 @@ pub fn processes() -> Processes {
 
 // Returns none if the process has gone, or is hidden from this user.
 pub fn read_process(pid: Pid) -> Process? {
-  contents = io.read("/proc/{pid}/stat") catch e {
-    if e.reason is :denied or has_gone(pid) { return none }
+  {
+    process = try read_stat(Task { pid })
+    if process.state is not :ended { return process }
+
+    // Once its main thread has ended, a process looks like a zombie, even if the others work on.
+    thread = other_live_thread(pid) else return process
+    Process { ..process, state: thread.state, thread: thread.pid }
+  } catch io.Error { reason: :denied, .. } {
+    none
+  }
+}
+
+pub fn other_live_thread(pid: Pid) -> Process? {
+  threads = numbers_in("/proc/{pid}/task") catch e {
+    if e.reason is :missing or has_gone(Task { pid }) { return none }
+    fail e
+  }
+
+  for thread in threads.filter(id => id != pid) {
+    if read_stat(Task { pid, thread }) is some(found) and found.state is not :ended { return found }
+  }
+
+  none
+}
+
+fn read_stat(task: Task) -> Process? {
+  contents = io.read(path(task, "stat")) catch e {
+    if e.reason is not :denied and has_gone(task) { return none }
     fail e
   }
 
   process = proc_formats.parse_stat(contents)
-  if process?.pid != pid { fail io.error("/proc/{pid}/stat", :invalid) }
+  if process?.pid != (task.thread else task.pid) { fail io.error(path(task, "stat"), :invalid) }
   process
 }
 
@@ -41,17 +67,17 @@ pub fn whole_name(process: Process) -> List<u8>? {
 }
 
 fn read_cmdline(process: Process) -> List<u8>? {
-  io.read("/proc/{process.pid}/cmdline") catch e {
-    if has_gone(process.pid) { return none }
+  io.read(path(process.task(), "cmdline")) catch e {
+    if has_gone(process.task()) { return none }
     fail e
   }
 }
 
 // Returns none if the descriptor has been closed.
-pub fn descriptor_info(pid: Pid, number: Int) -> DescriptorInfo? {
-  path: Path = "/proc/{pid}/fdinfo/{number}"
-  contents = io.read(path) catch io.Error { reason: :missing, .. } { return none }
-  proc_formats.parse_descriptor_info(contents) else fail io.error(path, :invalid)
+pub fn descriptor_info(task: Task, number: Int) -> DescriptorInfo? {
+  file = path(task, "fdinfo/{number}")
+  contents = io.read(file) catch io.Error { reason: :missing, .. } { return none }
+  proc_formats.parse_descriptor_info(contents) else fail io.error(file, :invalid)
 }
 
 // Returns none if the link itself has gone, as when a descriptor was closed a moment ago. This
@@ -64,11 +90,11 @@ pub fn follow(target: Path) -> Metadata? {
   }
 }
 
-// `name` never comes from outside. The opt-out lets the link lead out of /proc, as they all do.
-pub fn link(pid: Pid, name: Str) -> Path { system.any_path("/proc/{pid}/{name}") }
+// `name` never comes from outside. The opt-out lets a link lead out of /proc, as they all do.
+pub fn path(task: Task, name: Str) -> Path { system.any_path("{task.folder()}/{name}") }
 
 // A read that races with a process's exit fails in several ways, so the error alone doesn't say.
-pub fn has_gone(pid: Pid) -> Bool { not io.exists("/proc/{pid}") }
+pub fn has_gone(task: Task) -> Bool { not io.exists(path(task, "")) }
 
 pub fn numbers_in(folder: Path) -> List<Int> {
   io.list_names(folder).filter_map(name => name.to_int()).sorted()

@@ -25,7 +25,7 @@ type Visit { process: read Process, view: View, details: Details = Details {} }
 
 pub fn Survey.examine(self, process: Process) -> Details {
   var details = Details {}
-  their_mounts = read_mounts("/proc/{process.pid}/mountinfo") catch e {
+  their_mounts = read_mounts(proc.path(process.task(), "mountinfo")) catch e {
     details.blind_spots.push(unreadable(process, "mounts", e))
     List<Mount>()
   }
@@ -37,7 +37,9 @@ pub fn Survey.examine(self, process: Process) -> Details {
 
   // Otherwise, a process that has just ended would seem to rely on nothing.
   now = proc.read_process(process.pid)
-  if now?.start_time != process.start_time or now?.state == :ended {
+  if now?.start_time != process.start_time
+      or now?.state == :ended
+      or now?.task() != process.task() {
     visit.details.blind_spots.push("{process.title()} ended while it was being examined")
   }
 
@@ -48,18 +50,20 @@ fn unreadable(process: Process, what: Str, error: io.Error) -> Text {
   "the {what} of {process.title()} couldn't be read: {error.reason}"
 }
 
+fn Visit.path(self, name: Str) -> Path { proc.path(@process.task(), name) }
+
 fn Visit.miss(edit self, what: Str, error: io.Error) {
   @details.blind_spots.push_unique(unreadable(@process, what, error))
 }
 
 fn Visit.add_descriptors(edit self) {
-  for number in proc.numbers_in("/proc/{@process.pid}/fd") {
+  for number in proc.numbers_in(@path("fd")) {
     @add_descriptor(number) catch e { @miss("open files", e) }
   }
 }
 
 fn Visit.add_descriptor(edit self, number: Int) {
-  info = proc.descriptor_info(@process.pid, number) else return
+  info = proc.descriptor_info(@process.task(), number) else return
   held = @follow("fd/{number}", :descriptor, info.mount_id) else return
   if held.kind is not :pipe { return @details.holdings.push(held) }
   if info.can_read() { @details.holdings.push(Holding { ..held, how: :read_end }) }
@@ -71,9 +75,9 @@ fn Visit.add_working_folder(edit self) {
 }
 
 fn Visit.add_mappings(edit self) {
-  maps_path: Path = "/proc/{@process.pid}/maps"
+  maps_path = @path("maps")
   files = proc_formats.parse_maps(io.read(maps_path)) else fail io.error(maps_path, :invalid)
-  executable = path_of(proc.link(@process.pid, "exe"))
+  executable = path_of(@path("exe"))
   for key, path in files {
     if path == "/dev/zero".bytes { continue }  // That's an old way to ask for plain memory.
     @details.holdings.push(Holding {
@@ -82,14 +86,14 @@ fn Visit.add_mappings(edit self) {
       key,
       path,
       file_system: file_system_of(key.device, path.ends_with(" (deleted)"), @view),
-      source: "/proc/{@process.pid}/maps",
+      source: "{@process.task().folder()}/maps",
     })
   }
 }
 
 // Returns what one of the process's links leads to, if that's something that can be lost.
 fn Visit.follow(self, name: Str, how: Hold, mount_id: Int?) -> Holding? {
-  target = proc.link(@process.pid, name)
+  target = @path(name)
   found = try proc.follow(target)
   kind = try kind_of(found)
   path = path_of(target)
@@ -103,7 +107,7 @@ fn Visit.follow(self, name: Str, how: Hold, mount_id: Int?) -> Holding? {
     key: FileKey { device: if kind is :pipe { reported } else { device }, inode: found.inode },
     path,
     file_system: if kind is :device { none } else { file_system_of(device, is_nameless, @view) },
-    source: "/proc/{@process.pid}/{name}",
+    source: "{@process.task().folder()}/{name}",
   }
 }
 
