@@ -103,6 +103,13 @@ test "a worker or a stopped process is a doubtful copy" with scenarios {
   })
 }
 
+test "a copy that a debugger has stopped is doubtful too" with scenarios {
+  with_pagers(() => {
+    start(102, "pagerd", state: "t")
+    expect check(paging).stdout.contains("pagerd[102] counts as a copy of paging, but it's stopped")
+  })
+}
+
 fn refused(message: Str) -> CommandResult {
   CommandResult { exit_code: 2, stderr: "spares: {message}\n" }
 }
