@@ -6,6 +6,11 @@ test "a process's name can't forge its other fields" {
     == Process { pid: 20, parent: 7, name: name.bytes, start_time: 5150 }
 }
 
+test "only a process that's at work, or waiting for some, is taken to be running" {
+  letter = each("R", "S", "D", "T", "t", "X", "Z", "P", "I")  // These are all that Linux has.
+  expect (parse_stat("20 (a) {letter} {stat_tail}")?.state == :running) == "RSDI".contains(letter)
+}
+
 expect parse_stat("20 (a) Z {stat_tail}")?.state == :ended
 expect parse_stat("20 (a) T {stat_tail}")?.state == :stopped
 expect parse_stat(each("", "20 (a", "20 (a) S 7")) is none
