@@ -30,7 +30,8 @@
 - A process that a role names twice is one copy. One process may be in several roles. A zombie isn't
   a copy, and nor is the tool itself.
 - A process whose main thread has ended is alive while another thread is, and is read through that one.
-- A copy that's stopped, or that descends from another copy of its role, counts, with a warning.
+- A copy that's stopped, even for a moment by a tracer, or that descends from another copy of its
+  role, counts, with a warning.
 - `name` is compared with the kernel's name for the process, which is cut to 15 bytes. The rest is
   taken from the first file name in the command line that starts the same. If that doesn't give the
   plan's name, the process counts, with a warning.

@@ -19,7 +19,7 @@ pub fn parse_stat(contents: [u8]) -> Process? {
 
 table state_of(letter: u8) -> State {
   'Z' or 'X' or 'x' => :ended
-  'T'               => :stopped
+  'T' or 't' or 'P' => :stopped
   else              => :running
 }
 
