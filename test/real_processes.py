@@ -4,6 +4,7 @@ import ctypes
 import mmap
 import os
 import select
+import shutil
 import signal
 import socket
 import subprocess
@@ -70,6 +71,17 @@ def a_mapping_and_a_descriptor_are_one_file(stage):
 
     copies = [stage.start("mapd", setup=map_and_close), stage.start("mapd", keep=[create("tiles")])]
     expect_singles(role(copies) + NO_DISKS, [f"file {HERE}/tiles"])
+
+
+def a_deleted_program_is_still_run(stage):
+    shutil.copy(shutil.which("sleep"), "sleep")
+    arguments = ["sleep", str(LIFETIME_SECONDS)]
+    pid = stage.start("pagerd", setup=lambda: os.execv("sleep", arguments))
+    while f"{HERE}/sleep" not in open(f"/proc/{pid}/maps").read():
+        time.sleep(0.05)
+    os.remove("sleep")
+    result = check(role([pid]))
+    assert "matches 1 assumption: * runs *" in result.stdout, result.stdout
 
 
 def a_supervisor_is_shared(stage):
@@ -167,6 +179,7 @@ for test in (
     separate_files_share_a_file_system,
     a_file_is_known_by_its_inode,
     a_mapping_and_a_descriptor_are_one_file,
+    a_deleted_program_is_still_run,
     a_supervisor_is_shared,
     pipes_are_followed_and_left_unread,
 ):
