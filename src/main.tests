@@ -252,6 +252,7 @@ test "whatever can't be read prevents an all-clear" with scenarios {
     ("fd/3", "open files"),
     ("fdinfo/3", "open files"),
     ("maps", "mapped files"),
+    ("exe", "program"),
     ("mountinfo", "mounts"),
     ("cwd", "working folder"),
   )

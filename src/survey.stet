@@ -77,11 +77,19 @@ fn Visit.add_working_folder(edit self) {
 fn Visit.add_mappings(edit self) {
   maps_path = @path("maps")
   files = proc_formats.parse_maps(io.read(maps_path)) else fail io.error(maps_path, :invalid)
-  executable = path_of(@path("exe"))
+  program = @follow("exe", :executable, none) catch e {
+    @miss("program", e)
+    none
+  }
+
   for key, path in files {
     if path == "/dev/zero".bytes { continue }  // That's an old way to ask for plain memory.
     @details.holdings.push(Holding {
-      how: if path == executable { :executable } else { :mapping },
+      how: if program is some(file) and is_mapped_as(file, key, path) {
+        :executable
+      } else {
+        :mapping
+      },
       kind: :file,
       key,
       path,
@@ -89,6 +97,12 @@ fn Visit.add_mappings(edit self) {
       source: "{@process.task().folder()}/maps",
     })
   }
+}
+
+// A deleted file has no path, and its device may not be the one in maps.
+fn is_mapped_as(file: Holding, key: FileKey, path: [u8]) -> Bool {
+  if file.path is some(known) { return known == path }
+  file.key.inode == key.inode and path.ends_with(" (deleted)")
 }
 
 // Returns what one of the process's links leads to, if that's something that can be lost.
