@@ -476,6 +476,16 @@ test "a hidden partner prevents an all-clear, though the pipes are struck out" w
   })
 }
 
+test "a strike that covers no partner leaves the warning of hidden ones" with scenarios {
+  with_pagers(() => {
+    start(70, "logger")
+    connect(101, 70, "a", 1)
+    connect(102, 70, "b", 2)
+    deny("/proc/70/fd")
+    expect check("{piped}strike * {fake_proc.pipe_path}\nstrike * ?").exit_code == 3
+  })
+}
+
 test "a hidden feed prevents an all-clear, on a pipe that seems to be a worker's" with scenarios {
   with_pagers(() => {
     start(80, "radio")
