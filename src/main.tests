@@ -486,6 +486,19 @@ test "a strike that covers no partner leaves the warning of hidden ones" with sc
   })
 }
 
+test "whatever a strike ends in, hiding a partner doesn't earn an all-clear" with scenarios {
+  ending = "{each("", "*", "?", `\`)}{each("*", "?", "]")}"
+  with_pagers(() => {
+    start(70, "logger")
+    connect(101, 70, "a", 1)
+    connect(102, 70, "b", 2)
+    plan = "{piped}strike * {fake_proc.pipe_path}\nstrike * read by {ending}"
+    is_clear_in_full_view = check(plan).exit_code == 0
+    deny("/proc/70/fd")
+    expect (check(plan).exit_code == 0) == is_clear_in_full_view
+  })
+}
+
 test "a hidden feed prevents an all-clear, on a pipe that seems to be a worker's" with scenarios {
   with_pagers(() => {
     start(80, "radio")
