@@ -180,6 +180,10 @@ spec fn are_recorded(made: Ledger, id: ResourceId, reasons: [Text], holdings: [H
 
 const hidden_partners = "some processes couldn't be read, so pipe partners may be missing"
 
+// Stands for a hidden process. Only a star matches its name or its id, since a plan's line has no
+// newline in it, and they're longer than any real one.
+const any_title: Text = "{"\n".repeat(256)}[{"\n".repeat(16)}]"
+
 fn Builder.add_pipe(edit self, pid: Pid, side: Side, holding: Holding) {
   is_reading = holding.how is :read_end
   if is_reading and side is :downstream and not @rule.keeps_all { return }
@@ -190,8 +194,8 @@ fn Builder.add_pipe(edit self, pid: Pid, side: Side, holding: Holding) {
   with_partner = "{statement}, {if is_reading { "written" } else { "read" }} by"
 
   // A hidden partner would count even where the pipe itself doesn't, unless a strike covers any
-  // partner. No name has a star in it, so it takes a wildcard to match this one.
-  if not @index.is_complete and not @ledger.is_struck("{with_partner} *") {
+  // partner.
+  if not @index.is_complete and not @ledger.is_struck("{with_partner} {any_title}") {
     @ledger.add_blind_spot(id, hidden_partners)
   }
 
