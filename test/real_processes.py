@@ -7,6 +7,7 @@ import select
 import shutil
 import signal
 import socket
+import stat
 import subprocess
 import sys
 import threading
@@ -71,6 +72,31 @@ def a_mapping_and_a_descriptor_are_one_file(stage):
 
     copies = [stage.start("mapd", setup=map_and_close), stage.start("mapd", keep=[create("tiles")])]
     expect_singles(role(copies) + NO_DISKS, [f"file {HERE}/tiles"])
+
+
+def hold_device(stage, kind, major, minor):
+    """Makes a new node for a device, as a container does. O_PATH leaves the driver alone."""
+    name = f"node{len(stage.pids)}"
+    os.mknod(name, kind, os.makedev(major, minor))
+    pid = stage.start("pagerd", setup=lambda: os.open(name, os.O_PATH))
+    os.remove(name)
+    return pid
+
+
+def may_make_devices():
+    try:
+        os.mknod("node", stat.S_IFCHR, os.makedev(240, 0))
+    except PermissionError:
+        print("skipped a test, since this user can't make a device's node")
+        return False
+    os.remove("node")
+    return True
+
+
+def two_nodes_are_one_modem(stage):
+    if may_make_devices():
+        copies = [hold_device(stage, stat.S_IFCHR, 240, 7) for _ in range(2)]
+        expect_singles(role(copies), ["character device 240:7"])
 
 
 def a_deleted_program_is_still_run(stage):
@@ -179,6 +205,7 @@ for test in (
     separate_files_share_a_file_system,
     a_file_is_known_by_its_inode,
     a_mapping_and_a_descriptor_are_one_file,
+    two_nodes_are_one_modem,
     a_deleted_program_is_still_run,
     a_supervisor_is_shared,
     pipes_are_followed_and_left_unread,
