@@ -1,6 +1,7 @@
 #!/usr/bin/env python3
 """Tries the built program on real processes, for what a simulated /proc can't show."""
 import ctypes
+import itertools
 import mmap
 import os
 import select
@@ -97,6 +98,19 @@ def two_nodes_are_one_modem(stage):
     if may_make_devices():
         copies = [hold_device(stage, stat.S_IFCHR, 240, 7) for _ in range(2)]
         expect_singles(role(copies), ["character device 240:7"])
+
+
+def nodes_are_shared_just_when_their_device_is(stage):
+    if not may_make_devices():
+        return
+    real = list(itertools.product((stat.S_IFCHR, stat.S_IFBLK), (240, 241), (0, 256)))
+
+    # /dev/null, /dev/tty, /dev/ptmx, and the /dev/pts/0 that each container has.
+    apart = [(stat.S_IFCHR, *number) for number in ((1, 3), (5, 0), (5, 2), (136, 0))]
+    held = [(device, hold_device(stage, *device)) for device in (real + apart) * 2]
+    for (first, a), (second, b) in itertools.combinations(held, 2):
+        result = check(role([a, b]))
+        assert result.returncode == int(first == second and first in real), (first, second)
 
 
 def a_deleted_program_is_still_run(stage):
@@ -206,6 +220,7 @@ for test in (
     a_file_is_known_by_its_inode,
     a_mapping_and_a_descriptor_are_one_file,
     two_nodes_are_one_modem,
+    nodes_are_shared_just_when_their_device_is,
     a_deleted_program_is_still_run,
     a_supervisor_is_shared,
     pipes_are_followed_and_left_unread,
