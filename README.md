@@ -74,6 +74,7 @@ assumption, which you can copy from the report. In a pattern, `*` is any text an
 | `A writes to P`, `A reads from P` | A needs that pipe. |
 | `A writes to P, read by B`, `A reads from P, written by B` | A needs each holder of the other end. |
 | `F is on file system S` | A file is lost with its file system. |
+| `F stands for character device 4:64` | A device's node is lost with the device, which may have other nodes. |
 | `file system S has a layer on file system T` | An overlay is lost with the ones that it's made from. |
 
 Reliance is passed on, so a supervisor's or a logger's files count too. Two kinds of pipe reliance are

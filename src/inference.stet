@@ -1,6 +1,6 @@
 // Builds the graph of possible reliance, working outward from the copies.
 import ./ledger { Ledger }
-import ./machine { Details, FileSystem, Holding, Pid, Processes, Task }
+import ./machine { Details, DeviceKey, FileSystem, Holding, Pid, Processes, Task }
 import ./mounts { Mount }
 import ./partners { Rule }
 import ./pipes { Index }
@@ -267,6 +267,7 @@ fn Builder.file_id(edit self, holding: Holding) -> ResourceId {
 
   id = @ledger.ids.get(:file(holding.key)) else @add_file(holding)
   if holding.kind is :device { @devices.add(id) }  // In a list of mappings, it looks like a file.
+  if holding.stands_for is some(device) { @assume_on_device(id, holding, device) }
 
   if holding.file_system is some(file_system) and not @devices.has(id) {
     target = @file_system_id(file_system)
@@ -276,6 +277,11 @@ fn Builder.file_id(edit self, holding: Holding) -> ResourceId {
   }
 
   id
+}
+
+fn Builder.assume_on_device(edit self, node: ResourceId, holding: Holding, device: DeviceKey) {
+  target = @ledger.ids.get(:device(device)) else @ledger.add(:device(device), device.name())
+  @ledger.assume(node, target, "{name_of(holding)} stands for {device.name()}", holding.source)
 }
 
 fn Builder.add_file(edit self, holding: Holding) -> ResourceId {

@@ -66,6 +66,13 @@ pub table Hold   | verb: Str {
 // `mount` is none if it has been detached, or is out of the process's sight.
 pub data FileSystem { device: Device, mount: Mount? }
 
+// Identifies a device, whichever node it was opened by. Each container has nodes of its own.
+pub data DeviceKey { is_block: Bool, number: Device }
+
+pub fn DeviceKey.name(self) -> Text {
+  "{if @is_block { "block" } else { "character" }} device {@number.name()}"
+}
+
 // Something that a process has hold of.
 pub data Holding {
   how: Hold,
@@ -73,6 +80,7 @@ pub data Holding {
   key: FileKey,
   path: List<u8>?,           // none if the kernel gives no name, as for a deleted file
   file_system: FileSystem?,  // none for a device, an unnamed pipe or shared memory
+  stands_for: DeviceKey? = none,
   source: Text,
 }
 

@@ -546,6 +546,9 @@ test "a container's layers count, even if an outsider is seen using it first" wi
   })
 }
 
+// The simulated disk gives every device the same numbers, so test/real_processes.py covers those.
+const by_node = "{paging}strike * stands for *\n"
+
 test "a device is on no file system, even if it's mapped too" with scenarios {
   with_pagers(() => {
     for (pid, path) in [(101, "/dev/radio1"), (102, "/dev/radio2")] {
@@ -553,9 +556,9 @@ test "a device is on no file system, even if it's mapped too" with scenarios {
       write("/proc/{pid}/maps", "1000-2000 rw-s 0 08:01 {fake_proc.inode(path)}   {path}\n")
     }
 
-    expect check(paging).exit_code == 0
+    expect check(by_node).exit_code == 0
     fake_proc.open_device(102, 4, "/dev/radio1")
-    expect singles(check(paging)) == ["device /dev/radio1"]
+    expect singles(check(by_node)) == ["device /dev/radio1"]
   })
 }
 

@@ -3,7 +3,9 @@
 import io
 import system { Disk }
 import unix { Metadata }
-import ./machine { Details, FileKey, FileSystem, Hold, Holding, Kind, Pid, Process, Processes }
+import ./machine {
+  Details, DeviceKey, FileKey, FileSystem, Hold, Holding, Kind, Pid, Process, Processes,
+}
 import ./mounts { Device, Mount, View }
 import ./proc
 import ./proc_formats
@@ -121,6 +123,7 @@ fn Visit.follow(self, name: Str, how: Hold, mount_id: Int?) -> Holding? {
     key: FileKey { device: if kind is :pipe { reported } else { device }, inode: found.inode },
     path,
     file_system: if kind is :device { none } else { file_system_of(device, is_nameless, @view) },
+    stands_for: device_behind(found),
     source: "{@process.task().folder()}/{name}",
   }
 }
@@ -147,6 +150,22 @@ fn kind_of(found: Metadata) -> Kind? {
 // /dev/null, zero, full, random and urandom.
 fn is_stateless(device: Metadata) -> Bool {
   device.major == 1 and device.minor is 3 | 5 | 7 | 8 | 9
+}
+
+fn device_behind(node: Metadata) -> DeviceKey? {
+  number = Device { major: node.major, minor: node.minor }
+  match node.kind {
+    :block_device => DeviceKey { is_block: true, number }
+    :char_device if is_one_device(node.major, node.minor) => DeviceKey { is_block: false, number }
+    else => none
+  }
+}
+
+// Whether every node with these numbers leads to the same character device.
+table is_one_device(major: Int, minor: Int) -> Bool {
+  5         | 0 or 2 => false  // /dev/tty and /dev/ptmx depend on who opens them.
+  136..=143 | _      => false  // Each container numbers its own terminals.
+  _         | _      => true
 }
 
 // Shared memory and unnamed pipes are on diskless file systems of the kernel's, which nobody
