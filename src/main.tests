@@ -562,6 +562,19 @@ test "a device is on no file system, even if it's mapped too" with scenarios {
   })
 }
 
+fn map_device(pid: Int, path: Str) {
+  write(path, "")
+  write("/proc/{pid}/maps", "1000-2000 rw-s 0 08:01 {fake_proc.inode(path)}   {path}\n")
+}
+
+test "devices that are only mapped share no file system" with scenarios {
+  with_pagers(() => {
+    map_device(101, "/dev/radio1")
+    map_device(102, "/dev/radio2")
+    expect singles(check(by_node)).is_empty()
+  })
+}
+
 test "a process that has ended by the time it's examined prevents an all-clear" with scenarios {
   with_pagers(() => {
     start(61, "runsv", state: "Z")
