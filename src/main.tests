@@ -575,6 +575,20 @@ test "devices that are only mapped share no file system" with scenarios {
   })
 }
 
+test "a device is the same resource however each copy holds it" with scenarios {
+  ways = [each("open", "map", "both"), each("open", "map", "both")]
+  paths = ["/dev/radio1", each("/dev/radio1", "/dev/radio2")]
+  with_pagers(() => {
+    for at, pid in [101, 102] {
+      if ways[at] != "map" { fake_proc.open_device(pid, 3, paths[at]) }
+      if ways[at] != "open" { map_device(pid, paths[at]) }
+    }
+
+    expect singles(check(by_node)).join(", ")
+      == if paths[0] == paths[1] { "device /dev/radio1" } else { "" }
+  })
+}
+
 test "a process that has ended by the time it's examined prevents an all-clear" with scenarios {
   with_pagers(() => {
     start(61, "runsv", state: "Z")
