@@ -50,7 +50,8 @@
 - /dev/null, zero, full, random and urandom aren't resources, and nor are epolls, eventfds and the
   like. Devices, shared memory and unnamed pipes are, but they're on no file system.
 - Nodes with the same kind and numbers stand for one device, except /dev/tty, /dev/ptmx and those in
-  /dev/pts, which are shared only where the node itself is.
+  /dev/pts, which are shared only where the node itself is. A device that's only mapped is taken for
+  a file, unless its node is found below a folder named dev.
 - Processes that hold the same end of a pipe don't rely on each other.
 - A supervisor's pipes to a copy's wrappers and workers are left out, like those to the copy. Its pipes
   to its other children count, and so do all the pipes of a supervisor that's a copy itself.

@@ -266,7 +266,7 @@ fn Builder.file_id(edit self, holding: Holding) -> ResourceId {
   claim @ledger.ids.get(:file(holding.key)) == result
 
   id = @ledger.ids.get(:file(holding.key)) else @add_file(holding)
-  if holding.kind is :device { @devices.add(id) }  // In a list of mappings, it looks like a file.
+  if holding.kind is :device { @devices.add(id) }  // A mapping of it may pass for a file.
   if holding.stands_for is some(device) { @assume_on_device(id, holding, device) }
 
   if holding.file_system is some(file_system) and not @devices.has(id) {

@@ -86,23 +86,40 @@ fn Visit.add_mappings(edit self) {
 
   for key, path in files {
     if path == "/dev/zero".bytes { continue }  // That's an old way to ask for plain memory.
+    node = @mapped_device(key, path)
+    is_deleted = path.ends_with(" (deleted)")
     @details.holdings.push(Holding {
-      how: if program is some(file) and is_mapped_as(file, key, path) {
-        :executable
-      } else {
-        :mapping
-      },
-      kind: :file,
+      how: if is_mapped_as(program, key, path) { :executable } else { :mapping },
+      kind: if node is none { :file } else { :device },
       key,
       path,
-      file_system: file_system_of(key.device, path.ends_with(" (deleted)"), @view),
+      file_system: if node is none { file_system_of(key.device, is_deleted, @view) } else { none },
+      stands_for: if node is some(found) { device_behind(found) } else { none },
       source: "{@process.task().folder()}/maps",
     })
   }
 }
 
+// The list of mappings doesn't say which are devices, and it would be slow to look them all up.
+fn Visit.mapped_device(self, key: FileKey, path: [u8]) -> Metadata? {
+  if not path.contains("/dev/") { return none }
+  nodes = [@look_up(path), look_up(path)].filter_map(found => found)
+  nodes.first_where(found => found.inode == key.inode and kind_of(found) == :device)
+}
+
+// The kernel names a container's files from the container's root, and all others from the tool's.
+fn Visit.look_up(self, path: [u8]) -> Metadata? {
+  look_up(concat([@process.task().folder(), "/root", path]))
+}
+
+// A name may lead to another file by now, so the caller has to compare what it gets.
+fn look_up(path: [u8]) -> Metadata? {
+  proc.follow(system.any_path(system.decode_file_name(path))) catch _ { none }
+}
+
 // A deleted file has no path, and its device may not be the one in maps.
-fn is_mapped_as(file: Holding, key: FileKey, path: [u8]) -> Bool {
+fn is_mapped_as(program: Holding?, key: FileKey, path: [u8]) -> Bool {
+  file = program else return false
   if file.path is some(known) { return known == path }
   file.key.inode == key.inode and path.ends_with(" (deleted)")
 }
