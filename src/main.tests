@@ -537,6 +537,17 @@ test "containers share the file system that holds their layers" with scenarios {
   })
 }
 
+test "a layer that's reached through a link is on the disk that the link leads to" with scenarios {
+  with_pagers(() => {
+    write("/shared/store/a/.keep", "")
+    write("/east/.keep", "")
+    fake_proc.link("/shared/store", "/east/store")
+    contain(101, "/east/store/a")
+    open(102, 3, "/shared/units")
+    expect singles(check(paging)) == ["file system /shared"]
+  })
+}
+
 test "a container's layers count, even if an outsider is seen using it first" with scenarios {
   (inode, path) = each((900, "/bin/pagerd"), (901, "/bin/tool"), (900, "/bin/pagerd (deleted)"))
   with_pagers(() => {
