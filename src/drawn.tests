@@ -24,6 +24,13 @@ pub table Container | point: Str | minor: Int | lower: Str | upper: Str {
   green             | "/green"   | 41         | "/west"    | "/west"
 }
 
+// How the mounts spell the folders of their layers.
+pub table Route | prefix: Str {
+  direct        | ""
+  by_link       | "/shared/top"
+  up_and_over   | "/shared/.."
+}
+
 pub type Pipe = calls | logs | alarms
 pub data PipeEnd { holder: Slot, pipe: Pipe, end: End }
 
@@ -71,6 +78,7 @@ pub data Machine {
   second: Role?,
   strikes: Strikes,
   all_pipes: Bool,
+  route: Route,
 }
 
 // The number of the descriptor that's at this position in `pipe_ends`.
@@ -113,9 +121,11 @@ pub fn Machine.options(self) -> Text {
 
 pub fn Machine.install(self) {
   fake_proc.start(1, "init")
+  fake_proc.write("/shared/.keep", "")
+  fake_proc.link("/", Route.by_link.prefix)
   for slot, process in @processes {
     fake_proc.start(pids[slot], "p", @parent_pid(slot))
-    process.install(pids[slot])
+    process.install(pids[slot], @route)
   }
 
   for at, held in @pipe_ends {
@@ -129,7 +139,7 @@ pub fn Machine.install(self) {
   }
 }
 
-fn Process.install(self, pid: Int) {
+fn Process.install(self, pid: Int, route: Route) {
   for number, file in @open { fake_proc.open(pid, number, file.path) }
   if @folder is some(folder) { fake_proc.work_in(pid, folder.path) }
 
@@ -141,7 +151,9 @@ fn Process.install(self, pid: Int) {
 
   if @program is some(file) { fake_proc.link(file.path, "/proc/{pid}/exe") }
   if @container is some(box) {
-    layers = "lowerdir={box.lower}/image,upperdir={box.upper}/changes"
+    (lower, upper) = ("{box.lower}/image", "{box.upper}/changes")
+    for folder in [lower, upper] { fake_proc.write("{folder}/.keep", "") }
+    layers = "lowerdir={route.prefix}{lower},upperdir={route.prefix}{upper}"
     mount = "9 0 0:{box.minor} / {box.point} rw - overlay overlay rw,{layers}"
     fake_proc.write("/proc/{pid}/mountinfo", "{fake_proc.mount_table}\n{mount}\n")
     maps.add("1000-2000 r--p 0 00:{box.minor.hex(2)} 7 {box.point}/app\n")

@@ -517,7 +517,8 @@ test "a hidden feed prevents an all-clear, on a pipe that seems to be a worker's
 }
 
 // Gives a process a container's root, with one mapped file in it.
-fn contain(pid: Int, layer: Str) {
+fn contain(pid: Int, layer: Str, makes_layer: Bool = true) {
+  if makes_layer { write("{layer}/.keep", "") }
   write("/proc/{pid}/mountinfo", "{pid} 0 0:{pid} / / rw - overlay overlay rw,upperdir={layer}\n")
   write("/proc/{pid}/maps", "1000-2000 r-xp 00000000 00:{pid.hex(2)} 900   /bin/pagerd\n")
 }
@@ -537,12 +538,20 @@ test "containers share the file system that holds their layers" with scenarios {
   })
 }
 
+test "a layer that isn't where its mount says prevents an all-clear" with scenarios {
+  with_pagers(() => {
+    contain(101, "/east/a", makes_layer: false)
+    outcome = check(paging)
+    expect outcome.exit_code == 3 and outcome.stdout.contains("couldn't be located")
+  })
+}
+
 test "a layer that's reached through a link is on the disk that the link leads to" with scenarios {
   with_pagers(() => {
     write("/shared/store/a/.keep", "")
     write("/east/.keep", "")
     fake_proc.link("/shared/store", "/east/store")
-    contain(101, "/east/store/a")
+    contain(101, "/east/store/a", makes_layer: false)
     open(102, 3, "/shared/units")
     expect singles(check(paging)) == ["file system /shared"]
   })
