@@ -46,7 +46,8 @@
   replaced file is another. Files in different btrfs subvolumes may have the same inode, and are then
   taken for one, which errs toward a finding.
 - Files and file systems are named as they were first seen. An overlay's layers count if any process
-  that uses it shows its mount.
+  that uses it shows its mount. Each layer's path is looked up from the tool's own root, following
+  links, and one that's relative or can't be reached is a warning.
 - /dev/null, zero, full, random and urandom aren't resources, and nor are epolls, eventfds and the
   like. Devices, shared memory and unnamed pipes are, but they're on no file system.
 - Nodes with the same kind and numbers stand for one device, except /dev/tty, /dev/ptmx and those in

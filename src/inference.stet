@@ -327,7 +327,7 @@ fn Builder.add_layers(edit self, overlay: ResourceId, mount: Mount) {
   for layer in mount.layers {
     invariant misses_no_process(self) and continues(self, old self)
 
-    host = mounts.holding(@survey.our_mounts, layer)
+    host = @survey.locate(layer)
     if host is some(below) and below.device != mount.device {
       target = @file_system_id(FileSystem { device: below.device, mount: below })
       statement = "{label} has a layer on {@label(target)}"

@@ -22,6 +22,15 @@ fn read_mounts(path: Path) -> List<Mount> {
   mounts.parse(io.read(path)) else fail io.error(path, :invalid)
 }
 
+// Returns a mount of the file system that holds an overlay's layer. The kernel keeps the path as it
+// was given, so it may have links in it, or start at a folder that's no longer known.
+pub fn Survey.locate(self, layer: [u8]) -> Mount? {
+  if not layer.starts_with("/") { return none }
+  device = Device.unpack((try look_up(layer)).device)
+  View { ours: @our_mounts, theirs: [] }.mount_of(device)
+    else mounts.holding(@our_mounts, try path_of(as_path(layer)))
+}
+
 // One process's examination, and what it has found so far.
 type Visit { process: read Process, view: View, details: Details = Details {} }
 
@@ -114,8 +123,11 @@ fn Visit.look_up(self, path: [u8]) -> Metadata? {
 
 // A name may lead to another file by now, so the caller has to compare what it gets.
 fn look_up(path: [u8]) -> Metadata? {
-  proc.follow(system.any_path(system.decode_file_name(path))) catch _ { none }
+  proc.follow(as_path(path)) catch _ { none }
 }
+
+// For the names that the kernel gives. They're only looked up, and never read.
+fn as_path(name: [u8]) -> Path { system.any_path(system.decode_file_name(name)) }
 
 // A deleted file has no path, and its device may not be the one in maps.
 fn is_mapped_as(program: Holding?, key: FileKey, path: [u8]) -> Bool {
