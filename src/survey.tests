@@ -23,3 +23,10 @@ test "a folder on a detached disk isn't put on the root's" {
   // Such a folder is named from the top of its own disk.
   expect mount_of_working_folder("/detached/spool", name: "/spool") is none
 }
+
+test "a name gives a folder's mount only from a root where it leads to that folder" {
+  folder = each("/srv", "/box/app", "/box/srv", "/detached")
+  name = each("/srv", "/app", "/", "/nowhere")
+  expected: Int? = if folder == "/box{name}" { 2 } else if folder == name { 1 } else { none }
+  expect mount_of_working_folder(folder, name) == expected
+}
