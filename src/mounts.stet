@@ -110,16 +110,4 @@ pub fn View.mount_of(self, device: Device) -> Mount? {
     else @first_where(mount => mount.device == device)
 }
 
-// Returns the device of a file's file system, given the one that stat `reported`. They differ on
-// btrfs, where stat has a number for each subvolume, and on some overlays.
-pub fn View.device_of(self, reported: Device, mount_id: Int?, path: [u8]?) -> Device {
-  if mount_id is some(id) {
-    return @first_where(mount => mount.id == id)?.device else reported
-  }
-
-  if @mount_of(reported) is none and path is some(known) {
-    return holding(@theirs, known)?.device else reported
-  }
-
-  reported
-}
+pub fn View.mount_with_id(self, id: Int) -> Mount? { @first_where(mount => mount.id == id) }

@@ -29,15 +29,15 @@ test "a file system is known by its whole mount, and not by a bind mount" {
 test "subvolumes of btrfs are one file system" {
   mounts = sample()
   view = View { ours: [], theirs: mounts }
-  expect view.device_of(device(0, 77), 24, none) == device(0, 41)
-  expect view.device_of(device(0, 77), none, "/home/ann".bytes) == device(0, 41)
-  expect view.device_of(device(0, 77), none, "/homework".bytes) == device(8, 1)
+  expect view.mount_with_id(24)?.device == device(0, 41)
+  expect holding(mounts, "/home/ann")?.device == device(0, 41)
+  expect holding(mounts, "/homework")?.device == device(8, 1)
 }
 
-test "a file whose mount has been detached keeps its own device" {
+test "a mount that has been detached isn't taken for another" {
   mounts = sample()
   view = View { ours: mounts, theirs: mounts }
-  expect view.device_of(device(0, 77), 99, "/home/ann".bytes) == device(0, 77)
+  expect view.mount_with_id(99) is none
 }
 
 test "an overlay lists its layers" {

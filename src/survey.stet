@@ -143,7 +143,7 @@ fn Visit.follow(self, name: Str, how: Hold, mount_id: Int?) -> Holding? {
   kind = try kind_of(found)
   path = path_of(target)
   reported = Device.unpack(found.device)
-  device = @view.device_of(reported, mount_id, path)
+  device = @mount_of(found, mount_id, path)?.device else reported
   is_nameless = found.links == 0 or (kind is :pipe and path is none)
   Holding {
     how,
@@ -157,7 +157,19 @@ fn Visit.follow(self, name: Str, how: Hold, mount_id: Int?) -> Holding? {
   }
 }
 
-// The name is only for people to read, so a file that has none is still a holding.
+// The mount's device isn't always the one that stat reports. They differ on btrfs, where stat has a
+// number for each subvolume, and on some overlays.
+fn Visit.mount_of(self, file: Metadata, mount_id: Int?, path: [u8]?) -> Mount? {
+  if mount_id is some(id) { return @view.mount_with_id(id) }
+  if @view.mount_of(Device.unpack(file.device)) is some(mount) { return mount }
+
+  name = try path
+  if @look_up(name)?.is_same_file(file) == true { return mounts.holding(@view.theirs, name) }
+  if look_up(name)?.is_same_file(file) == true { return mounts.holding(@view.ours, name) }
+  none
+}
+
+// A file that has no name is still a holding.
 fn path_of(target: Path) -> List<u8>? {
   :ok(text) = Disk.real_path(target) else return none
   system.encode_file_name(text)
