@@ -4,5 +4,5 @@ stet 55 sha384:26ddffcae810c9e652173bd82c143449b901fbec22662ef3d37be99e9c436ea6b
 limits src/main.stet
   // The links in /proc lead to files anywhere, and a plan may name any pid file.
   may read anything
-  nobody may use programs, network, ProcessControl, files except files.read
+  nobody may use programs, network, ProcessControl, Process.is_alive, files except files.read
   only src/main, src/proc, src/roster, src/survey may use files.read
