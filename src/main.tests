@@ -292,6 +292,13 @@ test "a descriptor that has just been closed doesn't hide the others" with scena
   })
 }
 
+test "a kernel thread has no program, and that's no warning" with scenarios {
+  with_pagers(() => {
+    fake_proc.link("/nothing", "/proc/101/exe")
+    expect check(paging).exit_code == 0
+  })
+}
+
 test "a command line is never printed" with scenarios {
   with_pagers(() => {
     for pid in [101, 102] {
