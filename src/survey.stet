@@ -89,7 +89,7 @@ fn Visit.add_mappings(edit self) {
   maps_path = @path("maps")
   files = proc_formats.parse_maps(io.read(maps_path)) else fail io.error(maps_path, :invalid)
   program = @follow("exe", :executable, none) catch e {
-    @miss("program", e)
+    if e.reason is not :missing { @miss("program", e) }  // A kernel thread has none.
     none
   }
 
