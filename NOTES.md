@@ -7,11 +7,29 @@
   single failure is mended or struck out.
 - **Which pipe partners count?** If every process relied on every partner, a supervisor or a logger
   that collects the output of two copies would make each copy a failure point for the other, and
-  hide every pair. So those two cases are left out unless `--all-pipes` is given.
+  hide every pair. So those two cases are left out unless `--all-pipes` is given. But a supervisor may
+  relay a feed that's a copy of another role. Adding that role to the plan then hides the feed, and
+  can turn a finding into an all-clear. The alternative is a graph for each role.
 - **Should a file system with no visible mount be a warning?** If neither the tool nor any process
   that uses it shows its mount, it's listed as "no mount was found", with no warning. It could be an
   overlay, whose layers are then missed. But the kernel's own file systems look the same, so a
   warning would often be false.
+- **Should a stale pid file be a warning?** If its id has been reused, or is one from inside a
+  container, some other program counts as a spare, and may earn an all-clear. The tool could warn of a
+  process that's younger than its pid file, but a step of the clock would make that false.
+- **Should whatever started the tool be a copy?** With `command *pagerd*`, the `sudo` in
+  `sudo spares pagerd.plan` counts as a spare. Leaving out the tool's ancestors would also leave out
+  a real copy, such as the cron that runs it.
+- **Should sockets, terminals and workers count?** Copies get an all-clear if they share only a socket,
+  a file that their workers hold, or a terminal that one of them has open as /dev/tty. And two that
+  each made a terminal of their own are said to share /dev/ptmx. Following these would find more, and
+  leave more to strike out.
+- **Should a statement say which file it means?** Two containers may each have a /bin/pagerd on a
+  "file system /". A copied statement then strikes both reliances, as the count in the report shows.
+  Device numbers would tell them apart, but a plan that had them wouldn't survive a restart.
+- **How many processes may hold both ends of one pipe?** Each relies on all the others, so the cost
+  grows with the square. Two servers with 800 such workers each took 4 seconds and 1.3 GB. One reliance
+  for each end would be cheap, but couldn't be struck out for just one holder.
 
 ## Rules that must always hold
 1. If losing one resource, or two, would leave a role short, I'm told.
@@ -44,7 +62,7 @@
   examined.
 - A file is known by its file system and inode, so hard links and bind mounts are one file, and a
   replaced file is another. Files in different btrfs subvolumes may have the same inode, and are then
-  taken for one, which errs toward a finding.
+  taken for one. That may list a single failure that isn't real, in place of its pairs.
 - Files and file systems are named as they were first seen. An overlay's layers count if any process
   that uses it shows its mount. Each layer's path is looked up from the tool's own root, following
   links, and one that's relative or can't be reached is a warning.

@@ -81,21 +81,24 @@ Reliance is passed on, so a supervisor's or a logger's files count too. Two kind
 left out unless you give `--all-pipes`: a supervisor's on the copies that it runs, and that of a
 process that only takes output, such as a logger, on its inputs.
 
-It doesn't examine sockets, the disks beneath file systems, files that aren't open at that moment, or
-a copy's children, other than as pipe partners. It can hang on a dead network disk that's in use by a
-process in the graph.
+It doesn't examine sockets, the disks beneath file systems, files that aren't open at that moment,
+descriptors that a thread keeps to itself, or a copy's children, other than as pipe partners. It can
+hang on a dead network disk that's in use by a process or an overlay in the graph.
+
+Check the copies under Roles: a stale pid file, or a loose `command`, may name some other program.
 
 ## What's proved, and what's tested
 Proved about building the graph, whatever is read from /proc:
-- Each copy was seen running, and counts once in its role. Different copies are different resources.
-  Which processes a line of the plan matches is only tested.
+- Each copy was seen alive, and counts once in its role. Different copies are different resources.
+  Which processes a line matches, and the warnings about doubtful copies, are only tested.
 - A reliance is struck out exactly when one of the plan's strikes matches its statement. Once a
   reliance is in the graph, nothing changes it or takes it out. Reading the plan, and the wording of
   the statements, are only tested.
 - Every copy is followed to its parent, and so is every process that an unstruck reliance leads to,
   whatever else is struck out. One that can't be seen is recorded as a blind spot.
 - The step that records a process's files, folders, devices and blind spots drops none of them.
-  Finding them, and passing them to that step, are only tested.
+  Finding them, passing them to that step, and following them to file systems, layers and devices
+  are only tested.
 
 Proved about the search, for any graph:
 - A copy counts as lost with a resource exactly when a chain of reliances leads from it to that
@@ -122,5 +125,6 @@ Only tested, on generated cases:
 
 Only tested, on chosen cases: reading the plan and the formats of /proc, finding the copies, hard
 links, deleted files, devices and unnamed pipes. Some of those tests use real processes. Overlays,
-btrfs and unreadable processes are tested only on made-up /proc files. By hand, 1,000 copies with
-100,000 open files took 5 seconds.
+btrfs, detached disks, mapped devices and unreadable processes are tested only on made-up /proc files.
+The tests of device numbers need root, and are skipped without it. By hand, 1,000 copies with 100,000
+open files took 5 seconds.
