@@ -523,6 +523,63 @@ test "a hidden feed prevents an all-clear, on a pipe that seems to be a worker's
   })
 }
 
+const with_feed = "{piped}role feed needs 1\nname feed\n"
+
+// supa runs a pager and a feed, and reads from that feed, which shares a file with the other pager.
+fn relay_feed() {
+  start(61, "supa")
+  start(101, "pagerd", parent: 61)
+  start(201, "feed", parent: 61)
+  start(202, "feed")
+  connect(201, 61, "calls", 1)
+  for pid in [201, 102] { open(pid, 3, "/east/units.db") }
+}
+
+fn warnings(outcome: CommandResult) -> List<Text> { Printed.of(outcome.stdout).warnings }
+
+// The exit code, the single failures and the warnings.
+fn verdict(outcome: CommandResult) -> (Int, List<Text>, List<Text>) {
+  (outcome.exit_code, singles(outcome), warnings(outcome))
+}
+
+fn left_out(supervisor: Str, partners: Str) -> Text {
+  "{supervisor} may need its pipes with {partners}, which are left out only because of the plan's"
+    + " other roles: --all-pipes counts them"
+}
+
+test "a role that hides a supervisor's feed prevents an all-clear" with scenarios {
+  with_pagers(() => {
+    relay_feed()
+    expect verdict(check(piped)) == (1, ["file /east/units.db"], [])
+    expect verdict(check(with_feed)) == (3, [], [left_out("supa[61]", "feed[201]")])
+    expect verdict(check(with_feed, "--all-pipes")) == (1, ["file /east/units.db"], [])
+    expect verdict(check("{with_feed}strike supa[*] reads from *")) == (0, [], [])
+  })
+}
+
+test "each supervisor of two roles gets one warning, and one of a single role none" with scenarios {
+  with_pagers(() => {
+    for (supervisor, name, pager) in [(61, "supa", 101), (62, "supb", 102)] {
+      start(supervisor, name)
+      start(pager, "pagerd", parent: supervisor)
+      connect(pager, supervisor, "out{pager}", 1)
+    }
+
+    expect check(piped).exit_code == 0
+    for (supervisor, mapper) in [(61, 201), (62, 202)] {
+      start(mapper, "mapd", parent: supervisor)
+      connect(mapper, supervisor, "out{mapper}", 2)
+    }
+
+    expected = [
+      left_out("supa[61]", "pagerd[101], mapd[201]"),
+      left_out("supb[62]", "pagerd[102], mapd[202]"),
+    ]
+
+    expect verdict(check("{piped}role mapping needs 1\nname mapd")) == (3, [], expected)
+  })
+}
+
 // Gives a process a container's root, with one mapped file in it.
 fn contain(pid: Int, layer: Str, makes_layer: Bool = true) {
   if makes_layer { write("{layer}/.keep", "") }
