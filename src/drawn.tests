@@ -1,4 +1,5 @@
 // Small machines for generated tests, and how to put one in the fake /proc.
+import arrays
 import ./fake_proc { End }
 
 // A parent comes earlier in this list than its children, so the ids are in no order.
@@ -39,12 +40,12 @@ type PipeEnds = List<PipeEnd> where it.size <= 8
 
 pub data Process {
   parent: Slot?,  // wraps around to an earlier slot
-  open: Files,
-  mapped: File?,
-  program: File?,
-  folder: Folder?,
-  container: Container?,
-  has_ended_main_thread: Bool,
+  open: Files = [],
+  mapped: File? = none,
+  program: File? = none,
+  folder: Folder? = none,
+  container: Container? = none,
+  has_ended_main_thread: Bool = false,
 }
 
 type Named = List<Slot> where 1 <= it.size <= 3
@@ -81,6 +82,41 @@ pub data Machine {
   route: Route,
 }
 
+// A machine whose first process runs a copy of each of two roles. Few of the machines above have
+// such a supervisor, and most of them have too much in common to earn an all-clear.
+pub data Supervised {
+  parents: [Slot?; 3],  // of the last three processes
+  piped_to: Slot,       // holds a pipe with the supervisor
+  ends: (End, End),     // the supervisor's, and that process's
+  other_ends: FewPipeEnds,
+  open: (Slot, Slot),  // these share a file
+  spares: (Slot, Slot),
+  strike: Strike?,
+}
+
+type FewPipeEnds = List<PipeEnd> where it.size <= 4
+
+pub fn Supervised.machine(self) -> Machine {
+  parents: [Slot?; 6] = [none, 0, 0, @parents[0], @parents[1], @parents[2]]
+  var processes = arrays.map(parents, parent => Process { parent })
+  for slot in [@open.0, @open.1] { processes[slot].open = [:units] }
+
+  supervisors_pipe: List<PipeEnd> = [
+    PipeEnd { holder: 0, pipe: :calls, end: @ends.0 },
+    PipeEnd { holder: 2 + @piped_to % 4, pipe: :calls, end: @ends.1 },
+  ]
+
+  Machine {
+    processes,
+    pipe_ends: supervisors_pipe + @other_ends,
+    first: Role { named: [1, 3 + @spares.0 % 3], to_spare: 1 },
+    second: Role { named: [2, 3 + @spares.1 % 3], to_spare: 1 },
+    strikes: if @strike is some(strike) { [strike] } else { [] },
+    all_pipes: false,
+    route: :direct,
+  }
+}
+
 // The number of the descriptor that's at this position in `pipe_ends`.
 pub fn pipe_descriptor(at: Int) -> Int { 10 + at }
 
@@ -99,6 +135,11 @@ pub fn Machine.entry(self, slot: Int) -> Text {
 }
 
 pub fn Machine.roles(self) -> List<Role> { [some(@first), @second].filter_map(role => role) }
+
+pub fn Machine.with_only(self, role: Role) -> Machine {
+  Machine { ..self, first: role, second: none }
+}
+
 pub fn Role.copies(self) -> Set<Int> { Set.of(@named.map(slot => Int(slot))) }
 pub fn Role.needs(self) -> Int { max(@copies().size - @to_spare, 1) }
 

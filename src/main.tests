@@ -1,6 +1,6 @@
 // These tests run the real main on a simulated machine.
 import server/scenarios { CommandResult, run_command }
-import ./drawn { Machine }
+import ./drawn { Machine, Supervised }
 import ./fake_proc { deny, open, open_pipe, pipe_inode, start, write }
 import ./model { Model, Outages }
 import ./printed { Printed }
@@ -708,7 +708,7 @@ fn outages(shown: Printed) -> Outages {
   }
 }
 
-test "a drawn machine gets the model's reliances and failures" (machine: Machine) with scenarios {
+fn compare_with_model(machine: Machine) {
   scenarios.run(main, autostart: false, () => {
     machine.install()
     expected = Model.of(machine)
@@ -725,8 +725,33 @@ test "a drawn machine gets the model's reliances and failures" (machine: Machine
     expect outages(shown) == expected.outages()
     expect shown.warnings.is_empty() == not expected.has_warning()
 
+    doubts = shown.warnings.filter(warning => warning.contains("--all-pipes"))
+    expect doubts.map(doubt => "{doubt.cut(' ').0}").sorted()
+      == expected.doubted_supervisors().sorted()
+
     has_single = not expected.outages().singles.is_empty()
     expect outcome.exit_code == if has_single { 1 } else if expected.has_warning() { 3 } else { 0 }
+  })
+}
+
+test "a drawn machine gets the model's reliances and failures" (machine: Machine) with scenarios {
+  compare_with_model(machine)
+}
+
+test "so does one with a supervisor of two roles" (drawing: Supervised) with scenarios {
+  compare_with_model(drawing.machine())
+}
+
+test "a role that fails alone never gets an all-clear beside another" (drawing: Supervised)
+    with scenarios {
+  machine = drawing.machine()
+  scenarios.run(main, autostart: false, () => {
+    machine.install()
+    strikes = Model.of(machine).strikes()
+    if check(machine.plan(strikes)).exit_code != 0 { return }
+    for role in machine.roles() {
+      expect check(machine.with_only(role).plan(strikes)).exit_code != 1
+    }
   })
 }
 

@@ -33,6 +33,14 @@ pub type Model { machine: Machine, patterns: List<Pattern> = [], pub facts: List
 
 // The machine has to be installed, since a pipe is known by its inode.
 pub fn Model.of(machine: Machine) -> Model {
+  var model = Model.unstruck(machine)
+  whole = Model.unstruck(Machine { ..machine, all_pipes: true })
+  model.patterns = machine.strikes.filter_map(strike => whole.pattern(strike))
+  if not machine.all_pipes { model.drop_inputs_of_loggers() }
+  model
+}
+
+fn Model.unstruck(machine: Machine) -> Model {
   var model = Model { machine }
   for slot in 0..pids.size { model.add_process(slot) }
   for at, held in machine.pipe_ends {
@@ -41,8 +49,6 @@ pub fn Model.of(machine: Machine) -> Model {
     if held.end != :reading { model.add_pipe(held.holder, held.pipe, :output, source) }
   }
 
-  model.patterns = machine.strikes.filter_map(strike => model.pattern(strike))
-  if not machine.all_pipes { model.drop_inputs_of_loggers() }
   model
 }
 
@@ -57,7 +63,8 @@ fn Model.pattern(self, strike: drawn.Strike) -> Pattern? {
   }
 }
 
-pub fn Model.plan(self) -> Text { @machine.plan(@patterns.map(pattern => pattern.written())) }
+pub fn Model.plan(self) -> Text { @machine.plan(@strikes()) }
+pub fn Model.strikes(self) -> List<Text> { @patterns.map(pattern => pattern.written()) }
 
 pub fn Model.is_struck(self, fact: Fact) -> Bool {
   @patterns.any(pattern => pattern.matches(fact.statement))
@@ -209,7 +216,24 @@ fn Model.is_below(self, slot: Int, ancestor: Int) -> Bool {
   @machine.parent(slot) is some(above) and (above == ancestor or @is_below(above, ancestor))
 }
 
+// The supervisors that one role's copy relies on, and that lose a reliance to the other role.
+pub fn Model.doubted_supervisors(self) -> List<Text> {
+  slots().filter(slot => @machine.roles().any(role => @loses_reliance(slot, role))).map(title)
+}
+
+fn Model.loses_reliance(self, slot: Int, role: drawn.Role) -> Bool {
+  Model.unstruck(@machine.with_only(role)).facts.any(fact => {
+    if fact.from != process(slot) or @facts.has(fact) or @is_struck(fact) { return false }
+
+    // A logger's inputs are left out whatever the roles are.
+    links = @facts.filter(link => fact.way != :input or link.way != :output)
+    role.copies().any(named => @reached(process(named), links).has(fact.from))
+  })
+}
+
 pub fn Model.has_warning(self) -> Bool {
+  if not @doubted_supervisors().is_empty() { return true }
+
   has_worker =
     @machine.roles().any(role => role.named.any(a => role.named.any(b => @is_below(a, b))))
   has_worker or @machine.pipe_ends.any(held => {
