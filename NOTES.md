@@ -5,11 +5,6 @@
   if either member is a failure point alone. That is taken across all roles, so a file that takes
   down paging alone is in no pair, even one that would take down mapping. The pair appears once the
   single failure is mended or struck out.
-- **Which pipe partners count?** If every process relied on every partner, a supervisor or a logger
-  that collects the output of two copies would make each copy a failure point for the other, and
-  hide every pair. So those two cases are left out unless `--all-pipes` is given. But a supervisor may
-  relay a feed that's a copy of another role. Adding that role to the plan then hides the feed, and
-  can turn a finding into an all-clear. The alternative is a graph for each role.
 - **Should a file system with no visible mount be a warning?** If neither the tool nor any process
   that uses it shows its mount, it's listed as "no mount was found", with no warning. It could be an
   overlay, whose layers are then missed. But the kernel's own file systems look the same, so a
@@ -40,6 +35,7 @@
    for nothing, and the others still count.
 5. If the tool couldn't see something that matters, it says so, and doesn't give me an all-clear.
 6. Nothing is ever stopped, signaled, started or written to test a finding.
+7. If a role checked alone has a single failure, then adding roles to that plan never gets me exit 0.
 
 ## Other rules
 - A role that's short already is reported as that, and is left out of the search.
@@ -74,6 +70,10 @@
 - Processes that hold the same end of a pipe don't rely on each other.
 - A supervisor's pipes to a copy's wrappers and workers are left out, like those to the copy. Its pipes
   to its other children count, and so do all the pipes of a supervisor that's a copy itself.
+- A supervisor gets one warning if a copy relies on it, and it has an unstruck pipe reliance that's left
+  out, but wouldn't be if that copy's role were the only one. A logger's inputs are left out either
+  way. The reliance on the pipe and those on its partners all have to be struck to remove the warning.
+  It names the processes at the other ends, or the pipe's other holders if there are none.
 - If a copy relies on a pipe, there's a warning when nobody is seen at its other end, or when any
   process's descriptors can't be read. The second is also given for a pipe that's struck out, or left
   out as a supervisor's, since a hidden partner would still count. A strike that ends in `*` after

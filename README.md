@@ -79,7 +79,10 @@ assumption, which you can copy from the report. In a pattern, `*` is any text an
 
 Reliance is passed on, so a supervisor's or a logger's files count too. Two kinds of pipe reliance are
 left out unless you give `--all-pipes`: a supervisor's on the copies that it runs, and that of a
-process that only takes output, such as a logger, on its inputs.
+process that only takes output, such as a logger, on its inputs. But a supervisor may be relaying one
+role's output to another, so there's a warning if a copy relies on it, and one of its pipes is left out
+only because of the plan's other roles. Give `--all-pipes` to count those pipes, or strike them out, as
+in `strike runsv[*] reads from *`.
 
 It doesn't examine sockets, the disks beneath file systems, files that aren't open at that moment,
 descriptors that a thread keeps to itself, or a copy's children, other than as pipe partners. It can

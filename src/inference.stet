@@ -2,11 +2,13 @@
 import ./ledger { Ledger }
 import ./machine { Details, DeviceKey, FileSystem, Holding, Pid, Processes, Task }
 import ./mounts { Mount }
-import ./partners { Rule }
+import ./partners { PipeEnd, Rule }
 import ./pipes { Index }
 import ./plan { Strike }
 import ./printable
+import ./relays { Relays }
 import ./reliance { Graph, ResourceId }
+import ./roster { Role }
 import ./survey { Survey }
 
 // A process is downstream if it only matters because it takes another's output, as a logger does.
@@ -18,6 +20,7 @@ type Builder {
   rule: read Rule,
   index: Index,
   ledger: Ledger,
+  relays: Relays = Relays.new(),
   upstream: Deque<Pid> = Deque(),
   downstream: Deque<Pid> = Deque(),
   visited: Set<Pid> = Set(),
@@ -69,7 +72,7 @@ spec fn is_followed(made: Ledger, processes: Processes, pid: Pid) -> Bool {
 }
 
 // Returns the copies, and all that they may rely on.
-pub fn infer(seen: Survey, rule: Rule, strikes: [Strike]) -> Ledger {
+pub fn infer(seen: Survey, rule: Rule, roles: [Role], strikes: [Strike]) -> Ledger {
   claim if succeeds { result.strikes == strikes }
 
   // The search starts at every copy, and no strike stops it at a process that's still relied on.
@@ -98,6 +101,13 @@ pub fn infer(seen: Survey, rule: Rule, strikes: [Strike]) -> Ledger {
     invariant every done in builder.visited { is_followed(builder.ledger, seen.processes, done) }
 
     builder.visit(pid, side)
+  }
+
+  for (supervisor, warning) in builder.relays.warnings(rule, roles, builder.ledger) {
+    invariant misses_no_process(builder)
+    invariant every done in builder.visited { is_followed(builder.ledger, seen.processes, done) }
+
+    builder.ledger.add_blind_spot(supervisor, warning)
   }
 
   builder.ledger
@@ -188,23 +198,23 @@ fn Builder.add_pipe(edit self, pid: Pid, side: Side, holding: Holding) {
   is_reading = holding.how is :read_end
   if is_reading and side is :downstream and not @rule.keeps_all { return }
 
-  ends = @index.ends(holding.key)
   id = @process_id(pid)
   statement = "{@title(pid)} {holding.how.verb} {name_of(holding)}"
-  with_partner = "{statement}, {if is_reading { "written" } else { "read" }} by"
+  end = PipeEnd { holder: pid, is_reading, ends: @index.ends(holding.key), statement }
+  if @rule.is_supervisor(pid) { @relays.add_pipe(id, end) }
 
   // A hidden partner would count even where the pipe itself doesn't, unless a strike covers any
   // partner.
-  if not @index.is_complete and not @ledger.is_struck("{with_partner} {any_title}") {
+  if not @index.is_complete and not @ledger.is_struck(end.with_partner(any_title)) {
     @ledger.add_blind_spot(id, hidden_partners)
   }
 
-  relied_on = @rule.partners(pid, is_reading, ends) else return
+  relied_on = @rule.partners(end) else return
   pipe = @assume_on_file(id, holding, statement)
   for partner in relied_on {
     invariant misses_no_process(self) and continues(self, old self)
 
-    whole = "{with_partner} {@title(partner)}"
+    whole = end.with_partner(@title(partner))
     task = @survey.processes.get(partner)?.task() else Task { pid: partner }
     source = "{holding.source} and {task.folder()}/fd"
     @assume_on_process(id, partner, if is_reading { :upstream } else { :downstream }, whole, source)
@@ -212,7 +222,7 @@ fn Builder.add_pipe(edit self, pid: Pid, side: Side, holding: Holding) {
 
   if not @index.is_complete {
     @ledger.add_blind_spot(pipe, hidden_partners)
-  } else if ends.opposite(is_reading).is_empty() {
+  } else if end.ends.opposite(is_reading).is_empty() {
     @ledger.add_blind_spot(pipe, "{statement}, but no process was seen at its other end")
   }
 }
@@ -230,7 +240,11 @@ fn Builder.assume_on_process(
     and ledger.states(@ledger.graph, from, id, statement)
 
   target = @process_id(pid)
-  if not @ledger.is_struck(statement) { @schedule(pid, side) }
+  if not @ledger.is_struck(statement) {
+    @schedule(pid, side)
+    @relays.add_link(from, target, is_upstream: side is :upstream)
+  }
+
   @ledger.assume(from, target, statement, source)
 }
 

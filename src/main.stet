@@ -43,7 +43,7 @@ fn run(options: Options) -> u8 {
   named = Roster.of(wanted, processes)
   copies = named.copies()
   rule = Rule.new(processes, copies, unix.Process.pid(), options.all_pipes)
-  inferred = inference.infer(Survey.new(processes), rule, wanted.strikes)
+  inferred = inference.infer(Survey.new(processes), rule, named.roles, wanted.strikes)
   outcome = Assessment.of(inferred, named)
   io.with_stdout(add => add(report.render(outcome, options.graph)))
   outcome.verdict().exit_code

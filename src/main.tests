@@ -580,6 +580,35 @@ test "each supervisor of two roles gets one warning, and one of a single role no
   })
 }
 
+test "that warning stays until every reliance that's left out is struck" with scenarios {
+  with_pagers(() => {
+    relay_feed()
+    strikes = [
+      "strike supa[*] reads from {fake_proc.pipe_path}\n",
+      "strike *, written by feed[*]\n",
+    ]
+    for strike in strikes {
+      expect warnings(check(with_feed + strike)) == [left_out("supa[61]", "feed[201]")]
+    }
+
+    expect check(with_feed + strikes.join("")).exit_code == 0
+    expect check("{with_feed}strike pagerd[*] is a child of *").exit_code == 0
+  })
+}
+
+test "another role's supervisor is doubted if it feeds a copy, but not as its logger"
+    with scenarios {
+  with_pagers(() => {
+    relay_feed()
+    start(101, "pagerd")
+    connect(101, 61, "log", 2)
+    expect verdict(check(with_feed)) == (0, [], [])
+
+    connect(61, 101, "relay", 3)
+    expect verdict(check(with_feed)) == (3, [], [left_out("supa[61]", "feed[201]")])
+  })
+}
+
 // Gives a process a container's root, with one mapped file in it.
 fn contain(pid: Int, layer: Str, makes_layer: Bool = true) {
   if makes_layer { write("{layer}/.keep", "") }

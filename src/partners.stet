@@ -6,6 +6,17 @@
 import ./machine { Pid, Processes }
 import ./pipes { Ends }
 
+// One process's hold on one end of a pipe. `statement` words its reliance on the pipe itself.
+pub data PipeEnd { holder: Pid, is_reading: Bool, ends: Ends, statement: Text }
+
+pub fn PipeEnd.with_partner(self, title: Str) -> Text {
+  "{@statement}, {if @is_reading { "written" } else { "read" }} by {title}"
+}
+
+pub fn PipeEnd.opposite(self) -> List<Pid> {
+  @ends.opposite(@is_reading).keys().filter(pid => pid != @holder)
+}
+
 pub data Rule {
   processes: read Processes,
   copies: read Set<Pid>,
@@ -20,21 +31,30 @@ pub fn Rule.new(processes: Processes, copies: Set<Pid>, tool: Pid, keeps_all: Bo
   Rule { processes, copies, lineage, tool, keeps_all }
 }
 
-// Returns the partners that `holder` relies on, or none if it doesn't even rely on the pipe.
-pub fn Rule.partners(self, holder: Pid, is_reading: Bool, ends: Ends) -> List<Pid>? {
-  opposite = ends.opposite(is_reading).keys().filter(pid => pid != holder)
+// Returns the partners that the holder relies on, or none if it doesn't even rely on the pipe.
+pub fn Rule.partners(self, end: PipeEnd) -> List<Pid>? {
+  opposite = end.opposite()
   if opposite == [@tool] { return none }  // The pipe is only there for this run.
 
-  others = ends.readers.union(ends.writers).filter(pid => pid != holder and pid != @tool)
-  if not others.is_empty() and others.all(other => @only_watches(holder, other)) { return none }
-  opposite.filter(partner => partner != @tool and not @only_watches(holder, partner))
+  others = @other_holders(end)
+  if not others.is_empty() and others.all(other => @only_watches(end.holder, other)) { return none }
+  opposite.filter(partner => partner != @tool and not @only_watches(end.holder, partner))
+}
+
+pub fn Rule.other_holders(self, end: PipeEnd) -> List<Pid> {
+  end.ends.readers.union(end.ends.writers).keys().filter(pid => pid != end.holder and pid != @tool)
+}
+
+// Whether some of the process's pipes may be left out as a supervisor's.
+pub fn Rule.is_supervisor(self, pid: Pid) -> Bool {
+  not @keeps_all and @lineage.has(pid) and not @copies.has(pid)
 }
 
 // A supervisor is meant to outlive a copy, along with that copy's wrappers and workers. It may
 // still need its other children, such as a feed that it relays. One that's a copy itself may need
 // any.
 fn Rule.only_watches(self, supervisor: Pid, other: Pid) -> Bool {
-  if @keeps_all or @copies.has(supervisor) { return false }
+  if not @is_supervisor(supervisor) { return false }
 
   line = [other] + machine.ancestors(@processes, other)
   line.find(supervisor) is some(at) and at > 0 and @lineage.has(line[at - 1])

@@ -7,7 +7,7 @@ fn partners_of(holder: Pid, readers: [Pid], writers: [Pid], copies: [Pid] = [12]
   named = Set.of(copies)
   rule = Rule.new(processes, named, tool: 99, keeps_all: false)
   ends = Ends { readers: Set.of(readers), writers: Set.of(writers) }
-  rule.partners(holder, readers.has(holder), ends)
+  rule.partners(PipeEnd { holder, is_reading: readers.has(holder), ends, statement: "" })
 }
 
 expect partners_of(10, [10], [11, 12, 13]) is none
