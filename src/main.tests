@@ -659,6 +659,28 @@ test "a container's layers count, even if an outsider is seen using it first" wi
   })
 }
 
+const after_feed = "role feed needs 1\nname feed\n{paging}"
+
+fn map_file(pid: Int, device: Str, inode: Int, path: Str) {
+  write("/proc/{pid}/maps", "1000-2000 r--s 0 {device} {inode} {path}\n")
+}
+
+test "a role that knows a file by a struck name doesn't earn an all-clear" with scenarios {
+  with_pagers(() => {
+    for pid in [201, 202] { start(pid, "feed") }
+    map_file(201, "08:02", 900, "/east/alias")
+    map_file(101, "08:02", 900, "/east/units")
+    map_file(102, "08:02", 901, "/east/tiles")
+    strike = "strike /east/alias is on *"
+    expect verdict(check(paging + strike)) == (1, ["file system /east"], [])
+
+    warning = "a strike matches only because of the name that was seen first, and wouldn't match: "
+      + "/east/units is on file system /east"
+    expect verdict(check(after_feed + strike)) == (3, [], [warning])
+    expect check("{after_feed}{strike}\nstrike /east/units is on *").exit_code == 0
+  })
+}
+
 // The simulated disk gives every device the same numbers, so test/real_processes.py covers those.
 const by_node = "{paging}strike * stands for *\n"
 
