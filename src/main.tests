@@ -681,6 +681,41 @@ test "a role that knows a file by a struck name doesn't earn an all-clear" with 
   })
 }
 
+// How one process sees a file in an overlay that the tool can't see.
+type Word = red | blue
+data Sighting { point: Word, name: Word, is_first_file: Bool }
+type Wording = point(Word) | name(Word) | path(Word, Word) | layer(Word)
+
+fn Wording.pattern(self) -> Text {
+  match self {
+    :point(point) => "* is on file system /{point.name}"
+    :name(name) => "/*/{name.name} is on *"
+    :path(point, name) => "/*/{name.name} is on file system /{point.name}"
+    :layer(point) => "file system /{point.name} has a layer on *"
+  }
+}
+
+test "whatever names another role has for things, it hides no failure" (
+  sightings: [Sighting; 2],
+  wording: Wording,
+) with scenarios {
+  with_pagers(() => {
+    for pid in [201, 202] { start(pid, "feed") }
+    write("/east/layer/.keep", "")
+    own = Sighting { point: :red, name: :red, is_first_file: true }
+    for (pid, seen) in [(101, own), (102, sightings[0]), (201, sightings[1])] {
+      point = "/{seen.point.name}"
+      write("/proc/{pid}/mountinfo", "9 0 0:40 / {point} rw - overlay x rw,upperdir=/east/layer\n")
+      map_file(pid, "00:28", if seen.is_first_file { 7 } else { 8 }, "{point}/{seen.name.name}")
+    }
+
+    // Then the pagers share only the disk below the overlay.
+    if wording is :layer(_) { map_file(102, "08:02", 900, "/east/tiles") }
+    strike = "strike {wording.pattern()}"
+    expect check(paging + strike).exit_code != 1 or check(after_feed + strike).exit_code != 0
+  })
+}
+
 // The simulated disk gives every device the same numbers, so test/real_processes.py covers those.
 const by_node = "{paging}strike * stands for *\n"
 
