@@ -62,6 +62,9 @@
 - Files and file systems are named as they were first seen. An overlay's layers count if any process
   that uses it shows its mount. Each layer's path is looked up from the tool's own root, following
   links, and one that's relative or can't be reached is a warning.
+- The first name may be another role's. So with several roles, it's a warning if a strike matches an
+  `is on` or `has a layer on` statement, but wouldn't under other names that were seen. Striking the
+  wording that the warning gives removes it.
 - /dev/null, zero, full, random and urandom aren't resources, and nor are epolls, eventfds and the
   like. Devices, shared memory and unnamed pipes are, but they're on no file system.
 - Nodes with the same kind and numbers stand for one device, except /dev/tty, /dev/ptmx and those in

@@ -1,4 +1,5 @@
 // Builds the graph of possible reliance, working outward from the copies.
+import ./aliases { Aliases }
 import ./ledger { Ledger }
 import ./machine { Details, DeviceKey, FileSystem, Holding, Pid, Processes, Task }
 import ./mounts { Mount }
@@ -21,6 +22,7 @@ type Builder {
   index: Index,
   ledger: Ledger,
   relays: Relays = Relays.new(),
+  aliases: Aliases = Aliases.new(),
   upstream: Deque<Pid> = Deque(),
   downstream: Deque<Pid> = Deque(),
   visited: Set<Pid> = Set(),
@@ -103,14 +105,20 @@ pub fn infer(seen: Survey, rule: Rule, roles: [Role], strikes: [Strike]) -> Ledg
     builder.visit(pid, side)
   }
 
-  for (supervisor, warning) in builder.relays.warnings(rule, roles, builder.ledger) {
+  for (id, warning) in builder.doubts_between(roles) {
     invariant misses_no_process(builder)
     invariant every done in builder.visited { is_followed(builder.ledger, seen.processes, done) }
 
-    builder.ledger.add_blind_spot(supervisor, warning)
+    builder.ledger.add_blind_spot(id, warning)
   }
 
   builder.ledger
+}
+
+// The roles share one graph, which may lack a reliance that one of them would have alone.
+fn Builder.doubts_between(self, roles: [Role]) -> List<(ResourceId, Text)> {
+  if roles.size < 2 { return [] }
+  @relays.warnings(@rule, roles, @ledger) + @aliases.warnings(@ledger)
 }
 
 fn Builder.schedule(edit self, pid: Pid, side: Side) {
@@ -285,8 +293,10 @@ fn Builder.file_id(edit self, holding: Holding) -> ResourceId {
 
   if holding.file_system is some(file_system) and not @devices.has(id) {
     target = @file_system_id(file_system)
+    name = name_of(holding)
+    @aliases.add(id, name)
     if @ledger.graph.resources[id].reliances.is_empty() {
-      @ledger.assume(id, target, "{name_of(holding)} is on {@label(target)}", holding.source)
+      @ledger.assume(id, target, "{name} is on {@label(target)}", holding.source)
     }
   }
 
@@ -316,23 +326,20 @@ fn Builder.file_system_id(edit self, file_system: FileSystem) -> ResourceId {
   claim @ledger.ids.get(:file_system(file_system.device)) == result
 
   id = @ledger.ids.get(:file_system(file_system.device)) else @add_file_system(file_system)
+  @aliases.add(id, label_of(file_system))
   if file_system.mount is some(mount) and @mounted.add(id) { @add_layers(id, mount) }
   id
 }
 
 fn Builder.add_file_system(edit self, file_system: FileSystem) -> ResourceId {
   device = file_system.device
-  mount = file_system.mount else return @ledger.add(
-    :file_system(device),
-    "file system {device.name()}",
-    "no mount was found",
-  )
+  detail = file_system.mount.map(mount => "{printable.escape(mount.kind)} on {device.name()}")
+  @ledger.add(:file_system(device), label_of(file_system), detail else "no mount was found")
+}
 
-  @ledger.add(
-    :file_system(device),
-    label: "file system {printable.escape(mount.point)}",
-    detail: "{printable.escape(mount.kind)} on {device.name()}",
-  )
+fn label_of(file_system: FileSystem) -> Text {
+  mount = file_system.mount else return "file system {file_system.device.name()}"
+  "file system {printable.escape(mount.point)}"
 }
 
 // Each container has an overlay of its own, which hides that they're all on one disk of the host's.

@@ -712,7 +712,9 @@ test "whatever names another role has for things, it hides no failure" (
     // Then the pagers share only the disk below the overlay.
     if wording is :layer(_) { map_file(102, "08:02", 900, "/east/tiles") }
     strike = "strike {wording.pattern()}"
-    expect check(paging + strike).exit_code != 1 or check(after_feed + strike).exit_code != 0
+    alone = check(paging + strike)
+    expect warnings(alone).is_empty()
+    expect alone.exit_code != 1 or check(after_feed + strike).exit_code != 0
   })
 }
 
