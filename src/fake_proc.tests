@@ -32,19 +32,34 @@ pub fn link(target: Str, at: Str) {
   })
 }
 
-fn stat_line(pid: Int, name: Str, parent: Int, state: Str) -> Text {
-  "{pid} ({name}) {state} {parent}{" 0".repeat(17)} 500 0\n"
+fn stat_line(pid: Int, name: Str, parent: Int, state: Str, ticks: Int = 500) -> Text {
+  "{pid} ({name}) {state} {parent}{" 0".repeat(17)} {ticks} 0\n"
 }
 
-// The new process holds nothing that can be lost.
-pub fn start(pid: Int, name: Str, parent: Int = 0, state: Str = "S") {
+// The new process holds nothing that can be lost. It started `ticks` hundredths of a second after boot.
+pub fn start(pid: Int, name: Str, parent: Int = 0, state: Str = "S", ticks: Int = 500) {
   write("/proc/self/mountinfo", mount_table)
   write("/proc/{pid}/mountinfo", mount_table)
-  write("/proc/{pid}/stat", stat_line(pid, name, parent, state))
+  write("/proc/{pid}/stat", stat_line(pid, name, parent, state, ticks))
   write("/proc/{pid}/cmdline", "/bin/{name}\0--id\0{pid}\0")
   write("/proc/{pid}/maps", "")
   write("/proc/{pid}/fd/.keep", "")
   write("/proc/{pid}/fdinfo/.keep", "")
+}
+
+// Writes a pid file that was last modified `since_boot`. The fake uptime stands still, so the boot
+// seems later by as long as the tool has run since, which is about 0.1 s for each run.
+pub fn write_pidfile(path: Str, pid: Int, since_boot: Duration) {
+  write("/proc/uptime", "90000.25 350000.75\n")
+  write(path, "{pid}\n")
+  modified = system.FileTime.of(Clock.now() - 90000.25s + since_boot)
+  main_host().edit_disk(disk => {
+    with Fs, Disk, FileInfo, FileControl = edit disk {
+      file_details.set_times(system.any_path(path), modified, modified) catch e {
+        panic("couldn't set a file's time: {e}")
+      }
+    }
+  })
 }
 
 // Where a process is described once its main thread has ended.

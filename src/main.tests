@@ -1,7 +1,7 @@
 // These tests run the real main on a simulated machine.
 import server/scenarios { CommandResult, run_command }
 import ./drawn { Machine, Supervised }
-import ./fake_proc { deny, open, open_pipe, pipe_inode, start, write }
+import ./fake_proc { deny, open, open_pipe, pipe_inode, start, write, write_pidfile }
 import ./model { Model, Outages }
 import ./printed { Printed }
 
@@ -107,6 +107,23 @@ test "a copy that a debugger has stopped is doubtful too" with scenarios {
   with_pagers(() => {
     start(102, "pagerd", state: "t")
     expect check(paging).stdout.contains("pagerd[102] counts as a copy of paging, but it's stopped")
+  })
+}
+
+const by_pidfiles = "role paging needs 1\npidfile a.pid\npidfile b.pid\n"
+
+test "a process that's much younger than its pid file is a doubtful copy" with scenarios {
+  (age, is_stale) = each((24h, true), (8s, true), (2s, false))
+  with_pagers(() => {
+    start(102, "backup")
+    write_pidfile("a.pid", 101, since_boot: 6s)
+    write_pidfile("b.pid", 102, since_boot: 5s - age)
+    outcome = check(by_pidfiles)
+    expect outcome.stdout.contains("paging needs 1 of 2: pagerd[101], backup[102]\n")
+
+    warning = "line 3 (pidfile b.pid) matches backup[102], which started after the file was last"
+      + " modified, so the file may be stale"
+    expect verdict(outcome) == if is_stale { (3, [], [warning]) } else { (0, [], []) }
   })
 }
 
