@@ -127,6 +127,46 @@ test "a process that's much younger than its pid file is a doubtful copy" with s
   })
 }
 
+// A process starts `delay` after its pid file is modified, give or take a quarter of a second.
+data Launch { ticks: Ticks, delay: Delay, is_later: Bool }
+type Ticks = Int where 0 <= it <= 9_000_000
+type Delay = limit | seconds(i8) | days(i8)
+type Uptime = readable | denied | garbled
+
+fn Launch.lag(self) -> Duration {
+  whole = match @delay {
+    :limit => 5s
+    :seconds(count) => 1s * count
+    :days(count) => 24h * count
+  }
+
+  if @is_later { whole + 250ms } else { whole - 250ms }
+}
+
+test "a pid file's copy is doubted unless it's known to have started within 5 s" (
+  launches: [Launch; 3],
+  uptime: Uptime,
+) with scenarios {
+  with_pagers(() => {
+    var plan = "role paging needs 1\n"
+    for at, launch in launches {
+      start(200 + at, "job", ticks: launch.ticks)
+      write_pidfile("{at}.pid", 200 + at, since_boot: 10ms * launch.ticks - launch.lag())
+      plan.add("pidfile {at}.pid\n")
+    }
+
+    if uptime == :denied { deny("/proc/uptime") }
+    if uptime == :garbled { write("/proc/uptime", "soon\n") }
+    shown = Printed.of(check("{plan}pid 101").stdout)
+    expect shown.roles == ["paging needs 1 of 4: job[200], job[201], job[202], pagerd[101]"]
+
+    doubted = [0, 1, 2].filter(at => uptime != :readable or launches[at].lag() > 5s)
+    expect shown.warnings.map(warning => "{warning.cut(',').0}")
+      == doubted.map(at => "line {at + 2} (pidfile {at}.pid) matches job[{200 + at}]")
+    expect shown.warnings.all(warning => warning.ends_with("the file may be stale"))
+  })
+}
+
 fn refused(message: Str) -> CommandResult {
   CommandResult { exit_code: 2, stderr: "spares: {message}\n" }
 }
