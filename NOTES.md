@@ -9,9 +9,6 @@
   that uses it shows its mount, it's listed as "no mount was found", with no warning. It could be an
   overlay, whose layers are then missed. But the kernel's own file systems look the same, so a
   warning would often be false.
-- **Should a stale pid file be a warning?** If its id has been reused, or is one from inside a
-  container, some other program counts as a spare, and may earn an all-clear. The tool could warn of a
-  process that's younger than its pid file, but a step of the clock would make that false.
 - **Should whatever started the tool be a copy?** With `command *pagerd*`, the `sudo` in
   `sudo spares pagerd.plan` counts as a spare. Leaving out the tool's ancestors would also leave out
   a real copy, such as the cron that runs it.

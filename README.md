@@ -67,6 +67,9 @@ Each running process that a `pid`, `pidfile`, `name` or `command` line matches i
 assumption, which you can copy from the report. In a pattern, `*` is any text and `?` is one character.
 `--graph` lists every assumption, including the struck ones.
 
+A process that started more than 5 seconds after its pid file was last modified still counts, with a
+warning that the file may be stale. So does one for which either time can't be read.
+
 | Statement | What's assumed |
 |-|-|
 | `A is a child of B` | A needs its parent, and so all of its ancestors. |

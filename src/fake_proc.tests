@@ -36,7 +36,8 @@ fn stat_line(pid: Int, name: Str, parent: Int, state: Str, ticks: Int = 500) -> 
   "{pid} ({name}) {state} {parent}{" 0".repeat(17)} {ticks} 0\n"
 }
 
-// The new process holds nothing that can be lost. It started `ticks` hundredths of a second after boot.
+// The new process holds nothing that can be lost. It started `ticks` hundredths of a second after
+// boot.
 pub fn start(pid: Int, name: Str, parent: Int = 0, state: Str = "S", ticks: Int = 500) {
   write("/proc/self/mountinfo", mount_table)
   write("/proc/{pid}/mountinfo", mount_table)

@@ -56,6 +56,15 @@ fn read_stat(task: Task) -> Process? {
   process
 }
 
+// The unit of a process's start time, which counts from the boot.
+const tick = 10ms
+
+// Returns none if the time of the boot can't be read. /proc/stat has that too, but only in seconds.
+pub fn started_at(process: Process) -> Moment? {
+  contents = io.read("/proc/uptime") catch _ { return none }
+  Clock.now() - (try proc_formats.parse_uptime(contents)) + tick * process.start_time
+}
+
 // Returns none if the process has gone.
 pub fn command(process: Process) -> List<u8>? {
   proc_formats.parse_command(try read_cmdline(process))

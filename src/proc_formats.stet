@@ -23,6 +23,13 @@ table state_of(letter: u8) -> State {
   else              => :running
 }
 
+// /proc/uptime begins with the seconds since the boot, to two places.
+pub fn parse_uptime(contents: [u8]) -> Duration? {
+  (seconds, some(hundredths)) = contents.cut(' ').0.cut('.') else return none
+  if hundredths.size != 2 { return none }
+  1s * (try seconds.parse_digits(10)) + 10ms * (try hundredths.parse_digits(10))
+}
+
 // Returns the arguments with a space between each two.
 pub fn parse_command(contents: [u8]) -> List<u8> { copy contents.replace("\0", " ").trim_end() }
 

@@ -14,6 +14,8 @@ test "only a process that's at work, or waiting for some, is taken to be running
 expect parse_stat("20 (a) Z {stat_tail}")?.state == :ended
 expect parse_stat("20 (a) T {stat_tail}")?.state == :stopped
 expect parse_stat(each("", "20 (a", "20 (a) S 7")) is none
+expect parse_uptime("67.32 188.29\n") == 67320ms
+expect parse_uptime(each("", "67 188", "67.3 188.29", "-1.00 0.00")) is none
 expect parse_command("mapd\0--site\0north\0") == "mapd --site north".bytes
 
 expect parse_descriptor_info("pos:\t0\nflags:\t0100001\nmnt_id:\t28\nino:\t3\n")
@@ -50,6 +52,7 @@ test "each mapped file is listed once, and plain memory isn't" {
 
 test "no contents make a parser panic" (contents: List<u8>) {
   _ = parse_stat(contents)
+  _ = parse_uptime(contents)
   _ = parse_command(contents)
   _ = parse_descriptor_info(concat(["flags:", contents]))
   _ = parse_maps(concat(["0-1 r--p 0 8:1 ", contents]))

@@ -10,6 +10,9 @@ import ./proc
 // The kernel keeps only this much of a process's name.
 const max_name_bytes = 15
 
+// A process that starts later than this after its pid file was modified may not be the one meant.
+const max_start_delay = 5s
+
 // A process that two lines name is still one copy.
 pub data Role { name: Text, needs: Size, copies: Set<Pid> }
 pub data Roster { roles: List<Role> = [], warnings: List<Text> = [] }
@@ -30,16 +33,14 @@ pub fn Roster.of(wanted: Plan, processes: Processes) -> Roster {
         continue
       }
 
-      if found.is_empty() { roster.warnings.push("{line} matches no running process") }
-      for pid in found {
-        if entry.selector is :name(name) and not is_surely_named(processes[pid], name) {
-          roster.warnings.push(
-            "{line} matches {processes[pid].title()}, whose name may only start the same"
-          )
+      if found.pids.is_empty() { roster.warnings.push("{line} matches no running process") }
+      for pid in found.pids {
+        if found.doubt(entry.selector, processes[pid]) is some(doubt) {
+          roster.warnings.push("{line} matches {processes[pid].title()}, {doubt}")
         }
       }
 
-      copies.extend(found)
+      copies.extend(found.pids)
     }
 
     chosen = Role { name: printable.message(role.name), needs: role.needs, copies }
@@ -56,17 +57,22 @@ spec fn is_running(processes: Processes, pid: Pid) -> Bool {
 
 pub fn Roster.copies(self) -> Set<Pid> { Set.of(@roles.flat_map(role => role.copies.keys())) }
 
-fn select(selector: Selector, processes: Processes) -> List<Pid> {
+// What one line matches. `modified` is the time of its pid file, if that's known.
+data Selection { pids: List<Pid>, modified: Moment? }
+
+fn select(selector: Selector, processes: Processes) -> Selection {
   claim if succeeds {
-    every pid in result { is_running(processes, pid) }
+    every pid in result.pids { is_running(processes, pid) }
   }
 
   running = processes.values().filter(process => process.state is not :ended)
+  var modified: Moment? = none
   matching = match selector {
     :pid(pid) => running.filter(process => process.pid == pid)
     :pidfile(path) => {
-      pid = read_pidfile(system.any_path(path))
-      running.filter(process => process.pid == pid)
+      file = read_pidfile(system.any_path(path))
+      modified = file.modified
+      running.filter(process => process.pid == file.pid)
     }
     :name(name) => running.filter(process => {
       process.name == name.bytes or process.name == name.bytes.first_items(max_name_bytes)
@@ -76,7 +82,25 @@ fn select(selector: Selector, processes: Processes) -> List<Pid> {
     })
   }
 
-  matching.map(process => process.pid)
+  Selection { pids: matching.map(process => process.pid), modified }
+}
+
+// A reason to think that the line wasn't meant for this process.
+fn Selection.doubt(self, selector: Selector, process: Process) -> Str? {
+  match selector {
+    :pid(_) | :command(_) => none
+    :pidfile(_) => staleness(proc.started_at(process), @modified)
+    :name(name) if is_surely_named(process, name) => none
+    :name(_) => "whose name may only start the same"
+  }
+}
+
+fn staleness(started: Moment?, modified: Moment?) -> Str? {
+  match (started, modified) {
+    (some(start), some(change)) if start - change <= max_start_delay => none
+    (some(_), some(_)) => "which started after the file was last modified, so the file may be stale"
+    else => "but its start or the file's time couldn't be read, so the file may be stale"
+  }
 }
 
 fn is_surely_named(process: Process, name: Str) -> Bool {
@@ -85,11 +109,17 @@ fn is_surely_named(process: Process, name: Str) -> Bool {
   (whole else process.name) == name.bytes
 }
 
+data PidFile { pid: Pid, modified: Moment? }
+
 // Only the first line counts, since some programs keep more facts below it.
-fn read_pidfile(path: Path) -> Pid {
+fn read_pidfile(path: Path) -> PidFile {
+  // The time is read first, so that an old id never gets the time of a newer file.
+  stat = io.stat(path)
+
   // Reading a pipe would take data that's meant for someone else.
-  if io.stat(path) is some(stat) and stat.kind is not :file { fail io.error(path, :not_file) }
-  plan.parse_positive(io.read(path).cut('\n').0.trim()) else fail io.error(path, :invalid)
+  if stat is some(found) and found.kind is not :file { fail io.error(path, :not_file) }
+  pid = plan.parse_positive(io.read(path).cut('\n').0.trim()) else fail io.error(path, :invalid)
+  PidFile { pid, modified: stat?.modified.moment() }
 }
 
 // Reasons to think that the role has fewer real copies than were counted.

@@ -190,6 +190,22 @@ def the_tool_is_no_copy(stage):
     assert "paging needs 1 of 0 (ALREADY SHORT)" in result.stdout, result.stdout
 
 
+def an_old_pid_file_is_doubted(stage):
+    before = time.time()
+    copies = [stage.start("pagerd") for _ in range(2)]
+    after = time.time()
+    plan = "role paging needs 1\npidfile a.pid\npidfile b.pid\n"
+    for modified, is_stale in ((before - 86400, True), (before - 5.5, True), (after - 4.5, False)):
+        for name, pid, written in zip(("a.pid", "b.pid"), copies, (after + 1, modified)):
+            with open(name, "w") as file:
+                file.write(f"{pid}\n")
+            os.utime(name, (written, written))
+        result = check(plan)
+        assert "needs 1 of 2" in result.stdout and "line 2" not in result.stdout, result.stdout
+        assert (f"b.pid) matches pagerd[{copies[1]}]" in result.stdout) == is_stale, result.stdout
+        assert result.returncode == (3 if is_stale else 0), result.stdout
+
+
 def other_processes_come_and_go(stage):
     def churn():
         def forever():
@@ -214,6 +230,7 @@ def other_processes_come_and_go(stage):
 for test in (
     other_processes_come_and_go,
     the_tool_is_no_copy,
+    an_old_pid_file_is_doubted,
     a_copy_outlives_its_main_thread,
     kernel_objects_are_not_shared,
     separate_files_share_a_file_system,
