@@ -32,6 +32,9 @@ pub fn link(target: Str, at: Str) {
   })
 }
 
+// The id that a scenario gives the tool's parent.
+pub const caller = 3_999_999
+
 fn stat_line(pid: Int, name: Str, parent: Int, state: Str, ticks: Int = 500) -> Text {
   "{pid} ({name}) {state} {parent}{" 0".repeat(17)} {ticks} 0\n"
 }

@@ -1,7 +1,7 @@
 // These tests run the real main on a simulated machine.
 import server/scenarios { CommandResult, run_command }
 import ./drawn { Machine, Supervised }
-import ./fake_proc { deny, open, open_pipe, pipe_inode, start, write, write_pidfile }
+import ./fake_proc { caller, deny, open, open_pipe, pipe_inode, start, write, write_pidfile }
 import ./model { Model, Outages }
 import ./printed { Printed }
 
@@ -9,6 +9,7 @@ import ./printed { Printed }
 fn with_pagers(scene: fn()) {
   scenarios.run(main, autostart: false, () => {
     start(1, "init")
+    start(caller, "sh")
     start(101, "pagerd")
     start(102, "pagerd")
     scene()
@@ -164,6 +165,23 @@ test "a pid file's copy is doubted unless it's known to have started within 5 s"
     expect shown.warnings.map(warning => "{warning.cut(',').0}")
       == doubted.map(at => "line {at + 2} (pidfile {at}.pid) matches job[{200 + at}]")
     expect shown.warnings.all(warning => warning.ends_with("the file may be stale"))
+  })
+}
+
+test "what started the check is a doubtful copy of a command" with scenarios {
+  wrapper = each(caller, 70)
+  with_pagers(() => {
+    start(102, "mapd")
+    start(caller, "sh", parent: 70)
+    start(70, "cron")
+    start(wrapper, "timeout", parent: if wrapper == caller { 70 } else { 0 })
+    write("/proc/{wrapper}/cmdline", "timeout\020\0spares\0pagerd.plan\0")
+    outcome = check("role paging needs 1\ncommand *pagerd*")
+    expect outcome.stdout.contains("paging needs 1 of 2: pagerd[101], timeout[{wrapper}]\n")
+
+    warning = "line 2 (command *pagerd*) matches timeout[{wrapper}], which started this check"
+    expect verdict(outcome) == (3, [], [warning])
+    expect check("role paging needs 1\npid 101\npid {wrapper}").exit_code == 0
   })
 }
 
