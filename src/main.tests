@@ -185,6 +185,71 @@ test "what started the check is a doubtful copy of a command" with scenarios {
   })
 }
 
+// The tool's parent is the first of a family. A parent comes `gap` places after its child.
+data Relative { gap: Gap, is_pager: Bool }
+type Gap = Int where 1 <= it <= 3
+type Line = pid | pidfile | name | command
+
+const family = [caller, 40, 90, 20, 60]
+
+test "just the tool's ancestors are doubted, and only by a command line" (relatives: [Relative; 5])
+    with scenarios {
+  line = each(Line.all)
+  with_pagers(() => {
+    var plan = "role paging needs 1\n", pagers: List<Int> = [101, 102]
+    for at, relative in relatives {
+      name = if relative.is_pager { "pagerd" } else { "sh" }
+      start(family[at], name, parent: family.get(at + relative.gap) else 0)
+      if relative.is_pager { pagers.push(family[at]) }
+    }
+
+    for pid in pagers { write_pidfile("{pid}.pid", pid, since_boot: 6s) }
+    plan.add(match line {
+      :pid => pagers.map(pid => "pid {pid}\n").join("")
+      :pidfile => pagers.map(pid => "pidfile {pid}.pid\n").join("")
+      :name => "name pagerd"
+      :command => "command *pagerd*"
+    })
+
+    var expected = List<Text>(), above = 0
+    while relatives.get(above) is some(ancestor) {
+      if ancestor.is_pager and line == :command {
+        expected.push(
+          "line 2 (command *pagerd*) matches pagerd[{family[above]}], which started this check"
+        )
+      }
+
+      above += ancestor.gap
+    }
+
+    shown = Printed.of(check(plan).stdout)
+    expect shown.roles[0].starts_with("paging needs 1 of {pagers.size}:")
+    expect shown.warnings.filter(warning => warning.starts_with("line ")).sorted()
+      == expected.sorted()
+  })
+}
+
+test "an ancestor that can't be seen doesn't hide those above it" with scenarios {
+  hidden = each(caller, 70, 1)
+  with_pagers(() => {
+    start(caller, "sh", parent: 70)
+    start(70, "sudo", parent: 102)
+    start(102, "pagerd", parent: 1)
+    deny("/proc/{hidden}/stat")
+    found = warnings(check("role paging needs 1\ncommand *pagerd*\nstrike * is a child of *"))
+    doubts = if hidden == 1 {
+      [(102, "which started this check")][..]
+    } else {
+      [101, 102].map(
+        pid => (pid, "which may have started this check, whose ancestors can't all be seen")
+      )
+    }
+
+    expect found
+      == doubts.map(((pid, doubt)) => "line 2 (command *pagerd*) matches pagerd[{pid}], {doubt}")
+  })
+}
+
 fn refused(message: Str) -> CommandResult {
   CommandResult { exit_code: 2, stderr: "spares: {message}\n" }
 }
