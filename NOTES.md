@@ -9,9 +9,6 @@
   that uses it shows its mount, it's listed as "no mount was found", with no warning. It could be an
   overlay, whose layers are then missed. But the kernel's own file systems look the same, so a
   warning would often be false.
-- **Should whatever started the tool be a copy?** With `command *pagerd*`, the `sudo` in
-  `sudo spares pagerd.plan` counts as a spare. Leaving out the tool's ancestors would also leave out
-  a real copy, such as the cron that runs it.
 - **Should sockets, terminals and workers count?** Copies get an all-clear if they share only a socket,
   a file that their workers hold, or a terminal that one of them has open as /dev/tty. And two that
   each made a terminal of their own are said to share /dev/ptmx. Following these would find more, and
@@ -46,6 +43,8 @@
 - `name` is compared with the kernel's name for the process, which is cut to 15 bytes. The rest is
   taken from the first file name in the command line that starts the same. If that doesn't give the
   plan's name, the process counts, with a warning.
+- If one of the tool's ancestors other than init can't be seen, any process might be above it. So each
+  one that a `command` line matches then gets a warning that it may have started the check.
 - A pid file's first line is its process id. A relative path starts at the working folder.
 - Command lines are never printed, since they may hold secrets.
 - In a name, control characters, bytes that aren't UTF-8, `% * ? \` and a space at either end are

@@ -68,7 +68,9 @@ assumption, which you can copy from the report. In a pattern, `*` is any text an
 `--graph` lists every assumption, including the struck ones.
 
 A process that started more than 5 seconds after its pid file was last modified still counts, with a
-warning that the file may be stale. So does one for which either time can't be read.
+warning that the file may be stale. So does one for which either time can't be read. An ancestor of
+the tool that a `command` line matches, such as the `sudo` in `sudo spares pagerd.plan`, also counts,
+with a warning that it started this check.
 
 | Statement | What's assumed |
 |-|-|

@@ -40,7 +40,7 @@ fn run(options: Options) -> u8 {
   contents = io.reader_or_stdin(options.plan.path()).read_all()
   wanted = plan.parse(contents.utf8() else return report_error("the plan isn't UTF-8"))
   processes = proc.processes()
-  named = Roster.of(wanted, processes)
+  named = Roster.of(wanted, processes, unix.Process.identity().parent)
   copies = named.copies()
   rule = Rule.new(processes, copies, unix.Process.pid(), options.all_pipes)
   inferred = inference.infer(Survey.new(processes), rule, named.roles, wanted.strikes)

@@ -169,12 +169,12 @@ test "a pid file's copy is doubted unless it's known to have started within 5 s"
 }
 
 test "what started the check is a doubtful copy of a command" with scenarios {
-  wrapper = each(caller, 70)
+  wrapper = each(caller, 170)
   with_pagers(() => {
     start(102, "mapd")
-    start(caller, "sh", parent: 70)
-    start(70, "cron")
-    start(wrapper, "timeout", parent: if wrapper == caller { 70 } else { 0 })
+    start(caller, "sh", parent: 170)
+    start(170, "cron")
+    start(wrapper, "timeout", parent: if wrapper == caller { 170 } else { 0 })
     write("/proc/{wrapper}/cmdline", "timeout\020\0spares\0pagerd.plan\0")
     outcome = check("role paging needs 1\ncommand *pagerd*")
     expect outcome.stdout.contains("paging needs 1 of 2: pagerd[101], timeout[{wrapper}]\n")

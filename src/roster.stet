@@ -17,12 +17,14 @@ const max_start_delay = 5s
 pub data Role { name: Text, needs: Size, copies: Set<Pid> }
 pub data Roster { roles: List<Role> = [], warnings: List<Text> = [] }
 
-pub fn Roster.of(wanted: Plan, processes: Processes) -> Roster {
+// `caller` is the tool's parent.
+pub fn Roster.of(wanted: Plan, processes: Processes, caller: Pid) -> Roster {
   claim result.roles.size == wanted.roles.size
   claim every at, role in result.roles {
     role.needs == wanted.roles[at].needs and every pid in role.copies { is_running(processes, pid) }
   }
 
+  callers = Callers.of(processes, caller)
   var roster = Roster {}
   for role in wanted.roles {
     var copies = Set<Pid>()
@@ -35,7 +37,7 @@ pub fn Roster.of(wanted: Plan, processes: Processes) -> Roster {
 
       if found.pids.is_empty() { roster.warnings.push("{line} matches no running process") }
       for pid in found.pids {
-        if found.doubt(entry.selector, processes[pid]) is some(doubt) {
+        if found.doubt(entry.selector, processes[pid], callers) is some(doubt) {
           roster.warnings.push("{line} matches {processes[pid].title()}, {doubt}")
         }
       }
@@ -86,13 +88,26 @@ fn select(selector: Selector, processes: Processes) -> Selection {
 }
 
 // A reason to think that the line wasn't meant for this process.
-fn Selection.doubt(self, selector: Selector, process: Process) -> Str? {
+fn Selection.doubt(self, selector: Selector, process: Process, callers: Callers) -> Str? {
   match selector {
-    :pid(_) | :command(_) => none
+    :pid(_) => none
     :pidfile(_) => staleness(proc.started_at(process), @modified)
     :name(name) if is_surely_named(process, name) => none
     :name(_) => "whose name may only start the same"
+    :command(_) if callers.pids.has(process.pid) => "which started this check"
+    :command(_) if callers.is_complete => none
+    :command(_) => "which may have started this check, whose ancestors can't all be seen"
   }
+}
+
+// The tool's ancestors. Their command lines may hold the plan's name, or the plan itself.
+data Callers { pids: List<Pid>, is_complete: Bool }
+
+fn Callers.of(processes: Processes, caller: Pid) -> Callers {
+  pids = [caller] + machine.ancestors(processes, caller)
+
+  // Nothing is above init, and 0 stands for no parent.
+  Callers { is_complete: pids.all(pid => pid <= 1 or processes.has(pid)), pids }
 }
 
 fn staleness(started: Moment?, modified: Moment?) -> Str? {

@@ -190,6 +190,25 @@ def the_tool_is_no_copy(stage):
     assert "paging needs 1 of 0 (ALREADY SHORT)" in result.stdout, result.stdout
 
 
+def what_started_the_check_is_doubted(stage):
+    name = f"pagerd{os.getpid()}"
+    arguments = [name, str(LIFETIME_SECONDS)]
+    pid = stage.start("pagerd", setup=lambda: os.execv(shutil.which("sleep"), arguments))
+    while name not in open(f"/proc/{pid}/cmdline").read():
+        time.sleep(0.05)
+    with open(f"{name}.plan", "w") as plan:
+        plan.write(f"role paging needs 1\ncommand *{name}*\nstrike timeout[*] *\n" + OUTSIDE)
+
+    # The first shell drops the plan's name, and the second stays as the tool's parent.
+    shell = ["sh", "-c", '''exec sh -c '"$PROGRAM" *.plan; exit $?' ''']
+    for between in ([os.environ["PROGRAM"]], shell):
+        command = ["timeout", "20", *between, f"{name}.plan"]
+        result = subprocess.run(command, capture_output=True, text=True)
+        assert result.returncode == 3 and "needs 1 of 2" in result.stdout, result.stdout
+        [warning] = result.stdout.partition("Warnings\n")[2].partition("\n\n")[0].splitlines()
+        assert "matches timeout[" in warning and "which started this check" in warning, warning
+
+
 def an_old_pid_file_is_doubted(stage):
     before = time.time()
     copies = [stage.start("pagerd") for _ in range(2)]
@@ -230,6 +249,7 @@ def other_processes_come_and_go(stage):
 for test in (
     other_processes_come_and_go,
     the_tool_is_no_copy,
+    what_started_the_check_is_doubted,
     an_old_pid_file_is_doubted,
     a_copy_outlives_its_main_thread,
     kernel_objects_are_not_shared,
