@@ -858,6 +858,16 @@ test "whatever names another role has for things, it hides no failure" (
   })
 }
 
+test "a System V segment is known by its id, which may be 0" with scenarios {
+  ids = [each(0, 1, 32769), each(0, 1, 32769)]
+  path = "/SYSV00000000 (deleted)"
+  with_pagers(() => {
+    for at, pid in [101, 102] { map_file(pid, "00:01", ids[at], path) }
+    expect verdict(check(paging))
+      == if ids[0] == ids[1] { (1, ["file {path}"], []) } else { (0, [], []) }
+  })
+}
+
 // The simulated disk gives every device the same numbers, so test/real_processes.py covers those.
 const by_node = "{paging}strike * stands for *\n"
 

@@ -75,6 +75,23 @@ def a_mapping_and_a_descriptor_are_one_file(stage):
     expect_singles(role(copies) + NO_DISKS, [f"file {HERE}/tiles"])
 
 
+def a_system_v_segment_is_shared(stage):
+    libc = ctypes.CDLL(None)
+    ipc_private, ipc_rmid = 0, 0
+    first, second = segments = [libc.shmget(ipc_private, 4096, 0o600) for _ in range(2)]
+    try:
+        assert min(segments) >= 0
+        a, b, c = [
+            stage.start("pagerd", setup=lambda: libc.shmat(segment, None, 0))
+            for segment in (first, first, second)
+        ]
+        assert expect_singles(role([a, b]), ["file /SYSV00000000 (deleted)"]).returncode == 1
+        assert expect_singles(role([a, c]), []).returncode == 0
+    finally:
+        for segment in segments:
+            libc.shmctl(segment, ipc_rmid, None)
+
+
 def hold_device(stage, kind, major, minor):
     """Makes a new node for a device, as a container does. O_PATH leaves the driver alone."""
     name = f"node{len(stage.pids)}"
@@ -256,6 +273,7 @@ for test in (
     separate_files_share_a_file_system,
     a_file_is_known_by_its_inode,
     a_mapping_and_a_descriptor_are_one_file,
+    a_system_v_segment_is_shared,
     two_nodes_are_one_modem,
     nodes_are_shared_just_when_their_device_is,
     a_deleted_program_is_still_run,
