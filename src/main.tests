@@ -1,4 +1,5 @@
 // These tests run the real main on a simulated machine.
+import sim
 import server/scenarios { CommandResult, run_command }
 import ./drawn { Machine, Supervised }
 import ./fake_proc { caller, deny, open, open_pipe, pipe_inode, start, write, write_pidfile }
@@ -918,6 +919,40 @@ test "a process that has ended by the time it's examined prevents an all-clear" 
     outcome = check(paging)
     expect outcome.exit_code == 3
     expect outcome.stdout.contains("runsv[61] ended while it was being examined")
+  })
+}
+
+test "whenever another process takes a copy's id, it earns no all-clear" with scenarios {
+  with_pagers(() => {
+    for pid in [101, 102] { open(pid, 3, "/east/units.db") }
+    var seen = List<(Int, List<Text>, List<Text>)>(), operation = 1
+    loop {
+      (outcome, replaced) = sim.pause_at_file_operation(
+        operation,
+        1m,
+        () => check(piped),
+        _ => {
+          start(101, "backup", ticks: 900)
+          scenarios.remove_file("/proc/101/fdinfo/3")
+        },
+      )
+
+      if replaced is none { break }
+      seen.push_unique(verdict(outcome))
+      start(101, "pagerd")
+      write("/proc/101/fdinfo/3", "flags:\t02\nmnt_id:\t2\n")
+      operation += 1
+    }
+
+    // It's replaced before it's found, before its file is seen, before its examination ends, or
+    // after.
+    (file, ended) = ("file /east/units.db", "pagerd[101] ended while it was being examined")
+    expect seen == [
+      (1, [file, "process pagerd[102]"], []),
+      (3, [], [ended]),
+      (1, [file], [ended]),
+      (1, [file], []),
+    ]
   })
 }
 
