@@ -1,24 +1,10 @@
 # Notes
 
 ## Open questions about the spec
-- **Is a pair hidden by a failure point of another role?** The spec says that a pair is never listed
-  if either member is a failure point alone. That is taken across all roles, so a file that takes
-  down paging alone is in no pair, even one that would take down mapping. The pair appears once the
-  single failure is mended or struck out.
-- **Should a file system with no visible mount be a warning?** If neither the tool nor any process
-  that uses it shows its mount, it's listed as "no mount was found", with no warning. It could be an
-  overlay, whose layers are then missed. But the kernel's own file systems look the same, so a
-  warning would often be false.
-- **Should sockets, terminals and workers count?** Copies get an all-clear if they share only a socket,
-  a file that their workers hold, or a terminal that one of them has open as /dev/tty. And two that
-  each made a terminal of their own are said to share /dev/ptmx. Following these would find more, and
-  leave more to strike out.
-- **Should a statement say which file it means?** Two containers may each have a /bin/pagerd on a
-  "file system /". A copied statement then strikes both reliances, as the count in the report shows.
-  Device numbers would tell them apart, but a plan that had them wouldn't survive a restart.
-- **How many processes may hold both ends of one pipe?** Each relies on all the others, so the cost
-  grows with the square. Two servers with 800 such workers each took 4 seconds and 1.3 GB. One reliance
-  for each end would be cheap, but couldn't be struck out for just one holder.
+- **Does rule 7 cover a single failure that isn't real?** A device that's only mapped, from a node
+  outside any dev folder, is taken for a file, so its node's file system may be listed. If an added
+  role has that node open, it's known for a device, and the false finding may go with no warning.
+  That's left as it is, since the all-clear is then right.
 
 ## Rules that must always hold
 1. If losing one resource, or two, would leave a role short, I'm told.
@@ -30,9 +16,13 @@
 5. If the tool couldn't see something that matters, it says so, and doesn't give me an all-clear.
 6. Nothing is ever stopped, signaled, started or written to test a finding.
 7. If a role checked alone has a single failure, then adding roles to that plan never gets me exit 0.
+8. A copy whose pid file may be stale, or that a `command` line matches though it started this check,
+   is always named in a warning.
+9. Those warnings, and the ones behind rule 7, change no copy, single failure or pair.
 
 ## Other rules
 - A role that's short already is reported as that, and is left out of the search.
+- A failure point of any role is in no pair, even one that would take down another role.
 - A line of the plan that matches no running process, or whose pid file can't be read, is a warning
   and not an error, since a copy may really be down.
 - A process that a role names twice is one copy. One process may be in several roles. A zombie isn't
@@ -53,8 +43,8 @@
   one matched, and matching none isn't a warning. A process that only struck reliances lead to isn't
   examined.
 - A file is known by its file system and inode, so hard links and bind mounts are one file, and a
-  replaced file is another. Files in different btrfs subvolumes may have the same inode, and are then
-  taken for one. That may list a single failure that isn't real, in place of its pairs.
+  replaced file is another. Two btrfs files that are taken for one may be listed as a single failure
+  that isn't real, in place of their pairs.
 - Files and file systems are named as they were first seen. An overlay's layers count if any process
   that uses it shows its mount. Each layer's path is looked up from the tool's own root, following
   links, and one that's relative or can't be reached is a warning.

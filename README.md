@@ -87,13 +87,23 @@ left out unless you give `--all-pipes`: a supervisor's on the copies that it run
 process that only takes output, such as a logger, on its inputs. But a supervisor may be relaying one
 role's output to another, so there's a warning if a copy relies on it, and one of its pipes is left out
 only because of the plan's other roles. Give `--all-pipes` to count those pipes, or strike them out, as
-in `strike runsv[*] reads from *`.
+in `strike runsv[*] reads from *`. There's also a warning if a strike may match only because another
+role has a different name for a file or a file system.
 
+## Limits
 It doesn't examine sockets, the disks beneath file systems, files that aren't open at that moment,
 descriptors that a thread keeps to itself, or a copy's children, other than as pipe partners. It can
 hang on a dead network disk that's in use by a process or an overlay in the graph.
-
-Check the copies under Roles: a stale pid file, or a loose `command`, may name some other program.
+- A file system whose mount can't be seen is listed as "no mount was found", with no warning. If it's
+  an overlay, its layers are missed.
+- A terminal that a copy has open as /dev/tty isn't matched with that terminal's own name. Copies that
+  each made a terminal of their own are said to share /dev/ptmx.
+- Files in different btrfs subvolumes may have the same inode, and are then taken for one.
+- A statement has no device numbers, so one strike may match like-named files in two containers.
+- Holders of both ends of a pipe each rely on all the others, so the cost grows with the square of
+  their number. Two servers with 800 such workers each took 4 seconds and 1.3 GB.
+- A step of the clock, or an id from inside a container, can fool the check of pid files.
+- A loose `command` can still match unrelated programs, so check the copies under Roles.
 
 ## What's proved, and what's tested
 Proved about building the graph, whatever is read from /proc:
@@ -125,6 +135,11 @@ Only tested, on generated cases:
 - **Which reliances there are.** The whole tool runs on small drawn machines, with families, files,
   overlays, pipes, roles and strikes, with and without `--all-pipes`. Its reliances, failures and
   exit code have to be those of a slow model (src/model.tests).
+- **Adding a role.** The supervisors that get a warning have to be the model's too. A role that fails
+  alone may not get an all-clear beside another, whether they share a supervisor or have different
+  names for a file or a file system.
+- **Doubtful copies.** With drawn start times and families, just the pid files that may be stale, and
+  the tool's ancestors that a `command` matches, have to get a warning. Every match has to count.
 - **Noticing blind spots.** When one process's entry in such a /proc can't be read, no failure may
   go missing without a warning.
 - **The printed report.** Reports of drawn graphs are read back. Their singles, pairs, groups and
@@ -132,7 +147,7 @@ Only tested, on generated cases:
   every lost copy to what's listed.
 
 Only tested, on chosen cases: reading the plan and the formats of /proc, finding the copies, hard
-links, deleted files, devices and unnamed pipes. Some of those tests use real processes. Overlays,
-btrfs, detached disks, mapped devices and unreadable processes are tested only on made-up /proc files.
-The tests of device numbers need root, and are skipped without it. By hand, 1,000 copies with 100,000
-open files took 5 seconds.
+links, deleted files, devices, shared memory, unnamed pipes and ids that are reused during a run.
+Some of those tests use real processes. Overlays, btrfs, detached disks, mapped devices and
+unreadable processes are tested only on made-up /proc files. The tests of device numbers need root,
+and are skipped without it. By hand, 1,000 copies with 100,000 open files took 5 seconds.
