@@ -1,5 +1,4 @@
 // Small machines for generated tests, and how to put one in the fake /proc.
-import arrays
 import ./fake_proc { End }
 
 // A parent comes earlier in this list than its children, so the ids are in no order.
@@ -97,8 +96,15 @@ pub data Supervised {
 type FewPipeEnds = List<PipeEnd> where it.size <= 4
 
 pub fn Supervised.machine(self) -> Machine {
-  parents: [Slot?; 6] = [none, 0, 0, @parents[0], @parents[1], @parents[2]]
-  var processes = arrays.map(parents, parent => Process { parent })
+  var processes = [
+    Process { parent: none },
+    Process { parent: 0 },
+    Process { parent: 0 },
+    Process { parent: @parents[0] },
+    Process { parent: @parents[1] },
+    Process { parent: @parents[2] },
+  ]
+
   for slot in [@open.0, @open.1] { processes[slot].open = [:units] }
 
   supervisors_pipe: List<PipeEnd> = [
