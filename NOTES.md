@@ -1,10 +1,10 @@
 # Notes
 
 ## Open questions about the spec
-- **Does rule 7 cover a single failure that isn't real?** A device that's only mapped, from a node
-  outside any dev folder, is taken for a file, so its node's file system may be listed. If an added
-  role has that node open, it's known for a device, and the false finding may go with no warning.
-  That's left as it is, since the all-clear is then right.
+- **Should a call to one of this machine's own addresses be a warning, if its far end is in no
+  namespace?** That happens when the server closed it a while ago, or hasn't answered yet. Unless the
+  address is a loopback one, the ticket says that it's then on another machine. That's what is built,
+  so a `host` is listed, even if another call to the same address is served here.
 
 ## Rules that must always hold
 1. If losing one resource, or two, would leave a role short, I'm told.
@@ -15,10 +15,15 @@
    for nothing, and the others still count.
 5. If the tool couldn't see something that matters, it says so, and doesn't give me an all-clear.
 6. Nothing is ever stopped, signaled, started or written to test a finding.
-7. If a role checked alone has a single failure, then adding roles to that plan never gets me exit 0.
+7. If a role checked alone has a single failure that's real, then adding roles to that plan never gets
+   me exit 0.
 8. A copy whose pid file may be stale, or that a `command` line matches though it started this check,
    is always named in a warning.
 9. Those warnings, and the ones behind rule 7, change no copy, single failure or pair.
+10. Every call that counts leads to its server, to another machine, or to a warning.
+11. A listening server never relies on a process just because that process called it.
+12. With `strike * calls *`, the single failures, pairs, warnings and exit code are those of a run
+    that doesn't look at sockets.
 
 ## Other rules
 - A role that's short already is reported as that, and is left out of the search.
@@ -55,15 +60,34 @@
   like. Devices, shared memory and unnamed pipes are, but they're on no file system.
 - Nodes with the same kind and numbers stand for one device, except /dev/tty, /dev/ptmx and those in
   /dev/pts, which are shared only where the node itself is. A device that's only mapped is taken for
-  a file, unless its node is found below a folder named dev.
+  a file, unless its node is found below a folder named dev, or another process in the graph has it
+  open. So adding a role may remove a false finding of that node's file system, with no warning.
 - Processes that hold the same end of a pipe don't rely on each other.
 - A supervisor's pipes to a copy's wrappers and workers are left out, like those to the copy. Its pipes
   to its other children count, and so do all the pipes of a supervisor that's a copy itself.
-- A supervisor gets one warning if a copy relies on it, and it has an unstruck pipe reliance that's left
-  out, but wouldn't be if that copy's role were the only one. A logger's inputs are left out either
-  way. The reliance on the pipe and those on its partners all have to be struck to remove the warning.
-  It names the processes at the other ends, or the pipe's other holders if there are none.
+- A supervisor gets one warning if a copy relies on it, and it has an unstruck reliance by a pipe or a
+  call that's left out, but wouldn't be if that copy's role were the only one. A logger's inputs are
+  left out either way. The reliance on the pipe or the address, and those on its partners or servers,
+  all have to be struck to remove the warning. It names the processes at the other ends, or the pipe's
+  other holders if there are none.
 - If a copy relies on a pipe, there's a warning when nobody is seen at its other end, or when any
   process's descriptors can't be read. The second is also given for a pipe that's struck out, or left
   out as a supervisor's, since a hidden partner would still count. A strike that ends in `*` after
   `read by` or `written by`, or sooner, covers every partner, and so removes it.
+- A listener on `[::]` is a wildcard for IPv4 and IPv6, and one on `0.0.0.0` for IPv4 alone.
+- A connection is in the network namespace where it was made, even if its holder is in another. A far
+  end in that namespace is taken before any other. A loopback address is shown with its namespace's
+  number, unless that's the tool's own.
+- A far end that hasn't been accepted, or has been closed, is on this machine and has no holder.
+- A process that calls itself needs the address, and gets no warning. Processes that hold the same end
+  of a call don't rely on each other. The tool is nobody's server, and a call that only it serves is
+  left out.
+- A supervisor's call is left out if every other holder of its far end is a copy that it runs, or that
+  copy's wrapper or worker. Who else holds the supervisor's own end makes no difference.
+- A server's inputs count even if it's also a logger, or only a logger calls it.
+- A warning that a call's server wasn't seen, or may be missing, is removed by a strike that ends in `*`
+  after `served by`, or sooner. Striking the address alone leaves it, since a server would still count.
+  If the call is left out as a supervisor's, the address has to be struck too.
+- A warning that a process's connections couldn't be read is removed once every call, server and Unix
+  socket that it might have is struck, as by `A calls *`.
+- Both ends of a socket pair are connected Unix sockets with no name, even if one process holds both.
