@@ -1,5 +1,7 @@
 // The formats of the files in /proc, as proc(5) gives them. A parser returns none for a file that
 // it doesn't understand.
+import addr { Endpoint }
+import codec
 import ./machine { FileKey, Process, State }
 import ./mounts { Device }
 
@@ -87,3 +89,47 @@ pub fn parse_maps(contents: [u8]) -> Map<FileKey, List<u8>>? {
 
   files
 }
+
+// A line of /proc/PID/net/tcp or tcp6. The inode is 0 if no descriptor leads to the socket, as
+// before it's accepted or after it's closed.
+pub data TcpSocket { local: Endpoint, remote: Endpoint, is_listening: Bool, inode: Int }
+
+const listening_state = "0A"
+
+pub fn parse_tcp(contents: [u8]) -> List<TcpSocket>? {
+  var sockets = List<TcpSocket>()
+  for line in contents.split('\n') {
+    if line.is_empty() or line.trim_start().starts_with("sl ") { continue }
+    [_, local, remote, state, _, _, _, _, _, inode, ..] = line.words().list() else return none
+    sockets.push(TcpSocket {
+      local: try parse_endpoint(local),
+      remote: try parse_endpoint(remote),
+      is_listening: state == listening_state.bytes,
+      inode: try inode.parse_digits(10),
+    })
+  }
+
+  sockets
+}
+
+// The kernel prints each four bytes of an address as one number, so on a little-endian processor
+// they're in reverse.
+fn parse_endpoint(text: [u8]) -> Endpoint? {
+  (digits, some(port)) = text.cut(':') else return none
+  var bytes = List<u8>()
+  printed = try codec.from_hex(digits)
+  for word in printed.chunks(4) { bytes.append(word.reversed()) }
+  address = try addr.from_bytes(bytes)
+  Endpoint { address: address.unmapped(), port: try u16.of(try port.parse_digits(16)) }
+}
+
+// Returns the inodes of the sockets in /proc/PID/net/unix that are connected and have no name. A
+// name may hold a newline, so a line that isn't understood is taken for the rest of one.
+pub fn parse_unnamed_unix(contents: [u8]) -> List<Int> {
+  contents.split('\n').filter_map(line => {
+    [_, _, _, _, _, state, inode] = line.words().list() else return none
+    if state == connected_state.bytes { inode.parse_digits(10) } else { none }
+  })
+}
+
+const connected_state = "03"

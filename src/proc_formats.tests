@@ -57,3 +57,67 @@ test "no contents make a parser panic" (contents: List<u8>) {
   _ = parse_descriptor_info(concat(["flags:", contents]))
   _ = parse_maps(concat(["0-1 r--p 0 8:1 ", contents]))
 }
+
+const tcp_heading =
+  "  sl  local_address rem_address   st tx_queue rx_queue tr tm->when retrnsmt   uid"
+
+fn tcp_line(local: Str, remote: Str, state: Str, inode: Int) -> Text {
+  "   0: {local} {remote} {state} 00000000:00000000 00:00000000 00000000  1000        0 {inode} 1 0\n"
+}
+
+fn endpoint(text: Str) -> Endpoint { addr.parse_endpoint(text) else panic("{text} is no address") }
+
+test "listeners and connections are read from the TCP table" {
+  lines = tcp_line("00000000:1538", "00000000:0000", "0A", 2136)
+    + tcp_line("0100007F:9C40", "0900000A:1538", "02", 0)
+  expect parse_tcp("{tcp_heading}\n{lines}") == [
+    TcpSocket {
+      local: endpoint("0.0.0.0:5432"),
+      remote: endpoint("0.0.0.0:0"),
+      is_listening: true,
+      inode: 2136,
+    },
+    TcpSocket {
+      local: endpoint("127.0.0.1:40000"),
+      remote: endpoint("10.0.0.9:5432"),
+      is_listening: false,
+      inode: 0,
+    },
+  ]
+}
+
+test "an IPv6 address is shown in its shortest form, and a mapped one as IPv4" {
+  (digits, shown) = each(
+    ("00000000000000000000000001000000", "[::1]:5432"),
+    ("B80D0120000000000000000009AB0000", "[2001:db8::ab09]:5432"),
+    ("B80D0120000000000000010001000000", "[2001:db8::1:0:0:1]:5432"),
+    ("0000000000000000FFFF00000100007F", "127.0.0.1:5432"),
+  )
+
+  expect parse_endpoint("{digits}:1538").map(found => "{found}") == shown
+}
+
+test "a TCP table that isn't understood is refused" {
+  local = each("0100007F", "0100007:1538", "01007F:1538", "0100007F:11538", "local:1538", "")
+  expect parse_tcp(tcp_line(local, "0100007F:1538", "01", 7)) is none
+}
+
+test "only a Unix socket that's connected and has no name is listed" {
+  contents = """
+    Num       RefCount Protocol Flags    Type St Inode Path
+    0000000013e61b45: 00000003 00000000 00000000 0001 03  2132
+    0000000013e61b46: 00000003 00000000 00000000 0001 03  2133 /run/db.sock
+    0000000013e61b47: 00000002 00000000 00010000 0001 01  2134 @two
+    lines
+    0000000013e61b48: 00000002 00000000 00000000 0001 01  2135
+    0000000013e61b49: 00000002 00000000 00000000 0002 03 1002136
+    """
+
+  expect parse_unnamed_unix(contents) == [2132, 1002136]
+}
+
+test "no table of sockets makes a parser panic" (contents: List<u8>) {
+  _ = parse_tcp(contents)
+  _ = parse_endpoint(contents)
+  _ = parse_unnamed_unix(contents)
+}
