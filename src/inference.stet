@@ -1,7 +1,8 @@
 // Builds the graph of possible reliance, working outward from the copies.
 import ./aliases { Aliases }
+import ./connections { Call, Network }
 import ./ledger { Ledger }
-import ./machine { Details, DeviceKey, FileSystem, Holding, Pid, Processes, Task }
+import ./machine { Address, Details, DeviceKey, FileSystem, Holding, Pid, Processes, Socket, Task }
 import ./mounts { Mount }
 import ./partners { PipeEnd, Rule }
 import ./pipes { Index }
@@ -19,6 +20,7 @@ type Side = upstream | downstream
 type Builder {
   survey: read Survey,
   rule: read Rule,
+  network: Network,
   index: Index,
   ledger: Ledger,
   relays: Relays = Relays.new(),
@@ -90,7 +92,16 @@ pub fn infer(seen: Survey, rule: Rule, roles: [Role], strikes: [Strike]) -> Ledg
     }
   }
 
-  var builder = Builder { survey: seen, rule, index: Index.scan(), ledger: Ledger.new(strikes) }
+  // The tables are read first, so that whoever holds a socket in them is in the index.
+  network = Network.scan()
+  var builder = Builder {
+    survey: seen,
+    rule,
+    network,
+    index: Index.scan(),
+    ledger: Ledger.new(strikes),
+  }
+
   for pid in rule.copies {
     invariant every named in rule.copies { _rest.has(named) or is_scheduled(builder, named) }
 
@@ -160,7 +171,9 @@ fn Builder.visit(edit self, pid: Pid, side: Side) {
     @assume_on_process(id, process.parent, side, statement, "/proc/{pid}/stat")
   }
 
-  @add_details(pid, side, @survey.examine(process))
+  details = @survey.examine(process)
+  @add_details(pid, side, details)
+  @add_sockets(pid, details.sockets)
 }
 
 fn Builder.add_details(edit self, pid: Pid, side: Side, details: Details) {
@@ -233,6 +246,43 @@ fn Builder.add_pipe(edit self, pid: Pid, side: Side, holding: Holding) {
   } else if end.ends.opposite(is_reading).is_empty() {
     @ledger.add_blind_spot(pipe, "{statement}, but no process was seen at its other end")
   }
+}
+
+fn Builder.add_sockets(edit self, pid: Pid, sockets: [Socket]) {
+  for socket in sockets {
+    for call in @network.calls_on(socket.key.inode) { @add_call(pid, call, socket) }
+  }
+}
+
+fn Builder.add_call(edit self, pid: Pid, call: Call, socket: Socket) {
+  id = @process_id(pid)
+  statement = "{@title(pid)} calls {call.address.endpoint}"
+  address = @address_id(call.address)
+  @ledger.assume(id, address, statement, socket.source)
+
+  // A call that's struck out says nothing about where the address is to its other callers.
+  if call.is_to_another_machine() and not @ledger.is_struck(statement) {
+    @assume_on_host(address, call.address, socket.source)
+  }
+}
+
+fn Builder.address_id(edit self, address: Address) -> ResourceId {
+  if @ledger.ids.get(:address(address)) is some(id) { return id }
+
+  is_foreign = address.namespace != @network.own_namespace
+  detail = if address.namespace is some(number) and is_foreign {
+    "network namespace {number}"
+  } else {
+    ""
+  }
+
+  @ledger.add(:address(address), "address {address.endpoint}", detail)
+}
+
+fn Builder.assume_on_host(edit self, from: ResourceId, address: Address, source: Str) {
+  host = address.endpoint.address
+  target = @ledger.ids.get(:host(host)) else @ledger.add(:host(host), "host {host}")
+  @ledger.assume(from, target, "{address.endpoint} is on host {host}", source)
 }
 
 // A process that only a struck reliance leads to is never examined.

@@ -1,13 +1,20 @@
 // The graph while it's being built. Every resource and reliance is added through this module, so
 // its claims hold whatever is inferred.
+import addr { Addr }
 import glob
-import ./machine { DeviceKey, FileKey, Pid }
+import ./machine { Address, DeviceKey, FileKey, Pid }
 import ./mounts { Device }
 import ./plan { Strike }
 import ./reliance { Graph, Reliance, Resource, ResourceId }
 
 // What makes two sightings the same resource.
-pub type Identity = process(Pid) | file(FileKey) | device(DeviceKey) | file_system(Device)
+pub type Identity =
+  | process(Pid)
+  | file(FileKey)
+  | device(DeviceKey)
+  | file_system(Device)
+  | address(Address)
+  | host(Addr)
 
 pub type Ledger {
   pub readonly strikes: List<Strike>,

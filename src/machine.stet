@@ -1,4 +1,5 @@
 // What was seen of the machine, as plain values.
+import addr { Endpoint }
 import ./mounts { Device, Mount }
 import ./printable
 
@@ -84,4 +85,17 @@ pub data Holding {
   source: Text,
 }
 
-pub data Details { holdings: List<Holding> = [], blind_spots: List<Text> = [] }
+// A socket of any kind that a process has open.
+pub data Socket { key: FileKey, source: Text }
+
+// A network namespace's inode.
+pub type Namespace = Int
+
+// What a call is made to. Only a loopback address belongs to a namespace.
+pub data Address { endpoint: Endpoint, namespace: Namespace? }
+
+pub data Details {
+  holdings: List<Holding> = [],
+  sockets: List<Socket> = [],
+  blind_spots: List<Text> = [],
+}

@@ -3,6 +3,7 @@ import sim
 import server/scenarios { CommandResult, run_command }
 import ./drawn { Machine, Supervised }
 import ./fake_proc { caller, deny, open, open_pipe, pipe_inode, start, write, write_pidfile }
+import ./fake_sockets { add_end, enter, listen }
 import ./model { Model, Outages }
 import ./printed { Printed }
 
@@ -302,7 +303,7 @@ test "separate supervisors are a pair, and the one above them is a single failur
             assumed from /proc/102/stat: pagerd[102] is a child of runsv[62]
 
       Found 1 single failure and 4 paired failures.
-      None was tested. Sockets, and the disks beneath file systems, aren't examined.
+      None was tested. UDP, workers, other machines and the disks beneath file systems aren't examined.
 
       """
 
@@ -970,6 +971,93 @@ test "a stat file that describes another process is refused" with scenarios {
     write("/proc/102/stat", "8 (pagerd) S 0{" 0".repeat(17)} 500\n")
     outcome = check(paging)
     expect outcome.exit_code == 2 and outcome.stderr.contains("/proc/102/stat")
+  })
+}
+
+const calling = "role paging needs 1\nname pagera\nname pagerb\nstrike * is on file system *\n"
+
+// Runs a test on a machine with pagera[101] and pagerb[102], which are in these network namespaces.
+fn with_callers(scene: fn(), namespaces: [Str; 2] = ["host", "host"]) {
+  with_pagers(() => {
+    start_in("host", 1, "init")
+    start_in(namespaces[0], 101, "pagera")
+    start_in(namespaces[1], 102, "pagerb")
+    scene()
+  })
+}
+
+fn start_in(namespace: Str, pid: Int, name: Str, parent: Int = 0) {
+  start(pid, name, parent)
+  enter(pid, namespace)
+}
+
+fn pair_count(outcome: CommandResult) -> Int { Printed.of(outcome.stdout).pair_labels().size }
+
+test "calls to another machine share its host" with scenarios {
+  (own, host, written) = each(
+    ("10.0.0.2", "10.0.0.9", "10.0.0.9"),
+    ("[::ffff:10.0.0.2]", "10.0.0.9", "[::ffff:10.0.0.9]"),
+    ("[2001:db8::2]", "2001:db8::a", "[2001:db8::a]"),
+  )
+
+  state = each("01", "02", "08")
+  with_callers(() => {
+    add_end([(101, 3)], "{own}:40001", "{written}:5432", state: state)
+    add_end([(102, 3)], "{own}:40002", "{written}:6379", state: state)
+    outcome = check(calling)
+    expect verdict(outcome) == (1, ["host {host}"], []) and pair_count(outcome) == 4
+
+    address = if host.has(':') { "[{host}]:5432" } else { "{host}:5432" }
+    expect outcome.stdout.contains("from /proc/101/fd/3: pagera[101] calls {address}\n")
+    expect outcome.stdout.contains("from /proc/101/fd/3: {address} is on host {host}\n")
+    expect not outcome.stdout.contains("4000")
+    expect check("{calling}strike * is on host *").exit_code == 0
+  })
+}
+
+test "neither listening nor accepting a call is a reliance" with scenarios {
+  (listener, host) = each(
+    ("127.0.0.1", "127.0.0.1"),
+    ("0.0.0.0", "127.0.0.1"),
+    ("[::]", "[::ffff:127.0.0.1]"),
+    ("[::]", "[::1]"),
+  )
+
+  with_callers(() => {
+    start_in("host", 70, "console")
+    for pid in [101, 102] {
+      listen([(pid, 3)], "{listener}:7{pid}")
+      add_end([(pid, 4)], "{host}:7{pid}", "{host}:40{pid}")
+      add_end([(70, pid)], "{host}:40{pid}", "{host}:7{pid}")
+    }
+
+    outcome = check(calling, "--graph")
+    expect outcome.exit_code == 0 and pair_count(outcome) == 1
+    expect not outcome.stdout.contains("console") and not outcome.stdout.contains("calls")
+  })
+}
+
+test "a listener that couldn't have accepted a connection doesn't hide it" with scenarios {
+  (listener, namespace, own, server) = each(
+    ("10.0.0.3:7001", "host", "10.0.0.2:7001", "10.0.0.9:5432"),
+    ("0.0.0.0:7002", "host", "10.0.0.2:7001", "10.0.0.9:5432"),
+    ("0.0.0.0:7001", "box", "10.0.0.2:7001", "10.0.0.9:5432"),
+    ("0.0.0.0:7001", "host", "[fd00::2]:7001", "[fd00::9]:5432"),
+  )
+
+  with_callers(() => {
+    start_in(namespace, 70, "web")
+    listen([(70, 3)], listener, namespace)
+    add_end([(101, 3), (102, 3)], own, server)
+    expect singles(check(calling)).has("address {server}")
+  })
+}
+
+test "a descriptor that only names a socket's file is no call" with scenarios {
+  with_callers(() => {
+    add_end([(101, 3), (102, 3)], "10.0.0.2:40001", "10.0.0.9:5432")
+    write("/proc/102/fdinfo/3", "flags:\t010000000\n")
+    expect check(calling).exit_code == 0
   })
 }
 

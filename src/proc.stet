@@ -2,8 +2,8 @@
 import io
 import system
 import unix { FileInfo, Metadata }
-import ./machine { Pid, Process, Processes, Task }
-import ./proc_formats { DescriptorInfo }
+import ./machine { Namespace, Pid, Process, Processes, Task }
+import ./proc_formats { DescriptorInfo, TcpSocket }
 
 // Returns every process that this user can see, except the tool itself.
 pub fn processes() -> Processes {
@@ -87,6 +87,30 @@ pub fn descriptor_info(task: Task, number: Int) -> DescriptorInfo? {
   file = path(task, "fdinfo/{number}")
   contents = io.read(file) catch io.Error { reason: :missing, .. } { return none }
   proc_formats.parse_descriptor_info(contents) else fail io.error(file, :invalid)
+}
+
+// Returns none if the thread has ended.
+pub fn namespace(task: Task) -> Namespace? {
+  follow(path(task, "ns/net"))?.inode catch io.Error { reason: :missing, .. } { none }
+}
+
+pub fn own_namespace() -> Namespace? {
+  follow("/proc/self/ns/net")?.inode catch _ { none }
+}
+
+// Returns the IPv4 and IPv6 sockets of the thread's whole namespace.
+pub fn tcp_sockets(task: Task) -> List<TcpSocket> {
+  // A kernel without IPv6 has no such table. It's read first, so that if it's missing because the
+  // thread has ended, the other one fails.
+  ipv6 = read_tcp(path(task, "net/tcp6")) catch io.Error { reason: :missing, .. } {
+    List<TcpSocket>()
+  }
+
+  read_tcp(path(task, "net/tcp")) + ipv6
+}
+
+fn read_tcp(file: Path) -> List<TcpSocket> {
+  proc_formats.parse_tcp(io.read(file)) else fail io.error(file, :invalid)
 }
 
 // Returns none if the link itself has gone, as when a descriptor was closed a moment ago. This

@@ -141,7 +141,8 @@ fn summary(outcome: Assessment, members: [List<ResourceId>]) -> Text {
   pair_count = outcome.findings.pairs.sum(((a, b)) => members[a].size * members[b].size)
   var text = "Found {single_count.with_noun("single failure", "single failures")}"
   text.add(" and {pair_count.with_noun("paired failure", "paired failures")}.\n")
-  text.add("None was tested. Sockets, and the disks beneath file systems, aren't examined.\n")
+  text.add("None was tested. UDP, workers, other machines and the disks beneath file systems")
+  text.add(" aren't examined.\n")
   for role in outcome.roles {
     if role.is_short() {
       text.add("{role.name} is short already, so it wasn't searched.\n")

@@ -4,7 +4,7 @@ import io
 import system { Disk }
 import unix { Metadata }
 import ./machine {
-  Details, DeviceKey, FileKey, FileSystem, Hold, Holding, Kind, Pid, Process, Processes,
+  Details, DeviceKey, FileKey, FileSystem, Hold, Holding, Kind, Pid, Process, Processes, Socket,
 }
 import ./mounts { Device, Mount, View }
 import ./proc
@@ -63,6 +63,8 @@ fn unreadable(process: Process, what: Str, error: io.Error) -> Text {
 
 fn Visit.path(self, name: Str) -> Path { proc.path(@process.task(), name) }
 
+fn Visit.source(self, name: Str) -> Text { "{@process.task().folder()}/{name}" }
+
 fn Visit.miss(edit self, what: Str, error: io.Error) {
   @details.blind_spots.push_unique(unreadable(@process, what, error))
 }
@@ -75,20 +77,29 @@ fn Visit.add_descriptors(edit self) {
 
 fn Visit.add_descriptor(edit self, number: Int) {
   info = proc.descriptor_info(@process.task(), number) else return
-  held = @follow("fd/{number}", :descriptor, info.mount_id) else return
+  name = "fd/{number}"
+  found = proc.follow(@path(name)) else return
+
+  // A descriptor that can't be read from only names a socket's file, whose inode is a disk's.
+  if found.kind is :socket and info.can_read() {
+    key = FileKey { device: Device.unpack(found.device), inode: found.inode }
+    return @details.sockets.push(Socket { key, source: @source(name) })
+  }
+
+  held = @holding(name, found, :descriptor, info.mount_id) else return
   if held.kind is not :pipe { return @details.holdings.push(held) }
   if info.can_read() { @details.holdings.push(Holding { ..held, how: :read_end }) }
   if info.can_write() { @details.holdings.push(Holding { ..held, how: :write_end }) }
 }
 
 fn Visit.add_working_folder(edit self) {
-  if @follow("cwd", :working_folder, none) is some(held) { @details.holdings.push(held) }
+  if @follow("cwd", :working_folder) is some(held) { @details.holdings.push(held) }
 }
 
 fn Visit.add_mappings(edit self) {
   maps_path = @path("maps")
   files = proc_formats.parse_maps(io.read(maps_path)) else fail io.error(maps_path, :invalid)
-  program = @follow("exe", :executable, none) catch e {
+  program = @follow("exe", :executable) catch e {
     if e.reason is not :missing { @miss("program", e) }  // A kernel thread has none.
     none
   }
@@ -104,7 +115,7 @@ fn Visit.add_mappings(edit self) {
       path,
       file_system: if node is none { file_system_of(key.device, is_deleted, @view) } else { none },
       stands_for: if node is some(found) { device_behind(found) } else { none },
-      source: "{@process.task().folder()}/maps",
+      source: @source("maps"),
     })
   }
 }
@@ -136,12 +147,14 @@ fn is_mapped_as(program: Holding?, key: FileKey, path: [u8]) -> Bool {
   file.key.inode == key.inode and path.ends_with(" (deleted)")
 }
 
-// Returns what one of the process's links leads to, if that's something that can be lost.
-fn Visit.follow(self, name: Str, how: Hold, mount_id: Int?) -> Holding? {
-  target = @path(name)
-  found = try proc.follow(target)
+fn Visit.follow(self, name: Str, how: Hold) -> Holding? {
+  @holding(name, try proc.follow(@path(name)), how, mount_id: none)
+}
+
+// Describes what one of the process's links leads to, if that's something that can be lost.
+fn Visit.holding(self, name: Str, found: Metadata, how: Hold, mount_id: Int?) -> Holding? {
   kind = try kind_of(found)
-  path = path_of(target)
+  path = path_of(@path(name))
   reported = Device.unpack(found.device)
   device = @mount_of(found, mount_id, path)?.device else reported
   is_nameless = found.links == 0 or (kind is :pipe and path is none)
@@ -153,7 +166,7 @@ fn Visit.follow(self, name: Str, how: Hold, mount_id: Int?) -> Holding? {
     path,
     file_system: if kind is :device { none } else { file_system_of(device, is_nameless, @view) },
     stands_for: device_behind(found),
-    source: "{@process.task().folder()}/{name}",
+    source: @source(name),
   }
 }
 

@@ -1,0 +1,94 @@
+// Finds which sockets are calls, and where they lead. Each network namespace has its own tables,
+// and a socket's inode is its own on the whole machine.
+import addr { Addr, Endpoint }
+import ./machine { Address, Namespace, Pid, Task }
+import ./proc
+import ./proc_formats { TcpSocket }
+
+data Connection { namespace: Namespace, socket: TcpSocket }
+
+// `far_ends` has the inodes of the sockets at the other end. One that no descriptor leads to has 0.
+pub data Call { address: Address, far_ends: List<Int> }
+
+pub fn Call.is_to_another_machine(self) -> Bool {
+  @address.namespace is none and @far_ends.is_empty()
+}
+
+pub type Network {
+  pub readonly own_namespace: Namespace?,
+  known: Set<Namespace> = Set(),  // those whose tables have been read
+  listeners: Set<(Namespace, Endpoint)> = Set(),
+  by_inode: Map<Int, List<Connection>> = Map(),  // a multipath socket has several
+  by_ends: Map<(Endpoint, Endpoint), List<Connection>> = Map(),
+}
+
+pub fn Network.scan() -> Network {
+  var network = Network { own_namespace: proc.own_namespace() }
+  for pid in proc.numbers_in("/proc") {
+    network.add_process(pid) catch _ {}
+  }
+
+  network
+}
+
+fn Network.add_process(edit self, pid: Pid) {
+  (task, namespace) = find_namespace(pid) else return
+  if @known.has(namespace) { return }
+
+  for socket in proc.tcp_sockets(task) {
+    if socket.is_listening {
+      @listeners.add((namespace, socket.local))
+    } else {
+      connection = Connection { namespace, socket }
+      @by_ends.get_or_insert((socket.local, socket.remote), []).push(connection)
+      if socket.inode != 0 { @by_inode.get_or_insert(socket.inode, []).push(connection) }
+    }
+  }
+
+  @known.add(namespace)
+}
+
+// Also returns the thread that shows it. A process that has ended is in none.
+fn find_namespace(pid: Pid) -> (Task, Namespace)? {
+  if proc.namespace(Task { pid }) is some(namespace) { return (Task { pid }, namespace) }
+  task = Task { pid, thread: (try proc.other_live_thread(pid)).pid }
+  (task, try proc.namespace(task))
+}
+
+// A socket is looked for in every namespace, since it may have been passed out of its own.
+pub fn Network.calls_on(self, inode: Int) -> List<Call> {
+  connections = @by_inode.get(inode) else return []
+  connections.filter(made => not @was_accepted(made)).map(made => @call_of(made))
+}
+
+fn Network.was_accepted(self, connection: Connection) -> Bool {
+  local = connection.socket.local
+
+  // The IPv6 wildcard takes IPv4 calls too.
+  var addresses: List<Addr> = [local.address, :v6(0, 0)]
+  if local.address is :v4(_) { addresses.push(:v4(0)) }
+  addresses.any(address => @listeners.has((connection.namespace, Endpoint { ..local, address })))
+}
+
+fn Network.call_of(self, connection: Connection) -> Call {
+  (local, remote) = (connection.socket.local, connection.socket.remote)
+  anywhere = @by_ends.get((remote, local)) else []
+  nearby = anywhere.filter(far => far.namespace == connection.namespace)
+  is_private = is_loopback(remote.address)
+  far_ends = if is_private or not nearby.is_empty() { nearby[..] } else { anywhere[..] }
+  Call {
+    address: Address {
+      endpoint: remote,
+      namespace: if is_private { connection.namespace } else { none },
+    },
+    far_ends: far_ends.map(far => far.socket.inode),
+  }
+}
+
+// `Addr.scope` would also count an address that a gateway translates to one of these.
+fn is_loopback(address: Addr) -> Bool {
+  match address {
+    :v4(number) => (number >> 24) == 127
+    :v6(high, low) => high == 0 and low == 1
+  }
+}
