@@ -4,8 +4,8 @@ import ./connections { Call, Network }
 import ./ledger { Ledger }
 import ./machine { Address, Details, DeviceKey, FileSystem, Holding, Pid, Processes, Socket, Task }
 import ./mounts { Mount }
-import ./partners { PipeEnd, Rule }
-import ./pipes { Index }
+import ./partners { End, Rule }
+import ./pipes { Ends, Index }
 import ./plan { Strike }
 import ./printable
 import ./relays { Relays }
@@ -221,7 +221,13 @@ fn Builder.add_pipe(edit self, pid: Pid, side: Side, holding: Holding) {
 
   id = @process_id(pid)
   statement = "{@title(pid)} {holding.how.verb} {name_of(holding)}"
-  end = PipeEnd { holder: pid, is_reading, ends: @index.ends(holding.key), statement }
+  Ends { readers, writers } = take @index.ends(holding.key)
+  end = if is_reading {
+    End { holder: pid, way: :reading, near: readers, far: writers, statement }
+  } else {
+    End { holder: pid, way: :writing, near: writers, far: readers, statement }
+  }
+
   if @rule.is_supervisor(pid) { @relays.add_pipe(id, end) }
 
   // A hidden partner would count even where the pipe itself doesn't, unless a strike covers any
@@ -232,19 +238,22 @@ fn Builder.add_pipe(edit self, pid: Pid, side: Side, holding: Holding) {
 
   relied_on = @rule.partners(end) else return
   pipe = @assume_on_file(id, holding, statement)
-  for partner in relied_on {
-    invariant misses_no_process(self) and continues(self, old self)
-
-    whole = end.with_partner(@title(partner))
-    task = @survey.processes.get(partner)?.task() else Task { pid: partner }
-    source = "{holding.source} and {task.folder()}/fd"
-    @assume_on_process(id, partner, if is_reading { :upstream } else { :downstream }, whole, source)
-  }
-
+  @assume_on_partners(id, end, relied_on, holding.source)
   if not @index.is_complete {
     @ledger.add_blind_spot(pipe, hidden_partners)
-  } else if end.ends.opposite(is_reading).is_empty() {
+  } else if end.far.is_empty() {
     @ledger.add_blind_spot(pipe, "{statement}, but no process was seen at its other end")
+  }
+}
+
+fn Builder.assume_on_partners(edit self, from: ResourceId, end: End, pids: [Pid], source: Str) {
+  side: Side = if end.way is :writing { :downstream } else { :upstream }
+  for partner in pids {
+    invariant misses_no_process(self) and continues(self, old self)
+
+    statement = end.with_partner(@title(partner))
+    task = @survey.processes.get(partner)?.task() else Task { pid: partner }
+    @assume_on_process(from, partner, side, statement, "{source} and {task.folder()}/fd")
   }
 }
 

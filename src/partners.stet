@@ -4,18 +4,19 @@
 // the same end don't need each other. But if that were all, a supervisor that collects the output
 // of two copies would rely on both, so each copy would be a failure point for the other.
 import ./machine { Pid, Processes }
-import ./pipes { Ends }
+
+// `answered` is what the other end does.
+pub table Way | answered: Str {
+  reading     | "written"
+  writing     | "read"
+}
 
 // One process's hold on one end of a pipe. `statement` words its reliance on the pipe itself.
-pub data PipeEnd { holder: Pid, is_reading: Bool, ends: Ends, statement: Text }
+pub data End { holder: Pid, way: Way, near: Set<Pid>, far: Set<Pid>, statement: Text }
 
-pub fn PipeEnd.with_partner(self, title: Str) -> Text {
-  "{@statement}, {if @is_reading { "written" } else { "read" }} by {title}"
-}
+pub fn End.with_partner(self, title: Str) -> Text { "{@statement}, {@way.answered} by {title}" }
 
-pub fn PipeEnd.opposite(self) -> List<Pid> {
-  @ends.opposite(@is_reading).keys().filter(pid => pid != @holder)
-}
+pub fn End.opposite(self) -> List<Pid> { @far.keys().filter(pid => pid != @holder) }
 
 pub data Rule {
   processes: read Processes,
@@ -32,7 +33,7 @@ pub fn Rule.new(processes: Processes, copies: Set<Pid>, tool: Pid, keeps_all: Bo
 }
 
 // Returns the partners that the holder relies on, or none if it doesn't even rely on the pipe.
-pub fn Rule.partners(self, end: PipeEnd) -> List<Pid>? {
+pub fn Rule.partners(self, end: End) -> List<Pid>? {
   opposite = end.opposite()
   if opposite == [@tool] { return none }  // The pipe is only there for this run.
 
@@ -41,8 +42,8 @@ pub fn Rule.partners(self, end: PipeEnd) -> List<Pid>? {
   opposite.filter(partner => partner != @tool and not @only_watches(end.holder, partner))
 }
 
-pub fn Rule.other_holders(self, end: PipeEnd) -> List<Pid> {
-  end.ends.readers.union(end.ends.writers).keys().filter(pid => pid != end.holder and pid != @tool)
+pub fn Rule.other_holders(self, end: End) -> List<Pid> {
+  end.near.union(end.far).keys().filter(pid => pid != end.holder and pid != @tool)
 }
 
 // Whether some of the process's pipes may be left out as a supervisor's.

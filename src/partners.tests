@@ -6,8 +6,13 @@ fn partners_of(holder: Pid, readers: [Pid], writers: [Pid], copies: [Pid] = [12]
   processes = Map.of(family, ((pid, parent)) => (pid, Process { pid, parent, name: [] }))
   named = Set.of(copies)
   rule = Rule.new(processes, named, tool: 99, keeps_all: false)
-  ends = Ends { readers: Set.of(readers), writers: Set.of(writers) }
-  rule.partners(PipeEnd { holder, is_reading: readers.has(holder), ends, statement: "" })
+  (way, near, far) = if readers.has(holder) {
+    (Way.reading, readers, writers)
+  } else {
+    (Way.writing, writers, readers)
+  }
+
+  rule.partners(End { holder, way, near: Set.of(near), far: Set.of(far), statement: "" })
 }
 
 expect partners_of(10, [10], [11, 12, 13]) is none

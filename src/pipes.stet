@@ -6,10 +6,6 @@ import ./proc
 
 pub data Ends { readers: Set<Pid> = Set(), writers: Set<Pid> = Set() }
 
-pub fn Ends.opposite(self, is_reading: Bool) -> read Set<Pid> {
-  if is_reading { @writers } else { @readers }
-}
-
 data Descriptor { task: Task, number: Int, reads: Bool, writes: Bool }
 
 pub type Index {

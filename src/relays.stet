@@ -5,7 +5,7 @@
 // failure.
 import ./ledger { Ledger }
 import ./machine { Pid }
-import ./partners { PipeEnd, Rule }
+import ./partners { End, Rule }
 import ./reliance { ResourceId }
 import ./roster { Role }
 
@@ -13,8 +13,8 @@ import ./roster { Role }
 data Link { target: ResourceId, is_upstream: Bool }
 
 pub type Relays {
-  links: Map<ResourceId, List<Link>> = Map(),    // the unstruck reliances between processes
-  held: Map<ResourceId, List<PipeEnd>> = Map(),  // by supervisor
+  links: Map<ResourceId, List<Link>> = Map(),  // the unstruck reliances between processes
+  held: Map<ResourceId, List<End>> = Map(),    // by supervisor
 }
 
 pub fn Relays.new() -> Relays { Relays {} }
@@ -23,7 +23,7 @@ pub fn Relays.add_link(edit self, from: ResourceId, target: ResourceId, is_upstr
   @links.get_or_insert(from, []).push(Link { target, is_upstream })
 }
 
-pub fn Relays.add_pipe(edit self, supervisor: ResourceId, take end: PipeEnd) {
+pub fn Relays.add_pipe(edit self, supervisor: ResourceId, take end: End) {
   @held.get_or_insert(supervisor, []).push(end)
 }
 
@@ -39,7 +39,7 @@ pub fn Relays.warnings(self, rule: Rule, roles: [Role], made: Ledger) -> List<(R
     for id in @reached(copies, _ => true) {
       for end in @held.get(id) else [] {
         // To this role it's only a logger, whose inputs would be left out anyway.
-        if end.is_reading and not upstream.has(id) { continue }
+        if end.way is :reading and not upstream.has(id) { continue }
         for pid in lost_partners(end, alone, rule, made) {
           lost.get_or_insert(id, (end.holder, Set())).1.add(pid)
         }
@@ -69,7 +69,7 @@ fn Relays.reached(self, starts: [ResourceId], follows: fn(Link) -> Bool) -> Set<
 }
 
 // Returns the processes to name for the unstruck reliances that `alone` has and `whole` doesn't.
-fn lost_partners(end: PipeEnd, alone: Rule, whole: Rule, made: Ledger) -> List<Pid> {
+fn lost_partners(end: End, alone: Rule, whole: Rule, made: Ledger) -> List<Pid> {
   wanted = alone.partners(end) else return []
   kept = whole.partners(end)
   if kept is none and not made.is_struck(end.statement) {
