@@ -2,10 +2,12 @@
 import ./aliases { Aliases }
 import ./connections { Call, Network }
 import ./ledger { Ledger }
-import ./machine { Address, Details, DeviceKey, FileSystem, Holding, Pid, Processes, Socket, Task }
+import ./machine {
+  Address, Details, DeviceKey, FileKey, FileSystem, Holding, Pid, Processes, Socket, Task,
+}
 import ./mounts { Mount }
 import ./partners { End, Rule }
-import ./pipes { Ends, Index }
+import ./pipes { Ends, Holders, Index }
 import ./plan { Strike }
 import ./printable
 import ./relays { Relays }
@@ -28,6 +30,7 @@ type Builder {
   upstream: Deque<Pid> = Deque(),
   downstream: Deque<Pid> = Deque(),
   visited: Set<Pid> = Set(),
+  visited_upstream: Set<Pid> = Set(),
   devices: Set<ResourceId> = Set(),
   mounted: Set<ResourceId> = Set(),  // the file systems whose mounts have been seen
 }
@@ -139,7 +142,8 @@ fn Builder.schedule(edit self, pid: Pid, side: Side) {
   }
 }
 
-// Upstream processes go first, so one that's on both sides is visited as upstream.
+// Upstream processes go first, so one that's on both sides is seldom visited twice. It is if it's
+// only found to be upstream later, as a logger's server is, since its inputs then count.
 fn Builder.next_to_visit(edit self) -> (Pid, Side)? {
   claim if result is none { @upstream.is_empty() and @downstream.is_empty() }
   claim every pid in @visited { (old @visited).has(pid) or result?.0 == pid }
@@ -152,7 +156,8 @@ fn Builder.next_to_visit(edit self) -> (Pid, Side)? {
   loop {
     side: Side = if @upstream.is_empty() { :downstream } else { :upstream }
     pid = try (@upstream.pop_front() else @downstream.pop_front())
-    if @visited.add(pid) { return (pid, side) }
+    is_newly_upstream = side is :upstream and @visited_upstream.add(pid)
+    if @visited.add(pid) or is_newly_upstream { return (pid, side) }
   }
 }
 
@@ -266,13 +271,29 @@ fn Builder.add_sockets(edit self, pid: Pid, sockets: [Socket]) {
 fn Builder.add_call(edit self, pid: Pid, call: Call, socket: Socket) {
   id = @process_id(pid)
   statement = "{@title(pid)} calls {call.address.endpoint}"
+  servers = @holders_of_far_end(call, socket)
+  end = End { holder: pid, way: :calling, near: Set(), far: servers.pids, statement }
+  relied_on = @rule.partners(end) else return
   address = @address_id(call.address)
   @ledger.assume(id, address, statement, socket.source)
+  @assume_on_partners(id, end, relied_on, socket.source)
 
   // A call that's struck out says nothing about where the address is to its other callers.
   if call.is_to_another_machine() and not @ledger.is_struck(statement) {
     @assume_on_host(address, call.address, socket.source)
   }
+}
+
+// All sockets are on one device.
+fn Builder.holders_of_far_end(edit self, call: Call, socket: Socket) -> Holders {
+  var all = Holders {}
+  for inode in call.far_ends {
+    found = @index.holders(FileKey { ..socket.key, inode })
+    all.pids.add_all(found.pids)
+    all.is_complete = all.is_complete and found.is_complete
+  }
+
+  all
 }
 
 fn Builder.address_id(edit self, address: Address) -> ResourceId {

@@ -1061,6 +1061,162 @@ test "a descriptor that only names a socket's file is no call" with scenarios {
   })
 }
 
+// Adds both ends of a connection over the loopback. The number of each descriptor is `number`.
+fn call(caller_pid: Int, server: Int, port: Int, number: Int, namespace: Str = "host") {
+  (own, address) = ("127.0.0.1:{40000 + number}", "127.0.0.1:{port}")
+  add_end([(caller_pid, number)], own, address, namespace)
+  add_end([(server, number)], address, own, namespace)
+}
+
+// db[70] listens on 127.0.0.1:5432.
+fn start_database() {
+  start_in("host", 70, "db")
+  listen([(70, 3)], "127.0.0.1:5432")
+}
+
+test "copies that call one database share its address, its process and its files" with scenarios {
+  (listener, host) = each(("127.0.0.1", "127.0.0.1"), ("[::]", "[::ffff:127.0.0.1]"))
+  with_callers(() => {
+    start_in("host", 70, "db")
+    listen([(70, 3)], "{listener}:5432")
+    open(70, 4, "/east/units.db")
+    for (pid, number) in [(101, 11), (101, 12), (102, 13)] {
+      add_end([(pid, number)], "127.0.0.1:400{number}", "127.0.0.1:5432")
+      add_end([(70, number)], "{host}:5432", "{host}:400{number}")
+    }
+
+    outcome = check(calling, "--graph")
+    address = "address 127.0.0.1:5432"
+    expect verdict(outcome) == (1, [address, "file /east/units.db", "process db[70]"], [])
+    expect outcome.stdout.contains("    {address}\n")
+
+    shown = Printed.of(outcome.stdout)
+    expect shown.pair_labels() == [("process pagera[101]", "process pagerb[102]")]
+    expect shown.reliances.first_items(2).map(link => "{link.source}: {link.statement}") == [
+      "/proc/101/fd/11: pagera[101] calls 127.0.0.1:5432",
+      "/proc/101/fd/11 and /proc/70/fd: pagera[101] calls 127.0.0.1:5432, served by db[70]",
+    ]
+
+    expect shown.reliances.count(link => link.statement.starts_with("pagera")) == 2
+    expect verdict(check("{calling}strike * served by db[*]")) == (1, [address], [])
+    expect check("{calling}strike * calls *").exit_code == 0
+  })
+}
+
+test "a call is served by whoever holds its far end, and not by the listener" with scenarios {
+  with_callers(() => {
+    start_in("host", 70, "db")
+    listen([(70, 3)], "[::1]:5432")
+    for pid in [101, 102] {
+      start_in("host", pid + 100, "backend", parent: 70)
+      add_end([(pid, 3)], "[::1]:40{pid}", "[::1]:5432")
+      add_end([(pid + 100, 3)], "[::1]:5432", "[::1]:40{pid}")
+    }
+
+    outcome = check(calling)
+    expect verdict(outcome) == (1, ["address [::1]:5432", "process db[70]"], [])
+    expect pair_count(outcome) == 4 and not outcome.stdout.contains("served by db")
+  })
+}
+
+test "each namespace has loopback addresses of its own" with scenarios {
+  with_callers(namespaces: ["a", "b"], scene: () => {
+    for (namespace, pid) in [("a", 101), ("b", 102)] {
+      start_in(namespace, pid + 100, "db{namespace}")
+      listen([(pid + 100, 3)], "127.0.0.1:5432", namespace)
+      call(pid, pid + 100, 5432, 4, namespace)
+    }
+
+    outcome = check(calling)
+    expect outcome.exit_code == 0 and pair_count(outcome) == 9
+
+    number = fake_sockets.namespace_number("a")
+    expect outcome.stdout.contains("address 127.0.0.1:5432 (network namespace {number})\n")
+  })
+}
+
+test "any other address may be served from any namespace" with scenarios {
+  with_callers(namespaces: ["a", "b"], scene: () => {
+    start_in("c", 70, "db")
+    listen([(70, 3)], "0.0.0.0:5432", "c")
+    for (namespace, pid, own) in [("a", 101, "172.17.0.2:40000"), ("b", 102, "172.17.0.3:40000")] {
+      add_end([(pid, 3)], own, "172.17.0.4:5432", namespace)
+      add_end([(70, pid)], "172.17.0.4:5432", own, "c")
+    }
+
+    outcome = check(calling, "--graph")
+    expect verdict(outcome) == (1, ["address 172.17.0.4:5432", "process db[70]"], [])
+    expect not outcome.stdout.contains("host")
+  })
+}
+
+test "containers that reuse an address each keep their own server" with scenarios {
+  with_callers(namespaces: ["a", "b"], scene: () => {
+    for (namespace, pid) in [("a", 101), ("b", 102)] {
+      start_in(namespace, pid + 100, "db")
+      listen([(pid + 100, 3)], "0.0.0.0:5432", namespace)
+      add_end([(pid, 4)], "10.0.2.100:40000", "10.0.2.100:5432", namespace)
+      add_end([(pid + 100, 4)], "10.0.2.100:5432", "10.0.2.100:40000", namespace)
+    }
+
+    expect verdict(check(calling)) == (1, ["address 10.0.2.100:5432"], [])
+  })
+}
+
+test "a heartbeat between copies counts until it's struck out" with scenarios {
+  with_callers(() => {
+    listen([(102, 3)], "127.0.0.1:7001")
+    call(101, 102, 7001, 4)
+    expect verdict(check(calling)) == (1, ["process pagerb[102]"], [])
+    expect check("{calling}strike pagera[*] calls 127.0.0.1:7001*").exit_code == 0
+  })
+}
+
+test "a supervisor doesn't need the copies that it calls" with scenarios {
+  with_callers(() => {
+    start_in("host", 61, "sup")
+    for (pid, name) in [(101, "pagera"), (102, "pagerb")] {
+      start(pid, name, parent: 61)
+      listen([(pid, 3)], "127.0.0.1:7{pid}")
+      call(61, pid, 7000 + pid, pid)
+    }
+
+    outcome = check(calling)
+    expect verdict(outcome) == (1, ["process sup[61]"], []) and pair_count(outcome) == 1
+    expect singles(check(calling, "--all-pipes")) == [
+      "address 127.0.0.1:7101",
+      "address 127.0.0.1:7102",
+      "process pagera[101]",
+      "process pagerb[102]",
+      "process sup[61]",
+    ]
+
+    // It does need a child that isn't a copy.
+    start_database()
+    start(70, "db", parent: 61)
+    call(61, 70, 5432, 5)
+    expect singles(check(calling))
+      == ["address 127.0.0.1:5432", "process db[70]", "process sup[61]"]
+  })
+}
+
+test "a server's inputs count, even if it was first met as a logger" with scenarios {
+  with_callers(() => {
+    start_database()
+    start_in("host", 80, "logger")
+    start(90, "radio")
+    connect(90, 70, "feed", 5)
+    for pid in [101, 102] {
+      connect(pid, 70, "first{pid}", pid)
+      connect(pid, 80, "second{pid}", pid + 10)
+    }
+
+    expect not singles(check(calling)).has("process radio[90]")
+    call(80, 70, 5432, 6)
+    expect singles(check(calling)).has("process radio[90]")
+  })
+}
+
 fn outages(shown: Printed) -> Outages {
   pairs = shown.pair_labels().map(((a, b)) => (resource_in(a), resource_in(b)))
   Outages {

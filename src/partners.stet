@@ -1,17 +1,20 @@
-// Decides which of a pipe's other holders a process is assumed to rely on.
+// Decides which of the other holders of a pipe or a call a process is assumed to rely on.
 //
 // A writer can block or die without its reader, and a reader starves without its writer. Holders of
 // the same end don't need each other. But if that were all, a supervisor that collects the output
-// of two copies would rely on both, so each copy would be a failure point for the other.
+// of two copies would rely on both, so each copy would be a failure point for the other. The same
+// goes for one that calls each to check its health.
 import ./machine { Pid, Processes }
 
 // `answered` is what the other end does.
 pub table Way | answered: Str {
   reading     | "written"
+  calling     | "served"
   writing     | "read"
 }
 
-// One process's hold on one end of a pipe. `statement` words its reliance on the pipe itself.
+// One process's hold on one end of a pipe or a call. `statement` words its reliance on the pipe
+// itself, or the address. `near` is empty for a call, since only its far end says whom it's to.
 pub data End { holder: Pid, way: Way, near: Set<Pid>, far: Set<Pid>, statement: Text }
 
 pub fn End.with_partner(self, title: Str) -> Text { "{@statement}, {@way.answered} by {title}" }
@@ -32,10 +35,11 @@ pub fn Rule.new(processes: Processes, copies: Set<Pid>, tool: Pid, keeps_all: Bo
   Rule { processes, copies, lineage, tool, keeps_all }
 }
 
-// Returns the partners that the holder relies on, or none if it doesn't even rely on the pipe.
+// Returns the partners that the holder relies on, or none if it doesn't even rely on the pipe or
+// the address.
 pub fn Rule.partners(self, end: End) -> List<Pid>? {
   opposite = end.opposite()
-  if opposite == [@tool] { return none }  // The pipe is only there for this run.
+  if opposite == [@tool] { return none }  // It's only there for this run.
 
   others = @other_holders(end)
   if not others.is_empty() and others.all(other => @only_watches(end.holder, other)) { return none }
@@ -46,7 +50,7 @@ pub fn Rule.other_holders(self, end: End) -> List<Pid> {
   end.near.union(end.far).keys().filter(pid => pid != end.holder and pid != @tool)
 }
 
-// Whether some of the process's pipes may be left out as a supervisor's.
+// Whether some of the process's pipes and calls may be left out as a supervisor's.
 pub fn Rule.is_supervisor(self, pid: Pid) -> Bool {
   not @keeps_all and @lineage.has(pid) and not @copies.has(pid)
 }

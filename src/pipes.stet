@@ -1,16 +1,21 @@
-// Finds who holds each end of a pipe. The kernel doesn't say, so it takes a look at the descriptors
-// of every process.
+// Finds who holds each end of a pipe, or a socket. The kernel doesn't say, so it takes a look at
+// the descriptors of every process.
+import system { FileKind }
 import ./machine { FileKey, Pid, Task }
 import ./mounts { Device }
 import ./proc
 
 pub data Ends { readers: Set<Pid> = Set(), writers: Set<Pid> = Set() }
 
+// `is_complete` is false if some descriptor that may lead to the socket couldn't be followed.
+pub data Holders { pids: Set<Pid> = Set(), is_complete: Bool = true }
+
 data Descriptor { task: Task, number: Int, reads: Bool, writes: Bool }
 
 pub type Index {
   by_inode: Map<Int, List<Descriptor>> = Map(),
   known: Map<FileKey, Ends> = Map(),
+  known_sockets: Map<FileKey, Holders> = Map(),
   pub readonly is_complete: Bool,  // false if some process's descriptors couldn't be read
 }
 
@@ -48,7 +53,7 @@ pub fn Index.ends(edit self, pipe: FileKey) -> Ends {
 
   var ends = Ends {}
   for descriptor in @by_inode.get(pipe.inode) else [] {
-    is_match = descriptor.leads_to(pipe) catch _ {
+    is_match = descriptor.leads_to(:pipe, pipe) catch _ {
       @is_complete = false
       continue
     }
@@ -61,9 +66,27 @@ pub fn Index.ends(edit self, pipe: FileKey) -> Ends {
   ends
 }
 
-// Files on other disks may have the same inode number as the pipe.
-fn Descriptor.leads_to(self, pipe: FileKey) -> Bool {
+// This leaves the index's own `is_complete` alone, so that a call never causes a warning about
+// pipes.
+pub fn Index.holders(edit self, socket: FileKey) -> Holders {
+  if @known_sockets.get(socket) is some(holders) { return holders }
+
+  var holders = Holders {}
+  for descriptor in @by_inode.get(socket.inode) else [] {
+    is_match = descriptor.leads_to(:socket, socket) catch _ {
+      holders.is_complete = false
+      continue
+    }
+
+    if is_match { holders.pids.add(descriptor.task.pid) }
+  }
+
+  @known_sockets[socket] = holders
+  holders
+}
+
+// Files on other disks may have the same inode number.
+fn Descriptor.leads_to(self, kind: FileKind, key: FileKey) -> Bool {
   found = proc.follow(proc.path(@task, "fd/{@number}")) else return false
-  found.kind is :pipe
-    and pipe == FileKey { device: Device.unpack(found.device), inode: found.inode }
+  found.kind == kind and key == FileKey { device: Device.unpack(found.device), inode: found.inode }
 }
