@@ -10,7 +10,7 @@ import ./partners { End, Rule }
 import ./pipes { Ends, Holders, Index }
 import ./plan { Strike }
 import ./printable
-import ./relays { Relays }
+import ./relays { Link, Relays }
 import ./reliance { Graph, ResourceId }
 import ./roster { Role }
 import ./survey { Survey }
@@ -233,7 +233,7 @@ fn Builder.add_pipe(edit self, pid: Pid, side: Side, holding: Holding) {
     End { holder: pid, way: :writing, near: writers, far: readers, statement }
   }
 
-  if @rule.is_supervisor(pid) { @relays.add_pipe(id, end) }
+  if @rule.is_supervisor(pid) { @relays.add_end(id, end) }
 
   // A hidden partner would count even where the pipe itself doesn't, unless a strike covers any
   // partner.
@@ -258,7 +258,8 @@ fn Builder.assume_on_partners(edit self, from: ResourceId, end: End, pids: [Pid]
 
     statement = end.with_partner(@title(partner))
     task = @survey.processes.get(partner)?.task() else Task { pid: partner }
-    @assume_on_process(from, partner, side, statement, "{source} and {task.folder()}/fd")
+    both = "{source} and {task.folder()}/fd"
+    @assume_on_process(from, partner, side, statement, both, is_call: end.way is :calling)
   }
 }
 
@@ -273,6 +274,8 @@ fn Builder.add_call(edit self, pid: Pid, call: Call, socket: Socket) {
   statement = "{@title(pid)} calls {call.address.endpoint}"
   servers = @holders_of_far_end(call, socket)
   end = End { holder: pid, way: :calling, near: Set(), far: servers.pids, statement }
+  if @rule.is_supervisor(pid) { @relays.add_end(id, end) }
+
   relied_on = @rule.partners(end) else return
   address = @address_id(call.address)
   @ledger.assume(id, address, statement, socket.source)
@@ -323,6 +326,7 @@ fn Builder.assume_on_process(
   side: Side,
   statement: Str,
   source: Str,
+  is_call: Bool = false,
 ) {
   claim @ledger.ids.get(:process(pid)) is some(id)
     and ledger.states(@ledger.graph, from, id, statement)
@@ -330,7 +334,7 @@ fn Builder.assume_on_process(
   target = @process_id(pid)
   if not @ledger.is_struck(statement) {
     @schedule(pid, side)
-    @relays.add_link(from, target, is_upstream: side is :upstream)
+    @relays.add_link(from, Link { target, is_upstream: side is :upstream, is_call })
   }
 
   @ledger.assume(from, target, statement, source)

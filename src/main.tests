@@ -1217,6 +1217,58 @@ test "a server's inputs count, even if it was first met as a logger" with scenar
   })
 }
 
+const calling_with_feed = "{calling}role feed needs 1\nname feed\n"
+
+// supa runs pagera and a feed, and calls that feed, which shares a file with pagerb.
+fn call_feed() {
+  start_in("host", 61, "supa")
+  start(101, "pagera", parent: 61)
+  start_in("host", 201, "feed", parent: 61)
+  start(202, "feed")
+  listen([(201, 4)], "127.0.0.1:7201")
+  call(61, 201, 7201, 5)
+  for pid in [201, 102] { open(pid, 3, "/east/units.db") }
+}
+
+test "a role that hides a supervisor's call prevents an all-clear" with scenarios {
+  with_callers(() => {
+    call_feed()
+    warning = "supa[61] may need its calls to feed[201], which are left out only because of the"
+      + " plan's other roles: --all-pipes counts them"
+    expect verdict(check(calling)) == (1, ["file /east/units.db"], [])
+    expect verdict(check(calling_with_feed)) == (3, [], [warning])
+    expect verdict(check(calling_with_feed, "--all-pipes")) == (1, ["file /east/units.db"], [])
+    for part in ["* calls 127.0.0.1:7201", "* served by *"] {
+      expect warnings(check("{calling_with_feed}strike {part}")) == [warning]
+    }
+
+    expect check("{calling_with_feed}strike supa[*] calls *").exit_code == 0
+  })
+}
+
+test "a supervisor gets one warning for its pipes and its calls" with scenarios {
+  with_callers(() => {
+    call_feed()
+    connect(101, 61, "log", 6)
+    expect warnings(check(calling_with_feed))
+      == [left_out("supa[61]", "pagera[101] and its calls to feed[201]")]
+  })
+}
+
+test "another role's supervisor is doubted if a copy's logger calls it" with scenarios {
+  with_callers(() => {
+    relay_feed()
+    start(101, "pagera")
+    enter(61)
+    start_in("host", 80, "logger")
+    connect(101, 80, "log", 2)
+    listen([(61, 4)], "127.0.0.1:7061")
+    call(80, 61, 7061, 5)
+    expect verdict(check(calling)) == (1, ["file /east/units.db"], [])
+    expect verdict(check(calling_with_feed)) == (3, [], [left_out("supa[61]", "feed[201]")])
+  })
+}
+
 fn outages(shown: Printed) -> Outages {
   pairs = shown.pair_labels().map(((a, b)) => (resource_in(a), resource_in(b)))
   Outages {

@@ -1,16 +1,16 @@
-// Finds the supervisors whose pipes are left out only because of the plan's other roles.
+// Finds the supervisors whose pipes or calls are left out only because of the plan's other roles.
 //
 // A supervisor that reads from a copy may be collecting its log, or relaying it to a copy of
 // another role, and /proc doesn't say which. It's taken for a log, so adding a role can hide a
 // failure.
 import ./ledger { Ledger }
-import ./machine { Pid }
+import ./machine { Pid, Processes }
 import ./partners { End, Rule }
 import ./reliance { ResourceId }
 import ./roster { Role }
 
 // `is_upstream` is false for a process that only takes output, and for what that one relies on.
-data Link { target: ResourceId, is_upstream: Bool }
+pub data Link { target: ResourceId, is_upstream: Bool, is_call: Bool }
 
 pub type Relays {
   links: Map<ResourceId, List<Link>> = Map(),  // the unstruck reliances between processes
@@ -19,11 +19,11 @@ pub type Relays {
 
 pub fn Relays.new() -> Relays { Relays {} }
 
-pub fn Relays.add_link(edit self, from: ResourceId, target: ResourceId, is_upstream: Bool) {
-  @links.get_or_insert(from, []).push(Link { target, is_upstream })
+pub fn Relays.add_link(edit self, from: ResourceId, link: Link) {
+  @links.get_or_insert(from, []).push(link)
 }
 
-pub fn Relays.add_pipe(edit self, supervisor: ResourceId, take end: End) {
+pub fn Relays.add_end(edit self, supervisor: ResourceId, take end: End) {
   @held.get_or_insert(supervisor, []).push(end)
 }
 
@@ -31,30 +31,52 @@ pub fn Relays.add_pipe(edit self, supervisor: ResourceId, take end: End) {
 pub fn Relays.warnings(self, rule: Rule, roles: [Role], made: Ledger) -> List<(ResourceId, Text)> {
   if @held.is_empty() { return [] }
 
-  var lost = Map<ResourceId, (Pid, Set<Pid>)>()
+  var lost = Map<ResourceId, Loss>()
   for role in roles {
     alone = Rule.new(rule.processes, role.copies, rule.tool, rule.keeps_all)
     copies = role.copies.map(pid => made.ids[:process(pid)])
-    upstream = @reached(copies, link => link.is_upstream)
-    for id in @reached(copies, _ => true) {
+    relied_on = @reached(copies, _ => true)
+    upstream = @reached(copies + @servers_of(relied_on), link => link.is_upstream)
+    for id in relied_on {
       for end in @held.get(id) else [] {
         // To this role it's only a logger, whose inputs would be left out anyway.
         if end.way is :reading and not upstream.has(id) { continue }
         for pid in lost_partners(end, alone, rule, made) {
-          lost.get_or_insert(id, (end.holder, Set())).1.add(pid)
+          edit loss = lost.get_or_insert(id, Loss { supervisor: end.holder })
+          if end.way is :calling { loss.called.add(pid) } else { loss.piped.add(pid) }
         }
       }
     }
   }
 
-  lost.map((id, (supervisor, others)) => {
-    names = others.keys().sorted().map(pid => machine.title(rule.processes, pid)).join(", ")
-    doubt = "{machine.title(rule.processes, supervisor)} may need its pipes with {names}"
-    (
-      id,
-      "{doubt}, which are left out only because of the plan's other roles: --all-pipes counts them",
-    )
-  })
+  lost.map((id, loss) => (id, loss.warning(rule.processes)))
+}
+
+// The processes at the other ends of what one supervisor has had left out.
+data Loss { supervisor: Pid, piped: Set<Pid> = Set(), called: Set<Pid> = Set() }
+
+fn Loss.warning(self, processes: Processes) -> Text {
+  var needs = List<Text>()
+  if not @piped.is_empty() { needs.push("its pipes with {titles(processes, @piped)}") }
+  if not @called.is_empty() { needs.push("its calls to {titles(processes, @called)}") }
+  doubt = "{machine.title(processes, @supervisor)} may need {needs.join(" and ")}"
+  "{doubt}, which are left out only because of the plan's other roles: --all-pipes counts them"
+}
+
+fn titles(processes: Processes, pids: Set<Pid>) -> Text {
+  pids.keys().sorted().map(pid => machine.title(processes, pid)).join(", ")
+}
+
+// A server is upstream even if its caller isn't.
+fn Relays.servers_of(self, callers: Set<ResourceId>) -> List<ResourceId> {
+  var servers = List<ResourceId>()
+  for id in callers {
+    for link in @links.get(id) else [] {
+      if link.is_call { servers.push(link.target) }
+    }
+  }
+
+  servers
 }
 
 fn Relays.reached(self, starts: [ResourceId], follows: fn(Link) -> Bool) -> Set<ResourceId> {
@@ -73,7 +95,7 @@ fn lost_partners(end: End, alone: Rule, whole: Rule, made: Ledger) -> List<Pid> 
   wanted = alone.partners(end) else return []
   kept = whole.partners(end)
   if kept is none and not made.is_struck(end.statement) {
-    // The pipe itself is lost, even if nobody holds its other end.
+    // The pipe or the address itself is lost, even if nobody holds its other end.
     others = end.opposite().filter(pid => pid != whole.tool)
     return if others.is_empty() { whole.other_holders(end) } else { others }
   }
