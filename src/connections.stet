@@ -16,25 +16,33 @@ pub fn Call.is_to_another_machine(self) -> Bool {
 
 pub type Network {
   pub readonly own_namespace: Namespace?,
-  known: Set<Namespace> = Set(),  // those whose tables have been read
+  namespaces: Map<Pid, Namespace> = Map(),
+  known: Set<Namespace> = Set(),          // those whose tables have been read
+  pub readonly is_complete: Bool = true,  // false if some process's connections couldn't be read
+  unnamed_unix: Set<Int> = Set(),
   listeners: Set<(Namespace, Endpoint)> = Set(),
   by_inode: Map<Int, List<Connection>> = Map(),  // a multipath socket has several
   by_ends: Map<(Endpoint, Endpoint), List<Connection>> = Map(),
 }
 
 pub fn Network.scan() -> Network {
-  var network = Network { own_namespace: proc.own_namespace() }
+  var network = Network { own_namespace: proc.own_namespace() }, failed = List<Pid>()
   for pid in proc.numbers_in("/proc") {
-    network.add_process(pid) catch _ {}
+    network.add_process(pid) catch _ {
+      if not has_ended(pid) { failed.push(pid) }
+    }
   }
 
+  network.is_complete = failed.all(pid => network.shows(pid))
   network
 }
 
 fn Network.add_process(edit self, pid: Pid) {
   (task, namespace) = find_namespace(pid) else return
+  @namespaces[pid] = namespace
   if @known.has(namespace) { return }
 
+  @unnamed_unix.extend(proc.unnamed_unix_sockets(task))
   for socket in proc.tcp_sockets(task) {
     if socket.is_listening {
       @listeners.add((namespace, socket.local))
@@ -54,6 +62,18 @@ fn find_namespace(pid: Pid) -> (Task, Namespace)? {
   task = Task { pid, thread: (try proc.other_live_thread(pid)).pid }
   (task, try proc.namespace(task))
 }
+
+fn has_ended(pid: Pid) -> Bool {
+  (find_namespace(pid) is none) catch _ { proc.has_gone(Task { pid }) }
+}
+
+// Whether the process's connections were read, through it or through another in its namespace.
+pub fn Network.shows(self, pid: Pid) -> Bool {
+  @namespaces.get(pid) is some(namespace) and @known.has(namespace)
+}
+
+// Whether it's a connected Unix socket that has no name. One that was accepted has its listener's.
+pub fn Network.is_unix_call(self, inode: Int) -> Bool { @unnamed_unix.has(inode) }
 
 // A socket is looked for in every namespace, since it may have been passed out of its own.
 pub fn Network.calls_on(self, inode: Int) -> List<Call> {

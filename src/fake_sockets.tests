@@ -70,6 +70,12 @@ pub fn add_end(
   add_line(namespace, if local.starts_with("[") { "tcp6" } else { "tcp" }, line)
 }
 
+// Adds one end of a Unix connection. Only an end that was accepted has a name.
+pub fn add_unix_end(holders: [Holder], name: Str? = none, namespace: Str = "host") {
+  line = "0000000013e61b45: 00000003 00000000 00000000 0001 03 {add_socket(holders)}"
+  add_line(namespace, "unix", if name is some(path) { "{line} {path}" } else { line })
+}
+
 fn printed(address: Str) -> Text {
   endpoint: Endpoint = addr.parse_endpoint(address) else panic("{address} is no address")
   bytes = endpoint.address.bytes()

@@ -263,27 +263,72 @@ fn Builder.assume_on_partners(edit self, from: ResourceId, end: End, pids: [Pid]
   }
 }
 
+// Stands for an address that couldn't be read, as `any_title` does for a process.
+const any_address: Text = "{"\n".repeat(64)}:{"\n".repeat(16)}"
+
 fn Builder.add_sockets(edit self, pid: Pid, sockets: [Socket]) {
+  if sockets.is_empty() { return }
+
+  id = @process_id(pid)
+  title = @title(pid)
+  unix_call = "{title} calls an unknown Unix socket"
+  if not @network.shows(pid) {
+    any_call = @call_end(pid, any_address, Set())
+    hidden = [any_call.statement, any_call.with_partner(any_title), unix_call]
+    if not hidden.all(statement => @ledger.is_struck(statement)) {
+      @ledger.add_blind_spot(id, "the connections of {title} couldn't be read")
+    }
+  }
+
+  has_unix_call = sockets.any(socket => @network.is_unix_call(socket.key.inode))
+  if has_unix_call and not @ledger.is_struck(unix_call) {
+    @ledger.add_blind_spot(id, "{unix_call}, whose far end /proc doesn't show")
+  }
+
   for socket in sockets {
     for call in @network.calls_on(socket.key.inode) { @add_call(pid, call, socket) }
   }
 }
 
+fn Builder.call_end(self, pid: Pid, address: Str, take far: Set<Pid>) -> End {
+  End { holder: pid, way: :calling, near: Set(), far, statement: "{@title(pid)} calls {address}" }
+}
+
 fn Builder.add_call(edit self, pid: Pid, call: Call, socket: Socket) {
   id = @process_id(pid)
-  statement = "{@title(pid)} calls {call.address.endpoint}"
   servers = @holders_of_far_end(call, socket)
-  end = End { holder: pid, way: :calling, near: Set(), far: servers.pids, statement }
+  end = @call_end(pid, "{call.address.endpoint}", servers.pids)
   if @rule.is_supervisor(pid) { @relays.add_end(id, end) }
 
-  relied_on = @rule.partners(end) else return
-  address = @address_id(call.address)
-  @ledger.assume(id, address, statement, socket.source)
-  @assume_on_partners(id, end, relied_on, socket.source)
+  // A hidden server would count. So would the address, if the call is left out for want of one.
+  relied_on = @rule.partners(end)
+  is_in_full_view = @index.is_complete and @network.is_complete and servers.is_complete
+  is_covered = @ledger.is_struck(end.with_partner(any_title))
+    and (relied_on is not none or @ledger.is_struck(end.statement))
+  if not is_in_full_view and not is_covered {
+    doubt = "some processes couldn't be read, so a server may be missing"
+    @ledger.add_blind_spot(id, "{@title(pid)} has a call, but {doubt}")
+  }
 
-  // A call that's struck out says nothing about where the address is to its other callers.
-  if call.is_to_another_machine() and not @ledger.is_struck(statement) {
-    @assume_on_host(address, call.address, socket.source)
+  if relied_on is some(pids) { @follow_call(id, call, end, pids, socket.source) }
+}
+
+fn Builder.follow_call(
+  edit self,
+  from: ResourceId,
+  call: Call,
+  end: End,
+  servers: [Pid],
+  source: Str,
+) {
+  address = @address_id(call.address)
+  @ledger.assume(from, address, end.statement, source)
+  @assume_on_partners(from, end, servers, source)
+  if call.is_to_another_machine() {
+    // A call that's struck out says nothing about where the address is to its other callers.
+    if not @ledger.is_struck(end.statement) { @assume_on_host(address, call.address, source) }
+  } else if end.far.is_empty() and not @ledger.is_struck(end.with_partner(any_title)) {
+    @ledger.add_blind_spot(from, "{end.statement}, but no process was seen at its far end")
   }
 }
 

@@ -3,7 +3,7 @@ import sim
 import server/scenarios { CommandResult, run_command }
 import ./drawn { Machine, Supervised }
 import ./fake_proc { caller, deny, open, open_pipe, pipe_inode, start, write, write_pidfile }
-import ./fake_sockets { add_end, enter, listen }
+import ./fake_sockets { add_end, add_unix_end, enter, listen }
 import ./model { Model, Outages }
 import ./printed { Printed }
 
@@ -1266,6 +1266,122 @@ test "another role's supervisor is doubted if a copy's logger calls it" with sce
     call(80, 61, 7061, 5)
     expect verdict(check(calling)) == (1, ["file /east/units.db"], [])
     expect verdict(check(calling_with_feed)) == (3, [], [left_out("supa[61]", "feed[201]")])
+  })
+}
+
+const unserved = "pagera[101] calls 127.0.0.1:5432, but no process was seen at its far end"
+
+test "a call that isn't accepted yet, and those to Unix sockets, are warnings" with scenarios {
+  with_callers(() => {
+    start_database()
+    add_end([(101, 3)], "127.0.0.1:40001", "127.0.0.1:5432")
+    add_end([], "127.0.0.1:5432", "127.0.0.1:40001")
+    for number in [3, 4] { add_unix_end([(102, number)]) }
+    add_unix_end([(101, 4)], name: "/run/pagera.sock")
+    outcome = check(calling)
+    unix_call = "pagerb[102] calls an unknown Unix socket, whose far end /proc doesn't show"
+    expect verdict(outcome) == (3, [], [unserved, unix_call]) and pair_count(outcome) == 2
+    expect warnings(check("{calling}strike pagerb[*] calls an unknown Unix socket")) == [unserved]
+    expect check("{calling}strike * calls *").exit_code == 0
+  })
+}
+
+test "a call with no server is doubted until any server that it might have is struck"
+    with scenarios {
+  with_callers(() => {
+    add_end([(101, 3)], "127.0.0.1:40001", "127.0.0.1:5432")
+
+    // The same addresses in another namespace are another connection's.
+    start_in("box", 70, "db")
+    listen([(70, 3)], "127.0.0.1:5432", "box")
+    add_end([(70, 4)], "127.0.0.1:5432", "127.0.0.1:40001", "box")
+    for pattern in ["* calls 127.0.0.1:5432", "* served by db[*]", "pagerb[*] calls *"] {
+      expect verdict(check("{calling}strike {pattern}")) == (3, [], [unserved])
+    }
+
+    for pattern in ["* calls 127.0.0.1:5432*", "* served by *"] {
+      expect check("{calling}strike {pattern}").exit_code == 0
+    }
+  })
+}
+
+fn missing_server(title: Str) -> Text {
+  "{title} has a call, but some processes couldn't be read, so a server may be missing"
+}
+
+test "a call is doubted if any process's descriptors or connections are hidden" with scenarios {
+  path = each("/proc/70/fd", "/proc/70/ns/net", "/namespaces/box/tcp", "/namespaces/box/tcp6")
+  with_callers(() => {
+    start_in("box", 70, "db")
+    add_end([(101, 3)], "10.0.0.2:40001", "10.0.0.9:5432")
+    deny(path)
+    expect verdict(check(calling)) == (3, [], [missing_server("pagera[101]")])
+    expect check("{calling}strike * calls 10.0.0.9:5432").exit_code == 3
+    expect check("{calling}strike * served by *").exit_code == 0
+  })
+}
+
+test "a hidden server would make a supervisor's call count" with scenarios {
+  with_callers(() => {
+    call_feed()
+    plan = "role feed needs 1\nname feed\n"
+    expect check(plan).exit_code == 0
+    deny("/proc/1/fd")
+    expect verdict(check("{plan}strike * served by *")) == (3, [], [missing_server("supa[61]")])
+    expect check("{plan}strike supa[*] calls 127.0.0.1:7201*").exit_code == 0
+  })
+}
+
+test "a far end that can't be followed is a doubt about calls, and not pipes" with scenarios {
+  with_callers(() => {
+    start_database()
+    call(101, 70, 5432, 4)
+    start(80, "logger")
+    connect(102, 80, "log", 1)
+    inode = fake_proc.inode("/proc/70/fd/4")
+    write("/proc/1/fd/9", "")
+    write("/proc/1/fdinfo/9", "flags:\t02\nino:\t{inode}\n")
+    expect not check(calling, "--graph").stdout.contains("init")
+
+    deny("/proc/1/fd/9")
+    expect verdict(check(calling)) == (3, [], [missing_server("pagera[101]")])
+    expect check("{calling}strike * calls *").exit_code == 0
+  })
+}
+
+test "a process with a socket is doubted if its connections can't be read" with scenarios {
+  path = each(
+    "/proc/101/ns/net",
+    "/namespaces/a/tcp",
+    "/namespaces/a/tcp6",
+    "/namespaces/a/unix",
+    "garbled",
+  )
+  with_callers(namespaces: ["a", "host"], scene: () => {
+    if path == "garbled" { write("/namespaces/a/tcp", "0: 0\n") } else { deny(path) }
+    expect check(calling).exit_code == 0
+
+    _ = fake_sockets.add_socket([(101, 3)])
+    warning = "the connections of pagera[101] couldn't be read"
+    for pattern in ["* calls *:*", "* Unix socket", "* served by *", "pagerb[*] calls *"] {
+      expect verdict(check("{calling}strike {pattern}")) == (3, [], [warning])
+    }
+
+    expect check("{calling}strike pagera[*] calls *").exit_code == 0
+    expect check("{calling}strike * calls *:*\nstrike * Unix socket").exit_code == 0
+  })
+}
+
+test "a zombie, a kernel without IPv6 and other kinds of socket are no warning" with scenarios {
+  with_callers(() => {
+    start(70, "done", state: "Z")
+    write("/proc/70/ns/.keep", "")
+    fake_proc.link("/nothing", "/proc/70/ns/net")
+    scenarios.remove_file("/namespaces/host/tcp6")
+    _ = fake_sockets.add_socket([(101, 3), (102, 3)])
+    add_end([(101, 4)], "10.0.0.2:40001", "10.0.0.9:5432")
+    outcome = check(calling)
+    expect outcome.exit_code == 0 and pair_count(outcome) == 3
   })
 }
 

@@ -109,6 +109,10 @@ pub fn tcp_sockets(task: Task) -> List<TcpSocket> {
   read_tcp(path(task, "net/tcp")) + ipv6
 }
 
+pub fn unnamed_unix_sockets(task: Task) -> List<Int> {
+  proc_formats.parse_unnamed_unix(io.read(path(task, "net/unix")))
+}
+
 fn read_tcp(file: Path) -> List<TcpSocket> {
   proc_formats.parse_tcp(io.read(file)) else fail io.error(file, :invalid)
 }

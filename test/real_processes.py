@@ -15,7 +15,7 @@ import threading
 import time
 
 sys.dont_write_bytecode = True
-from stage import LIFETIME_SECONDS, OUTSIDE, Stage, check, role, singles
+from stage import LIFETIME_SECONDS, OUTSIDE, Stage, check, role, singles, unix_call, warnings
 
 HERE = os.getcwd()
 NO_DISKS = "strike * is on file system *\n"
@@ -38,7 +38,9 @@ def kernel_objects_are_not_shared(stage):
         return open("/dev/null"), select.epoll(), socket.socketpair(), os.memfd_create("own")
 
     copies = [stage.start("pagerd", setup=setup) for _ in range(2)]
-    assert expect_singles(role(copies), []).returncode == 0
+    result = expect_singles(role(copies), [])
+    assert result.returncode == 3 and warnings(result) == [unix_call(pid) for pid in copies]
+    assert expect_singles(role(copies) + "strike * Unix socket\n", []).returncode == 0
 
 
 def separate_files_share_a_file_system(stage):

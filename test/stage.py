@@ -69,3 +69,12 @@ def singles(result):
     section = result.stdout.partition("Single failures\n")[2].partition("Paired failures\n")[0]
     lines = [line for line in section.splitlines() if line.startswith("    ") and line[4] != " "]
     return sorted(re.sub(r" \([^(]* on \d+:\d+\)$", "", line.strip()) for line in lines)
+
+
+def warnings(result):
+    section = result.stdout.partition("Warnings\n")[2].partition("\n\n")[0]
+    return [line.strip() for line in section.splitlines()]
+
+
+def unix_call(pid):
+    return f"pagerd[{pid}] calls an unknown Unix socket, whose far end /proc doesn't show"
