@@ -18,7 +18,13 @@ pub fn namespace_number(namespace: Str) -> Int { fake_proc.inode(folder(namespac
 
 pub fn enter(pid: Int, namespace: Str = "host") {
   make_namespace(namespace)
-  link_namespace("/proc/{pid}", namespace)
+  link_namespace(entry_of(pid), namespace)
+}
+
+// The folder that shows what the process holds.
+fn entry_of(pid: Int) -> Text {
+  thread = fake_proc.thread_folder(pid)
+  if read_file("{thread}/stat") is none { "/proc/{pid}" } else { thread }
 }
 
 fn link_namespace(entry: Str, namespace: Str) {
@@ -40,8 +46,8 @@ pub fn add_socket(holders: [Holder]) -> Int {
   })
 
   for (pid, number) in holders {
-    write("/proc/{pid}/fdinfo/{number}", "flags:\t02\nmnt_id:\t14\n")
-    fake_proc.link(path, "/proc/{pid}/fd/{number}")
+    write("{entry_of(pid)}/fdinfo/{number}", "flags:\t02\nmnt_id:\t14\n")
+    fake_proc.link(path, "{entry_of(pid)}/fd/{number}")
   }
 
   fake_proc.inode(path)

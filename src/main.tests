@@ -2,6 +2,7 @@
 import sim
 import server/scenarios { CommandResult, run_command }
 import ./drawn { Machine, Supervised }
+import ./drawn_calls { Checked, Network }
 import ./fake_proc { caller, deny, open, open_pipe, pipe_inode, start, write, write_pidfile }
 import ./fake_sockets { add_end, add_unix_end, enter, listen }
 import ./model { Model, Outages }
@@ -349,6 +350,7 @@ fn singles(outcome: CommandResult) -> List<Text> {
 
 // The simulated disk gives every pipe the same real path, so pipes are told apart by their inodes.
 fn resource_in(line: Str) -> Text {
+  if line.starts_with("address ") { return line }
   (label, some(detail)) = line.cut_text(" (inode ") else return line.cut_text(" (").0
   if label.starts_with("pipe ") { "pipe {detail.cut(' ').0}" } else { label }
 }
@@ -1393,10 +1395,11 @@ fn outages(shown: Printed) -> Outages {
   }
 }
 
-fn compare_with_model(machine: Machine) {
+fn compare_with_model(machine: Machine, network: Network = Network {}) {
   scenarios.run(main, autostart: false, () => {
     machine.install()
-    expected = Model.of(machine)
+    network.install()
+    expected = Model.of(machine, network)
     outcome = check(expected.plan(), machine.options())
     shown = Printed.of(outcome.stdout)
     expect shown.reliances.map(link => (link.statement, link.is_struck)).sorted()
@@ -1414,6 +1417,9 @@ fn compare_with_model(machine: Machine) {
     expect doubts.map(doubt => "{doubt.cut(' ').0}").sorted()
       == expected.doubted_supervisors().sorted()
 
+    about_calls = shown.warnings.filter(warning => warning.contains("] calls "))
+    expect about_calls.map(warning => "{warning.cut(',').0}").sorted() == expected.doubted_calls()
+
     has_single = not expected.outages().singles.is_empty()
     expect outcome.exit_code == if has_single { 1 } else if expected.has_warning() { 3 } else { 0 }
   })
@@ -1427,12 +1433,28 @@ test "so does one with a supervisor of two roles" (drawing: Supervised) with sce
   compare_with_model(drawing.machine())
 }
 
+test "so does one with calls" (machine: Machine, network: Network) with scenarios {
+  compare_with_model(machine, network)
+}
+
+test "so does one whose supervisor of two roles makes a call" (drawing: Checked) with scenarios {
+  compare_with_model(drawing.machine(), drawing.network())
+}
+
 test "a role that fails alone never gets an all-clear beside another" (drawing: Supervised)
     with scenarios {
-  machine = drawing.machine()
+  compare_with_each_role(drawing.machine())
+}
+
+test "nor does one whose supervisor makes a call" (drawing: Checked) with scenarios {
+  compare_with_each_role(drawing.machine(), drawing.network())
+}
+
+fn compare_with_each_role(machine: Machine, network: Network = Network {}) {
   scenarios.run(main, autostart: false, () => {
     machine.install()
-    strikes = Model.of(machine).strikes()
+    network.install()
+    strikes = Model.of(machine, network).strikes()
     if check(machine.plan(strikes)).exit_code != 0 { return }
     for role in machine.roles() {
       expect check(machine.with_only(role).plan(strikes)).exit_code != 1

@@ -1,13 +1,15 @@
 // What the tool should say of a drawn machine, worked out slowly from README.md and NOTES.md. It
 // calls none of the tool's code, and knows a resource by its label.
 import ./drawn { Machine, Pipe, pids, title }
+import ./drawn_calls { Call, Network }
 import ./fake_proc { End, pipe_path }
+import ./fake_sockets
 
 pub data Fact { from: Text, to: Text, statement: Text, source: Text, way: Way = :other }
 
 // Whether the reliance is on a pipe that's read or its writer, or on one that's written or its
-// reader.
-pub type Way = input | output | other
+// reader, or on an address that's called or its server.
+pub type Way = input | output | call | other
 
 type Pattern = whole(Text) | starting(Text) | ending(Text) | containing(Text)
 
@@ -29,24 +31,41 @@ fn Pattern.matches(self, statement: Str) -> Bool {
   }
 }
 
-pub type Model { machine: Machine, patterns: List<Pattern> = [], pub facts: List<Fact> = [] }
+pub type Model {
+  machine: Machine,
+  network: Network,
+  patterns: List<Pattern> = [],
+  pub facts: List<Fact> = [],
+}
 
 // The machine has to be installed, since a pipe is known by its inode.
-pub fn Model.of(machine: Machine) -> Model {
-  var model = Model.unstruck(machine)
-  whole = Model.unstruck(Machine { ..machine, all_pipes: true })
+pub fn Model.of(machine: Machine, network: Network = Network {}) -> Model {
+  var model = Model.unstruck(machine, network)
+  whole = Model.unstruck(Machine { ..machine, all_pipes: true }, network)
   model.patterns = machine.strikes.filter_map(strike => whole.pattern(strike))
+  if network.strike is some(strike) { model.patterns.push(:containing(strike.words)) }
   if not machine.all_pipes { model.drop_inputs_of_loggers() }
+  model.add_hosts()
   model
 }
 
-fn Model.unstruck(machine: Machine) -> Model {
-  var model = Model { machine }
+fn Model.unstruck(machine: Machine, network: Network) -> Model {
+  var model = Model { machine, network }
   for slot in 0..pids.size { model.add_process(slot) }
   for at, held in machine.pipe_ends {
     source = "{machine.entry(held.holder)}/fd/{drawn.pipe_descriptor(at)}"
     if held.end != :writing { model.add_pipe(held.holder, held.pipe, :input, source) }
     if held.end != :reading { model.add_pipe(held.holder, held.pipe, :output, source) }
+  }
+
+  for at, call in network.calls {
+    for holder, slot in call.callers.slots() {
+      model.add_call(
+        slot,
+        call,
+        "{machine.entry(slot)}/fd/{drawn_calls.call_descriptor(at, holder)}",
+      )
+    }
   }
 
   model
@@ -66,8 +85,10 @@ fn Model.pattern(self, strike: drawn.Strike) -> Pattern? {
 pub fn Model.plan(self) -> Text { @machine.plan(@strikes()) }
 pub fn Model.strikes(self) -> List<Text> { @patterns.map(pattern => pattern.written()) }
 
-pub fn Model.is_struck(self, fact: Fact) -> Bool {
-  @patterns.any(pattern => pattern.matches(fact.statement))
+pub fn Model.is_struck(self, fact: Fact) -> Bool { @is_matched(fact.statement) }
+
+fn Model.is_matched(self, statement: Str) -> Bool {
+  @patterns.any(pattern => pattern.matches(statement))
 }
 
 fn slots() -> List<Int> { List.filled_by(pids.size, slot => slot) }
@@ -135,6 +156,61 @@ fn Model.add_pipe(edit self, slot: Int, pipe: Pipe, way: Way, source: Str) {
   }
 }
 
+fn Model.address_label(self, call: Call) -> Text {
+  namespace = @network.namespace_of(call)
+  if namespace == :host or not call.host.is_loopback { return "address {call.address()}" }
+  "address {call.address()} (network namespace {fake_sockets.namespace_number(namespace.name)})"
+}
+
+fn call_statement(slot: Int, call: Call) -> Text { "{title(slot)} calls {call.address()}" }
+fn is_remote(call: Call) -> Bool { call.far == :absent and not call.host.is_loopback }
+
+fn Model.add_call(edit self, slot: Int, call: Call, source: Str) {
+  others = call.servers().filter(other => other != slot)
+  needed = others.filter(other => not @supervises(slot, other))
+  if needed.is_empty() and not others.is_empty() { return }
+
+  statement = call_statement(slot, call)
+  @add(process(slot), @address_label(call), statement, source, :call)
+  for other in needed {
+    whole = "{statement}, served by {title(other)}"
+    @add(process(slot), process(other), whole, "{source} and {@machine.entry(other)}/fd", :call)
+  }
+}
+
+// Only a call that counts puts an address on another machine.
+fn Model.add_hosts(edit self) {
+  relied_on = @relied_on()
+  counting = @facts.filter(fact => relied_on.has(fact.from) and not @is_struck(fact))
+  for call in @network.calls.filter(is_remote) {
+    (address, host) = (@address_label(call), "host {call.host.plain}")
+    for fact in counting.filter(fact => fact.to == address) {
+      if call.callers.slots().any(slot => process(slot) == fact.from) {
+        @add(address, host, "{call.address()} is on {host}", fact.source)
+      }
+    }
+  }
+}
+
+// How each warning about a call begins, sorted.
+pub fn Model.doubted_calls(self) -> List<Text> {
+  relied_on = @relied_on()
+  var doubted = Set<Text>()
+  for call in @network.calls.filter(call => call.servers().is_empty() and not is_remote(call)) {
+    for slot in call.callers.slots().filter(slot => relied_on.has(process(slot))) {
+      statement = call_statement(slot, call)
+      if not @is_matched("{statement}, served by anyone[0]") { doubted.add(statement) }
+    }
+  }
+
+  if @network.unix_caller is some(slot) and relied_on.has(process(slot)) {
+    words = "{title(slot)} calls an unknown Unix socket"
+    if not @is_matched(words) { doubted.add(words) }
+  }
+
+  doubted.keys().sorted()
+}
+
 // One branch below `slot` holds both `other` and a copy.
 fn Model.supervises(self, slot: Int, other: Int) -> Bool {
   if @machine.all_pipes or @is_copy(slot) { return false }
@@ -145,14 +221,28 @@ fn Model.supervises(self, slot: Int, other: Int) -> Bool {
   })
 }
 
-// A process only takes output if every chain from a copy to it passes through some output.
 fn Model.drop_inputs_of_loggers(edit self) {
-  var upstream = Set<Text>()
-  for slot in slots().filter(slot => @is_copy(slot)) {
-    upstream.add_all(@reached(process(slot), @facts.filter(fact => fact.way != :output)))
-  }
-
+  upstream = @upstream(slots().filter(slot => @is_copy(slot)), is_input_listed: false)
   @facts.retain(fact => fact.way != :input or upstream.has(fact.from))
+}
+
+// A process only takes output if every chain from a copy to it passes through some output, and
+// through no call after that. `is_input_listed` says that the facts have only the inputs that
+// count.
+fn Model.upstream(self, copies: [Int], is_input_listed: Bool) -> Set<Text> {
+  counting = @facts.filter(fact => not @is_struck(fact))
+  var found = Set.of(copies.map(process)), upstream = Set.of(copies.map(process))
+  loop {
+    before = (found.size, upstream.size)
+    for fact in counting {
+      is_from_upstream = upstream.has(fact.from)
+      if not found.has(fact.from) { continue }
+      if fact.way != :input or is_from_upstream or is_input_listed { found.add(fact.to) }
+      if fact.way == :call or (is_from_upstream and fact.way != :output) { upstream.add(fact.to) }
+    }
+
+    if (found.size, upstream.size) == before { return upstream }
+  }
 }
 
 // The resource, and all that it needs.
@@ -222,17 +312,20 @@ pub fn Model.doubted_supervisors(self) -> List<Text> {
 }
 
 fn Model.loses_reliance(self, slot: Int, role: drawn.Role) -> Bool {
-  Model.unstruck(@machine.with_only(role)).facts.any(fact => {
+  Model.unstruck(@machine.with_only(role), @network).facts.any(fact => {
     if fact.from != process(slot) or @facts.has(fact) or @is_struck(fact) { return false }
 
     // A logger's inputs are left out whatever the roles are.
-    links = @facts.filter(link => fact.way != :input or link.way != :output)
-    role.copies().any(named => @reached(process(named), links).has(fact.from))
+    if fact.way == :input {
+      return @upstream(role.copies().keys(), is_input_listed: true).has(fact.from)
+    }
+
+    role.copies().any(named => @needs(process(named)).has(fact.from))
   })
 }
 
 pub fn Model.has_warning(self) -> Bool {
-  if not @doubted_supervisors().is_empty() { return true }
+  if not @doubted_supervisors().is_empty() or not @doubted_calls().is_empty() { return true }
 
   has_worker =
     @machine.roles().any(role => role.named.any(a => role.named.any(b => @is_below(a, b))))

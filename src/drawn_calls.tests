@@ -1,0 +1,140 @@
+// The calls on a drawn machine, and how to put them in the fake /proc.
+import ./drawn { Machine, Slot, Supervised, pids }
+import ./fake_sockets { Holder }
+
+pub type Namespace = host | box
+
+// `written` is the address as it comes before a port.
+pub table Host | plain: Str   | written: Str | is_loopback: Bool | is_ipv6: Bool {
+  loopback     | "127.0.0.1"  | "127.0.0.1"  | true              | false
+  resolver     | "127.0.0.53" | "127.0.0.53" | true              | false
+  loopback6    | "::1"        | "[::1]"      | true              | true
+  lan          | "172.17.0.4" | "172.17.0.4" | false             | false
+  lan6         | "fd00::4"    | "[fd00::4]"  | false             | true
+}
+
+pub type Holders = one(Slot) | two(Slot, Slot)
+
+pub fn Holders.slots(self) -> List<Int> {
+  match self {
+    :one(slot) => [slot]
+    :two(first, second) => [first, second]
+  }
+}
+
+// Who holds the far end. It's `absent` if no namespace has it.
+pub type Far = server(Slot) | servers(Holders) | unaccepted | absent
+
+// A `dual` listener is on [::], and takes IPv4 calls too.
+pub type Binding = exact | wildcard | dual
+
+pub data Call {
+  callers: Holders,
+  host: Host = :loopback,
+  is_cache: Bool = false,
+  far: Far,
+  listener: Slot,
+  binding: Binding = :exact,
+}
+
+fn Call.port(self) -> Int {
+  if @is_cache { 6379 } else { 5432 }
+}
+
+pub fn Call.address(self) -> Text { "{@host.written}:{@port()}" }
+
+pub fn Call.servers(self) -> List<Int> {
+  match @far {
+    :server(slot) => [slot]
+    :servers(holders) => holders.slots()
+    :unaccepted | :absent => []
+  }
+}
+
+pub table Strike | words: Str {
+  calls          | " calls "
+  served_by      | ", served by "
+  is_on_host     | " is on host "
+  unix           | " an unknown Unix "
+}
+
+type Calls = List<Call> where it.size <= 4
+
+pub data Network {
+  namespaces: [Namespace; 6] = [:host; 6],
+  calls: Calls = [],
+  unix_caller: Slot? = none,
+  strike: Strike? = none,
+}
+
+// A call is made in its first holder's namespace, and may be passed to a process in another.
+pub fn Network.namespace_of(self, call: Call) -> Namespace { @namespaces[call.callers.slots()[0]] }
+
+// The number of the descriptor by which one of its callers holds the call at this position.
+pub fn call_descriptor(at: Int, holder: Int) -> Int { 100 + 10 * at + holder }
+
+fn holders(slots: [Int], first_number: Int) -> List<Holder> {
+  List.filled_by(slots.size, at => (pids[slots[at]], first_number + at))
+}
+
+// The machine has to be installed first.
+pub fn Network.install(self) {
+  for slot, namespace in @namespaces { fake_sockets.enter(pids[slot], namespace.name) }
+  if @unix_caller is some(slot) {
+    fake_sockets.add_unix_end([(pids[slot], 90)], namespace: @namespaces[slot].name)
+  }
+
+  for at in 0..@calls.size { @install_call(at) }
+}
+
+fn Network.install_call(self, at: Int) {
+  call = @calls[at]
+  near = @namespace_of(call)
+  far = if call.host.is_loopback { near } else { @namespaces[call.listener] }
+
+  // Each namespace has an address of its own, and hands out the same ports as the others.
+  own_port = 40000 + @calls[..at].count(earlier => @namespace_of(earlier) == near)
+  own_host = match call.host {
+    :lan => "172.17.0.{10 + Int(near)}"
+    :lan6 => "[fd00::{10 + Int(near)}]"
+    else => "{call.host.written}"
+  }
+
+  number = call_descriptor(at, 0)
+  callers = holders(call.callers.slots(), number)
+  fake_sockets.add_end(callers, "{own_host}:{own_port}", call.address(), near.name)
+  if call.far is :absent { return }
+
+  bound = match call.binding {
+    :exact => call.host.written
+    :wildcard if not call.host.is_ipv6 => "0.0.0.0"
+    :wildcard | :dual => "[::]"
+  }
+
+  fake_sockets.listen(holders([call.listener], number + 2), "{bound}:{call.port()}", far.name)
+  is_mapped = call.binding is :dual and not call.host.is_ipv6
+  [local, remote] = [(call.host.written, call.port()), (own_host[..], own_port)].map(
+    ((host, port)) => {
+      if is_mapped { "[::ffff:{host}]:{port}" } else { "{host}:{port}" }
+    }
+  ) else panic("a connection has two ends")
+  fake_sockets.add_end(holders(call.servers(), number + 3), local, remote, far.name)
+}
+
+// A machine whose supervisor of two roles calls another process, and may have no pipe of its own.
+pub data Checked { family: Supervised, is_piped: Bool, called: Slot, other_call: (Slot, Slot)? }
+
+pub fn Checked.machine(self) -> Machine {
+  whole = @family.machine()
+  if @is_piped { whole } else { Machine { ..whole, pipe_ends: @family.other_ends } }
+}
+
+pub fn Checked.network(self) -> Network {
+  called = 2 + @called % 4
+  var calls: List<Call> = [Call { callers: :one(0), far: :server(called), listener: called }]
+  if @other_call is some((from, to)) {
+    calls.push(Call { callers: :one(from), is_cache: true, far: :server(to), listener: to })
+  }
+
+  Network { calls }
+}
