@@ -21,6 +21,7 @@ pub fn write(path: Str, contents: [u8]) {
 }
 
 pub fn deny(path: Str) { main_host().edit_disk(disk => disk.denied.push(path)) }
+pub fn allow_all() { main_host().edit_disk(disk => disk.denied.clear()) }
 
 pub fn link(target: Str, at: Str) {
   main_host().edit_disk(disk => {

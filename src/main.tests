@@ -2,7 +2,7 @@
 import sim
 import server/scenarios { CommandResult, run_command }
 import ./drawn { Machine, Supervised }
-import ./drawn_calls { Checked, Network }
+import ./drawn_calls { Checked, Namespace, Network }
 import ./fake_proc { caller, deny, open, open_pipe, pipe_inode, start, write, write_pidfile }
 import ./fake_sockets { add_end, add_unix_end, enter, listen }
 import ./model { Model, Outages }
@@ -1469,10 +1469,32 @@ test "what's hidden on a drawn machine never hides a failure without a warning" 
   slot: drawn.Slot,
   hidden: Hidden,
 ) with scenarios {
+  compare_with_full_view(machine, Network {}, "{machine.entry(slot)}/{hidden.name}")
+}
+
+// What may be hidden on a machine with calls.
+type Obstacle = entry(drawn.Slot, Hidden) | namespace(drawn.Slot) | tables(Namespace, Table)
+type Table = tcp | tcp6 | unix
+
+fn Obstacle.path(self, machine: Machine) -> Text {
+  match self {
+    :entry(slot, hidden) => "{machine.entry(slot)}/{hidden.name}"
+    :namespace(slot) => "{machine.entry(slot)}/ns/net"
+    :tables(namespace, name) => "/namespaces/{namespace.name}/{name.name}"
+  }
+}
+
+test "nor does it on one with calls" (machine: Machine, network: Network, obstacle: Obstacle)
+    with scenarios {
+  compare_with_full_view(machine, network, obstacle.path(machine))
+}
+
+fn compare_with_full_view(machine: Machine, network: Network, hidden_path: Str) {
   scenarios.run(main, autostart: false, () => {
     machine.install()
-    in_full_view = Model.of(machine)
-    deny("{machine.entry(slot)}/{hidden.name}")
+    network.install()
+    in_full_view = Model.of(machine, network)
+    deny(hidden_path)
     outcome = check(in_full_view.plan(), machine.options())
     shown = Printed.of(outcome.stdout)
     if not shown.warnings.is_empty() {
@@ -1486,5 +1508,43 @@ test "what's hidden on a drawn machine never hides a failure without a warning" 
     for (a, b) in real.pairs {
       expect found.pairs.has((a, b)) or found.singles.has(a) or found.singles.has(b)
     }
+  })
+}
+
+test "with every call struck out, sockets make no difference" (
+  machine: Machine,
+  network: Network,
+  obstacle: Obstacle?,
+) with scenarios {
+  scenarios.run(main, autostart: false, () => {
+    machine.install()
+    plan = Model.of(machine).plan()
+    if obstacle is some(hidden) { deny(hidden.path(machine)) }
+    before = check(plan, machine.options())
+    fake_proc.allow_all()
+    network.install()
+    if obstacle is some(hidden) { deny(hidden.path(machine)) }
+    after = check("{plan}strike * calls *", machine.options())
+    (expected, shown) = (Printed.of(before.stdout), Printed.of(after.stdout))
+    expect after.exit_code == before.exit_code and outages(shown) == outages(expected)
+    expect shown.warnings.sorted() == expected.warnings.sorted()
+  })
+}
+
+test "being called changes nothing that a process relies on" (machine: Machine, network: Network)
+    with scenarios {
+  scenarios.run(main, autostart: false, () => {
+    machine.install()
+    network.install()
+    plan = Model.of(machine, network).plan()
+    before = check(plan, machine.options())
+    start_in("host", 200, "console")
+    for slot, pid in drawn.pids {
+      namespace = network.namespaces[slot].name
+      listen([(pid, 80)], "0.0.0.0:{7000 + slot}", namespace)
+      call(200, pid, 7000 + slot, 1000 + slot, namespace)
+    }
+
+    expect check(plan, machine.options()) == before
   })
 }
