@@ -56,10 +56,9 @@ def role(pids, needs=1):
     return f"role paging needs {needs}\n" + "".join(f"pid {pid}\n" for pid in pids)
 
 
-def check(plan):
-    result = subprocess.run(
-        [os.environ["PROGRAM"], "-"], input=plan + OUTSIDE, capture_output=True, text=True
-    )
+def check(plan, options=()):
+    command = [os.environ["PROGRAM"], *options, "-"]
+    result = subprocess.run(command, input=plan + OUTSIDE, capture_output=True, text=True)
     assert result.stderr == "", result.stderr
     return result
 
