@@ -1,7 +1,7 @@
 // Builds the graph of possible reliance, working outward from the copies.
 import ./aliases { Aliases }
 import ./connections { Call, Network }
-import ./ledger { Ledger }
+import ./ledger { Identity, Ledger }
 import ./machine {
   Address, Details, DeviceKey, FileKey, FileSystem, Holding, Pid, Processes, Socket, Task,
 }
@@ -252,9 +252,12 @@ fn Builder.add_pipe(edit self, pid: Pid, side: Side, holding: Holding) {
 }
 
 fn Builder.assume_on_partners(edit self, from: ResourceId, end: End, pids: [Pid], source: Str) {
+  claim every pid in pids { leads_to(@ledger, from, :process(pid)) }
+
   side: Side = if end.way is :writing { :downstream } else { :upstream }
-  for partner in pids {
+  for at, partner in pids {
     invariant misses_no_process(self) and continues(self, old self)
+    invariant every pid in pids[..at] { leads_to(@ledger, from, :process(pid)) }
 
     statement = end.with_partner(@title(partner))
     task = @survey.processes.get(partner)?.task() else Task { pid: partner }
@@ -321,6 +324,21 @@ fn Builder.follow_call(
   servers: [Pid],
   source: Str,
 ) {
+  // The call leads to its address, and to each server that it's given.
+  claim leads_to(@ledger, from, :address(call.address))
+  claim every pid in servers { leads_to(@ledger, from, :process(pid)) }
+
+  // If nobody was seen to serve it, it leads to another machine or a warning, unless that's struck.
+  claim if call.is_to_another_machine() and not @ledger.is_struck(end.statement) {
+    @ledger.ids.get(:address(call.address)) is some(id)
+      and leads_to(@ledger, id, :host(call.address.endpoint.address))
+  }
+
+  claim if not call.is_to_another_machine() and end.far.is_empty() {
+    @ledger.is_struck(end.with_partner(any_title))
+      or @ledger.graph.resources[from].blind_spots.size > 0
+  }
+
   address = @address_id(call.address)
   @ledger.assume(from, address, end.statement, source)
   @assume_on_partners(from, end, servers, source)
@@ -330,6 +348,12 @@ fn Builder.follow_call(
   } else if end.far.is_empty() and not @ledger.is_struck(end.with_partner(any_title)) {
     @ledger.add_blind_spot(from, "{end.statement}, but no process was seen at its far end")
   }
+}
+
+// The graph has a reliance of `from` on that resource, whether or not it's struck out.
+spec fn leads_to(made: Ledger, from: ResourceId, target: Identity) -> Bool {
+  resource = made.graph.resources.get(from) else return false
+  any reliance in resource.reliances { made.ids.get(target) == reliance.target }
 }
 
 // All sockets are on one device.
@@ -345,6 +369,8 @@ fn Builder.holders_of_far_end(edit self, call: Call, socket: Socket) -> Holders 
 }
 
 fn Builder.address_id(edit self, address: Address) -> ResourceId {
+  claim @ledger.ids.get(:address(address)) == result
+
   if @ledger.ids.get(:address(address)) is some(id) { return id }
 
   is_foreign = address.namespace != @network.own_namespace
@@ -358,6 +384,8 @@ fn Builder.address_id(edit self, address: Address) -> ResourceId {
 }
 
 fn Builder.assume_on_host(edit self, from: ResourceId, address: Address, source: Str) {
+  claim leads_to(@ledger, from, :host(address.endpoint.address))
+
   host = address.endpoint.address
   target = @ledger.ids.get(:host(host)) else @ledger.add(:host(host), "host {host}")
   @ledger.assume(from, target, "{address.endpoint} is on host {host}", source)
