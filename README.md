@@ -1,8 +1,9 @@
 # How Independent Are the Spares
 
-`spares` finds the supervisors, pipes, files and file systems that supposedly redundant Linux
+`spares` finds the supervisors, servers, pipes, files and file systems that supposedly redundant Linux
 processes share. It lists each resource, and each pair, whose loss would leave a role short, with the
-evidence. It only reads: nothing is ever stopped to test a finding.
+evidence. It only reads: nothing is ever stopped to test a finding, and it never uses the network, even
+to look up a name.
 
     stet release -o out/spares
     out/spares [--graph] [--all-pipes] PLAN    # or - for standard input
@@ -78,6 +79,9 @@ with a warning that it started this check.
 | `A has open F`, `A runs F`, `A maps F`, `A works in F` | A needs that file, folder or device. |
 | `A writes to P`, `A reads from P` | A needs that pipe. |
 | `A writes to P, read by B`, `A reads from P, written by B` | A needs each holder of the other end. |
+| `A calls 127.0.0.1:5432` | A needs the resource `address 127.0.0.1:5432`. |
+| `A calls 127.0.0.1:5432, served by B` | A needs each other process that holds that connection's far end. |
+| `10.0.0.9:5432 is on host 10.0.0.9` | An address on another machine is lost with the resource `host 10.0.0.9`. |
 | `F is on file system S` | A file is lost with its file system. |
 | `F stands for character device 4:64` | A device's node is lost with the device, which may have other nodes. |
 | `file system S has a layer on file system T` | An overlay is lost with the ones that it's made from. |
@@ -90,10 +94,52 @@ only because of the plan's other roles. Give `--all-pipes` to count those pipes,
 in `strike runsv[*] reads from *`. There's also a warning if a strike may match only because another
 role has a different name for a file or a file system.
 
+## Calls
+Every run follows TCP connections, over IPv4 and IPv6. A connection that a process holds, in any state,
+is a call, unless something in its network namespace listens on its local port, at that address or a
+wildcard. Then it was accepted, and is no reliance. Nor is listening.
+
+The caller's own port is never shown, and repeated calls give each statement once. An IPv6 address is
+in its shortest lowercase form, as in `[2001:db8::9]:5432`, and an IPv4-mapped one is shown as IPv4.
+
+A server is followed onward: its parents, files, calls and pipes count, including its inputs. So do the
+calls of anything else that a copy relies on.
+
+**Containers.** A loopback address belongs to its network namespace, and its far end is sought only
+there. Any other address is one resource for the whole machine, and its far end may be in any
+namespace. If it's in none, the address is on another machine, which is no cause for a warning.
+
+**Heartbeats and health checks.** A call from one copy to another counts until you strike it out. The
+last `*` here covers both the address and its server:
+
+    strike pagera[*] calls 127.0.0.1:7001*
+
+A supervisor's calls to the copies that it runs are left out like its pipes, with the same warning
+about other roles. `--all-pipes` counts them.
+
+**Warnings.** A copy, or a process that one relies on, gets a warning in these cases. A strike that
+covers all that the warning might hide removes it.
+
+| When | A strike that removes it |
+|-|-|
+| It calls an address on this machine, and no process is seen to hold the far end. | `A calls 127.0.0.1:5432*` |
+| It has a call, and some process's descriptors or connections can't be read, so a server may be missing. | The same, for each address that it calls |
+| It holds a socket, and its own connections can't be read. | `A calls *` |
+| It holds a connected Unix socket that has no name. /proc doesn't show that far end, so it adds no single failure or pair. | `A calls an unknown Unix socket` |
+
+The last is common, since a socket pair is one, and so is a service's output to systemd's journal.
+`strike * calls *` turns off everything in this section.
+
 ## Limits
-It doesn't examine sockets, the disks beneath file systems, files that aren't open at that moment,
-descriptors that a thread keeps to itself, or a copy's children, other than as pipe partners. It can
-hang on a dead network disk that's in use by a process or an overlay in the graph.
+It doesn't examine UDP, other machines, the disks beneath file systems, files that aren't open at that
+moment, descriptors that a thread keeps to itself, or a copy's workers and other children, except as
+pipe partners or servers. It can hang on a dead network disk that's in use by a process or an overlay
+in the graph.
+- Only calls that are open at that moment are seen. /proc doesn't list one that has been reset.
+- Translated or reused addresses can mislead. A call to a container's published port may seem to go to
+  another machine, and one address in two private networks is taken for one resource.
+- Once a listener has closed, its accepted connections look like calls.
+- A network namespace that has no process in it isn't seen, and nor are the sockets that were made there.
 - A file system whose mount can't be seen is listed as "no mount was found", with no warning. If it's
   an overlay, its layers are missed.
 - A terminal that a copy has open as /dev/tty isn't matched with that terminal's own name. Copies that
@@ -117,6 +163,10 @@ Proved about building the graph, whatever is read from /proc:
 - The step that records a process's files, folders, devices and blind spots drops none of them.
   Finding them, passing them to that step, and following them to file systems, layers and devices
   are only tested.
+- The step that records a call adds its address, and each server that it's given. If the call was found
+  to go to another machine, it adds the host. Otherwise, if nobody holds the far end, the caller has a
+  blind spot. Only a strike stops those two. Finding the calls and where they go, deciding which count,
+  and what each warning says are only tested.
 
 Proved about the search, for any graph:
 - A copy counts as lost with a resource exactly when a chain of reliances leads from it to that
@@ -133,21 +183,25 @@ enforces that it can't write a file, use the network, or start or signal a proce
 
 Only tested, on generated cases:
 - **Which reliances there are.** The whole tool runs on small drawn machines, with families, files,
-  overlays, pipes, roles and strikes, with and without `--all-pipes`. Its reliances, failures and
-  exit code have to be those of a slow model (src/model.tests).
+  overlays, pipes, calls, network namespaces, roles and strikes, with and without `--all-pipes`. Its
+  reliances, failures and exit code have to be those of a slow model (src/model.tests).
+- **Calls.** The warnings of unserved calls and Unix sockets have to be the model's too. A new process
+  that calls all the others may change nothing in the report. With `strike * calls *`, the findings,
+  warnings and exit code have to be those of the same machine with no sockets.
 - **Adding a role.** The supervisors that get a warning have to be the model's too. A role that fails
   alone may not get an all-clear beside another, whether they share a supervisor or have different
   names for a file or a file system.
 - **Doubtful copies.** With drawn start times and families, just the pid files that may be stale, and
   the tool's ancestors that a `command` matches, have to get a warning. Every match has to count.
-- **Noticing blind spots.** When one process's entry in such a /proc can't be read, no failure may
-  go missing without a warning.
+- **Noticing blind spots.** When one process's entry in such a /proc, or one table of sockets, can't
+  be read, no failure may go missing without a warning.
 - **The printed report.** Reports of drawn graphs are read back. Their singles, pairs, groups and
   totals have to be a model's, each link has to be marked as assumed, and the links have to lead from
   every lost copy to what's listed.
 
 Only tested, on chosen cases: reading the plan and the formats of /proc, finding the copies, hard
 links, deleted files, devices, shared memory, unnamed pipes and ids that are reused during a run.
-Some of those tests use real processes. Overlays, btrfs, detached disks, mapped devices and
-unreadable processes are tested only on made-up /proc files. The tests of device numbers need root,
-and are skipped without it. By hand, 1,000 copies with 100,000 open files took 5 seconds.
+Some of those tests use real processes. Overlays, btrfs, detached disks, mapped devices, network
+namespaces, other machines and unreadable processes are tested only on made-up /proc files. The tests
+of device numbers need root, and are skipped without it. By hand, 1,000 copies with 100,000 open files
+took 5 seconds, and 200 copies with 20,000 calls took 1.

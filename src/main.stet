@@ -18,7 +18,7 @@ import ./survey { Survey }
 data Options {
   plan: cli.FileOrDash,  // names each role's processes, and how many have to survive
   graph: Bool,           // also list every reliance, including those that are struck out
-  all_pipes: Bool,       // assume that supervisors and loggers need all their pipes too
+  all_pipes: Bool,       // assume that supervisors and loggers need all their pipes and calls too
 }
 
 Options is cli.Cli { plan as "PLAN" }
