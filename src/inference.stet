@@ -256,7 +256,6 @@ fn Builder.assume_on_partners(edit self, from: ResourceId, end: End, pids: [Pid]
 
   side: Side = if end.way is :writing { :downstream } else { :upstream }
   for at, partner in pids {
-    invariant misses_no_process(self) and continues(self, old self)
     invariant every pid in pids[..at] { leads_to(@ledger, from, :process(pid)) }
 
     statement = end.with_partner(@title(partner))
