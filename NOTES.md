@@ -89,5 +89,6 @@
   after `served by`, or sooner. Striking the address alone leaves it, since a server would still count.
   If the call is left out as a supervisor's, the address has to be struck too.
 - A warning that a process's connections couldn't be read is removed once every call, server and Unix
-  socket that it might have is struck, as by `A calls *`.
+  socket that it might have is struck, as by `A calls *`. It's also given for a socket that may have
+  been passed to the process from a namespace that couldn't be read.
 - Both ends of a socket pair are connected Unix sockets with no name, even if one process holds both.

@@ -139,7 +139,7 @@ in the graph.
 - Translated or reused addresses can mislead. A call to a container's published port may seem to go to
   another machine, and one address in two private networks is taken for one resource.
 - Once a listener has closed, its accepted connections look like calls.
-- A network namespace that has no process in it isn't seen, and nor are the sockets that were made there.
+- A network namespace with no visible process in it isn't seen, and nor are the sockets made there.
 - A file system whose mount can't be seen is listed as "no mount was found", with no warning. If it's
   an overlay, its layers are missed.
 - A terminal that a copy has open as /dev/tty isn't matched with that terminal's own name. Copies that

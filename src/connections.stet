@@ -19,6 +19,9 @@ pub type Network {
   namespaces: Map<Pid, Namespace> = Map(),
   known: Set<Namespace> = Set(),          // those whose tables have been read
   pub readonly is_complete: Bool = true,  // false if some process's connections couldn't be read
+  tables: Set<Int> = Set(),               // the inodes of those that have been read
+  has_unread_tables: Bool = false,
+  unplaced: Set<Int> = Set(),  // the sockets in namespaces that couldn't be named
   unnamed_unix: Set<Int> = Set(),
   listeners: Set<(Namespace, Endpoint)> = Set(),
   by_inode: Map<Int, List<Connection>> = Map(),  // a multipath socket has several
@@ -33,7 +36,13 @@ pub fn Network.scan() -> Network {
     }
   }
 
-  network.is_complete = failed.all(pid => network.shows(pid))
+  for pid in failed.filter(pid => not network.shows(pid)) {
+    network.is_complete = false
+    network.add_unplaced(pid) catch _ {
+      if not has_ended(pid) { network.has_unread_tables = true }
+    }
+  }
+
   network
 }
 
@@ -44,16 +53,29 @@ fn Network.add_process(edit self, pid: Pid) {
 
   @unnamed_unix.extend(proc.unnamed_unix_sockets(task))
   for socket in proc.tcp_sockets(task) {
+    connection = Connection { namespace, socket }
+    if socket.inode != 0 { @by_inode.get_or_insert(socket.inode, []).push(connection) }
     if socket.is_listening {
       @listeners.add((namespace, socket.local))
     } else {
-      connection = Connection { namespace, socket }
       @by_ends.get_or_insert((socket.local, socket.remote), []).push(connection)
-      if socket.inode != 0 { @by_inode.get_or_insert(socket.inode, []).push(connection) }
     }
   }
 
   @known.add(namespace)
+  @tables.add(proc.table_inode(task))
+}
+
+// Another user's process hides which namespace it's in, but not the tables.
+fn Network.add_unplaced(edit self, pid: Pid) {
+  process = proc.read_process(pid) else return
+  if process.state is :ended { return }
+
+  inode = proc.table_inode(process.task())
+  if @tables.has(inode) { return }
+  @unplaced.extend(proc.unnamed_unix_sockets(process.task()))
+  @unplaced.extend(proc.tcp_sockets(process.task()).map(socket => socket.inode))
+  @tables.add(inode)
 }
 
 // Also returns the thread that shows it. A process that has ended is in none.
@@ -72,13 +94,20 @@ pub fn Network.shows(self, pid: Pid) -> Bool {
   @namespaces.get(pid) is some(namespace) and @known.has(namespace)
 }
 
+// Whether the socket may have been passed out of a namespace whose connections weren't read.
+pub fn Network.may_hide(self, inode: Int) -> Bool {
+  if @by_inode.has(inode) or @unnamed_unix.has(inode) { return false }
+  @has_unread_tables or @unplaced.has(inode)
+}
+
 // Whether it's a connected Unix socket that has no name. One that was accepted has its listener's.
 pub fn Network.is_unix_call(self, inode: Int) -> Bool { @unnamed_unix.has(inode) }
 
 // A socket is looked for in every namespace, since it may have been passed out of its own.
 pub fn Network.calls_on(self, inode: Int) -> List<Call> {
   connections = @by_inode.get(inode) else return []
-  connections.filter(made => not @was_accepted(made)).map(made => @call_of(made))
+  calls = connections.filter(made => not made.socket.is_listening and not @was_accepted(made))
+  calls.map(made => @call_of(made))
 }
 
 fn Network.was_accepted(self, connection: Connection) -> Bool {

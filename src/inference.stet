@@ -274,7 +274,7 @@ fn Builder.add_sockets(edit self, pid: Pid, sockets: [Socket]) {
   id = @process_id(pid)
   title = @title(pid)
   unix_call = "{title} calls an unknown Unix socket"
-  if not @network.shows(pid) {
+  if not @network.shows(pid) or sockets.any(socket => @network.may_hide(socket.key.inode)) {
     any_call = @call_end(pid, any_address, Set())
     hidden = [any_call.statement, any_call.with_partner(any_title), unix_call]
     if not hidden.all(statement => @ledger.is_struck(statement)) {

@@ -1374,6 +1374,28 @@ test "a process with a socket is doubted if its connections can't be read" with 
   })
 }
 
+test "so is one that was passed a call from a namespace that can't be read" with scenarios {
+  path = each("/proc/70/ns/net", "/namespaces/box/tcp", "/namespaces/box/unix")
+  with_callers(() => {
+    start_in("box", 70, "broker")
+    add_end([(70, 3), (101, 3)], "[fd00::2]:40001", "[fd00::9]:5432", "box")
+    listen([(102, 3)], "0.0.0.0:7001")
+    deny(path)
+    expect verdict(check(calling)) == (3, [], ["the connections of pagera[101] couldn't be read"])
+    expect check("{calling}strike pagera[*] calls *").exit_code == 0
+  })
+}
+
+test "another user's process casts no doubt on a socket that isn't TCP" with scenarios {
+  namespace = each("host", "box")
+  with_callers(() => {
+    start_in(namespace, 70, "other")
+    _ = fake_sockets.add_socket([(101, 3)])
+    for name in ["fd", "ns/net"] { deny("/proc/70/{name}") }
+    expect check(calling).exit_code == 0
+  })
+}
+
 test "a zombie, a kernel without IPv6 and other kinds of socket are no warning" with scenarios {
   with_callers(() => {
     start(70, "done", state: "Z")

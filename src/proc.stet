@@ -109,6 +109,12 @@ pub fn tcp_sockets(task: Task) -> List<TcpSocket> {
   read_tcp(path(task, "net/tcp")) + ipv6
 }
 
+// Each namespace's TCP table has an inode of its own.
+pub fn table_inode(task: Task) -> Int {
+  file = path(task, "net/tcp")
+  follow(file)?.inode else fail io.error(file, :missing)
+}
+
 pub fn unnamed_unix_sockets(task: Task) -> List<Int> {
   proc_formats.parse_unnamed_unix(io.read(path(task, "net/unix")))
 }
