@@ -78,6 +78,11 @@ spec fn is_followed(made: Ledger, processes: Processes, pid: Pid) -> Bool {
   }
 }
 
+proof fn stays_followed(before: Ledger, after: Ledger, processes: Processes, pid: Pid) {
+  require ledger.extends(after, before)
+  claim if is_followed(before, processes, pid) { is_followed(after, processes, pid) }
+}
+
 // Returns the copies, and all that they may rely on.
 pub fn infer(seen: Survey, rule: Rule, roles: [Role], strikes: [Strike]) -> Ledger {
   claim if succeeds { result.strikes == strikes }
@@ -116,7 +121,16 @@ pub fn infer(seen: Survey, rule: Rule, roles: [Role], strikes: [Strike]) -> Ledg
     invariant every named in rule.copies { is_scheduled(builder, named) }
     invariant every done in builder.visited { is_followed(builder.ledger, seen.processes, done) }
 
+    // A visit only adds to the ledger, so the earlier processes stay followed.
+    spec before = builder.ledger
     builder.visit(pid, side)
+    prove every done in builder.visited {
+      if is_followed(before, seen.processes, done) {
+        is_followed(builder.ledger, seen.processes, done)
+      }
+    } by {
+      stays_followed(before, builder.ledger, seen.processes, done)
+    }
   }
 
   for (id, warning) in builder.doubts_between(roles) {
