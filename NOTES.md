@@ -1,22 +1,19 @@
 # Notes
 
 ## Open questions about the spec
-- **Should a call to one of this machine's own addresses be a warning, if its far end is in no
-  namespace?** That happens when the server closed it a while ago, or hasn't answered yet. Unless the
-  address is a loopback one, the ticket says that it's then on another machine. That's what is built,
-  so a `host` is listed, even if another call to the same address is served here.
+None.
 
 ## Rules that must always hold
 1. If losing one resource, or two, would leave a role short, I'm told.
 2. Whatever is listed really would leave a role short, and I'm shown the chain of reliances that
-   says so.
-3. A pair is never listed if either member is a failure point alone.
+   says so, unless I've accepted it.
+3. A pair is never listed if either member is a failure point alone, even one that I've accepted.
 4. Every reliance that was read from /proc is marked as an assumption. One that I strike out counts
    for nothing, and the others still count.
 5. If the tool couldn't see something that matters, it says so, and doesn't give me an all-clear.
 6. Nothing is ever stopped, signaled, started or written to test a finding.
-7. If a role checked alone has a single failure that's real, then adding roles to that plan never gets
-   me exit 0.
+7. If a role checked alone has a single failure that's real, and that I haven't accepted, then adding
+   roles to that plan never gets me exit 0.
 8. A copy whose pid file may be stale, or that a `command` line matches though it started this check,
    is always named in a warning.
 9. Those warnings, and the ones behind rule 7, change no copy, single failure or pair.
@@ -24,6 +21,8 @@
 11. A listening server never relies on a process just because that process called it.
 12. With `strike * calls *`, the single failures, pairs, warnings and exit code are those of a run
     that doesn't look at sockets.
+13. A single failure that no `accept` line matches is always listed, and gives exit 1.
+14. An accepted single failure is always named in the report.
 
 ## Other rules
 - A role that's short already is reported as that, and is left out of the search.
@@ -56,6 +55,12 @@
 - The first name may be another role's. So with several roles, it's a warning if a strike matches an
   `is on` or `has a layer on` statement, but wouldn't under other names that were seen. Striking the
   wording that the warning gives removes it.
+- An `accept` is matched against the name as it's shown. The ` (deleted)` that may end a path is part
+  of the name. Resources that have the same name are all accepted, and each gets its own line.
+- A chain of evidence is shown whole where it passes through an accepted failure.
+- With several roles, it's a warning if a single failure is accepted by the name that was seen first,
+  but one of the roles that it would leave short might know it by a name that no `accept` matches. It's
+  still listed as accepted, and accepting the name that the warning gives removes the warning.
 - /dev/null, zero, full, random and urandom aren't resources, and nor are epolls, eventfds and the
   like. Devices, shared memory and unnamed pipes are, but they're on no file system.
 - Nodes with the same kind and numbers stand for one device, except /dev/tty, /dev/ptmx and those in
@@ -78,6 +83,8 @@
 - A connection is in the network namespace where it was made, even if its holder is in another. A far
   end in that namespace is taken before any other. A loopback address is shown with its namespace's
   number, unless that's the tool's own.
+- A call whose two ends have the same IP address is to this machine. It adds no host, but another call
+  to that address and port may, and the address is then lost with that host for all its callers.
 - A far end that hasn't been accepted, or has been closed, is on this machine and has no holder.
 - A process that calls itself needs the address, and gets no warning. Processes that hold the same end
   of a call don't rely on each other. The tool is nobody's server, and a call that only it serves is
