@@ -107,7 +107,8 @@ calls of anything else that a copy relies on.
 
 **Containers.** A loopback address belongs to its network namespace, and its far end is sought only
 there. Any other address is one resource for the whole machine, and its far end may be in any
-namespace. If it's in none, the address is on another machine, which is no cause for a warning.
+namespace. If it's in none, the address is on another machine, which is no cause for a warning. But a
+call whose two ends have the same IP address is always to this machine.
 
 **Heartbeats and health checks.** A call from one copy to another counts until you strike it out. The
 last `*` here covers both the address and its server:
@@ -138,6 +139,9 @@ in the graph.
 - Only calls that are open at that moment are seen. /proc doesn't list one that has been reset.
 - Translated or reused addresses can mislead. A call to a container's published port may seem to go to
   another machine, and one address in two private networks is taken for one resource.
+- A call to one of this machine's own addresses, from a different one, seems to go to another machine
+  if its far end has gone or hasn't answered yet. Unless it's to a loopback address, it then gets a
+  `host` and no warning.
 - Once a listener has closed, its accepted connections look like calls.
 - A network namespace with no visible process in it isn't seen, and nor are the sockets made there.
 - A file system whose mount can't be seen is listed as "no mount was found", with no warning. If it's

@@ -8,10 +8,10 @@ import ./proc_formats { TcpSocket }
 data Connection { namespace: Namespace, socket: TcpSocket }
 
 // `far_ends` has the inodes of the sockets at the other end. One that no descriptor leads to has 0.
-pub data Call { address: Address, far_ends: List<Int> }
+pub data Call { address: Address, far_ends: List<Int>, is_to_own_address: Bool }
 
 pub fn Call.is_to_another_machine(self) -> Bool {
-  @address.namespace is none and @far_ends.is_empty()
+  @address.namespace is none and @far_ends.is_empty() and not @is_to_own_address
 }
 
 pub type Network {
@@ -131,6 +131,7 @@ fn Network.call_of(self, connection: Connection) -> Call {
       namespace: if is_private { connection.namespace } else { none },
     },
     far_ends: far_ends.map(far => far.socket.inode),
+    is_to_own_address: local.address == remote.address,
   }
 }
 

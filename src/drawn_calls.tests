@@ -32,6 +32,7 @@ pub data Call {
   callers: Holders,
   host: Host = :loopback,
   is_cache: Bool = false,
+  is_from_host: Bool = false,  // both ends have the host's address
   far: Far,
   listener: Slot,
   binding: Binding = :exact,
@@ -92,11 +93,13 @@ fn Network.install_call(self, at: Int) {
   near = @namespace_of(call)
   far = if call.host.is_loopback { near } else { @namespaces[call.listener] }
 
-  // Each namespace has an address of its own, and hands out the same ports as the others.
-  own_port = 40000 + @calls[..at].count(earlier => @namespace_of(earlier) == near)
+  // Each namespace has an address of its own, and hands out the same ports as the others. A host's
+  // address is one for the whole machine, so no two calls from it have the same port.
+  in_turn = 40000 + @calls[..at].count(earlier => @namespace_of(earlier) == near)
+  own_port = if call.is_from_host { 41000 + at } else { in_turn }
   own_host = match call.host {
-    :lan => "172.17.0.{10 + Int(near)}"
-    :lan6 => "[fd00::{10 + Int(near)}]"
+    :lan if not call.is_from_host => "172.17.0.{10 + Int(near)}"
+    :lan6 if not call.is_from_host => "[fd00::{10 + Int(near)}]"
     else => "{call.host.written}"
   }
 

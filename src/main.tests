@@ -1307,6 +1307,23 @@ test "a call with no server is doubted until any server that it might have is st
   })
 }
 
+test "a call between two ends with one address is to this machine" with scenarios {
+  (own, called, shown) = each(
+    ("192.168.1.5", "192.168.1.5", "192.168.1.5"),
+    ("[::ffff:192.168.1.5]", "[::ffff:192.168.1.5]", "192.168.1.5"),
+    ("[fd00::5]", "[fd00::5]", "[fd00::5]"),
+    ("127.0.0.1", "127.0.1.1", "127.0.1.1"),
+  )
+
+  with_callers(() => {
+    add_end([(101, 3)], "{own}:40001", "{called}:5432")
+    outcome = check(calling, "--graph")
+    warning = "pagera[101] calls {shown}:5432, but no process was seen at its far end"
+    expect verdict(outcome) == (3, [], [warning]) and pair_count(outcome) == 2
+    expect not outcome.stdout.contains("host")
+  })
+}
+
 fn missing_server(title: Str) -> Text {
   "{title} has a call, but some processes couldn't be read, so a server may be missing"
 }

@@ -163,7 +163,10 @@ fn Model.address_label(self, call: Call) -> Text {
 }
 
 fn call_statement(slot: Int, call: Call) -> Text { "{title(slot)} calls {call.address()}" }
-fn is_remote(call: Call) -> Bool { call.far == :absent and not call.host.is_loopback }
+
+fn is_remote(call: Call) -> Bool {
+  call.far == :absent and not call.host.is_loopback and not call.is_from_host
+}
 
 fn Model.add_call(edit self, slot: Int, call: Call, source: Str) {
   others = call.servers().filter(other => other != slot)
