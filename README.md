@@ -47,10 +47,10 @@ through another member of the group starts at that member.
 
 | Exit code | Meaning |
 |-|-|
-| 0 | No single failure and no warning. There may be pairs: losing both of two copies is always one. |
-| 1 | There's a single failure, or a role is short already. |
+| 0 | No warning, and no single failure but those accepted. There may be pairs: losing both of two copies is always one. |
+| 1 | There's a single failure that isn't accepted, or a role is short already. |
 | 2 | The command line or the plan is wrong, or /proc couldn't be read. |
-| 3 | No single failure was found, but there's a warning, so some may have been missed. |
+| 3 | No single failure was found but those accepted. There's a warning, so some may have been missed. |
 
 ## The plan
     # A comment takes a whole line.
@@ -60,8 +60,9 @@ through another member of the group starts at that member.
     role mapping needs 2
       name mapd
       command */tileserver --site *
-    strike * maps /usr/lib/*
-    strike * is a child of systemd[1]
+    strike * has open /var/log/debug.log
+    accept process systemd[1]
+    accept file /usr/lib/*
 
 Each running process that a `pid`, `pidfile`, `name` or `command` line matches is one copy. A
 `command` is a pattern for the whole command line, and a `strike` is one for the whole statement of an
@@ -93,6 +94,25 @@ role's output to another, so there's a warning if a copy relies on it, and one o
 only because of the plan's other roles. Give `--all-pipes` to count those pipes, or strike them out, as
 in `strike runsv[*] reads from *`. There's also a warning if a strike may match only because another
 role has a different name for a file or a file system.
+
+## Accept or strike?
+**Strike a reliance that's false:** the process would carry on without that thing. It then counts for
+nothing, so whatever only it leads to is no longer found.
+
+**Accept a single failure that's real, but that you can live with,** such as init, the root file system
+or a library. A nightly check then fails only for something new.
+
+    accept process systemd[1]
+    accept file system /
+    accept file /usr/lib/*
+
+An `accept` applies to the whole plan, wherever it stands. Its pattern is for a resource's whole name as
+the report shows it, without the details in parentheses. The name starts with its kind, so `file *`
+matches file systems too. Matching nothing isn't a warning.
+
+A single failure that matches moves to the section "Accepted", as one line with no evidence. It's counted
+apart from the others, and doesn't cause exit 1. That accepts nothing else, not even what it relies on:
+init's own files are still listed. Pairs, warnings and roles that are short can't be accepted.
 
 ## Calls
 Every run follows TCP connections, over IPv4 and IPv6. A connection that a process holds, in any state,

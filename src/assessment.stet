@@ -1,15 +1,18 @@
 // Everything that a run concludes.
+import glob
 import ./failures { Findings, Role, Spare }
 import ./ledger { Ledger }
-import ./plan { Strike }
+import ./plan { Accept, Strike }
 import ./reliance { Graph, Reliance, ResourceId }
 import ./roster { Roster }
 
 pub type Assessment {
   pub readonly graph: Graph,
   pub readonly strikes: List<Strike>,
+  pub readonly accepts: List<Accept>,
   pub readonly roles: List<Role>,
   pub readonly findings: Findings,
+  pub readonly accepted: Set<ResourceId>,  // these stay in `findings`, and so out of its pairs
   pub readonly warnings: List<Text>,
 }
   claim ledger.are_strikes_applied(@graph, @strikes)
@@ -24,6 +27,13 @@ pub type Assessment {
   claim failures.is_exact(@findings, @roles, @graph.resources.size)
   claim failures.is_well_grouped(@findings, @roles)
 
+  // What's accepted is just the single failures whose own labels match.
+  claim every id in @accepted { id < @graph.resources.size }
+  claim every id, resource in @graph.resources {
+    @accepted.has(id)
+      == (failures.is_fatal(@roles, id, id) and is_matched(@accepts, resource.label))
+  }
+
   // What couldn't be seen is reported, if any copy relies on it.
   claim every id, resource in @graph.resources {
     if is_relied_on(@roles, id) {
@@ -31,14 +41,19 @@ pub type Assessment {
     }
   }
 
+spec fn is_matched(accepts: [Accept], label: Str) -> Bool {
+  any accept in accepts { glob.matches_wildcard(accept.pattern, label) }
+}
+
 pub table Verdict | exit_code: u8 {
   independent     | 0
   exposed         | 1
   uncertain       | 3
 }
 
-pub fn Assessment.of(inferred: Ledger, named: Roster) -> Assessment {
+pub fn Assessment.of(inferred: Ledger, named: Roster, accepts: [Accept]) -> Assessment {
   claim identical(result.graph, inferred.graph) and result.strikes == inferred.strikes
+  claim result.accepts == accepts
   claim every warning in named.warnings { result.warnings.has(warning) }
   claim every warning in result.warnings {
     named.warnings.has(warning) or is_blind_spot(result.graph, result.roles, warning)
@@ -65,7 +80,25 @@ pub fn Assessment.of(inferred: Ledger, named: Roster) -> Assessment {
 
   findings = failures.find(roles, graph.resources.size)
   warnings = with_blind_spots(named.warnings, graph, roles)
-  Assessment { graph, strikes: inferred.strikes, roles, findings, warnings }
+  accepted = accepted_singles(graph, findings, accepts)
+  Assessment { graph, strikes: inferred.strikes, accepts, roles, findings, accepted, warnings }
+}
+
+fn accepted_singles(graph: Graph, findings: Findings, accepts: [Accept]) -> Set<ResourceId> {
+  singles = Set.of(findings.singles)
+  var accepted = Set<ResourceId>()
+  for id, resource in graph.resources {
+    if singles.has(findings.group_of[id]) and plan.is_accepted(accepts, resource.label) {
+      accepted.add(id)
+    }
+  }
+
+  accepted
+}
+
+// Returns the resources in each group, without those that are accepted.
+pub fn Assessment.unaccepted(self) -> List<List<ResourceId>> {
+  @findings.members().map(members => members.filter(id => not @accepted.has(id)))
 }
 
 fn with_blind_spots(earlier: [Text], graph: Graph, roles: [Role]) -> List<Text> {
@@ -117,28 +150,29 @@ fn is_relied_on(roles: [Role], id: ResourceId) -> Bool {
   roles.any(role => role.spares.any(spare => spare.reach.has(id)))
 }
 
-// A role is short, or one loss would make it so.
+// A role is short, or one loss that no accept matches would make it so.
 spec fn Assessment.is_exposed(self) -> Bool {
-  (any role in @roles { role.spares.size < role.needs })
-    or any id in 0..@graph.resources.size { failures.is_fatal(@roles, id, id) }
+  (any role in @roles { role.spares.size < role.needs }) or any id, resource in @graph.resources {
+    failures.is_fatal(@roles, id, id) and not is_matched(@accepts, resource.label)
+  }
 }
 
 // Pairs don't count against a machine, since losing both of two copies is always one.
 pub fn Assessment.verdict(self) -> Verdict {
   claim result.exit_code == if @is_exposed() { 1 } else if @warnings.is_empty() { 0 } else { 3 }
 
-  // An all-clear is never given to a machine that one loss could leave short, or one with a doubt.
+  // An all-clear is never given to a machine that one loss could leave short, unless that loss is
+  // accepted, or to one with a doubt.
   claim if result.exit_code == 0 {
     @warnings.is_empty()
       and (every role in @roles { role.needs <= role.spares.size })
-      and every id in 0..@graph.resources.size { not failures.is_fatal(@roles, id, id) }
+      and every id in 0..@graph.resources.size {
+        @accepted.has(id) or not failures.is_fatal(@roles, id, id)
+      }
   }
 
-  // A listed group has a member, which is a resource whose loss is fatal.
-  prove if @findings.singles.first() is some(group) {
-    @findings.group_of.find(group) is some(id) and failures.is_fatal(@roles, id, id)
-  }
-
-  if not @findings.singles.is_empty() or @roles.any(role => role.is_short()) { return :exposed }
+  members = @unaccepted()
+  has_single = @findings.singles.any(group => not members[group].is_empty())
+  if has_single or @roles.any(role => role.is_short()) { return :exposed }
   if @warnings.is_empty() { :independent } else { :uncertain }
 }

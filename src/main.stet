@@ -26,9 +26,11 @@ Options is cli.Cli { plan as "PLAN" }
 const error_code: u8 = 2
 
 fn run(options: Options) -> u8 {
-  // The strikes that are applied are the plan's.
+  // The strikes and accepts that are applied are the plan's.
   claim before report.render(shown, _) {
-    last plan.parse returned parsed and shown.strikes == parsed.strikes
+    last plan.parse returned parsed
+      and shown.strikes == parsed.strikes
+      and shown.accepts == parsed.accepts
   }
 
   // The exit code is the verdict on what was reported. Without a report, it's an error.
@@ -44,7 +46,7 @@ fn run(options: Options) -> u8 {
   copies = named.copies()
   rule = Rule.new(processes, copies, unix.Process.pid(), options.all_pipes)
   inferred = inference.infer(Survey.new(processes), rule, named.roles, wanted.strikes)
-  outcome = Assessment.of(inferred, named)
+  outcome = Assessment.of(inferred, named, wanted.accepts)
   io.with_stdout(add => add(report.render(outcome, options.graph)))
   outcome.verdict().exit_code
 }

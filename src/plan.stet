@@ -3,7 +3,7 @@ import glob
 
 pub type Positive = Size where it > 0
 
-pub data Plan { roles: List<Role> = [], strikes: List<Strike> = [] }
+pub data Plan { roles: List<Role> = [], strikes: List<Strike> = [], accepts: List<Accept> = [] }
 pub data Role { name: Text, needs: Positive, entries: List<Entry> = [] }
 
 // A line that names some of a role's processes. `text` is the line as it was written.
@@ -15,8 +15,15 @@ pub data Strike { pattern: Text, line_number: Size }
 
 pub fn Strike.matches(self, statement: Str) -> Bool { glob.matches_wildcard(@pattern, statement) }
 
+// Accepts each single failure whose whole label matches `pattern`.
+pub data Accept { pattern: Text }
+
+pub fn is_accepted(accepts: [Accept], label: Str) -> Bool {
+  accepts.any(accept => glob.matches_wildcard(accept.pattern, label))
+}
+
 pub table Problem | message: Str {
-  unknown_line    | "expected role, pid, pidfile, name, command or strike"
+  unknown_line    | "expected role, pid, pidfile, name, command, strike or accept"
   no_value        | "something has to follow that word"
   bad_role        | "expected 'role NAME needs COUNT', with a count of 1 or more"
   repeated_role   | "there's already a role with that name"
@@ -56,6 +63,7 @@ fn Plan.add(edit self, line: Str, line_number: Size) {
   keyword = line[..keyword_size]
   value = line[keyword_size..].trim()
   if keyword == "role" { return @add_role(value) }
+  if keyword == "accept" { return @accepts.push(Accept { pattern: required(value) }) }
   if keyword == "strike" {
     return @strikes.push(Strike { pattern: required(value), line_number })
   }

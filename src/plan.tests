@@ -20,6 +20,12 @@ test "reads each kind of line" {
   expect plan.roles[1].entries.map(entry => entry.line_number) == [7, 8]
 }
 
+test "an accept line may stand anywhere, and doesn't end a role" {
+  plan = parse("accept file /a b\nrole a needs 1\n  accept\t*.log \npid 1\naccept host *")
+  expect plan.accepts.map(accept => accept.pattern) == ["file /a b", "*.log", "host *"]
+  expect plan.roles[0].entries.size == 1
+}
+
 fn refusal(text: Str) -> (Size, Problem)? {
   _ = parse(text) catch e { return (e.line_number, e.problem) }
   none
@@ -32,7 +38,10 @@ expect refusal("role a needs {each("0", "-1", "x", "1 2", "", "99999999999999999
   == (1, :bad_role)
 
 expect refusal("role a needs 1\npid {each("0", "-1", "1 2", "")}") == (2, :bad_pid)
-expect refusal("role a needs 1\n{each("name", "pidfile", "command", "strike")}") == (2, :no_value)
+
+expect refusal("role a needs 1\n{each("name", "pidfile", "command", "strike", "accept")}")
+  == (2, :no_value)
+
 expect refusal("role a needs 1\npids 1") == (2, :unknown_line)
 expect refusal("role a needs 1\npid 1\nrole a needs 1") == (3, :repeated_role)
 expect refusal("\nrole a needs 1\nrole b needs 1\npid 1") == (2, :empty_role)

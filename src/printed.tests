@@ -14,13 +14,17 @@ pub data Printed {
   singles: List<Single>,
   pairs: List<Pair>,
   groups: List<Group>,  // those of the pairs, in the order of their numbers
+  accepted: List<Text>,
   strikes: List<Text>,
   warnings: List<Text>,
   summary: List<Text>,
 }
 
 pub fn Printed.of(report: Str) -> Printed {
-  titles = ["Roles", "Reliances", "Single failures", "Paired failures", "Struck out", "Warnings"]
+  titles = [
+    "Roles", "Reliances", "Single failures", "Paired failures", "Accepted", "Struck out",
+    "Warnings",
+  ]
   var sections = List.filled(titles.size, List<Text>()), summary = List<Text>(), current = -1
   for line in report.lines().filter(line => not line.is_empty()) {
     if line.strip_prefix("  ") is some(rest) {
@@ -40,8 +44,9 @@ pub fn Printed.of(report: Str) -> Printed {
     singles: read_singles(sections[2]),
     pairs,
     groups,
-    strikes: sections[4],
-    warnings: sections[5],
+    accepted: sections[4],
+    strikes: sections[5],
+    warnings: sections[6],
     summary,
   }
 }

@@ -3,16 +3,17 @@ import ./assessment { Assessment }
 import ./failures { GroupId, Spare }
 import ./plan { Strike }
 import ./printable
-import ./reliance { Graph, Link, Reliance, ResourceId }
+import ./reliance { Graph, Link, Reliance, Resource, ResourceId }
 
 pub fn render(outcome: Assessment, shows_graph: Bool) -> Text {
-  members = outcome.findings.members()
+  members = outcome.unaccepted()
   reliances = outcome.reliances()
   sections = [
     section("Roles", roles(outcome)),
     section("Reliances", if shows_graph { indented(reliances.map(assumption)) } else { "" }),
     section("Single failures", singles(outcome, members)),
     section("Paired failures", pairs(outcome, members)),
+    section("Accepted", accepted(outcome)),
     section(
       "Struck out",
       indented(outcome.strikes.map(strike => describe_strike(strike, reliances))),
@@ -41,9 +42,9 @@ fn roles(outcome: Assessment) -> Text {
 }
 
 fn singles(outcome: Assessment, members: [List<ResourceId>]) -> Text {
-  blocks = outcome.findings.singles.map(group => {
+  blocks = outcome.findings.singles.filter(group => not members[group].is_empty()).map(group => {
     heading = "  Losing any one of these leaves {shortfalls(outcome, group, group)}."
-    "{heading}\n  Each {describe_group(outcome, group, members[group])}"
+    "{heading}\n  Each {describe_group(outcome, members[group])}"
   })
 
   blocks.join("\n")
@@ -61,10 +62,14 @@ fn pairs(outcome: Assessment, members: [List<ResourceId>]) -> Text {
   }
 
   for group, number in numbers {
-    text.add("\n  Each in group {number} {describe_group(outcome, group, members[group])}")
+    text.add("\n  Each in group {number} {describe_group(outcome, members[group])}")
   }
 
   text
+}
+
+fn accepted(outcome: Assessment) -> Text {
+  indented(outcome.accepted.map(id => name_and_detail(outcome.graph.resources[id])))
 }
 
 fn shortfalls(outcome: Assessment, first: GroupId, second: GroupId) -> Text {
@@ -79,7 +84,7 @@ fn shortfalls(outcome: Assessment, first: GroupId, second: GroupId) -> Text {
   parts.join(", ")
 }
 
-fn describe_group(outcome: Assessment, group: GroupId, members: [ResourceId]) -> Text {
+fn describe_group(outcome: Assessment, members: [ResourceId]) -> Text {
   var lost = List<Spare>()
   for role in outcome.roles {
     for spare in role.spares {
@@ -88,19 +93,22 @@ fn describe_group(outcome: Assessment, group: GroupId, members: [ResourceId]) ->
     }
   }
 
+  // A chain isn't cut at an accepted member, whose own evidence isn't shown.
+  listed = Set.of(members)
   var text = "takes down {titles(outcome.graph, lost)}:\n"
   for id in members.sorted_by(id => lost[0].reach[id].distance) {
-    resource = outcome.graph.resources[id]
-    text.add(
-      "    {resource.label}{if resource.detail.is_empty() { "" } else { " ({resource.detail})" }}\n"
-    )
+    text.add("    {name_and_detail(outcome.graph.resources[id])}\n")
     if lost.any(spare => spare.process == id) { text.add("      named in the plan\n") }
-    for link in evidence(lost, id, other => outcome.findings.group_of[other] == group) {
+    for link in evidence(lost, id, other => listed.has(other)) {
       text.add("      {assumption(outcome.graph.resources[link.from].reliances[link.index])}\n")
     }
   }
 
   text
+}
+
+fn name_and_detail(resource: Resource) -> Text {
+  if resource.detail.is_empty() { resource.label } else { "{resource.label} ({resource.detail})" }
 }
 
 // Returns the links that lead from each lost spare to `target`. A chain is cut where it passes
@@ -141,6 +149,10 @@ fn summary(outcome: Assessment, members: [List<ResourceId>]) -> Text {
   pair_count = outcome.findings.pairs.sum(((a, b)) => members[a].size * members[b].size)
   var text = "Found {single_count.with_noun("single failure", "single failures")}"
   text.add(" and {pair_count.with_noun("paired failure", "paired failures")}.\n")
+  if not outcome.accepts.is_empty() {
+    text.add("Accepted {outcome.accepted.size.with_noun("single failure", "single failures")}.\n")
+  }
+
   text.add("None was tested. UDP, workers, other machines and the disks beneath file systems")
   text.add(" aren't examined.\n")
   for role in outcome.roles {

@@ -68,7 +68,7 @@ fn Scene.report(self, shows_graph: Bool) -> Printed {
   }
 
   if @unreadable is some(id) { made.add_blind_spot(id, "r{id} can't be read") }
-  Printed.of(render(Assessment.of(made, Roster { roles: @roles() }), shows_graph))
+  Printed.of(render(Assessment.of(made, Roster { roles: @roles() }, []), shows_graph))
 }
 
 // What the report should say that this loss leaves, which is empty if every role survives it.
