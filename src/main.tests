@@ -1608,6 +1608,52 @@ fn compare_with_each_role(machine: Machine, network: Network = Network {}) {
   })
 }
 
+// Accepts one of the things that the machine has, or all of a kind, or everything.
+type Acceptance = one(u8) | kind(u8) | all
+type Acceptances = List<Acceptance> where 1 <= it.size <= 3
+
+// Returns a name, or how some names start and then a star.
+fn Acceptance.pattern(self, names: [Text]) -> Text {
+  match self {
+    :one(at) => names[Int(at) % names.size]
+    :kind(at) => "{names[Int(at) % names.size].cut(' ').0} *"
+    :all => "*"
+  }
+}
+
+fn name_in(line: Str) -> Text { line.cut_text(" (").0 }
+
+test "accepting moves the single failures that match, and changes nothing else" (
+  machine: Machine,
+  network: Network,
+  acceptances: Acceptances,
+) with scenarios {
+  scenarios.run(main, autostart: false, () => {
+    machine.install()
+    network.install()
+    plan = Model.of(machine, network).plan()
+    before = Printed.of(check(plan, machine.options()).stdout)
+    names = (before.single_labels() + before.groups.flat_map(group => group.labels())).map(name_in)
+    patterns = acceptances.map(acceptance => acceptance.pattern(names + ["host nowhere"]))
+    matching = before.single_labels().filter(line => patterns.any(pattern => {
+      if pattern.strip_suffix("*") is some(front) {
+        line.starts_with(front)
+      } else {
+        name_in(line) == pattern
+      }
+    }))
+
+    outcome = check(plan + patterns.map(text => "accept {text}\n").join(""), machine.options())
+    after = Printed.of(outcome.stdout)
+    left = before.single_labels().filter(line => not matching.has(line))
+    expect after.single_labels() == left and after.accepted.sorted() == matching
+    expect Printed { ..after, singles: before.singles, accepted: [], summary: before.summary }
+      == before
+    expect outcome.exit_code
+      == if not left.is_empty() { 1 } else if before.warnings.is_empty() { 0 } else { 3 }
+  })
+}
+
 type Hidden = stat | fd | fdinfo | maps | mountinfo | cwd
 
 test "what's hidden on a drawn machine never hides a failure without a warning" (

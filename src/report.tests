@@ -1,5 +1,6 @@
 import ./graphs { Edge, Node, graph_of, node_count }
 import ./ledger { Ledger }
+import ./plan { Accept }
 import ./printed { Assumption, Group, Printed }
 import ./roster { Roster }
 
@@ -30,7 +31,17 @@ type Margin = Int where 0 <= it <= 5
 const to_spare = [1, 1, 1, 2, 0, -1]
 
 data Wanted { copies: [Node; 3], margin: Margin }
-data Scene { edges: List<Edge>, first: Wanted, second: Wanted?, unreadable: Node? }
+
+data Scene {
+  edges: List<Edge>,
+  first: Wanted,
+  second: Wanted?,
+  unreadable: Node?,
+  accepts: Accepts,
+}
+
+// Few enough that most scenes still have some failure to list.
+type Accepts = List<Node> where it.size <= 3
 
 fn Scene.roles(self) -> List<roster.Role> {
   var roles = List<roster.Role>()
@@ -59,7 +70,7 @@ fn Scene.assumptions(self) -> List<Assumption> {
   List.filled_by(@edges.size, at => @assumption(at))
 }
 
-fn Scene.report(self, shows_graph: Bool) -> Printed {
+fn Scene.assessment(self) -> Assessment {
   struck = @assumptions().filter(link => link.is_struck)
   var made = Ledger.new(struck.map(link => Strike { pattern: link.statement, line_number: 9 }))
   for id in 0..node_count { _ = made.add(:process(id), label(id)) }
@@ -68,7 +79,11 @@ fn Scene.report(self, shows_graph: Bool) -> Printed {
   }
 
   if @unreadable is some(id) { made.add_blind_spot(id, "r{id} can't be read") }
-  Printed.of(render(Assessment.of(made, Roster { roles: @roles() }, []), shows_graph))
+  Assessment.of(made, Roster { roles: @roles() }, @accepts.map(id => Accept { pattern: label(id) }))
+}
+
+fn Scene.report(self, shows_graph: Bool) -> Printed {
+  Printed.of(render(@assessment(), shows_graph))
 }
 
 // What the report should say that this loss leaves, which is empty if every role survives it.
@@ -105,8 +120,13 @@ test "the printed singles, pairs and totals are a model's" (scene: Scene, shows_
     }
   }
 
+  patterns = scene.accepts.map(id => label(id))
+  accepted = singles.filter(single => patterns.has(single))
+  singles.retain(single => not patterns.has(single))
+
   report = scene.report(shows_graph)
   expect report.single_labels() == singles
+  expect report.accepted.sorted() == accepted
   expect report.pair_labels() == pairs
   for single in report.singles {
     for a in single.group.labels() { expect single.leaves == scene.leaves([node_of(a)]) }
@@ -118,9 +138,16 @@ test "the printed singles, pairs and totals are a model's" (scene: Scene, shows_
     }
   }
 
-  single_total = "{singles.size} single failure{if singles.size == 1 { "" } else { "s" }}"
-  pair_total = "{pairs.size} paired failure{if pairs.size == 1 { "" } else { "s" }}"
-  expect report.summary[0] == "Found {single_total} and {pair_total}."
+  expect report.summary[0]
+    == "Found {total(singles.size, "single")} and {total(pairs.size, "paired")}."
+  expect report.summary.count(line => line.starts_with("Accepted")) == min(patterns.size, 1)
+  if not patterns.is_empty() {
+    expect report.summary[1] == "Accepted {total(accepted.size, "single")}."
+  }
+}
+
+fn total(count: Int, kind: Str) -> Text {
+  "{count} {kind} failure{if count == 1 { "" } else { "s" }}"
 }
 
 test "each printed group takes down what it says, by the links that it shows" (scene: Scene) {
@@ -128,6 +155,7 @@ test "each printed group takes down what it says, by the links that it shows" (s
   groups = report.singles.map(single => single.group) + report.groups
   labels = groups.flat_map(group => group.labels())
   expect Set.of(labels).size == labels.size
+  expect groups.all(group => not group.members.is_empty())
   for group in groups { scene.expect_true(group) }
   for group in report.groups {
     expect report.pairs.any(pair => pair.first == group or pair.second == group)

@@ -24,3 +24,11 @@ with Stage() as stage:
     pairs = COPIES * (COPIES - 1) // 2 * (FILES_EACH + 1) ** 2
     assert f"Found 0 single failures and {pairs} paired failures." in result.stdout.replace(",", "")
     print(f"{time.monotonic() - started:.1f} s")
+
+    # With none to spare, each is a single failure, and only the copies themselves aren't accepted.
+    started = time.monotonic()
+    result = check(role(copies, needs=COPIES) + "accept unnamed file *\n")
+    totals = f"Found {COPIES} single failures and 0 paired failures.\nAccepted {COPIES * FILES_EACH} "
+    assert totals in result.stdout.replace(",", "") and result.returncode == 1
+    assert result.stdout.count("\n  unnamed file ") == COPIES * FILES_EACH
+    print(f"{time.monotonic() - started:.1f} s")

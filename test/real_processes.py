@@ -43,6 +43,19 @@ def kernel_objects_are_not_shared(stage):
     assert expect_singles(role(copies) + "strike * Unix socket\n", []).returncode == 0
 
 
+def only_a_new_failure_fails_the_check(stage):
+    copies = [stage.start("pagerd", keep=[create("units")]) for _ in range(2)]
+    plan = role(copies) + f"accept file {HERE}/units\naccept file system /*\n"
+    result = expect_singles(plan, [])
+    assert result.returncode == 0 and "\nAccepted 2 single failures.\n" in result.stdout
+    assert f"\n  file {HERE}/units (inode {os.stat('units').st_ino} on " in result.stdout
+
+    # Once it has been replaced, the old file has another name.
+    os.link("units", "kept")
+    os.remove("units")
+    assert expect_singles(plan, [f"file {HERE}/units (deleted)"]).returncode == 1
+
+
 def separate_files_share_a_file_system(stage):
     copies = [stage.start("pagerd", keep=[create(name)]) for name in ("a.log", "b.log")]
     result = check(role(copies))
@@ -272,6 +285,7 @@ for test in (
     an_old_pid_file_is_doubted,
     a_copy_outlives_its_main_thread,
     kernel_objects_are_not_shared,
+    only_a_new_failure_fails_the_check,
     separate_files_share_a_file_system,
     a_file_is_known_by_its_inode,
     a_mapping_and_a_descriptor_are_one_file,
