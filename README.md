@@ -114,6 +114,10 @@ A single failure that matches moves to the section "Accepted", as one line with 
 apart from the others, and doesn't cause exit 1. That accepts nothing else, not even what it relies on:
 init's own files are still listed. Pairs, warnings and roles that are short can't be accepted.
 
+A file or a file system may have several names, and is shown by the first that was seen. So with several
+roles, there's a warning if one of them, checked alone, might report an accepted failure by a name that
+you haven't accepted. Accept that name too, to remove it.
+
 ## Calls
 Every run follows TCP connections, over IPv4 and IPv6. A connection that a process holds, in any state,
 is a call, unless something in its network namespace listens on its local port, at that address or a

@@ -1,6 +1,7 @@
 // Builds the graph of possible reliance, working outward from the copies.
 import ./aliases { Aliases }
 import ./connections { Call, Network }
+import ./labels { Labels }
 import ./ledger { Identity, Ledger }
 import ./machine {
   Address, Details, DeviceKey, FileKey, FileSystem, Holding, Pid, Processes, Socket, Task,
@@ -8,7 +9,7 @@ import ./machine {
 import ./mounts { Mount }
 import ./partners { End, Rule }
 import ./pipes { Ends, Holders, Index }
-import ./plan { Strike }
+import ./plan { Accept, Strike }
 import ./printable
 import ./relays { Link, Relays }
 import ./reliance { Graph, ResourceId }
@@ -25,6 +26,7 @@ type Builder {
   network: Network,
   index: Index,
   ledger: Ledger,
+  labels: Labels,
   relays: Relays = Relays.new(),
   aliases: Aliases = Aliases.new(),
   upstream: Deque<Pid> = Deque(),
@@ -84,7 +86,13 @@ proof fn stays_followed(before: Ledger, after: Ledger, processes: Processes, pid
 }
 
 // Returns the copies, and all that they may rely on.
-pub fn infer(seen: Survey, rule: Rule, roles: [Role], strikes: [Strike]) -> Ledger {
+pub fn infer(
+  seen: Survey,
+  rule: Rule,
+  roles: [Role],
+  strikes: [Strike],
+  accepts: [Accept],
+) -> Ledger {
   claim if succeeds { result.strikes == strikes }
 
   // The search starts at every copy, and no strike stops it at a process that's still relied on.
@@ -108,6 +116,7 @@ pub fn infer(seen: Survey, rule: Rule, roles: [Role], strikes: [Strike]) -> Ledg
     network,
     index: Index.scan(),
     ledger: Ledger.new(strikes),
+    labels: Labels.new(accepts),
   }
 
   for pid in rule.copies {
@@ -143,10 +152,12 @@ pub fn infer(seen: Survey, rule: Rule, roles: [Role], strikes: [Strike]) -> Ledg
   builder.ledger
 }
 
-// The roles share one graph, which may lack a reliance that one of them would have alone.
+// The roles share one graph, which may lack a reliance or a name that one of them would have alone.
 fn Builder.doubts_between(self, roles: [Role]) -> List<(ResourceId, Text)> {
   if roles.size < 2 { return [] }
-  @relays.warnings(@rule, roles, @ledger) + @aliases.warnings(@ledger)
+  @relays.warnings(@rule, roles, @ledger)
+    + @aliases.warnings(@ledger)
+    + @labels.warnings(roles, @ledger)
 }
 
 fn Builder.schedule(edit self, pid: Pid, side: Side) {
@@ -435,7 +446,7 @@ fn Builder.assume_on_file(
   claim @ledger.ids.get(:file(holding.key)) == result
   claim ledger.states(@ledger.graph, from, result, statement)
 
-  file = @file_id(holding)
+  file = @file_id(holding, viewer: from)
   @ledger.assume(from, file, statement, holding.source)
   file
 }
@@ -454,15 +465,16 @@ fn Builder.process_id(edit self, pid: Pid) -> ResourceId {
 
 // Processes see different mounts, so a later sighting may say where a file is when the first
 // didn't.
-fn Builder.file_id(edit self, holding: Holding) -> ResourceId {
+fn Builder.file_id(edit self, holding: Holding, viewer: ResourceId) -> ResourceId {
   claim @ledger.ids.get(:file(holding.key)) == result
 
   id = @ledger.ids.get(:file(holding.key)) else @add_file(holding)
+  @labels.add(id, viewer, file_label(holding))
   if holding.kind is :device { @devices.add(id) }  // A mapping of it may pass for a file.
   if holding.stands_for is some(device) { @assume_on_device(id, holding, device) }
 
   if holding.file_system is some(file_system) and not @devices.has(id) {
-    target = @file_system_id(file_system)
+    target = @file_system_id(file_system, viewer)
     name = name_of(holding)
     @aliases.add(id, name)
     if @ledger.graph.resources[id].reliances.is_empty() {
@@ -479,12 +491,16 @@ fn Builder.assume_on_device(edit self, node: ResourceId, holding: Holding, devic
 }
 
 fn Builder.add_file(edit self, holding: Holding) -> ResourceId {
-  name = name_of(holding)
   @ledger.add(
     :file(holding.key),
-    label: if holding.path is none { name } else { "{holding.kind.noun} {name}" },
+    label: file_label(holding),
     detail: "inode {holding.key.inode} on {holding.key.device.name()}",
   )
+}
+
+fn file_label(holding: Holding) -> Text {
+  name = name_of(holding)
+  if holding.path is none { name } else { "{holding.kind.noun} {name}" }
 }
 
 fn name_of(holding: Holding) -> Text {
@@ -492,11 +508,12 @@ fn name_of(holding: Holding) -> Text {
   printable.escape(path)
 }
 
-fn Builder.file_system_id(edit self, file_system: FileSystem) -> ResourceId {
+fn Builder.file_system_id(edit self, file_system: FileSystem, viewer: ResourceId) -> ResourceId {
   claim @ledger.ids.get(:file_system(file_system.device)) == result
 
   id = @ledger.ids.get(:file_system(file_system.device)) else @add_file_system(file_system)
   @aliases.add(id, label_of(file_system))
+  @labels.add(id, viewer, label_of(file_system))
   if file_system.mount is some(mount) and @mounted.add(id) { @add_layers(id, mount) }
   id
 }
@@ -520,7 +537,7 @@ fn Builder.add_layers(edit self, overlay: ResourceId, mount: Mount) {
 
     host = @survey.locate(layer)
     if host is some(below) and below.device != mount.device {
-      target = @file_system_id(FileSystem { device: below.device, mount: below })
+      target = @file_system_id(FileSystem { device: below.device, mount: below }, viewer: overlay)
       statement = "{label} has a layer on {@label(target)}"
       @ledger.assume(overlay, target, statement, "/proc/*/mountinfo, mount {mount.id}")
     } else {

@@ -45,7 +45,8 @@ fn run(options: Options) -> u8 {
   named = Roster.of(wanted, processes, unix.Process.identity().parent)
   copies = named.copies()
   rule = Rule.new(processes, copies, unix.Process.pid(), options.all_pipes)
-  inferred = inference.infer(Survey.new(processes), rule, named.roles, wanted.strikes)
+  seen = Survey.new(processes)
+  inferred = inference.infer(seen, rule, named.roles, wanted.strikes, wanted.accepts)
   outcome = Assessment.of(inferred, named, wanted.accepts)
   io.with_stdout(add => add(report.render(outcome, options.graph)))
   outcome.verdict().exit_code

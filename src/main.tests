@@ -1533,6 +1533,76 @@ test "the evidence for what lies beyond an accepted failure starts at the copies
   })
 }
 
+// The first feed knows the pagers' file by another name.
+fn alias_units() {
+  for pid in [201, 202] { start(pid, "feed") }
+  map_file(201, "08:02", 900, "/east/alias")
+  for pid in [101, 102] { map_file(pid, "08:02", 900, "/east/units") }
+}
+
+const feed = "role feed needs 1\nname feed\n"
+
+test "a role that knows a file by an accepted name doesn't earn an all-clear" with scenarios {
+  with_pagers(() => {
+    alias_units()
+    accept = "accept file /east/alias\n"
+    expect verdict(check(piped + accept)) == (1, ["file /east/units"], [])
+
+    outcome = check(feed + piped + accept)
+    warning = "file /east/alias is accepted by the name that was seen first, but paging may know it"
+      + " by one that isn't accepted: file /east/units"
+    expect verdict(outcome) == (3, [], [warning]) and accepted(outcome) == ["file /east/alias"]
+    expect check("{feed}{piped}{accept}accept file /east/units").exit_code == 0
+  })
+}
+
+test "a name that no role would report its failure by is no warning" with scenarios {
+  with_pagers(() => {
+    alias_units()
+    plan = "{piped}accept file /east/units\n"
+    expect verdict(check(plan + feed)) == (0, [], [])
+
+    map_file(102, "08:02", 900, "/east/alias")
+    for roles in ["", feed] { expect verdict(check(plan + roles)) == (0, [], []) }
+  })
+}
+
+// Where a process sees an overlay, and which of its files it maps, by what name.
+type Sightings = [Sighting?; 6]
+
+// Accepts each single failure that the plan has. Returns the lines that do so.
+fn accept_all_of(plan: Str) -> Text {
+  Printed.of(check(plan).stdout).single_labels().map(line => "accept {name_in(line)}\n").join("")
+}
+
+test "whatever names another role has for things, accepting them hides no failure" (
+  sightings: Sightings,
+) with scenarios {
+  with_pagers(() => {
+    for pid in [201, 202] { start(pid, "feed") }
+    for pid in [101, 102] {
+      start(pid - 40, "runsv")
+      start(pid, "pagerd", parent: pid - 40)
+    }
+
+    write("/east/layer/.keep", "")
+    for at, pid in [201, 202, 101, 102, 61, 62] {
+      seen = sightings[at] else continue
+      point = "/{seen.point.name}"
+      write("/proc/{pid}/mountinfo", "9 0 0:40 / {point} rw - overlay x rw,upperdir=/east/layer\n")
+      map_file(pid, "00:28", if seen.is_first_file { 7 } else { 8 }, "{point}/{seen.name.name}")
+    }
+
+    accepts = accept_all_of(after_feed)
+    together = check(after_feed + accepts).exit_code
+    alone = [feed, paging].map(role => check(role + accepts).exit_code)
+    expect together == 3 or (together == 0 and alone == [0, 0])
+
+    // If the copies themselves see all that's shared, a warning is never a false one.
+    if sightings[4] is none and sightings[5] is none { expect (together == 3) == alone.has(1) }
+  })
+}
+
 fn outages(shown: Printed) -> Outages {
   pairs = shown.pair_labels().map(((a, b)) => (resource_in(a), resource_in(b)))
   Outages {
@@ -1601,9 +1671,10 @@ fn compare_with_each_role(machine: Machine, network: Network = Network {}) {
     machine.install()
     network.install()
     strikes = Model.of(machine, network).strikes()
-    if check(machine.plan(strikes)).exit_code != 0 { return }
+    accepts = accept_all_of(machine.plan(strikes))
+    if check(machine.plan(strikes) + accepts).exit_code != 0 { return }
     for role in machine.roles() {
-      expect check(machine.with_only(role).plan(strikes)).exit_code != 1
+      expect check(machine.with_only(role).plan(strikes) + accepts).exit_code != 1
     }
   })
 }
