@@ -201,10 +201,14 @@ Proved about the search, for any graph:
   resource, with no link struck out.
 - The search finds exactly the resources whose loss takes a role from enough copies to too few, and
   exactly the pairs that do so where neither member does alone. It finds none twice.
+- What's accepted is exactly the single failures whose own names match one of the plan's `accept`
+  lines. The report is given each of those, and every other single failure. Printing them, and the
+  wording of the names, are only tested.
 - The warnings are just those about the plan's lines and copies, and the blind spots that were
   recorded for something that a copy relies on.
-- A run that prints its report exits with 1 exactly when a role is short, or one resource would leave
-  one short. Otherwise it exits with 3 if there's a warning, and with 0 if there's none.
+- A run that prints its report exits with 1 exactly when a role is short, or one resource that no
+  `accept` matches would leave one short. Otherwise it exits with 3 if there's a warning, and with 0 if
+  there's none.
 
 The proofs are about runs that finish. They don't show that the tool never panics or hangs. The build
 enforces that it can't write a file, use the network, or start or signal a process.
@@ -218,14 +222,16 @@ Only tested, on generated cases:
   warnings and exit code have to be those of the same machine with no sockets.
 - **Adding a role.** The supervisors that get a warning have to be the model's too. A role that fails
   alone may not get an all-clear beside another, whether they share a supervisor or have different
-  names for a file or a file system.
+  names for a file or a file system. Nor may it when the single failures of the two together are accepted.
+- **Accepting.** On those drawn machines, `accept` lines have to move just the single failures that
+  they match, and leave the roles, reliances, pairs and warnings as they were.
 - **Doubtful copies.** With drawn start times and families, just the pid files that may be stale, and
   the tool's ancestors that a `command` matches, have to get a warning. Every match has to count.
 - **Noticing blind spots.** When one process's entry in such a /proc, or one table of sockets, can't
   be read, no failure may go missing without a warning.
-- **The printed report.** Reports of drawn graphs are read back. Their singles, pairs, groups and
-  totals have to be a model's, each link has to be marked as assumed, and the links have to lead from
-  every lost copy to what's listed.
+- **The printed report.** Reports of drawn graphs are read back. Their singles, accepted failures,
+  pairs, groups and totals have to be a model's, each link has to be marked as assumed, and the links
+  have to lead from every lost copy to each single failure that isn't accepted, and each pair's members.
 
 Only tested, on chosen cases: reading the plan and the formats of /proc, finding the copies, hard
 links, deleted files, devices, shared memory, unnamed pipes and ids that are reused during a run.

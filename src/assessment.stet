@@ -85,6 +85,11 @@ pub fn Assessment.of(inferred: Ledger, named: Roster, accepts: [Accept]) -> Asse
 }
 
 fn accepted_singles(graph: Graph, findings: Findings, accepts: [Accept]) -> Set<ResourceId> {
+  claim every id in result { id < graph.resources.size }
+  claim every id, resource in graph.resources {
+    result.has(id) == (failures.lists_single(findings, id) and is_matched(accepts, resource.label))
+  }
+
   singles = Set.of(findings.singles)
   var accepted = Set<ResourceId>()
   for id, resource in graph.resources {
@@ -98,6 +103,14 @@ fn accepted_singles(graph: Graph, findings: Findings, accepts: [Accept]) -> Set<
 
 // Returns the resources in each group, without those that are accepted.
 pub fn Assessment.unaccepted(self) -> List<List<ResourceId>> {
+  claim result.size == @findings.effects.size
+  claim every id, group in @findings.group_of { @accepted.has(id) or result[group].has(id) }
+  claim every group, listed in result {
+    every id in listed {
+      @findings.group_of.get(id) == group and not @accepted.has(id)
+    }
+  }
+
   @findings.members().map(members => members.filter(id => not @accepted.has(id)))
 }
 

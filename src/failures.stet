@@ -32,7 +32,7 @@ pub data Findings {
   pairs: List<(GroupId, GroupId)>,  // the lower id comes first
 }
 
-spec fn lists_single(findings: Findings, a: ResourceId) -> Bool {
+pub spec fn lists_single(findings: Findings, a: ResourceId) -> Bool {
   findings.singles.has(findings.group_of[a])
 }
 
