@@ -180,35 +180,39 @@ in the graph.
 - A loose `command` can still match unrelated programs, so check the copies under Roles.
 
 ## What's proved, and what's tested
+The tool reads /proc, records the reliances that it finds in a graph, and then searches the graph. The
+search is proved, and so is some of the recording. **That it finds every reliance, or else warns, is only
+tested.** So exit 0 doesn't prove that the copies are independent. See Limits, and REVIEWS.md.
+
 Proved about building the graph, whatever is read from /proc:
 - Each copy was seen alive, and counts once in its role. Different copies are different resources.
-  Which processes a line matches, and the warnings about doubtful copies, are only tested.
 - A reliance is struck out exactly when one of the plan's strikes matches its statement. Once a
-  reliance is in the graph, nothing changes it or takes it out. Reading the plan, and the wording of
-  the statements, are only tested.
+  reliance is in the graph, nothing changes it or takes it out.
 - Every copy is followed to its parent, and so is every process that an unstruck reliance leads to,
-  whatever else is struck out. One that can't be seen is recorded as a blind spot.
-- The step that records a process's files, folders, devices and blind spots drops none of them.
-  Finding them, passing them to that step, and following them to file systems, layers and devices
-  are only tested.
-- The step that records a call adds its address, and each server that it's given. If the call was found
-  to go to another machine, it adds the host. Otherwise, if nobody holds the far end, the caller has a
-  blind spot. Only a strike stops those two. Finding the calls and where they go, deciding which count,
-  and what each warning says are only tested.
+  whatever else is struck out. One that can't be seen at all gets a warning.
+- The step that records a process's files, folders, devices and warnings drops none that it's given.
+- The step that records a call adds its address, and each server that it's given. A call that was found
+  to go to another machine also adds the host. For any other, the caller gets a warning if no process
+  was seen at the far end. Only a strike stops the host or the warning.
 
 Proved about the search, for any graph:
 - A copy counts as lost with a resource exactly when a chain of reliances leads from it to that
   resource, with no link struck out.
-- The search finds exactly the resources whose loss takes a role from enough copies to too few, and
-  exactly the pairs that do so where neither member does alone. It finds none twice.
-- What's accepted is exactly the single failures whose own names match one of the plan's `accept`
-  lines. The report is given each of those, and every other single failure. Printing them, and the
-  wording of the names, are only tested.
-- The warnings are just those about the plan's lines and copies, and the blind spots that were
-  recorded for something that a copy relies on.
-- A run that prints its report exits with 1 exactly when a role is short, or one resource that no
-  `accept` matches would leave one short. Otherwise it exits with 3 if there's a warning, and with 0 if
-  there's none.
+- The single failures are exactly the resources whose loss takes a role from enough copies to too few.
+  The pairs are exactly those that do so where neither member is a single failure, even of another
+  role. Nothing is found twice.
+- A single failure is accepted exactly when one of the plan's `accept` lines matches its name. Each
+  single failure is passed to the report, as accepted or not.
+- The report is given each warning about the plan's lines and copies, and each that was recorded for a
+  copy or for something that one relies on. It's given no others.
+- A run that prints its report exits with 1 exactly when a role is short already, or there's a single
+  failure that isn't accepted. Otherwise it exits with 3 if there's a warning, and with 0 if there's none.
+
+All that feeds those steps, or words their answers, is only tested:
+- Reading the plan, finding each role's copies and doubting them, and passing the roles on.
+- Finding a process's files, and following them to file systems, layers and devices.
+- Finding pipes and calls, where they lead and which of them count, and recording the pipes.
+- Wording the names, statements and warnings, and printing the report.
 
 The proofs are about runs that finish. They don't show that the tool never panics or hangs. The build
 enforces that it can't write a file, use the network, or start or signal a process.
@@ -227,7 +231,7 @@ Only tested, on generated cases:
   they match, and leave the roles, reliances, pairs and warnings as they were.
 - **Doubtful copies.** With drawn start times and families, just the pid files that may be stale, and
   the tool's ancestors that a `command` matches, have to get a warning. Every match has to count.
-- **Noticing blind spots.** When one process's entry in such a /proc, or one table of sockets, can't
+- **Noticing what can't be read.** When one process's entry in such a /proc, or one table of sockets, can't
   be read, no failure may go missing without a warning.
 - **The printed report.** Reports of drawn graphs are read back. Their singles, accepted failures,
   pairs, groups and totals have to be a model's, each link has to be marked as assumed, and the links
