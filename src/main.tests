@@ -1202,6 +1202,61 @@ test "a supervisor doesn't need the copies that it calls" with scenarios {
   })
 }
 
+const nested = "{calling}accept process outer[*]\naccept process inner[*]\n"
+
+// outer[60] runs inner[61], which runs both copies.
+fn nest_supervisors() {
+  start_in("host", 60, "outer")
+  start_in("host", 61, "inner", parent: 60)
+  start(101, "pagera", parent: 61)
+  start(102, "pagerb", parent: 61)
+}
+
+test "a supervisor needs a server that runs under an inner one" with scenarios {
+  with_callers(() => {
+    nest_supervisors()
+    start_database()
+    start(70, "db", parent: 61)
+    call(60, 70, 5432, 4)
+    expect verdict(check(nested)) == (1, ["address 127.0.0.1:5432", "process db[70]"], [])
+  })
+}
+
+test "it needs a feed that runs there too" with scenarios {
+  with_callers(() => {
+    nest_supervisors()
+    start(80, "feed", parent: 61)
+    connect(80, 60, "feed", 4)
+    expect verdict(check(nested)) == (1, [pipe("feed"), "process feed[80]"], [])
+  })
+}
+
+test "it doesn't need the inner supervisor, a copy or a copy's worker" with scenarios {
+  called = each(61, 101, 111)
+  with_callers(() => {
+    nest_supervisors()
+    start_in("host", 111, "worker", parent: 101)
+    listen([(called, 3)], "127.0.0.1:5432")
+    call(60, called, 5432, 4)
+    outcome = check(nested)
+    expect verdict(outcome) == (0, [], [])
+    expect accepted(outcome) == ["process inner[61]", "process outer[60]"]
+  })
+}
+
+test "nor does it need a helper under a lone copy's wrapper" with scenarios {
+  with_callers(() => {
+    start(60, "outer")
+    start(61, "wrap", parent: 60)
+    start(101, "pagera", parent: 61)
+    start(80, "stamp", parent: 61)
+    start(102, "pagerb", parent: 60)
+    connect(101, 80, "raw", 3)
+    connect(80, 60, "stamped", 4)
+    expect verdict(check(calling)) == (1, ["process outer[60]"], [])
+  })
+}
+
 test "a server's inputs count, even if it was first met as a logger" with scenarios {
   with_callers(() => {
     start_database()
