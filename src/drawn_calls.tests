@@ -1,5 +1,7 @@
 // The calls on a drawn machine, and how to put them in the fake /proc.
-import ./drawn { Machine, Slot, Supervised, pids }
+import arrays
+import ./drawn { Machine, PipeEnd, Process, Role, Slot, Supervised, pids }
+import ./fake_proc { End }
 import ./fake_sockets { Holder }
 
 pub type Namespace = host | box
@@ -140,4 +142,40 @@ pub fn Checked.network(self) -> Network {
   }
 
   Network { calls }
+}
+
+// A machine with one supervisor above another. The outer one has a call and a pipe to processes
+// below it, and the inner one may run any number of each role's copies.
+pub data Nested {
+  parents: [Slot; 3],  // of the last three processes
+  first: (Slot, Slot),
+  second: (Slot, Slot)?,
+  called: Slot,
+  piped_to: Slot,
+  ends: (End, End),  // the outer supervisor's, and that process's
+}
+
+pub fn Nested.machine(self) -> Machine {
+  parents: [Slot?; 6] = [none, 0, 1, @parents[0], @parents[1], @parents[2]]
+  Machine {
+    processes: arrays.map(parents, parent => Process { parent }),
+    pipe_ends: [
+      PipeEnd { holder: 0, pipe: :calls, end: @ends.0 },
+      PipeEnd { holder: 1 + @piped_to % 5, pipe: :calls, end: @ends.1 },
+    ],
+    first: role_below_supervisors(@first),
+    second: @second.map(role_below_supervisors),
+    strikes: [],
+    all_pipes: false,
+    route: :direct,
+  }
+}
+
+fn role_below_supervisors(drawn_slots: (Slot, Slot)) -> Role {
+  Role { named: [2 + drawn_slots.0 % 4, 2 + drawn_slots.1 % 4], to_spare: 1 }
+}
+
+pub fn Nested.network(self) -> Network {
+  called = 1 + @called % 5
+  Network { calls: [Call { callers: :one(0), far: :server(called), listener: called }] }
 }

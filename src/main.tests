@@ -2,7 +2,7 @@
 import sim
 import server/scenarios { CommandResult, run_command }
 import ./drawn { Machine, Supervised }
-import ./drawn_calls { Checked, Namespace, Network }
+import ./drawn_calls { Checked, Namespace, Nested, Network }
 import ./fake_proc { caller, deny, open, open_pipe, pipe_inode, start, write, write_pidfile }
 import ./fake_sockets { add_end, add_unix_end, enter, listen }
 import ./model { Model, Outages }
@@ -1712,12 +1712,20 @@ test "so does one whose supervisor of two roles makes a call" (drawing: Checked)
   compare_with_model(drawing.machine(), drawing.network())
 }
 
+test "so does one with a supervisor above another" (drawing: Nested) with scenarios {
+  compare_with_model(drawing.machine(), drawing.network())
+}
+
 test "a role that fails alone never gets an all-clear beside another" (drawing: Supervised)
     with scenarios {
   compare_with_each_role(drawing.machine())
 }
 
 test "nor does one whose supervisor makes a call" (drawing: Checked) with scenarios {
+  compare_with_each_role(drawing.machine(), drawing.network())
+}
+
+test "nor does one whose supervisor is above another" (drawing: Nested) with scenarios {
   compare_with_each_role(drawing.machine(), drawing.network())
 }
 

@@ -214,14 +214,25 @@ pub fn Model.doubted_calls(self) -> List<Text> {
   doubted.keys().sorted()
 }
 
-// One branch below `slot` holds both `other` and a copy.
+// `other` is a descendant of `slot` that's a copy, is above one, or is beneath a copy or a wrapper
+// that's below `slot`.
 fn Model.supervises(self, slot: Int, other: Int) -> Bool {
-  if @machine.all_pipes or @is_copy(slot) { return false }
+  if @machine.all_pipes or @is_copy(slot) or not @is_below(other, slot) { return false }
 
-  slots().any(child => {
-    branch = slots().filter(below => below == child or @is_below(below, child))
-    @machine.parent(child) == slot and branch.has(other) and branch.any(below => @is_copy(below))
+  @is_copy(other) or @is_above_copy(other) or slots().any(between => {
+    @is_below(other, between)
+      and @is_below(between, slot)
+      and (@is_copy(between) or @is_wrapper(between))
   })
+}
+
+fn Model.is_above_copy(self, slot: Int) -> Bool {
+  slots().any(below => @is_copy(below) and @is_below(below, slot))
+}
+
+fn Model.is_wrapper(self, slot: Int) -> Bool {
+  @is_above_copy(slot)
+    and @machine.roles().all(role => role.copies().count(below => @is_below(below, slot)) < 2)
 }
 
 fn Model.drop_inputs_of_loggers(edit self) {
