@@ -68,8 +68,10 @@ None.
   a file, unless its node is found below a folder named dev, or another process in the graph has it
   open. So adding a role may remove a false finding of that node's file system, with no warning.
 - Processes that hold the same end of a pipe don't rely on each other.
-- A supervisor's pipes to a copy's wrappers and workers are left out, like those to the copy. Its pipes
-  to its other children count, and so do all the pipes of a supervisor that's a copy itself.
+- A wrapper is a process that's above a copy, but not above two or more copies of one role. A
+  supervisor's pipe to a descendant is left out only if that descendant is a copy, is above one, or is
+  beneath a copy or a wrapper that's below the supervisor. All the pipes of a supervisor that's a copy
+  itself count.
 - A supervisor gets one warning if a copy relies on it, and it has an unstruck reliance by a pipe or a
   call that's left out, but wouldn't be if that copy's role were the only one. A logger's inputs are
   left out either way. The reliance on the pipe or the address, and those on its partners or servers,
@@ -89,8 +91,8 @@ None.
 - A process that calls itself needs the address, and gets no warning. Processes that hold the same end
   of a call don't rely on each other. The tool is nobody's server, and a call that only it serves is
   left out.
-- A supervisor's call is left out if every other holder of its far end is a copy that it runs, or that
-  copy's wrapper or worker. Who else holds the supervisor's own end makes no difference.
+- A supervisor's call is left out if every other holder of its far end is a descendant to which its
+  pipes would be. Who else holds the supervisor's own end makes no difference.
 - A server's inputs count even if it's also a logger, or only a logger calls it.
 - A warning that a call's server wasn't seen, or may be missing, is removed by a strike that ends in `*`
   after `served by`, or sooner. Striking the address alone leaves it, since a server would still count.

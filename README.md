@@ -95,6 +95,10 @@ only because of the plan's other roles. Give `--all-pipes` to count those pipes,
 in `strike runsv[*] reads from *`. There's also a warning if a strike may match only because another
 role has a different name for a file or a file system.
 
+With a copy, a supervisor is taken to outlive the processes between them, and all that's beneath that
+copy or its wrappers. A process that's above two or more copies of one role isn't a wrapper, so a server
+or a feed that runs beside the copies under an inner supervisor counts.
+
 ## Accept or strike?
 **Strike a reliance that's false:** the process would carry on without that thing. It then counts for
 nothing, so whatever only it leads to is no longer found.
@@ -160,6 +164,8 @@ It doesn't examine UDP, other machines, the disks beneath file systems, files th
 moment, descriptors that a thread keeps to itself, or a copy's workers and other children, except as
 pipe partners or servers. It can hang on a dead network disk that's in use by a process or an overlay
 in the graph.
+- A helper beside a lone copy, under that copy's wrapper, is taken for part of the copy. So the pipes
+  and calls that a supervisor above the wrapper has to it are left out, unless you give `--all-pipes`.
 - Only calls that are open at that moment are seen. /proc doesn't list one that has been reset.
 - Translated or reused addresses can mislead. A call to a container's published port may seem to go to
   another machine, and one address in two private networks is taken for one resource.

@@ -43,8 +43,7 @@ fn run(options: Options) -> u8 {
   wanted = plan.parse(contents.utf8() else return report_error("the plan isn't UTF-8"))
   processes = proc.processes()
   named = Roster.of(wanted, processes, unix.Process.identity().parent)
-  copies = named.copies()
-  rule = Rule.new(processes, copies, unix.Process.pid(), options.all_pipes)
+  rule = Rule.new(processes, named.roles, unix.Process.pid(), options.all_pipes)
   seen = Survey.new(processes)
   inferred = inference.infer(seen, rule, named.roles, wanted.strikes, wanted.accepts)
   outcome = Assessment.of(inferred, named, wanted.accepts)

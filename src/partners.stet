@@ -5,6 +5,7 @@
 // of two copies would rely on both, so each copy would be a failure point for the other. The same
 // goes for one that calls each to check its health.
 import ./machine { Pid, Processes }
+import ./roster { Role }
 
 // `answered` is what the other end does.
 pub table Way | answered: Str {
@@ -23,16 +24,34 @@ pub fn End.opposite(self) -> List<Pid> { @far.keys().filter(pid => pid != @holde
 
 pub data Rule {
   processes: read Processes,
-  copies: read Set<Pid>,
-  lineage: Set<Pid>,  // the copies and their ancestors
+  copies: Set<Pid>,
+  lineage: Set<Pid>,   // the copies and their ancestors
+  wrappers: Set<Pid>,  // the ancestors that are above no more than one copy of any role
   tool: Pid,
   keeps_all: Bool,
 }
 
-pub fn Rule.new(processes: Processes, copies: Set<Pid>, tool: Pid, keeps_all: Bool) -> Rule {
-  var lineage = copy copies
-  for pid in copies { lineage.extend(machine.ancestors(processes, pid)) }
-  Rule { processes, copies, lineage, tool, keeps_all }
+pub fn Rule.new(processes: Processes, roles: [Role], tool: Pid, keeps_all: Bool) -> Rule {
+  var copies = Set<Pid>(), above_any = Set<Pid>(), above_several = Set<Pid>()
+  for role in roles {
+    var above_role = Set<Pid>()
+    for ancestor in role.copies.keys().flat_map(pid => machine.ancestors(processes, pid)) {
+      if not above_role.add(ancestor) { above_several.add(ancestor) }
+    }
+
+    copies.add_all(role.copies)
+    above_any.add_all(above_role)
+  }
+
+  lineage = copies.union(above_any)
+  Rule {
+    processes,
+    copies,
+    lineage,
+    wrappers: above_any.difference(above_several),
+    tool,
+    keeps_all,
+  }
 }
 
 // Returns the partners that the holder relies on, or none if it doesn't even rely on the pipe or
@@ -55,12 +74,13 @@ pub fn Rule.is_supervisor(self, pid: Pid) -> Bool {
   not @keeps_all and @lineage.has(pid) and not @copies.has(pid)
 }
 
-// A supervisor is meant to outlive a copy, along with that copy's wrappers and workers. It may
-// still need its other children, such as a feed that it relays. One that's a copy itself may need
-// any.
+// A supervisor is meant to outlive a copy, along with what's between them and that copy's helpers.
+// It may still need its other descendants, such as a feed that it relays, even if an inner
+// supervisor runs them. One that's a copy itself may need any.
 fn Rule.only_watches(self, supervisor: Pid, other: Pid) -> Bool {
   if not @is_supervisor(supervisor) { return false }
 
   line = [other] + machine.ancestors(@processes, other)
-  line.find(supervisor) is some(at) and at > 0 and @lineage.has(line[at - 1])
+  at = line.find(supervisor) else return false
+  at > 0 and (@lineage.has(other) or line[..at].any(pid => @copies.has(pid) or @wrappers.has(pid)))
 }

@@ -4,8 +4,8 @@ import ./machine { Process }
 fn partners_of(holder: Pid, readers: [Pid], writers: [Pid], copies: [Pid] = [12]) -> List<Pid>? {
   family = [(10, 0), (11, 10), (12, 11), (13, 12), (14, 10)]
   processes = Map.of(family, ((pid, parent)) => (pid, Process { pid, parent, name: [] }))
-  named = Set.of(copies)
-  rule = Rule.new(processes, named, tool: 99, keeps_all: false)
+  role = Role { name: "paging", needs: 1, copies: Set.of(copies) }
+  rule = Rule.new(processes, [role], tool: 99, keeps_all: false)
   (way, near, far) = if readers.has(holder) {
     (Way.reading, readers, writers)
   } else {

@@ -33,7 +33,7 @@ pub fn Relays.warnings(self, rule: Rule, roles: [Role], made: Ledger) -> List<(R
 
   var lost = Map<ResourceId, Loss>()
   for role in roles {
-    alone = Rule.new(rule.processes, role.copies, rule.tool, rule.keeps_all)
+    alone = Rule.new(rule.processes, [role], rule.tool, rule.keeps_all)
     copies = role.copies.map(pid => made.ids[:process(pid)])
     relied_on = @reached(copies, _ => true)
     upstream = @reached(copies + @servers_of(relied_on), link => link.is_upstream)

@@ -57,8 +57,6 @@ spec fn is_running(processes: Processes, pid: Pid) -> Bool {
   any _, process in processes { process.pid == pid and process.state is not :ended }
 }
 
-pub fn Roster.copies(self) -> Set<Pid> { Set.of(@roles.flat_map(role => role.copies.keys())) }
-
 // What one line matches. `modified` is the time of its pid file, if that's known.
 data Selection { pids: List<Pid>, modified: Moment? }
 

@@ -17,6 +17,6 @@ test "a copy still counts, with a warning, if its pid file's time can't be read"
 
   FileInfo.stat.answer_next(:failed(:missing))  // It's made just before it's read.
   named = Roster.of(wanted, processes, caller: 0)
-  expect named.copies().keys() == [7]
+  expect named.roles[0].copies.keys() == [7]
   expect named.warnings.size == 1 and named.warnings[0].ends_with("the file may be stale")
 }
