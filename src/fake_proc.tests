@@ -118,8 +118,8 @@ pub table End | flags: Str {
   both        | "02"
 }
 
-// Opens one end of the pipe with that name. Each pipe is on the disk /shared.
-pub fn open_pipe(pid: Int, number: Int, name: Str, end: End) {
+// Each pipe is on the disk /shared.
+pub fn make_pipe(name: Str) {
   write("/shared/.keep", "")
   main_host().edit_disk(disk => {
     with Fs, Disk, FileInfo, FileControl = edit disk {
@@ -128,7 +128,11 @@ pub fn open_pipe(pid: Int, number: Int, name: Str, end: End) {
       }
     }
   })
+}
 
+// Opens one end of the pipe with that name.
+pub fn open_pipe(pid: Int, number: Int, name: Str, end: End) {
+  make_pipe(name)
   add_descriptor(pid, number, "/shared/{name}", end.flags)
 }
 

@@ -253,6 +253,34 @@ test "an ancestor that can't be seen doesn't hide those above it" with scenarios
   })
 }
 
+// The tool's descriptor `stream` writes to the pipe with that name.
+fn pipe_output(stream: Int, name: Str) {
+  fake_proc.make_pipe(name)
+  write("/proc/self/fd/.keep", "")
+  fake_proc.link("/shared/{name}", "/proc/self/fd/{stream}")
+}
+
+const loosely = "role paging needs 1\ncommand *pagerd*\nstrike * {fake_proc.pipe_path}*\n"
+
+test "what reads the check's output is a doubtful copy of a command" with scenarios {
+  with_pagers(() => {
+    start(102, "tee")
+    pipe_output(1, "report")
+    open_pipe(102, 0, "report", :reading)
+    write("/proc/102/cmdline", "tee\0pagerd.report\0")
+    outcome = check(loosely)
+    expect outcome.stdout.contains("paging needs 1 of 2: pagerd[101], tee[102]\n")
+
+    warning = "line 2 (command *pagerd*) matches tee[102], which reads this check's output"
+    expect verdict(outcome) == (3, [], [warning])
+
+    write("/proc/102/cmdline", "tee\0nightly.report\0")
+    alone = check(loosely)
+    expect alone.stdout.contains("paging needs 1 of 1: pagerd[101]\n")
+    expect verdict(alone) == (1, ["process pagerd[101]"], [])
+  })
+}
+
 fn refused(message: Str) -> CommandResult {
   CommandResult { exit_code: 2, stderr: "spares: {message}\n" }
 }

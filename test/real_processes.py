@@ -222,12 +222,33 @@ def the_tool_is_no_copy(stage):
     assert "paging needs 1 of 0 (ALREADY SHORT)" in result.stdout, result.stdout
 
 
-def what_started_the_check_is_doubted(stage):
-    name = f"pagerd{os.getpid()}"
+def start_sleeping(stage, name):
+    """Starts a process whose command line begins with `name`."""
     arguments = [name, str(LIFETIME_SECONDS)]
     pid = stage.start("pagerd", setup=lambda: os.execv(shutil.which("sleep"), arguments))
     while name not in open(f"/proc/{pid}/cmdline").read():
         time.sleep(0.05)
+    return pid
+
+
+def what_reads_the_report_is_doubted(stage):
+    name = f"pagerd{os.getpid()}"
+    pid = start_sleeping(stage, name)
+    plan = f"role paging needs 1\ncommand *{name}*\nstrike tee[*] *\n" + OUTSIDE
+    for report, code, copies in ((f"{name}.report", 3, 2), ("nightly.report", 1, 1)):
+        tee = subprocess.Popen(["tee", report], stdin=subprocess.PIPE, stdout=subprocess.DEVNULL)
+        result = subprocess.run([os.environ["PROGRAM"], "-"], input=plan.encode(), stdout=tee.stdin)
+        tee.communicate()
+        result.stdout = open(report).read()
+        assert result.returncode == code and f"needs 1 of {copies}:" in result.stdout, result.stdout
+        doubt = f"line 2 (command *{name}*) matches tee[{tee.pid}], which reads this check's output"
+        expected = ([], [doubt]) if copies == 2 else ([f"process sleep[{pid}]"], [])
+        assert (singles(result), warnings(result)) == expected, result.stdout
+
+
+def what_started_the_check_is_doubted(stage):
+    name = f"pagerd{os.getpid()}"
+    start_sleeping(stage, name)
     with open(f"{name}.plan", "w") as plan:
         plan.write(f"role paging needs 1\ncommand *{name}*\nstrike timeout[*] *\n" + OUTSIDE)
 
@@ -281,6 +302,7 @@ def other_processes_come_and_go(stage):
 for test in (
     other_processes_come_and_go,
     the_tool_is_no_copy,
+    what_reads_the_report_is_doubted,
     what_started_the_check_is_doubted,
     an_old_pid_file_is_doubted,
     a_copy_outlives_its_main_thread,
