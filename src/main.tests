@@ -281,6 +281,44 @@ test "what reads the check's output is a doubtful copy of a command" with scenar
   })
 }
 
+// The pipes that the tool's standard input, output and error may be, and those that others hold.
+type Plumbing = first | second | third
+data Neighbor { held: (Plumbing, fake_proc.End)?, is_pager: Bool }
+
+test "just the readers of the tool's output are doubted, and only by a command line" (
+  streams: [Plumbing?; 3],
+  neighbors: [Neighbor; 3],
+) with scenarios {
+  line = each("command *pagerd*", "name pagerd")
+  with_pagers(() => {
+    for number, stream in streams {
+      if stream is some(plumbing) { pipe_output(number, plumbing.name) }
+    }
+
+    var readers = List<Text>()
+    for at, neighbor in neighbors {
+      start(family[at], if neighbor.is_pager { "pagerd" } else { "tee" })
+      (plumbing, end) = neighbor.held else continue
+      open_pipe(family[at], 3 * at, plumbing.name, end)
+      is_reader = end != :writing and streams[1..].has(plumbing)
+      if is_reader and neighbor.is_pager and line.starts_with("command") {
+        readers.push("line 2 ({line}) matches pagerd[{family[at]}]")
+      }
+    }
+
+    shown = Printed.of(check("role paging needs 1\n{line}").stdout)
+    copies = 2 + neighbors.count(neighbor => neighbor.is_pager)
+    expect shown.roles[0].starts_with("paging needs 1 of {copies}:")
+
+    doubts = shown.warnings.filter(warning => warning.contains("reads this check's output"))
+    expect doubts.map(doubt => "{doubt.cut(',').0}").sorted() == readers.sorted()
+
+    // The first neighbor is also the tool's parent.
+    expect shown.warnings.any(warning => warning.contains("which started this check"))
+      == (neighbors[0].is_pager and line.starts_with("command"))
+  })
+}
+
 fn refused(message: Str) -> CommandResult {
   CommandResult { exit_code: 2, stderr: "spares: {message}\n" }
 }
