@@ -14,8 +14,8 @@ None.
 6. Nothing is ever stopped, signaled, started or written to test a finding.
 7. If a role checked alone has a single failure that's real, and that I haven't accepted, then adding
    roles to that plan never gets me exit 0.
-8. A copy whose pid file may be stale, or that a `command` line matches though it started this check,
-   is always named in a warning.
+8. A copy whose pid file may be stale, or that a `command` line matches though it started this check or
+   reads its output, is always named in a warning.
 9. Those warnings, and the ones behind rule 7, change no copy, single failure or pair.
 10. Every call that counts leads to its server, to another machine, or to a warning.
 11. A listening server never relies on a process just because that process called it.
@@ -39,6 +39,7 @@ None.
   plan's name, the process counts, with a warning.
 - If one of the tool's ancestors other than init can't be seen, any process might be above it. So each
   one that a `command` line matches then gets a warning that it may have started the check.
+- A process that both started the check and reads its output gets one warning, which says both.
 - A pid file's first line is its process id. A relative path starts at the working folder.
 - Command lines are never printed, since they may hold secrets.
 - In a name, control characters, bytes that aren't UTF-8, `% * ? \` and a space at either end are

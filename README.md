@@ -72,7 +72,9 @@ assumption, which you can copy from the report. In a pattern, `*` is any text an
 A process that started more than 5 seconds after its pid file was last modified still counts, with a
 warning that the file may be stale. So does one for which either time can't be read. An ancestor of
 the tool that a `command` line matches, such as the `sudo` in `sudo spares pagerd.plan`, also counts,
-with a warning that it started this check.
+with a warning that it started this check. So does one that holds the read end of the tool's standard
+output or error, such as the `tee` in `spares PLAN | tee pagerd.report`, with a warning that it reads
+this check's output.
 
 | Statement | What's assumed |
 |-|-|
@@ -183,7 +185,9 @@ in the graph.
 - Holders of both ends of a pipe each rely on all the others, so the cost grows with the square of
   their number. Two servers with 800 such workers each took 4 seconds and 1.3 GB.
 - A step of the clock, or an id from inside a container, can fool the check of pid files.
-- A loose `command` can still match unrelated programs, so check the copies under Roles.
+- A loose `command` can still match unrelated programs, so check the copies under Roles. Of the check's
+  own pipeline, only the stage that reads its output from a pipe is noticed. Later stages aren't, such as
+  the `tee` in `spares PLAN | cat | tee pagerd.report`.
 
 ## What's proved, and what's tested
 The tool reads /proc, records the reliances that it finds in a graph, and then searches the graph. The
@@ -235,8 +239,8 @@ Only tested, on generated cases:
   names for a file or a file system. Nor may it when the single failures of the two together are accepted.
 - **Accepting.** On those drawn machines, `accept` lines have to move just the single failures that
   they match, and leave the roles, reliances, pairs and warnings as they were.
-- **Doubtful copies.** With drawn start times and families, just the pid files that may be stale, and
-  the tool's ancestors that a `command` matches, have to get a warning. Every match has to count.
+- **Doubtful copies.** With drawn start times, families and pipes, just the pid files that may be stale, and
+  the tool's ancestors and readers that a `command` matches, have to get a warning. Every match has to count.
 - **Noticing what can't be read.** When one process's entry in such a /proc, or one table of sockets, can't
   be read, no failure may go missing without a warning.
 - **The printed report.** Reports of drawn graphs are read back. Their singles, accepted failures,

@@ -88,6 +88,7 @@ proof fn stays_followed(before: Ledger, after: Ledger, processes: Processes, pid
 // Returns the copies, and all that they may rely on.
 pub fn infer(
   seen: Survey,
+  take index: Index,
   rule: Rule,
   roles: [Role],
   strikes: [Strike],
@@ -108,13 +109,11 @@ pub fn infer(
     }
   }
 
-  // The tables are read first, so that whoever holds a socket in them is in the index.
-  network = Network.scan()
   var builder = Builder {
     survey: seen,
     rule,
-    network,
-    index: Index.scan(),
+    network: Network.scan(),
+    index,
     ledger: Ledger.new(strikes),
     labels: Labels.new(accepts),
   }

@@ -8,6 +8,7 @@ import unix
 import ./assessment { Assessment }
 import ./inference
 import ./partners { Rule }
+import ./pipes { Index }
 import ./plan
 import ./proc
 import ./report
@@ -42,10 +43,11 @@ fn run(options: Options) -> u8 {
   contents = io.reader_or_stdin(options.plan.path()).read_all()
   wanted = plan.parse(contents.utf8() else return report_error("the plan isn't UTF-8"))
   processes = proc.processes()
-  named = Roster.of(wanted, processes, unix.Process.identity().parent)
+  var index = Index.scan()
+  named = Roster.of(wanted, processes, unix.Process.identity().parent, index.audience())
   rule = Rule.new(processes, named.roles, unix.Process.pid(), options.all_pipes)
   seen = Survey.new(processes)
-  inferred = inference.infer(seen, rule, named.roles, wanted.strikes, wanted.accepts)
+  inferred = inference.infer(seen, index, rule, named.roles, wanted.strikes, wanted.accepts)
   outcome = Assessment.of(inferred, named, wanted.accepts)
   io.with_stdout(add => add(report.render(outcome, options.graph)))
   outcome.verdict().exit_code

@@ -2,7 +2,6 @@
 // the descriptors of every process.
 import system { FileKind }
 import ./machine { FileKey, Pid, Task }
-import ./mounts { Device }
 import ./proc
 
 pub data Ends { readers: Set<Pid> = Set(), writers: Set<Pid> = Set() }
@@ -66,6 +65,13 @@ pub fn Index.ends(edit self, pipe: FileKey) -> Ends {
   ends
 }
 
+// Returns the processes that read the tool's own standard output or error.
+pub fn Index.audience(edit self) -> Set<Pid> {
+  var readers = Set<Pid>()
+  for pipe in proc.own_output_pipes() { readers.add_all(@ends(pipe).readers) }
+  readers
+}
+
 // This leaves the index's own `is_complete` alone, so that a call never causes a warning about
 // pipes.
 pub fn Index.holders(edit self, socket: FileKey) -> Holders {
@@ -88,5 +94,5 @@ pub fn Index.holders(edit self, socket: FileKey) -> Holders {
 // Files on other disks may have the same inode number.
 fn Descriptor.leads_to(self, kind: FileKind, key: FileKey) -> Bool {
   found = proc.follow(proc.path(@task, "fd/{@number}")) else return false
-  found.kind == kind and key == FileKey { device: Device.unpack(found.device), inode: found.inode }
+  found.kind == kind and proc.key_of(found) == key
 }

@@ -2,7 +2,8 @@
 import io
 import system
 import unix { FileInfo, Metadata }
-import ./machine { Namespace, Pid, Process, Processes, Task }
+import ./machine { FileKey, Namespace, Pid, Process, Processes, Task }
+import ./mounts { Device }
 import ./proc_formats { DescriptorInfo, TcpSocket }
 
 // Returns every process that this user can see, except the tool itself.
@@ -96,6 +97,19 @@ pub fn namespace(task: Task) -> Namespace? {
 
 pub fn own_namespace() -> Namespace? {
   follow("/proc/self/ns/net")?.inode catch _ { none }
+}
+
+// Returns those of the tool's standard output and error that are pipes. A pipe's stat never fails.
+pub fn own_output_pipes() -> List<FileKey> {
+  [1, 2].filter_map(number => {
+    found = try (follow(system.any_path("/proc/self/fd/{number}")) catch _ { none })
+    if found.kind is :pipe { key_of(found) } else { none }
+  })
+}
+
+// The key by which one stat is matched with another.
+pub fn key_of(found: Metadata) -> FileKey {
+  FileKey { device: Device.unpack(found.device), inode: found.inode }
 }
 
 // Returns the IPv4 and IPv6 sockets of the thread's whole namespace.

@@ -17,14 +17,14 @@ const max_start_delay = 5s
 pub data Role { name: Text, needs: Size, copies: Set<Pid> }
 pub data Roster { roles: List<Role> = [], warnings: List<Text> = [] }
 
-// `caller` is the tool's parent.
-pub fn Roster.of(wanted: Plan, processes: Processes, caller: Pid) -> Roster {
+// `caller` is the tool's parent, and `readers` are the processes that read its output.
+pub fn Roster.of(wanted: Plan, processes: Processes, caller: Pid, readers: Set<Pid>) -> Roster {
   claim result.roles.size == wanted.roles.size
   claim every at, role in result.roles {
     role.needs == wanted.roles[at].needs and every pid in role.copies { is_running(processes, pid) }
   }
 
-  callers = Callers.of(processes, caller)
+  check = Check.of(processes, caller, readers)
   var roster = Roster {}
   for role in wanted.roles {
     var copies = Set<Pid>()
@@ -37,7 +37,7 @@ pub fn Roster.of(wanted: Plan, processes: Processes, caller: Pid) -> Roster {
 
       if found.pids.is_empty() { roster.warnings.push("{line} matches no running process") }
       for pid in found.pids {
-        if found.doubt(entry.selector, processes[pid], callers) is some(doubt) {
+        if found.doubt(entry.selector, processes[pid], check) is some(doubt) {
           roster.warnings.push("{line} matches {processes[pid].title()}, {doubt}")
         }
       }
@@ -86,26 +86,42 @@ fn select(selector: Selector, processes: Processes) -> Selection {
 }
 
 // A reason to think that the line wasn't meant for this process.
-fn Selection.doubt(self, selector: Selector, process: Process, callers: Callers) -> Str? {
+fn Selection.doubt(self, selector: Selector, process: Process, check: Check) -> Text? {
   match selector {
     :pid(_) => none
     :pidfile(_) => staleness(proc.started_at(process), @modified)
     :name(name) if is_surely_named(process, name) => none
     :name(_) => "whose name may only start the same"
-    :command(_) if callers.pids.has(process.pid) => "which started this check"
-    :command(_) if callers.is_complete => none
-    :command(_) => "which may have started this check, whose ancestors can't all be seen"
+    :command(_) => check.part_of(process.pid)
   }
 }
 
-// The tool's ancestors. Their command lines may hold the plan's name, or the plan itself.
-data Callers { pids: List<Pid>, is_complete: Bool }
+// The processes that take part in this run. The command lines of the tool's ancestors may hold the
+// plan's name or the plan itself, and those of its readers the report's name.
+data Check { ancestors: List<Pid>, has_all_ancestors: Bool, readers: Set<Pid> }
 
-fn Callers.of(processes: Processes, caller: Pid) -> Callers {
-  pids = [caller] + machine.ancestors(processes, caller)
+fn Check.of(processes: Processes, caller: Pid, readers: Set<Pid>) -> Check {
+  ancestors = [caller] + machine.ancestors(processes, caller)
 
   // Nothing is above init, and 0 stands for no parent.
-  Callers { is_complete: pids.all(pid => pid <= 1 or processes.has(pid)), pids }
+  Check {
+    has_all_ancestors: ancestors.all(pid => pid <= 1 or processes.has(pid)),
+    ancestors,
+    readers,
+  }
+}
+
+// Says what part the process takes, or may take.
+fn Check.part_of(self, pid: Pid) -> Text? {
+  var parts = List<Text>()
+  if @ancestors.has(pid) {
+    parts.push("which started this check")
+  } else if not @has_all_ancestors {
+    parts.push("which may have started this check, whose ancestors can't all be seen")
+  }
+
+  if @readers.has(pid) { parts.push("which reads this check's output") }
+  if parts.is_empty() { none } else { parts.join(", and ") }
 }
 
 fn staleness(started: Moment?, modified: Moment?) -> Str? {

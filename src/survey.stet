@@ -82,8 +82,7 @@ fn Visit.add_descriptor(edit self, number: Int) {
 
   // A descriptor that can't be read from only names a socket's file, whose inode is a disk's.
   if found.kind is :socket and info.can_read() {
-    key = FileKey { device: Device.unpack(found.device), inode: found.inode }
-    return @details.sockets.push(Socket { key, source: @source(name) })
+    return @details.sockets.push(Socket { key: proc.key_of(found), source: @source(name) })
   }
 
   held = @holding(name, found, :descriptor, info.mount_id) else return
