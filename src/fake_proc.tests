@@ -100,6 +100,20 @@ pub fn open(pid: Int, number: Int, path: Str) {
   add_descriptor(pid, number, path, "02")
 }
 
+// It's no mistake if the descriptor is closed already.
+pub fn close(pid: Int, number: Int) {
+  for folder in ["fd", "fdinfo"] { remove("/proc/{pid}/{folder}/{number}") }
+}
+
+// A link is removed, and not what it leads to.
+pub fn remove(path: Str) {
+  main_host().edit_disk(disk => {
+    with Fs, Disk, FileInfo, FileControl = edit disk {
+      expect FileControl.remove_in(folder_of(path), name_of(path)) is :done | :failed(:missing)
+    }
+  })
+}
+
 // Its name is on the disk /shared.
 pub fn open_device(pid: Int, number: Int, path: Str) {
   write(path, "")

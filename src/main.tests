@@ -3,8 +3,9 @@ import sim
 import server/scenarios { CommandResult, run_command }
 import ./drawn { Machine, Supervised }
 import ./drawn_calls { Checked, Namespace, Nested, Network }
-import ./fake_proc { caller, deny, open, open_pipe, pipe_inode, start, write, write_pidfile }
+import ./fake_proc { caller, close, deny, open, open_pipe, pipe_inode, start, write, write_pidfile }
 import ./fake_sockets { add_end, add_unix_end, enter, listen }
+import ./meddling { at_each_moment, check_while }
 import ./model { Model, Outages }
 import ./printed { Printed }
 
@@ -1721,6 +1722,32 @@ test "whatever names another role has for things, accepting them hides no failur
 
     // If the copies themselves see all that's shared, a warning is never a false one.
     if sightings[4] is none and sightings[5] is none { expect (together == 3) == alone.has(1) }
+  })
+}
+
+// The different verdicts that some runs got.
+fn verdicts(outcomes: [CommandResult]) -> List<(Int, List<Text>, List<Text>)> {
+  Set.of(outcomes.map(verdict)).keys()
+}
+
+test "a descriptor that's closed or reused doesn't cost a file its name" with scenarios {
+  is_reused = each(true, false)
+  with_pagers(() => {
+    for (pid, number) in [(101, 3), (101, 50), (102, 3)] { open(pid, number, "/east/units.db") }
+    outcomes = at_each_moment(
+      "{piped}accept file /east/tiles/*",
+      change: () => {
+        close(101, 3)
+        if is_reused { open(101, 3, "/east/tiles/a7.png") }
+      },
+      undo: () => {
+        close(101, 3)
+        open(101, 3, "/east/units.db")
+      },
+    )
+
+    expect verdicts(outcomes) == [(1, ["file /east/units.db"], [])]
+    expect outcomes.all(outcome => outcome.stdout.contains("\nAccepted 0 single failures.\n"))
   })
 }
 
