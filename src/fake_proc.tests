@@ -164,6 +164,13 @@ pub fn inode(path: Str) -> Int {
   })
 }
 
+// Makes the descriptor's fdinfo give its inode, as it does from Linux 5.14 on.
+pub fn show_inode(pid: Int, number: Int) {
+  path = "/proc/{pid}/fdinfo/{number}"
+  info = scenarios.read_file(path) else return
+  write(path, "{info}ino:\t{inode("/proc/{pid}/fd/{number}")}\n")
+}
+
 // This is the fdinfo of a kernel that gives no inode. The scripts in test/ cover the newer form.
 fn add_descriptor(pid: Int, number: Int, path: Str, flags: Str) {
   write("/proc/{pid}/fdinfo/{number}", "flags:\t{flags}\nmnt_id:\t{mount_id(path)}\n")

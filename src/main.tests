@@ -1751,6 +1751,76 @@ test "a descriptor that's closed or reused doesn't cost a file its name" with sc
   })
 }
 
+// A process makes a change before the tool's file operation number `first`, and then after each
+// `gap` more.
+data Rhythm { first: FirstChange, gap: ChangeGap }
+type FirstChange = Int where 1 <= it <= 12
+type ChangeGap = Int where 1 <= it <= 8
+
+// What a descriptor may lead to.
+type Thing = units | tile | log | pipe | nothing
+type Turns = List<Thing> where 2 <= it.size <= 4
+
+fn Thing.put(self, pid: Int, number: Int) {
+  close(pid, number)
+  match self {
+    :units => open(pid, number, "/east/units.db")
+    :tile => open(pid, number, "/east/tiles/a7.png")
+    :log => open(pid, number, "/west/pager.log")
+    :pipe => open_pipe(pid, number, "alarms", :writing)
+    :nothing => {}
+  }
+
+  fake_proc.show_inode(pid, number)
+}
+
+// Each statement, and each resource by its name, inode and device.
+fn findings(outcome: CommandResult) -> List<Text> {
+  shown = Printed.of(outcome.stdout)
+  statements = shown.reliances.map(link => link.statement)
+  (statements + shown.single_labels() + shown.groups.flat_map(group => group.labels())).sorted()
+}
+
+test "a descriptor that takes turns at what a process holds anyway changes no finding" (
+  turns: Turns,
+  rhythm: Rhythm,
+) with scenarios {
+  with_pagers(() => {
+    for thing in Thing.all {
+      for pid in [101, 102] { thing.put(pid, 50 + Int(thing)) }
+    }
+
+    expected = findings(check(paging, "--graph"))
+    (outcome, _) = check_while(paging, rhythm.first, rhythm.gap, change: count => {
+      turns[count % turns.size].put(101, 3)
+    })
+
+    expect findings(outcome) == expected
+  })
+}
+
+test "a working folder that keeps changing is shown only by its own name" (rhythm: Rhythm)
+    with scenarios {
+  folders = ["/east/spool", "/west/spool"]
+  with_pagers(() => {
+    var possible = List<Text>()
+    for folder in folders {
+      fake_proc.work_in(101, folder)
+      possible.append(findings(check(paging, "--graph")))
+      fake_proc.remove("/proc/101/cwd")
+    }
+
+    fake_proc.work_in(101, folders[1])
+    (outcome, _) = check_while(paging, rhythm.first, rhythm.gap, change: count => {
+      fake_proc.remove("/proc/101/cwd")
+      fake_proc.work_in(101, folders[count % 2])
+    })
+
+    expect findings(outcome).all(found => possible.has(found))
+    expect outcome.stdout.contains("pagerd[101] works in ") or outcome.exit_code == 3
+  })
+}
+
 fn outages(shown: Printed) -> Outages {
   pairs = shown.pair_labels().map(((a, b)) => (resource_in(a), resource_in(b)))
   Outages {

@@ -8,7 +8,7 @@ import server/scenarios { CommandResult }
 // of calls, each of which is passed the number before it.
 pub fn check_while(plan: Str, first: Int, gap: Int?, change: fn(Int)) -> (CommandResult, Int) {
   scenarios.write_file("plan", plan)
-  tool = scenarios.start_command("plan")
+  tool = scenarios.start_command("--graph plan")
   var changes = 0, next: Int? = first
   while next is some(count) and runs_until_operation(count) {
     reached = sim.file_operations()
