@@ -23,6 +23,7 @@ None.
     that doesn't look at sockets.
 13. A single failure that no `accept` line matches is always listed, and gives exit 1.
 14. An accepted single failure is always named in the report.
+15. No file is ever listed, struck or accepted under another file's name.
 
 ## Other rules
 - A role that's short already is reported as that, and is left out of the search.
@@ -50,6 +51,8 @@ None.
 - A file is known by its file system and inode, so hard links and bind mounts are one file, and a
   replaced file is another. Two btrfs files that are taken for one may be listed as a single failure
   that isn't real, in place of their pairs.
+- A file's name is believed if it leads to that file. One that doesn't, as when it's deleted or on a
+  detached disk, is believed only if it stays the same while it's read many times over.
 - Files and file systems are named as they were first seen. An overlay's layers count if any process
   that uses it shows its mount. Each layer's path is looked up from the tool's own root, following
   links, and one that's relative or can't be reached is a warning.

@@ -1,6 +1,7 @@
 // Reads the running machine from /proc.
+import file_details
 import io
-import system
+import system { Disk }
 import unix { FileInfo, Metadata }
 import ./machine { FileKey, Namespace, Pid, Process, Processes, Task }
 import ./mounts { Device }
@@ -146,6 +147,29 @@ pub fn follow(target: Path) -> Metadata? {
     :failed(reason) => fail io.error(target, reason)
   }
 }
+
+// Returns the kernel's name for what a link leads to.
+pub fn path_of(link: Path) -> List<u8>? {
+  :ok(text) = Disk.real_path(link) else return none
+  system.encode_file_name(text)
+}
+
+pub fn link_text(link: Path) -> List<u8>? {
+  file_details.link_target(link) catch _ { none }
+}
+
+// A name may lead to another file by now, so the caller has to compare what it gets.
+pub fn look_up(name: [u8]) -> Metadata? {
+  follow(as_path(name)) catch _ { none }
+}
+
+// The same, from the process's own root, which may be a container's.
+pub fn look_up_in(task: Task, name: [u8]) -> Metadata? {
+  look_up(concat([task.folder(), "/root", name]))
+}
+
+// For the names that the kernel gives. They're only looked up, and never read.
+pub fn as_path(name: [u8]) -> Path { system.any_path(system.decode_file_name(name)) }
 
 // `name` never comes from outside. The opt-out lets a link lead out of /proc, as they all do.
 pub fn path(task: Task, name: Str) -> Path { system.any_path("{task.folder()}/{name}") }

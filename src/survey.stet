@@ -1,8 +1,8 @@
 // Reads what processes have hold of. Their files are examined through the links in /proc, and are
 // never read, so a pipe loses no data and a device sees no visitor.
 import io
-import system { Disk }
 import unix { Metadata }
+import ./links { Target }
 import ./machine {
   Details, DeviceKey, FileKey, FileSystem, Hold, Holding, Kind, Pid, Process, Processes, Socket,
 }
@@ -26,9 +26,9 @@ fn read_mounts(path: Path) -> List<Mount> {
 // was given, so it may have links in it, or start at a folder that's no longer known.
 pub fn Survey.locate(self, layer: [u8]) -> Mount? {
   if not layer.starts_with("/") { return none }
-  device = Device.unpack((try look_up(layer)).device)
+  device = Device.unpack((try proc.look_up(layer)).device)
   View { ours: @our_mounts, theirs: [] }.mount_of(device)
-    else mounts.holding(@our_mounts, try path_of(as_path(layer)))
+    else mounts.holding(@our_mounts, try proc.path_of(proc.as_path(layer)))
 }
 
 // One process's examination, and what it has found so far.
@@ -76,16 +76,18 @@ fn Visit.add_descriptors(edit self) {
 }
 
 fn Visit.add_descriptor(edit self, number: Int) {
-  info = proc.descriptor_info(@process.task(), number) else return
   name = "fd/{number}"
   found = proc.follow(@path(name)) else return
+  info = links.info(@process.task(), number, found) else return
 
   // A descriptor that can't be read from only names a socket's file, whose inode is a disk's.
   if found.kind is :socket and info.can_read() {
     return @details.sockets.push(Socket { key: proc.key_of(found), source: @source(name) })
   }
 
-  held = @holding(name, found, :descriptor, info.mount_id) else return
+  if kind_of(found) is none { return }
+  target = links.target(@process.task(), @path(name), found) else return
+  held = @holding(name, target, :descriptor, info.mount_id) else return
   if held.kind is not :pipe { return @details.holdings.push(held) }
   if info.can_read() { @details.holdings.push(Holding { ..held, how: :read_end }) }
   if info.can_write() { @details.holdings.push(Holding { ..held, how: :write_end }) }
@@ -122,22 +124,9 @@ fn Visit.add_mappings(edit self) {
 // The list of mappings doesn't say which are devices, and it would be slow to look them all up.
 fn Visit.mapped_device(self, key: FileKey, path: [u8]) -> Metadata? {
   if not path.contains("/dev/") { return none }
-  nodes = [@look_up(path), look_up(path)].filter_map(found => found)
+  nodes = [proc.look_up_in(@process.task(), path), proc.look_up(path)].filter_map(found => found)
   nodes.first_where(found => found.inode == key.inode and kind_of(found) == :device)
 }
-
-// The kernel names a container's files from the container's root, and all others from the tool's.
-fn Visit.look_up(self, path: [u8]) -> Metadata? {
-  look_up(concat([@process.task().folder(), "/root", path]))
-}
-
-// A name may lead to another file by now, so the caller has to compare what it gets.
-fn look_up(path: [u8]) -> Metadata? {
-  proc.follow(as_path(path)) catch _ { none }
-}
-
-// For the names that the kernel gives. They're only looked up, and never read.
-fn as_path(name: [u8]) -> Path { system.any_path(system.decode_file_name(name)) }
 
 // A deleted file has no path, and its device may not be the one in maps.
 fn is_mapped_as(program: Holding?, key: FileKey, path: [u8]) -> Bool {
@@ -147,13 +136,13 @@ fn is_mapped_as(program: Holding?, key: FileKey, path: [u8]) -> Bool {
 }
 
 fn Visit.follow(self, name: Str, how: Hold) -> Holding? {
-  @holding(name, try proc.follow(@path(name)), how, mount_id: none)
+  @holding(name, try links.follow(@process.task(), @path(name)), how, mount_id: none)
 }
 
 // Describes what one of the process's links leads to, if that's something that can be lost.
-fn Visit.holding(self, name: Str, found: Metadata, how: Hold, mount_id: Int?) -> Holding? {
+fn Visit.holding(self, name: Str, target: Target, how: Hold, mount_id: Int?) -> Holding? {
+  (found, path) = (target.file, target.path)
   kind = try kind_of(found)
-  path = path_of(@path(name))
   reported = Device.unpack(found.device)
   device = @mount_of(found, mount_id, path)?.device else reported
   is_nameless = found.links == 0 or (kind is :pipe and path is none)
@@ -176,15 +165,12 @@ fn Visit.mount_of(self, file: Metadata, mount_id: Int?, path: [u8]?) -> Mount? {
   if @view.mount_of(Device.unpack(file.device)) is some(mount) { return mount }
 
   name = try path
-  if @look_up(name)?.is_same_file(file) == true { return mounts.holding(@view.theirs, name) }
-  if look_up(name)?.is_same_file(file) == true { return mounts.holding(@view.ours, name) }
-  none
-}
+  if proc.look_up_in(@process.task(), name)?.is_same_file(file) == true {
+    return mounts.holding(@view.theirs, name)
+  }
 
-// A file that has no name is still a holding.
-fn path_of(target: Path) -> List<u8>? {
-  :ok(text) = Disk.real_path(target) else return none
-  system.encode_file_name(text)
+  if proc.look_up(name)?.is_same_file(file) == true { return mounts.holding(@view.ours, name) }
+  none
 }
 
 fn kind_of(found: Metadata) -> Kind? {

@@ -13,7 +13,12 @@ fn mount_of_working_folder(folder: Str, name: Str) -> Int? {
   for made in ["/srv", "/box/app", folder] { Fs.write_file("{made}/.keep", "") }
   file_details.make_symlink("/box", "/proc/7/root")
   file_details.make_symlink(system.any_path(folder), "/proc/7/cwd")
-  Disk.real_path.answer_next(:ok(name))
+
+  // A name that doesn't lead to the folder is read 15 more times.
+  for _ in 0..(if folder == name or folder == "/box{name}" { 1 } else { 16 }) {
+    Disk.real_path.answer_next(:ok(name))
+  }
+
   details = Survey.new(Map()).examine(Process { pid: 7, parent: 0, name: [] })
   expect details.holdings[0].path == name.bytes
   details.holdings[0].file_system?.mount?.id
