@@ -1821,6 +1821,26 @@ test "a working folder that keeps changing is shown only by its own name" (rhyth
   })
 }
 
+// Opens the file again, and only then closes the old descriptor.
+fn reopen(pid: Int, path: Str, from: Int, to: Int) {
+  open(pid, to, path)
+  close(pid, from)
+}
+
+test "a file that's opened again during a run is still found" with scenarios {
+  (old_number, new_number) = each((4, 5), (4, 3))
+  with_pagers(() => {
+    for pid in [101, 102] { open(pid, old_number, "/east/units.db") }
+    outcomes = at_each_moment(
+      piped,
+      change: () => reopen(101, "/east/units.db", from: old_number, to: new_number),
+      undo: () => reopen(101, "/east/units.db", from: new_number, to: old_number),
+    )
+
+    expect verdicts(outcomes) == [(1, ["file /east/units.db"], [])]
+  })
+}
+
 fn outages(shown: Printed) -> Outages {
   pairs = shown.pair_labels().map(((a, b)) => (resource_in(a), resource_in(b)))
   Outages {
