@@ -1841,6 +1841,127 @@ test "a file that's opened again during a run is still found" with scenarios {
   })
 }
 
+// A process that renews each of its things in turn. It opens one at the lowest free number, as the
+// kernel would, and at its next step closes the old descriptor.
+type Renewer { pid: Int, slots: List<Thing> = [], old_slot: Int? = none, turn: Int = 0 }
+
+const first_number = 3
+
+fn Renewer.of(pid: Int, things: [Thing]) -> Renewer {
+  var renewer = Renewer { pid }
+  for at, thing in things { renewer.set(at, thing) }
+  renewer
+}
+
+fn Renewer.set(edit self, slot: Int, thing: Thing) {
+  @slots.grow_to(slot + 1, :nothing)
+  @slots[slot] = thing
+  thing.put(@pid, first_number + slot)
+}
+
+fn Renewer.step(edit self) {
+  if @old_slot.take() is some(slot) { return @set(slot, :nothing) }
+
+  things = Thing.all.filter(thing => thing != :nothing and @slots.has(thing))
+  thing = things[@turn % things.size]
+  @turn += 1
+  @old_slot = @slots.find(thing)
+  @set(@slots.find(:nothing) else @slots.size, thing)
+}
+
+// What a process holds beside units.db.
+type Others = List<Thing> where it.size <= 2
+
+fn Renewer.with_units(pid: Int, before: Others, after: Others) -> Renewer {
+  Renewer.of(pid, before + [Thing.units] + after)
+}
+
+// Both copies need units.db, one of them through runsv[61]. Returns the process that holds it for
+// that copy, which may be the copy itself.
+fn need_units(is_by_parent: Bool) -> Int {
+  start(61, "runsv")
+  start(101, "pagerd", parent: 61)
+  open(102, 3, "/east/units.db")
+  if is_by_parent { 61 } else { 101 }
+}
+
+const unpiped = "{piped}strike * writes to *\n"
+
+test "a process that keeps renewing a file gives that reliance, or a warning" (
+  others: (Others, Others),
+  rhythm: Rhythm,
+  is_by_parent: Bool,
+) with scenarios {
+  with_pagers(() => {
+    holder = need_units(is_by_parent)
+    var renewer = Renewer.with_units(holder, others.0, others.1)
+    (outcome, _) = check_while(unpiped, rhythm.first, rhythm.gap, change: _ => renewer.step())
+    title = if is_by_parent { "runsv[61]" } else { "pagerd[101]" }
+    warning = "the open files of {title} changed while it was being examined"
+    expect warnings(outcome).all(given => given == warning)
+    expect singles(outcome) == ["file /east/units.db"] or verdict(outcome) == (3, [], [warning])
+  })
+}
+
+type Steps = Int where 0 <= it <= 8
+
+test "one burst of renewals, at any moment, gives the reliance and no warning" (
+  others: (Others, Others),
+  steps: Steps,
+  is_by_parent: Bool,
+) with scenarios {
+  with_pagers(() => {
+    holder = need_units(is_by_parent)
+    var renewer = Renewer.with_units(holder, others.0, others.1)
+    outcomes =
+      at_each_moment(unpiped, change: () => for _ in 0..steps { renewer.step() }, undo: () => {})
+
+    expect verdicts(outcomes) == [(1, ["file /east/units.db"], [])]
+  })
+}
+
+// The first copy holds units.db by a mapping alone, or by a descriptor alone.
+fn hold_units(is_mapped: Bool) {
+  path = "/east/units.db"
+  close(101, 3)
+  write("/proc/101/maps", "")
+  if is_mapped { map_file(101, "08:02", fake_proc.inode(path), path) } else { open(101, 3, path) }
+}
+
+test "a file that passes between a descriptor and a mapping is still found" with scenarios {
+  is_mapped = each(true, false)
+  with_pagers(() => {
+    open(102, 3, "/east/units.db")
+    hold_units(is_mapped)
+    outcomes = at_each_moment(piped, () => hold_units(not is_mapped), () => hold_units(is_mapped))
+    expect verdicts(outcomes) == [(1, ["file /east/units.db"], [])]
+  })
+}
+
+test "so is a pipe's partner that opens its end again" with scenarios {
+  with_pagers(() => {
+    for pid in [101, 102] { open_pipe(pid, 0, "feed", :reading) }
+    for pid in [80, 81] {
+      start(pid, "radio")
+      open_pipe(pid, 4, "feed", :writing)
+    }
+
+    outcomes = at_each_moment(
+      "{piped}strike radio[*] writes to *",
+      change: () => {
+        open_pipe(80, 3, "feed", :writing)
+        close(80, 4)
+      },
+      undo: () => {
+        open_pipe(80, 4, "feed", :writing)
+        close(80, 3)
+      },
+    )
+
+    expect verdicts(outcomes) == [(1, [pipe("feed"), "process radio[80]", "process radio[81]"], [])]
+  })
+}
+
 fn outages(shown: Printed) -> Outages {
   pairs = shown.pair_labels().map(((a, b)) => (resource_in(a), resource_in(b)))
   Outages {
