@@ -24,6 +24,9 @@ None.
 13. A single failure that no `accept` line matches is always listed, and gives exit 1.
 14. An accepted single failure is always named in the report.
 15. No file is ever listed, struck or accepted under another file's name.
+16. If a process that matters keeps renewing a file, and is never without it, I get that reliance or a
+    warning that names the process.
+17. A process whose descriptors hold still gets no warning that they changed.
 
 ## Other rules
 - A role that's short already is reported as that, and is left out of the search.
@@ -51,6 +54,9 @@ None.
 - A file is known by its file system and inode, so hard links and bind mounts are one file, and a
   replaced file is another. Two btrfs files that are taken for one may be listed as a single failure
   that isn't real, in place of their pairs.
+- A process that changes while it's examined is read again, up to 100 times, and all that it was seen
+  to hold counts. It gets a warning only if its descriptors, or its mapped files, never hold still for
+  long enough. No strike removes that warning, except by striking the reliances on the process.
 - A file's name is believed if it leads to that file. One that doesn't, as when it's deleted or on a
   detached disk, is believed only if it stays the same while it's read many times over.
 - Files and file systems are named as they were first seen. An overlay's layers count if any process

@@ -23,9 +23,16 @@ pub fn follow(task: Task, link: Path) -> Target? {
 }
 
 // Names the file that `link` was found to lead to. Returns none if it leads elsewhere by now.
-pub fn target(task: Task, link: Path, file: Metadata) -> Target? {
+// `pipe_device` is the one that unnamed pipes are on, if that's known.
+pub fn target(task: Task, link: Path, file: Metadata, pipe_device: Int? = none) -> Target? {
+  if file.kind is :socket { return Target { file, path: none } }
+
   path = proc.path_of(link)
-  is_own = if path is some(name) { is_name_of(task, name, file) } else { has_no_name(link, file) }
+  is_own = match path {
+    some(name) => is_name_of(task, name, file)
+    none => file.links == 0 or file.device == pipe_device
+  }
+
   if is_own or holds_still(link, file, () => proc.path_of(link) == path) {
     Target { file, path }
   } else {
@@ -51,11 +58,7 @@ fn is_name_of(task: Task, name: [u8], file: Metadata) -> Bool {
     or proc.look_up(name)?.is_same_file(file) == true
 }
 
-fn has_no_name(link: Path, file: Metadata) -> Bool {
-  file.links == 0 or (file.kind is :pipe and proc.link_text(link) == "pipe:[{file.inode}]".bytes)
-}
-
-const rounds = 5
+const rounds = 7
 
 // A file's own name may not lead to it, as when that name is deleted or its disk is detached. Then
 // the link has to give the same answers many times over. Each round is longer than the last, so
@@ -66,7 +69,9 @@ fn holds_still<E>(link: Path, file: Metadata, is_as_before: fn() -> Bool fails E
       if not is_as_before() { return false }
     }
 
-    if proc.follow(link)?.is_same_file(file) != true { return false }
+    for _ in 0..round {
+      if proc.follow(link)?.is_same_file(file) != true { return false }
+    }
   }
 
   true

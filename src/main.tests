@@ -495,11 +495,18 @@ test "whatever can't be understood prevents an all-clear" with scenarios {
 
 test "a descriptor that has just been closed doesn't hide the others" with scenarios {
   with_pagers(() => {
-    write("/proc/101/fd/2", "")  // It has no fdinfo any more.
     for pid in [101, 102] { open(pid, 3, "/east/a.log") }
-    outcome = check(paging)
-    expect singles(outcome) == ["file /east/a.log", "file system /east"]
-    expect not outcome.stdout.contains("Warnings")
+    open(101, 2, "/west/b.log")
+    outcomes = at_each_moment(paging, () => close(101, 2), () => open(101, 2, "/west/b.log"))
+    expect verdicts(outcomes) == [(1, ["file /east/a.log", "file system /east"], [])]
+  })
+}
+
+test "one that's listed and then closed every time prevents an all-clear" with scenarios {
+  with_pagers(() => {
+    write("/proc/101/fd/2", "")  // It has no fdinfo any more.
+    expect verdict(check(paging))
+      == (3, [], ["the open files of pagerd[101] changed while it was being examined"])
   })
 }
 
@@ -1003,14 +1010,14 @@ test "whenever another process takes a copy's id, it earns no all-clear" with sc
         () => check(piped),
         _ => {
           start(101, "backup", ticks: 900)
-          scenarios.remove_file("/proc/101/fdinfo/3")
+          close(101, 3)
         },
       )
 
       if replaced is none { break }
       seen.push_unique(verdict(outcome))
       start(101, "pagerd")
-      write("/proc/101/fdinfo/3", "flags:\t02\nmnt_id:\t2\n")
+      open(101, 3, "/east/units.db")
       operation += 1
     }
 
@@ -1898,7 +1905,7 @@ test "a process that keeps renewing a file gives that reliance, or a warning" (
     (outcome, _) = check_while(unpiped, rhythm.first, rhythm.gap, change: _ => renewer.step())
     title = if is_by_parent { "runsv[61]" } else { "pagerd[101]" }
     warning = "the open files of {title} changed while it was being examined"
-    expect warnings(outcome).all(given => given == warning)
+    expect warnings(outcome).filter(given => given != warning) == []
     expect singles(outcome) == ["file /east/units.db"] or verdict(outcome) == (3, [], [warning])
   })
 }
@@ -1910,6 +1917,7 @@ test "one burst of renewals, at any moment, gives the reliance and no warning" (
   steps: Steps,
   is_by_parent: Bool,
 ) with scenarios {
+  set_time_limit(120s)
   with_pagers(() => {
     holder = need_units(is_by_parent)
     var renewer = Renewer.with_units(holder, others.0, others.1)

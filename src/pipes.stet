@@ -1,6 +1,7 @@
 // Finds who holds each end of a pipe, or a socket. The kernel doesn't say, so it takes a look at
 // the descriptors of every process.
 import system { FileKind }
+import ./links
 import ./machine { FileKey, Pid, Task }
 import ./proc
 
@@ -9,10 +10,12 @@ pub data Ends { readers: Set<Pid> = Set(), writers: Set<Pid> = Set() }
 // `is_complete` is false if some descriptor that may lead to the socket couldn't be followed.
 pub data Holders { pids: Set<Pid> = Set(), is_complete: Bool = true }
 
-data Descriptor { task: Task, number: Int, reads: Bool, writes: Bool }
+// `scan` counts the times that its process had been scanned before.
+data Descriptor { task: Task, number: Int, scan: Int, reads: Bool, writes: Bool }
 
 pub type Index {
   by_inode: Map<Int, List<Descriptor>> = Map(),
+  latest_scans: Map<Pid, Int> = Map(),
   known: Map<FileKey, Ends> = Map(),
   known_sockets: Map<FileKey, Holders> = Map(),
   pub readonly is_complete: Bool,  // false if some process's descriptors couldn't be read
@@ -22,43 +25,94 @@ pub fn Index.scan() -> Index {
   // If /proc is mounted with hidepid, other users' processes aren't even listed. Init is one.
   var index = Index { is_complete: proc.read_process(1) is not none }
   for pid in proc.numbers_in("/proc") {
-    index.add_process(pid) catch _ {
-      if not proc.has_gone(Task { pid }) { index.is_complete = false }
-    }
+    if not index.scan_process(pid) { index.is_complete = false }
   }
 
   index
 }
 
-fn Index.add_process(edit self, pid: Pid) {
+// Replaces whatever was known of the process's descriptors. Returns false if they can't be read.
+fn Index.scan_process(edit self, pid: Pid) -> Bool {
+  scan = @latest_scans.get(pid).map(last => last + 1) else 0
+  @latest_scans[pid] = scan
+  @add_process(pid, scan) catch _ { return proc.has_gone(Task { pid }) }
+  true
+}
+
+fn Index.add_process(edit self, pid: Pid, scan: Int) {
   var task = Task { pid }, numbers = proc.numbers_in(proc.path(task, "fd"))
   if numbers.is_empty() and proc.other_live_thread(pid) is some(thread) {
     task.thread = thread.pid
     numbers = proc.numbers_in(proc.path(task, "fd"))
   }
 
-  for number in numbers {
-    info = proc.descriptor_info(task, number) else continue
+  // If one is closed before it's read, its file may have been opened again as a new one.
+  var added = Set<Int>()
+  for _ in 0..links.max_looks {
+    for number in numbers {
+      if not added.has(number) and @add_descriptor(task, number, scan) { added.add(number) }
+    }
 
-    // fdinfo has the inode from Linux 5.14 on, which spares us a visit to the file's own disk.
-    inode = info.inode else proc.follow(proc.path(task, "fd/{number}"))?.inode else continue
-    descriptor = Descriptor { task, number, reads: info.can_read(), writes: info.can_write() }
-    @by_inode.get_or_insert(inode, []).push(descriptor)
+    if numbers.all(number => added.has(number)) { return }
+    numbers = proc.numbers_in(proc.path(task, "fd"))
   }
+}
+
+// Returns false if it has been closed.
+fn Index.add_descriptor(edit self, task: Task, number: Int, scan: Int) -> Bool {
+  info = proc.descriptor_info(task, number) else return false
+
+  // fdinfo has the inode from Linux 5.14 on, which spares us a visit to the file's own disk.
+  inode = info.inode else proc.follow(proc.path(task, "fd/{number}"))?.inode else return false
+  descriptor = Descriptor { task, number, scan, reads: info.can_read(), writes: info.can_write() }
+  @by_inode.get_or_insert(inode, []).push(descriptor)
+  true
+}
+
+// `is_complete` is false if some descriptor that may lead to the file couldn't be followed.
+data Matches { descriptors: List<Descriptor> = [], is_complete: Bool = true }
+
+// Returns the descriptors that lead to the file. A process whose descriptor has been closed or
+// reused since it was scanned may hold the file by another, so it's scanned again.
+fn Index.find(edit self, kind: FileKind, key: FileKey) -> Matches {
+  var matches = Matches {}, waiting = @with_inode(key.inode)
+  for _ in 0..links.max_looks {
+    var changed = Set<Pid>()
+    for descriptor in waiting {
+      is_match = descriptor.leads_to(kind, key) catch _ {
+        matches.is_complete = false
+        continue
+      }
+
+      if is_match is none { changed.add(descriptor.task.pid) }
+      if is_match == true { matches.descriptors.push(descriptor) }
+    }
+
+    if changed.is_empty() { return matches }
+    for pid in changed {
+      if not @scan_process(pid) { matches.is_complete = false }
+    }
+
+    waiting = @with_inode(key.inode).filter(descriptor => changed.has(descriptor.task.pid))
+  }
+
+  Matches { ..matches, is_complete: false }
+}
+
+fn Index.with_inode(self, inode: Int) -> List<Descriptor> {
+  descriptors = @by_inode.get(inode) else return []
+  descriptors.filter(descriptor => descriptor.scan == @latest_scans[descriptor.task.pid])
 }
 
 pub fn Index.ends(edit self, pipe: FileKey) -> Ends {
   if @known.get(pipe) is some(ends) { return ends }
 
   var ends = Ends {}
-  for descriptor in @by_inode.get(pipe.inode) else [] {
-    is_match = descriptor.leads_to(:pipe, pipe) catch _ {
-      @is_complete = false
-      continue
-    }
-
-    if is_match and descriptor.reads { ends.readers.add(descriptor.task.pid) }
-    if is_match and descriptor.writes { ends.writers.add(descriptor.task.pid) }
+  matches = @find(:pipe, pipe)
+  if not matches.is_complete { @is_complete = false }
+  for descriptor in matches.descriptors {
+    if descriptor.reads { ends.readers.add(descriptor.task.pid) }
+    if descriptor.writes { ends.writers.add(descriptor.task.pid) }
   }
 
   @known[pipe] = ends
@@ -77,22 +131,20 @@ pub fn Index.audience(edit self) -> Set<Pid> {
 pub fn Index.holders(edit self, socket: FileKey) -> Holders {
   if @known_sockets.get(socket) is some(holders) { return holders }
 
-  var holders = Holders {}
-  for descriptor in @by_inode.get(socket.inode) else [] {
-    is_match = descriptor.leads_to(:socket, socket) catch _ {
-      holders.is_complete = false
-      continue
-    }
-
-    if is_match { holders.pids.add(descriptor.task.pid) }
-  }
-
+  matches = @find(:socket, socket)
+  pids = Set.of(matches.descriptors.map(descriptor => descriptor.task.pid))
+  holders = Holders { pids, is_complete: matches.is_complete }
   @known_sockets[socket] = holders
   holders
 }
 
-// Files on other disks may have the same inode number.
-fn Descriptor.leads_to(self, kind: FileKind, key: FileKey) -> Bool {
-  found = proc.follow(proc.path(@task, "fd/{@number}")) else return false
+// Files on other disks may have the same inode number. Returns none if the descriptor no longer has
+// that number at all.
+fn Descriptor.leads_to(self, kind: FileKind, key: FileKey) -> Bool? {
+  found = try proc.follow(proc.path(@task, "fd/{@number}"))
+  if found.inode != key.inode and proc.descriptor_info(@task, @number)?.inode != key.inode {
+    return none
+  }
+
   found.kind == kind and proc.key_of(found) == key
 }

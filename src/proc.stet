@@ -1,5 +1,4 @@
 // Reads the running machine from /proc.
-import file_details
 import io
 import system { Disk }
 import unix { FileInfo, Metadata }
@@ -141,21 +140,26 @@ fn read_tcp(file: Path) -> List<TcpSocket> {
 // Returns none if the link itself has gone, as when a descriptor was closed a moment ago. This
 // doesn't use `file_details.metadata`, which takes a link to an unnamed pipe for a missing file.
 pub fn follow(target: Path) -> Metadata? {
-  match FileInfo.stat(:path(target), true) {
-    :ok(metadata) => metadata
-    :failed(:missing) if FileInfo.stat(:path(target), false) is :failed(:missing) => none
-    :failed(reason) => fail io.error(target, reason)
+  for _ in 0..dangling_tries {
+    match FileInfo.stat(:path(target), true) {
+      :ok(metadata) => return metadata
+      :failed(:missing) if FileInfo.stat(:path(target), false) is :failed(:missing) => return none
+      :failed(:missing) => {}
+      :failed(reason) => fail io.error(target, reason)
+    }
   }
+
+  fail io.error(target, :missing)
 }
+
+// A link also seems to lead nowhere if its descriptor is closed for one call, and open for the
+// next.
+const dangling_tries = 20
 
 // Returns the kernel's name for what a link leads to.
 pub fn path_of(link: Path) -> List<u8>? {
   :ok(text) = Disk.real_path(link) else return none
   system.encode_file_name(text)
-}
-
-pub fn link_text(link: Path) -> List<u8>? {
-  file_details.link_target(link) catch _ { none }
 }
 
 // A name may lead to another file by now, so the caller has to compare what it gets.

@@ -1,7 +1,9 @@
 // Reads what processes have hold of. Their files are examined through the links in /proc, and are
 // never read, so a pipe loses no data and a device sees no visitor.
 import io
+import system { FsError }
 import unix { Metadata }
+import ./descriptors { Descriptor }
 import ./links { Target }
 import ./machine {
   Details, DeviceKey, FileKey, FileSystem, Hold, Holding, Kind, Pid, Process, Processes, Socket,
@@ -37,14 +39,17 @@ type Visit { process: read Process, view: View, details: Details = Details {} }
 pub fn Survey.examine(self, process: Process) -> Details {
   var details = Details {}
   their_mounts = read_mounts(proc.path(process.task(), "mountinfo")) catch e {
-    details.blind_spots.push(unreadable(process, "mounts", e))
+    details.blind_spots.push(unreadable(process, "mounts", e.reason))
     List<Mount>()
   }
 
   var visit = Visit { process, view: View { ours: @our_mounts, theirs: their_mounts }, details }
-  visit.add_descriptors() catch e { visit.miss("open files", e) }
-  visit.add_mappings() catch e { visit.miss("mapped files", e) }
-  visit.add_working_folder() catch e { visit.miss("working folder", e) }
+
+  // The mappings are read before the descriptors and after, since a file may pass between the two.
+  mapped = visit.mapped_files() catch _ { MappedFiles() }
+  visit.add_descriptors()
+  visit.add_mappings(mapped) catch e { visit.miss("mapped files", e.reason) }
+  visit.add_working_folder() catch e { visit.miss("working folder", e.reason) }
 
   // Otherwise, a process that has just ended would seem to rely on nothing.
   now = proc.read_process(process.pid)
@@ -57,37 +62,40 @@ pub fn Survey.examine(self, process: Process) -> Details {
   visit.details
 }
 
-fn unreadable(process: Process, what: Str, error: io.Error) -> Text {
-  "the {what} of {process.title()} couldn't be read: {error.reason}"
+fn unreadable(process: Process, what: Str, reason: FsError) -> Text {
+  "the {what} of {process.title()} couldn't be read: {reason}"
 }
 
 fn Visit.path(self, name: Str) -> Path { proc.path(@process.task(), name) }
 
 fn Visit.source(self, name: Str) -> Text { "{@process.task().folder()}/{name}" }
 
-fn Visit.miss(edit self, what: Str, error: io.Error) {
-  @details.blind_spots.push_unique(unreadable(@process, what, error))
+fn Visit.miss(edit self, what: Str, reason: FsError) {
+  @details.blind_spots.push_unique(unreadable(@process, what, reason))
+}
+
+fn Visit.miss_change(edit self, what: Str) {
+  @details.blind_spots.push("the {what} of {@process.title()} changed while it was being examined")
 }
 
 fn Visit.add_descriptors(edit self) {
-  for number in proc.numbers_in(@path("fd")) {
-    @add_descriptor(number) catch e { @miss("open files", e) }
-  }
+  table = descriptors.read(@process.task(), may_matter)
+  for descriptor in table.descriptors { @add_descriptor(descriptor) }
+  for reason in table.failures { @miss("open files", reason) }
+  if table.keeps_changing { @miss_change("open files") }
 }
 
-fn Visit.add_descriptor(edit self, number: Int) {
-  name = "fd/{number}"
-  found = proc.follow(@path(name)) else return
-  info = links.info(@process.task(), number, found) else return
+fn may_matter(file: Metadata) -> Bool { file.kind is :socket or kind_of(file) is not none }
+
+fn Visit.add_descriptor(edit self, descriptor: Descriptor) {
+  (name, info, found) = ("fd/{descriptor.number}", descriptor.info, descriptor.target.file)
 
   // A descriptor that can't be read from only names a socket's file, whose inode is a disk's.
   if found.kind is :socket and info.can_read() {
     return @details.sockets.push(Socket { key: proc.key_of(found), source: @source(name) })
   }
 
-  if kind_of(found) is none { return }
-  target = links.target(@process.task(), @path(name), found) else return
-  held = @holding(name, target, :descriptor, info.mount_id) else return
+  held = @holding(name, descriptor.target, :descriptor, info.mount_id) else return
   if held.kind is not :pipe { return @details.holdings.push(held) }
   if info.can_read() { @details.holdings.push(Holding { ..held, how: :read_end }) }
   if info.can_write() { @details.holdings.push(Holding { ..held, how: :write_end }) }
@@ -97,11 +105,32 @@ fn Visit.add_working_folder(edit self) {
   if @follow("cwd", :working_folder) is some(held) { @details.holdings.push(held) }
 }
 
-fn Visit.add_mappings(edit self) {
+type MappedFiles = Map<FileKey, List<u8>>
+
+fn Visit.mapped_files(self) -> MappedFiles {
   maps_path = @path("maps")
-  files = proc_formats.parse_maps(io.read(maps_path)) else fail io.error(maps_path, :invalid)
+  proc_formats.parse_maps(io.read(maps_path)) else fail io.error(maps_path, :invalid)
+}
+
+// The kernel gives the list a page at a time, so a reading may skip a file that's mapped anew. It's
+// read until it shows the same files twice running.
+fn Visit.settled_mappings(edit self, earlier: MappedFiles) -> MappedFiles {
+  var all = copy earlier, before = copy earlier
+  for _ in 0..links.max_looks {
+    now = @mapped_files()
+    if now == before { return all }
+    for key, path in now { _ = all.get_or_insert(key, path) }
+    before = now
+  }
+
+  @miss_change("mapped files")
+  all
+}
+
+fn Visit.add_mappings(edit self, earlier: MappedFiles) {
+  files = @settled_mappings(earlier)
   program = @follow("exe", :executable) catch e {
-    if e.reason is not :missing { @miss("program", e) }  // A kernel thread has none.
+    if e.reason is not :missing { @miss("program", e.reason) }  // A kernel thread has none.
     none
   }
 
