@@ -39,8 +39,7 @@ pub type Holder = (Int, Int)
 // Returns the inode that a table shows, which is 0 if nobody holds the socket.
 pub fn add_socket(holders: [Holder]) -> Int {
   (first_pid, first_number) = holders.first() else return 0
-  path = "/sockets/{first_pid}-{first_number}"
-  write("/sockets/.keep", "")
+  path = "/sockets/{first_pid}-{first_number}-{count_socket()}"
   main_host().edit_disk(disk => {
     with Disks = edit disk { expect Disks.make_socket(path) is :ok(_) }
   })
@@ -51,6 +50,13 @@ pub fn add_socket(holders: [Holder]) -> Int {
   }
 
   fake_proc.inode(path)
+}
+
+// A descriptor's number may be used again, so each socket's file has a number of its own.
+fn count_socket() -> Int {
+  count = 1 + (read_file("/sockets/count")?.to_int() else 0)
+  write("/sockets/count", "{count}")
+  count
 }
 
 fn add_line(namespace: Str, name: Str, line: Str) {
@@ -74,6 +80,16 @@ pub fn add_end(
   unused = "00000000:00000000 00:00000000 00000000 0 0"
   line = "0: {printed(local)} {printed(remote)} {state} {unused} {add_socket(holders)} 1"
   add_line(namespace, if local.starts_with("[") { "tcp6" } else { "tcp" }, line)
+}
+
+// Closes a descriptor that alone holds one end of a TCP connection, which leaves the table.
+pub fn close_end(holder: Holder, namespace: Str = "host") {
+  inode = fake_proc.inode("/proc/{holder.0}/fd/{holder.1}")
+  fake_proc.close(holder.0, holder.1)
+  path = "{folder(namespace)}/tcp"
+  table = read_file(path) else panic("{namespace} wasn't made")
+  kept = table.lines().filter(line => not line.ends_with(" {inode} 1"))
+  write(path, kept.map(line => "{line}\n").join(""))
 }
 
 // Adds one end of a Unix connection. Only an end that was accepted has a name.

@@ -1970,6 +1970,32 @@ test "so is a pipe's partner that opens its end again" with scenarios {
   })
 }
 
+fn hang_up(caller_pid: Int, server: Int, number: Int) {
+  for pid in [caller_pid, server] { fake_sockets.close_end((pid, number)) }
+}
+
+const shared_database: List<Text> = ["address 127.0.0.1:5432", "process db[70]"]
+
+test "a call that's renewed during a run is still followed" with scenarios {
+  with_callers(() => {
+    start_database()
+    call(102, 70, 5432, 4)
+    var number = 5
+    call(101, 70, 5432, number)
+    outcomes = at_each_moment(
+      calling,
+      change: () => {
+        call(101, 70, 5432, number + 1)
+        hang_up(101, 70, number)
+        number += 1
+      },
+      undo: () => {},
+    )
+
+    expect verdicts(outcomes) == [(1, shared_database, [])]
+  })
+}
+
 fn outages(shown: Printed) -> Outages {
   pairs = shown.pair_labels().map(((a, b)) => (resource_in(a), resource_in(b)))
   Outages {
