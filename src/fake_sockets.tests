@@ -77,8 +77,13 @@ pub fn add_end(
   namespace: Str = "host",
   state: Str = "01",
 ) {
+  list_end(add_socket(holders), local, remote, namespace, state)
+}
+
+// Puts a socket that's been made already in its namespace's table.
+pub fn list_end(inode: Int, local: Str, remote: Str, namespace: Str, state: Str = "01") {
   unused = "00000000:00000000 00:00000000 00000000 0 0"
-  line = "0: {printed(local)} {printed(remote)} {state} {unused} {add_socket(holders)} 1"
+  line = "0: {printed(local)} {printed(remote)} {state} {unused} {inode} 1"
   add_line(namespace, if local.starts_with("[") { "tcp6" } else { "tcp" }, line)
 }
 
