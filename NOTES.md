@@ -24,8 +24,8 @@ None.
 13. A single failure that no `accept` line matches is always listed, and gives exit 1.
 14. An accepted single failure is always named in the report.
 15. No file is ever listed, struck or accepted under another file's name.
-16. If a process that matters keeps renewing a file, and is never without it, I get that reliance or a
-    warning that names the process.
+16. If a process that matters keeps renewing a file or a call, and is never without it, I get that
+    reliance or a warning that names the process.
 17. A process whose descriptors hold still gets no warning that they changed.
 
 ## Other rules
@@ -110,4 +110,9 @@ None.
 - A warning that a process's connections couldn't be read is removed once every call, server and Unix
   socket that it might have is struck, as by `A calls *`. It's also given for a socket that may have
   been passed to the process from a namespace that couldn't be read.
+- If a process's sockets have changed since the run began, and the tables don't explain them all, the
+  tables are read again, up to 10 times. It gets a warning that its connections changed only if they
+  never hold still for long enough. The same strikes remove that as remove the warning above.
+- A far end whose holder started during the run, or had no socket on that port before, may not be seen.
+  The caller then gets the warning that no process was seen there.
 - Both ends of a socket pair are connected Unix sockets with no name, even if one process holds both.

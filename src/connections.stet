@@ -96,8 +96,17 @@ pub fn Network.shows(self, pid: Pid) -> Bool {
 
 // Whether the socket may have been passed out of a namespace whose connections weren't read.
 pub fn Network.may_hide(self, inode: Int) -> Bool {
-  if @by_inode.has(inode) or @unnamed_unix.has(inode) { return false }
-  @has_unread_tables or @unplaced.has(inode)
+  not @lists(inode) and (@has_unread_tables or @unplaced.has(inode))
+}
+
+// Whether it's a TCP socket in one of the tables, or a Unix call.
+pub fn Network.lists(self, inode: Int) -> Bool { @by_inode.has(inode) or @unnamed_unix.has(inode) }
+
+// Returns the inodes of the sockets that listen on these ports, or were accepted there.
+pub fn Network.sockets_on(self, ports: Set<u16>) -> List<Int> {
+  @by_inode.filter_map((inode, connections) => {
+    if connections.any(made => ports.has(made.socket.local.port)) { inode } else { none }
+  })
 }
 
 // Whether it's a connected Unix socket that has no name. One that was accepted has its listener's.

@@ -6,11 +6,19 @@
 import system { FsError }
 import unix { Metadata }
 import ./links { Target }
-import ./machine { FileKey, Task }
+import ./machine { FileKey, Socket, Task }
 import ./proc
 import ./proc_formats { DescriptorInfo }
 
 pub data Descriptor { number: Int, info: DescriptorInfo, target: Target }
+
+// A descriptor that can't be read from only names a socket's file, whose inode is a disk's.
+pub fn Descriptor.socket(self, task: Task) -> Socket? {
+  if @target.file.kind is not :socket or not @info.can_read() { return none }
+
+  source = "{task.folder()}/fd/{@number}"
+  Socket { key: proc.key_of(@target.file), number: @number, mount_id: @info.mount_id, source }
+}
 
 // `keeps_changing` is true if the descriptors never held still for long enough, so that some file
 // may be missing.

@@ -1,14 +1,13 @@
 // Builds the graph of possible reliance, working outward from the copies.
 import ./aliases { Aliases }
+import ./calls { Calls, Traced }
 import ./connections { Call, Network }
 import ./labels { Labels }
 import ./ledger { Identity, Ledger }
-import ./machine {
-  Address, Details, DeviceKey, FileKey, FileSystem, Holding, Pid, Processes, Socket, Task,
-}
+import ./machine { Address, Details, DeviceKey, FileKey, FileSystem, Holding, Pid, Processes, Task }
 import ./mounts { Mount }
 import ./partners { End, Rule }
-import ./pipes { Ends, Holders, Index }
+import ./pipes { Ends, Index }
 import ./plan { Accept, Strike }
 import ./printable
 import ./relays { Link, Relays }
@@ -201,8 +200,9 @@ fn Builder.visit(edit self, pid: Pid, side: Side) {
   }
 
   details = @survey.examine(process)
+  found = calls.follow(process, details.sockets, edit @network, edit @index)
   @add_details(pid, side, details)
-  @add_sockets(pid, details.sockets)
+  @add_calls(pid, found)
 }
 
 fn Builder.add_details(edit self, pid: Pid, side: Side, details: Details) {
@@ -292,37 +292,38 @@ fn Builder.assume_on_partners(edit self, from: ResourceId, end: End, pids: [Pid]
 // Stands for an address that couldn't be read, as `any_title` does for a process.
 const any_address: Text = "{"\n".repeat(64)}:{"\n".repeat(16)}"
 
-fn Builder.add_sockets(edit self, pid: Pid, sockets: [Socket]) {
-  if sockets.is_empty() { return }
-
+fn Builder.add_calls(edit self, pid: Pid, found: Calls) {
   id = @process_id(pid)
   title = @title(pid)
   unix_call = "{title} calls an unknown Unix socket"
-  if not @network.shows(pid) or sockets.any(socket => @network.may_hide(socket.key.inode)) {
+  if found.are_hidden or found.keep_changing {
     any_call = @call_end(pid, any_address, Set())
     hidden = [any_call.statement, any_call.with_partner(any_title), unix_call]
     if not hidden.all(statement => @ledger.is_struck(statement)) {
-      @ledger.add_blind_spot(id, "the connections of {title} couldn't be read")
+      doubt = if found.are_hidden {
+        "couldn't be read"
+      } else {
+        "changed while it was being examined, so a call may have been missed"
+      }
+
+      @ledger.add_blind_spot(id, "the connections of {title} {doubt}")
     }
   }
 
-  has_unix_call = sockets.any(socket => @network.is_unix_call(socket.key.inode))
-  if has_unix_call and not @ledger.is_struck(unix_call) {
+  if found.has_unix_call and not @ledger.is_struck(unix_call) {
     @ledger.add_blind_spot(id, "{unix_call}, whose far end /proc doesn't show")
   }
 
-  for socket in sockets {
-    for call in @network.calls_on(socket.key.inode) { @add_call(pid, call, socket) }
-  }
+  for traced in found.traced { @add_call(pid, traced) }
 }
 
 fn Builder.call_end(self, pid: Pid, address: Str, take far: Set<Pid>) -> End {
   End { holder: pid, way: :calling, near: Set(), far, statement: "{@title(pid)} calls {address}" }
 }
 
-fn Builder.add_call(edit self, pid: Pid, call: Call, socket: Socket) {
+fn Builder.add_call(edit self, pid: Pid, traced: Traced) {
   id = @process_id(pid)
-  servers = @holders_of_far_end(call, socket)
+  (call, servers) = (traced.call, traced.servers)
   end = @call_end(pid, "{call.address.endpoint}", servers.pids)
   if @rule.is_supervisor(pid) { @relays.add_end(id, end) }
 
@@ -336,7 +337,7 @@ fn Builder.add_call(edit self, pid: Pid, call: Call, socket: Socket) {
     @ledger.add_blind_spot(id, "{@title(pid)} has a call, but {doubt}")
   }
 
-  if relied_on is some(pids) { @follow_call(id, call, end, pids, socket.source) }
+  if relied_on is some(pids) { @follow_call(id, call, end, pids, traced.socket.source) }
 }
 
 fn Builder.follow_call(
@@ -377,18 +378,6 @@ fn Builder.follow_call(
 spec fn leads_to(made: Ledger, from: ResourceId, target: Identity) -> Bool {
   resource = made.graph.resources.get(from) else return false
   any reliance in resource.reliances { made.ids.get(target) == reliance.target }
-}
-
-// All sockets are on one device.
-fn Builder.holders_of_far_end(edit self, call: Call, socket: Socket) -> Holders {
-  var all = Holders {}
-  for inode in call.far_ends {
-    found = @index.holders(FileKey { ..socket.key, inode })
-    all.pids.add_all(found.pids)
-    all.is_complete = all.is_complete and found.is_complete
-  }
-
-  all
 }
 
 fn Builder.address_id(edit self, address: Address) -> ResourceId {

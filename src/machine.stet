@@ -86,7 +86,7 @@ pub data Holding {
 }
 
 // A socket of any kind that a process has open.
-pub data Socket { key: FileKey, source: Text }
+pub data Socket { key: FileKey, number: Int, mount_id: Int?, source: Text }
 
 // A network namespace's inode.
 pub type Namespace = Int

@@ -42,8 +42,11 @@ fn run(options: Options) -> u8 {
 
   contents = io.reader_or_stdin(options.plan.path()).read_all()
   wanted = plan.parse(contents.utf8() else return report_error("the plan isn't UTF-8"))
-  processes = proc.processes()
+
+  // The index takes longest, so it goes first, and the list of processes is fresh when it's used.
   var index = Index.scan()
+  processes = proc.processes()
+  index.include(processes.keys())
   named = Roster.of(wanted, processes, unix.Process.identity().parent, index.audience())
   rule = Rule.new(processes, named.roles, unix.Process.pid(), options.all_pipes)
   seen = Survey.new(processes)

@@ -2,7 +2,7 @@
 // the descriptors of every process.
 import system { FileKind }
 import ./links
-import ./machine { FileKey, Pid, Task }
+import ./machine { FileKey, Pid, Socket, Task }
 import ./proc
 
 pub data Ends { readers: Set<Pid> = Set(), writers: Set<Pid> = Set() }
@@ -16,6 +16,7 @@ data Descriptor { task: Task, number: Int, scan: Int, reads: Bool, writes: Bool 
 pub type Index {
   by_inode: Map<Int, List<Descriptor>> = Map(),
   latest_scans: Map<Pid, Int> = Map(),
+  first_seen: Map<Pid, List<(Int?, Int)>> = Map(),  // the mounts and inodes in each first scan
   known: Map<FileKey, Ends> = Map(),
   known_sockets: Map<FileKey, Holders> = Map(),
   pub readonly is_complete: Bool,  // false if some process's descriptors couldn't be read
@@ -24,11 +25,34 @@ pub type Index {
 pub fn Index.scan() -> Index {
   // If /proc is mounted with hidepid, other users' processes aren't even listed. Init is one.
   var index = Index { is_complete: proc.read_process(1) is not none }
-  for pid in proc.numbers_in("/proc") {
-    if not index.scan_process(pid) { index.is_complete = false }
+  index.include(proc.numbers_in("/proc"))
+  index
+}
+
+// Scans those of the processes that haven't been yet.
+pub fn Index.include(edit self, pids: [Pid]) {
+  for pid in pids {
+    if not @latest_scans.has(pid) and not @scan_process(pid) { @is_complete = false }
+  }
+}
+
+// Whether the process had just these sockets when it was first scanned. They're all on one mount.
+pub fn Index.first_saw_just(self, pid: Pid, sockets: [Socket]) -> Bool {
+  seen = @first_seen.get(pid) else return false
+  mount_id = sockets.first()?.mount_id
+  Set.of(seen.filter(file => file.0 == mount_id).map(file => file.1))
+    == Set.of(sockets.map(socket => socket.key.inode))
+}
+
+// Scans the holders of these inodes again. Returns false if one of them can't be read.
+pub fn Index.catch_up(edit self, inodes: [Int]) -> Bool {
+  holders = inodes.flat_map(inode => @with_inode(inode).map(descriptor => descriptor.task.pid))
+  var is_complete = true
+  for pid in Set.of(holders) {
+    if not @scan_process(pid) { is_complete = false }
   }
 
-  index
+  is_complete
 }
 
 // Replaces whatever was known of the process's descriptors. Returns false if they can't be read.
@@ -66,6 +90,10 @@ fn Index.add_descriptor(edit self, task: Task, number: Int, scan: Int) -> Bool {
   inode = info.inode else proc.follow(proc.path(task, "fd/{number}"))?.inode else return false
   descriptor = Descriptor { task, number, scan, reads: info.can_read(), writes: info.can_write() }
   @by_inode.get_or_insert(inode, []).push(descriptor)
+  if scan == 0 {
+    @first_seen.get_or_insert(task.pid, []).push((info.mount_id, inode))
+  }
+
   true
 }
 
@@ -134,7 +162,7 @@ pub fn Index.holders(edit self, socket: FileKey) -> Holders {
   matches = @find(:socket, socket)
   pids = Set.of(matches.descriptors.map(descriptor => descriptor.task.pid))
   holders = Holders { pids, is_complete: matches.is_complete }
-  @known_sockets[socket] = holders
+  if not pids.is_empty() { @known_sockets[socket] = holders }  // `catch_up` may find one.
   holders
 }
 

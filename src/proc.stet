@@ -33,6 +33,12 @@ pub fn read_process(pid: Pid) -> Process? {
   }
 }
 
+// Another process may have its id by now, or the thread that it's examined through may have ended.
+pub fn has_ended(process: Process) -> Bool {
+  now = read_process(process.pid) else return true
+  now.start_time != process.start_time or now.state is :ended or now.task() != process.task()
+}
+
 pub fn other_live_thread(pid: Pid) -> Process? {
   threads = numbers_in("/proc/{pid}/task") catch e {
     if e.reason is :missing or has_gone(Task { pid }) { return none }

@@ -6,7 +6,7 @@ import unix { Metadata }
 import ./descriptors { Descriptor }
 import ./links { Target }
 import ./machine {
-  Details, DeviceKey, FileKey, FileSystem, Hold, Holding, Kind, Pid, Process, Processes, Socket,
+  Details, DeviceKey, FileKey, FileSystem, Hold, Holding, Kind, Pid, Process, Processes,
 }
 import ./mounts { Device, Mount, View }
 import ./proc
@@ -52,10 +52,7 @@ pub fn Survey.examine(self, process: Process) -> Details {
   visit.add_working_folder() catch e { visit.miss("working folder", e.reason) }
 
   // Otherwise, a process that has just ended would seem to rely on nothing.
-  now = proc.read_process(process.pid)
-  if now?.start_time != process.start_time
-      or now?.state == :ended
-      or now?.task() != process.task() {
+  if proc.has_ended(process) {
     visit.details.blind_spots.push("{process.title()} ended while it was being examined")
   }
 
@@ -88,13 +85,9 @@ fn Visit.add_descriptors(edit self) {
 fn may_matter(file: Metadata) -> Bool { file.kind is :socket or kind_of(file) is not none }
 
 fn Visit.add_descriptor(edit self, descriptor: Descriptor) {
-  (name, info, found) = ("fd/{descriptor.number}", descriptor.info, descriptor.target.file)
+  if descriptor.socket(@process.task()) is some(socket) { return @details.sockets.push(socket) }
 
-  // A descriptor that can't be read from only names a socket's file, whose inode is a disk's.
-  if found.kind is :socket and info.can_read() {
-    return @details.sockets.push(Socket { key: proc.key_of(found), source: @source(name) })
-  }
-
+  (name, info) = ("fd/{descriptor.number}", descriptor.info)
   held = @holding(name, descriptor.target, :descriptor, info.mount_id) else return
   if held.kind is not :pipe { return @details.holdings.push(held) }
   if info.can_read() { @details.holdings.push(Holding { ..held, how: :read_end }) }

@@ -1,0 +1,123 @@
+// Follows a process's sockets to their servers, while it may be opening and closing them.
+//
+// The tables of connections and the index of descriptors are older than the process's examination.
+// A socket is explained if they show that it's no call, or who serves it. One that isn't may be
+// UDP, or a call to another machine, or just too new or too old for them. So it's taken as they
+// show it only if it was open before they were read, and after. Otherwise they're read again.
+import unix { Metadata }
+import ./connections { Call, Network }
+import ./descriptors
+import ./machine { FileKey, Process, Socket }
+import ./pipes { Holders, Index }
+import ./proc
+
+pub data Traced { socket: Socket, call: Call, servers: Holders }
+
+pub data Calls {
+  traced: List<Traced> = [],
+  has_unix_call: Bool = false,
+  are_hidden: Bool = false,     // some of the process's connections couldn't be read
+  keep_changing: Bool = false,  // they never held still for long enough to be followed
+}
+
+type Tracer { process: read Process, calls: Calls = Calls {}, explained: Set<FileKey> = Set() }
+
+// Each reading is of every table on the machine.
+const max_rereadings = 10
+
+// `seen` has the sockets that the process was just seen to hold.
+pub fn follow(process: Process, seen: [Socket], edit network: Network, edit index: Index) -> Calls {
+  if seen.is_empty() { return Calls {} }
+
+  var tracer = Tracer { process }, sockets: List<Socket> = copy seen, rereadings = 0
+
+  // The index was made before any table was read.
+  var were_open_before = index.first_saw_just(process.pid, seen), can_settle = true
+  loop {
+    unexplained = tracer.explain(sockets, network, edit index)
+    lasting = unexplained.filter(((socket, _)) => tracer.is_open(socket))
+    is_settled = can_settle
+      and (unexplained.is_empty() or (were_open_before and lasting.size == unexplained.size))
+    if is_settled or not can_settle or rereadings == max_rereadings {
+      for (_, traced) in lasting { tracer.calls.traced.extend(traced) }
+      return Calls { ..tracer.calls, keep_changing: not is_settled }
+    }
+
+    table = descriptors.read(process.task(), is_socket)
+    sockets = table.descriptors.filter_map(descriptor => descriptor.socket(process.task()))
+    if not table.failures.is_empty() { tracer.calls.are_hidden = true }
+    can_settle = not table.keeps_changing and not proc.has_ended(process)
+    network = Network.scan()
+    were_open_before = true
+    rereadings += 1
+  }
+}
+
+fn is_socket(file: Metadata) -> Bool { file.kind is :socket }
+
+// Records the calls of the sockets that can be explained. Returns the others, each with its calls.
+fn Tracer.explain(
+  edit self,
+  sockets: [Socket],
+  network: Network,
+  edit index: Index,
+) -> List<(Socket, List<Traced>)> {
+  waiting = sockets.filter(socket => not @explained.has(socket.key))
+  if not network.shows(@process.pid) or waiting.any(socket => network.may_hide(socket.key.inode)) {
+    @calls.are_hidden = true
+  }
+
+  var unexplained = List<(Socket, List<Traced>)>()
+  for at, traced in trace(waiting, network, edit index) {
+    inode = waiting[at].key.inode
+    if network.is_unix_call(inode) { @calls.has_unix_call = true }
+    if network.lists(inode) and traced.all(one => not one.servers.pids.is_empty()) {
+      @explained.add(waiting[at].key)
+      @calls.traced.extend(traced)
+    } else {
+      unexplained.push((waiting[at], traced))
+    }
+  }
+
+  unexplained
+}
+
+fn Tracer.is_open(self, socket: Socket) -> Bool {
+  found = proc.follow(proc.path(@process.task(), "fd/{socket.number}")) catch _ { none }
+  found.map(proc.key_of) == socket.key
+}
+
+// Returns each socket's calls. A far end that nobody is known to hold may have been accepted since
+// the index was made, most likely by a process that already had a socket on its port.
+fn trace(sockets: [Socket], network: Network, edit index: Index) -> List<List<Traced>> {
+  all = sockets.map(socket => calls_on(socket, network, edit index))
+  unserved = all.flat_map(traced => traced.filter(one => one.is_held_unseen()))
+  if unserved.is_empty() { return all }
+
+  ports = Set.of(unserved.map(one => one.call.address.endpoint.port))
+  is_complete = index.catch_up(network.sockets_on(ports))
+  sockets.map(socket => calls_on(socket, network, edit index, is_complete))
+}
+
+fn Traced.is_held_unseen(self) -> Bool {
+  @servers.pids.is_empty() and @call.far_ends.any(inode => inode != 0)
+}
+
+fn calls_on(
+  socket: Socket,
+  network: Network,
+  edit index: Index,
+  is_complete: Bool = true,
+) -> List<Traced> {
+  network.calls_on(socket.key.inode).map(call => {
+    var servers = Holders { is_complete }
+    for inode in call.far_ends {
+      // All sockets are on one device.
+      found = index.holders(FileKey { ..socket.key, inode })
+      servers.pids.add_all(found.pids)
+      servers.is_complete = servers.is_complete and found.is_complete
+    }
+
+    Traced { socket, call, servers }
+  })
+}
