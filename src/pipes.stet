@@ -59,7 +59,10 @@ pub fn Index.catch_up(edit self, inodes: [Int]) -> Bool {
 fn Index.scan_process(edit self, pid: Pid) -> Bool {
   scan = @latest_scans.get(pid).map(last => last + 1) else 0
   @latest_scans[pid] = scan
-  @add_process(pid, scan) catch _ { return proc.has_gone(Task { pid }) }
+  @add_process(pid, scan) catch _ {
+    return proc.has_gone(Task { pid }) catch _ { false }
+  }
+
   true
 }
 
