@@ -54,9 +54,8 @@ None.
 - A file is known by its file system and inode, so hard links and bind mounts are one file, and a
   replaced file is another. Two btrfs files that are taken for one may be listed as a single failure
   that isn't real, in place of their pairs.
-- A process that changes while it's examined is read again, up to 100 times, and all that it was seen
-  to hold counts. It gets a warning only if its descriptors, or its mapped files, never hold still for
-  long enough. No strike removes that warning, except by striking the reliances on the process.
+- A process that changes while it's examined is read again, up to 100 times. No strike removes the
+  warning that its open or mapped files changed, except by striking the reliances on the process.
 - A file's name is believed if it leads to that file. One that doesn't, as when it's deleted or on a
   detached disk, is believed only if it stays the same while it's read many times over.
 - Files and file systems are named as they were first seen. An overlay's layers count if any process
@@ -111,8 +110,8 @@ None.
   socket that it might have is struck, as by `A calls *`. It's also given for a socket that may have
   been passed to the process from a namespace that couldn't be read.
 - If a process's sockets have changed since the run began, and the tables don't explain them all, the
-  tables are read again, up to 10 times. It gets a warning that its connections changed only if they
-  never hold still for long enough. The same strikes remove that as remove the warning above.
+  tables are read again, up to 10 times. The warning that its connections changed is removed by the
+  same strikes as the one above.
 - A far end whose holder started during the run, or had no socket on that port before, may not be seen.
   The caller then gets the warning that no process was seen there.
 - Both ends of a socket pair are connected Unix sockets with no name, even if one process holds both.

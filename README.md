@@ -156,38 +156,86 @@ covers all that the warning might hide removes it.
 | It calls an address on this machine, and no process is seen to hold the far end. | `A calls 127.0.0.1:5432*` |
 | It has a call, and some process's descriptors or connections can't be read, so a server may be missing. | The same, for each address that it calls |
 | It holds a socket, and its own connections can't be read. | `A calls *` |
+| Its connections change too fast to be followed, so a call may have been missed. | `A calls *` |
 | It holds a connected Unix socket that has no name. /proc doesn't show that far end, so it adds no single failure or pair. | `A calls an unknown Unix socket` |
 
 The last is common, since a socket pair is one, and so is a service's output to systemd's journal.
 `strike * calls *` turns off everything in this section.
 
+## Busy processes
+A process goes on opening and closing things while it's read. So a copy, or a process that one relies
+on, is read again until it holds still for a moment, and the tables of connections are read again for a
+call that's newer than they are. All that it was seen to hold counts. A file or a call that it keeps
+renewing, and is never without, is found that way. If it never holds still, a warning says that its open
+files, its mapped files or its connections changed while it was being examined. With 1,000 descriptors,
+reopening a file 1,000 times a second gave no warning, and 6,000 times usually did.
+
+In a process that keeps changing, a run can still miss these with no warning:
+- A file or a call that it has only now and then.
+- One that moves between descriptors or addresses so that every look misses it, while the process looks
+  the same each time. That takes a tight loop and bad luck.
+- A call that it shuts down just as the tables are read, but doesn't close.
+- One of several holders of a pipe's other end, or of a call's far end. The rest of the machine is read
+  in one pass, which may miss a holder that starts, or swaps its descriptors, meanwhile.
+
+A file that's deleted during a run may pass its inode to a new one, and the two are then taken for one.
+A call that's made between the readings of two namespaces' tables may seem to go to another machine.
+
 ## Limits
 It doesn't examine UDP, other machines, the disks beneath file systems, files that aren't open at that
-moment, descriptors that a thread keeps to itself, or a copy's workers and other children, except as
-pipe partners or servers. It can hang on a dead network disk that's in use by a process or an overlay
-in the graph.
+moment or are held only through io_uring, descriptors that a thread keeps to itself, or a copy's workers
+and other children, except as pipe partners or servers. It can hang on a dead network disk that's in use
+by a process or an overlay in the graph.
+
+**These can hide a failure.**
 - A helper beside a lone copy, under that copy's wrapper, is taken for part of the copy. So the pipes
   and calls that a supervisor above the wrapper has to it are left out, unless you give `--all-pipes`.
+- The inputs of a logger's supervisor are left out like the logger's own, unless you give `--all-pipes`.
 - Only calls that are open at that moment are seen. /proc doesn't list one that has been reset.
-- Translated or reused addresses can mislead. A call to a container's published port may seem to go to
-  another machine, and one address in two private networks is taken for one resource.
+- A call over a Unix socket that has a name of its own, as SO_PASSCRED gives it, gets no warning.
+- A call from a port that something listens on is taken for an accepted one. That can happen with
+  SO_REUSEPORT, or when an IPv6-only listener on `[::]` has the port of an IPv4 call.
+- A call to a container's published port may seem to go to another machine.
 - A call to one of this machine's own addresses, from a different one, seems to go to another machine
   if its far end has gone or hasn't answered yet. Unless it's to a loopback address, it then gets a
   `host` and no warning.
-- Once a listener has closed, its accepted connections look like calls.
 - A network namespace with no visible process in it isn't seen, and nor are the sockets made there.
 - A file system whose mount can't be seen is listed as "no mount was found", with no warning. If it's
   an overlay, its layers are missed.
-- A terminal that a copy has open as /dev/tty isn't matched with that terminal's own name. Copies that
-  each made a terminal of their own are said to share /dev/ptmx.
-- Files in different btrfs subvolumes may have the same inode, and are then taken for one.
-- A statement has no device numbers, so one strike may match like-named files in two containers.
-- Holders of both ends of a pipe each rely on all the others, so the cost grows with the square of
-  their number. Two servers with 800 such workers each took 4 seconds and 1.3 GB.
-- A step of the clock, or an id from inside a container, can fool the check of pid files.
+- A terminal that a copy has open as /dev/tty isn't matched with that terminal's own name. Nor is a
+  pseudo-terminal followed to the process that holds its master.
+- A strike matches text, so `strike * calls *` also strikes a file named `911 calls 2027.db`. A
+  statement has no device numbers, so one strike may match like-named files in two containers.
+- A file with several hard links is accepted by the name that's seen first, so within one role the order
+  of the plan's lines can decide it.
+- A step of the clock, a pid file that's dated in the future, or an id from inside a container can fool
+  the check of pid files.
 - A loose `command` can still match unrelated programs, so check the copies under Roles. Of the check's
   own pipeline, only the stage that reads its output from a pipe is noticed. Later stages aren't, such as
   the `tee` in `spares PLAN | cat | tee pagerd.report`.
+
+**These can give a false one.**
+- Once a listener has closed, its accepted connections look like calls.
+- One address in two private networks is taken for one resource.
+- Copies that each made a terminal of their own are said to share /dev/ptmx.
+- Files in different btrfs subvolumes may have the same inode, and are then taken for one. So may a
+  System V segment and a memfd whose inode is that segment's id.
+- Copies that each have their own POSIX message queue or memfd_secret are said to share the kernel's
+  file system for those, as "no mount was found".
+- A file that's deleted while it's open becomes an `unnamed file`, which an `accept` of its path no
+  longer matches.
+- If the copies' supervisor runs the check through a program such as `timeout`, and collects its output,
+  that program and its pipes are single failures.
+- Pipes that are held but not used count. So copies that were forked with pipes to each other, as by
+  Python's multiprocessing, rely on each other. A supervisor that keeps both ends of each copy's log
+  pipe makes each logger a single failure.
+- A backslash in a pattern escapes the next character. So a `command` that's copied with one in it
+  matches nothing, and its role may seem short.
+- An overlay's layer with a colon in its path, given by `lowerdir+`, gets a false warning that it
+  couldn't be located.
+
+Holders of both ends of a pipe each rely on all the others, so the cost grows with the square of their
+number. Two servers with 800 such workers each took 4 seconds and 1.3 GB.
 
 ## What's proved, and what's tested
 The tool reads /proc, records the reliances that it finds in a graph, and then searches the graph. The
@@ -239,10 +287,14 @@ Only tested, on generated cases:
   names for a file or a file system. Nor may it when the single failures of the two together are accepted.
 - **Accepting.** On those drawn machines, `accept` lines have to move just the single failures that
   they match, and leave the roles, reliances, pairs and warnings as they were.
-- **Doubtful copies.** With drawn start times, families and pipes, just the pid files that may be stale, and
-  the tool's ancestors and readers that a `command` matches, have to get a warning. Every match has to count.
+- **Doubtful copies.** With drawn start times, families and pipes, just the pid files that may be stale,
+  and the tool's ancestors and readers that a `command` matches, have to get a warning. Every match has
+  to count.
 - **Noticing what can't be read.** When one process's entry in such a /proc, or one table of sockets, can't
   be read, no failure may go missing without a warning.
+- **Processes that keep changing.** The made-up /proc is changed between the tool's reads, in drawn
+  rhythms. A file or a call that's renewed has to be found or warned of, and after one renewal it has to
+  be found with no warning. A descriptor that's reused may change no name.
 - **The printed report.** Reports of drawn graphs are read back. Their singles, accepted failures,
   pairs, groups and totals have to be a model's, each link has to be marked as assumed, and the links
   have to lead from every lost copy to each single failure that isn't accepted, and each pair's members.
@@ -251,5 +303,6 @@ Only tested, on chosen cases: reading the plan and the formats of /proc, finding
 links, deleted files, devices, shared memory, unnamed pipes and ids that are reused during a run.
 Some of those tests use real processes. Overlays, btrfs, detached disks, mapped devices, network
 namespaces, other machines and unreadable processes are tested only on made-up /proc files. The tests
-of device numbers need root, and are skipped without it. By hand, 1,000 copies with 100,000 open files
-took 5 seconds, and 200 copies with 20,000 calls took 1.
+of device numbers need root, and are skipped without it. slow/many_runs.sh makes thousands of runs on
+real processes that keep changing. By hand, 1,000 copies with 100,000 open files took 3 seconds. 200
+copies with 20,000 calls took 1, or 8 when each renewed a call every second.

@@ -1,5 +1,8 @@
 # Reviews
 
+Bugs 1, 2, 5 and 6 below have since been fixed, and the check's own pipeline now gets a warning. The rest
+stand, and README.md's Limits names those that can hide a failure or give a false one.
+
 ## 2027-01-09, at b099b2a
 I read the code and ran the built tool as root on real processes. Cases marked *made-up* ran on the
 tests' fake /proc. Unless a case says otherwise, paging needs 1 of pagera and pagerb, and the plan
