@@ -1,5 +1,4 @@
 // The calls on a drawn machine, and how to put them in the fake /proc.
-import arrays
 import ./drawn { Machine, PipeEnd, Process, Role, Slot, Supervised, pids }
 import ./fake_proc { End }
 import ./fake_sockets { Holder }
@@ -156,9 +155,15 @@ pub data Nested {
 }
 
 pub fn Nested.machine(self) -> Machine {
-  parents: [Slot?; 6] = [none, 0, 1, @parents[0], @parents[1], @parents[2]]
   Machine {
-    processes: arrays.map(parents, parent => Process { parent }),
+    processes: [
+      Process { parent: none },
+      Process { parent: 0 },
+      Process { parent: 1 },
+      Process { parent: @parents[0] },
+      Process { parent: @parents[1] },
+      Process { parent: @parents[2] },
+    ],
     pipe_ends: [
       PipeEnd { holder: 0, pipe: :calls, end: @ends.0 },
       PipeEnd { holder: 1 + @piped_to % 5, pipe: :calls, end: @ends.1 },

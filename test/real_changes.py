@@ -141,7 +141,7 @@ def a_file_keeps_its_name(stage, seconds):
         os.close(descriptor)
         forever(read_next)
 
-    copies = [stage.start("pagera", setup=setup), stage.start("pagerb", setup=lambda: create("units.db"))]
+    copies = [stage.start("pagera", setup=setup), stage.start("pagerb", [create("units.db")])]
     for result in run_often(role(copies) + f"accept file {HERE}/tiles/*\n", 2000):
         assert result.returncode == 1 and singles(result) == [UNITS], result.stdout
         assert "\nAccepted 0 single failures.\n" in result.stdout, result.stdout
