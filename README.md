@@ -98,8 +98,8 @@ in `strike runsv[*] reads from *`. There's also a warning if a strike may match 
 role has a different name for a file or a file system.
 
 With a copy, a supervisor is taken to outlive the processes between them, and all that's beneath that
-copy or its wrappers. A process that's above two or more copies of one role isn't a wrapper, so a server
-or a feed that runs beside the copies under an inner supervisor counts.
+copy or its wrappers. A wrapper is a process that's above a copy, but not above two or more copies of one
+role. So a server or a feed that runs beside the copies under an inner supervisor counts.
 
 ## Accept or strike?
 **Strike a reliance that's false:** the process would carry on without that thing. It then counts for
@@ -132,8 +132,8 @@ wildcard. Then it was accepted, and is no reliance. Nor is listening.
 The caller's own port is never shown, and repeated calls give each statement once. An IPv6 address is
 in its shortest lowercase form, as in `[2001:db8::9]:5432`, and an IPv4-mapped one is shown as IPv4.
 
-A server is followed onward: its parents, files, calls and pipes count, including its inputs. So do the
-calls of anything else that a copy relies on.
+A server is followed onward: its parents, files, calls and pipes count, including its inputs, even if it's
+also a logger. So do the calls of anything else that a copy relies on.
 
 **Containers.** A loopback address belongs to its network namespace, and its far end is sought only
 there. Any other address is one resource for the whole machine, and its far end may be in any
@@ -159,8 +159,8 @@ covers all that the warning might hide removes it.
 | Its connections change too fast to be followed, so a call may have been missed. | `A calls *` |
 | It holds a connected Unix socket that has no name. /proc doesn't show that far end, so it adds no single failure or pair. | `A calls an unknown Unix socket` |
 
-The last is common, since a socket pair is one, and so is a service's output to systemd's journal.
-`strike * calls *` turns off everything in this section.
+The last is common, since each end of a socket pair is one, and so is a service's output to systemd's
+journal. `strike * calls *` turns off everything in this section.
 
 ## Busy processes
 A process goes on opening and closing things while it's read. So a copy, or a process that one relies
