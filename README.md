@@ -240,7 +240,7 @@ number. Two servers with 800 such workers each took 4 seconds and 1.3 GB.
 ## What's proved, and what's tested
 The tool reads /proc, records the reliances that it finds in a graph, and then searches the graph. The
 search is proved, and so is some of the recording. **That it finds every reliance, or else warns, is only
-tested.** So exit 0 doesn't prove that the copies are independent. See Limits, and REVIEWS.md.
+tested.** So exit 0 doesn't prove that the copies are independent. See Limits.
 
 Proved about building the graph, whatever is read from /proc:
 - Each copy was seen alive, and counts once in its role. Different copies are different resources.
