@@ -108,7 +108,7 @@ test "a worker or a stopped process is a doubtful copy" with scenarios {
   })
 }
 
-test "a copy that a debugger has stopped is doubtful too" with scenarios {
+test "a copy that a debugger has stopped is doubtful" with scenarios {
   with_pagers(() => {
     start(102, "pagerd", state: "t")
     expect check(paging).stdout.contains("pagerd[102] counts as a copy of paging, but it's stopped")
@@ -379,7 +379,7 @@ test "separate supervisors are a pair, and the one above them is a single failur
   })
 }
 
-test "the exit code says whether the spares are independent" with scenarios {
+test "the exit code tells an all-clear from a failure, a short role and a warning" with scenarios {
   with_pagers(() => {
     expect check(paging).exit_code == 0
     expect check("role paging needs 2\nname pagerd").exit_code == 1
@@ -502,7 +502,7 @@ test "a descriptor that has just been closed doesn't hide the others" with scena
   })
 }
 
-test "one that's listed and then closed every time prevents an all-clear" with scenarios {
+test "a descriptor that's listed and then closed every time prevents an all-clear" with scenarios {
   with_pagers(() => {
     write("/proc/101/fd/2", "")  // It has no fdinfo any more.
     expect verdict(check(paging))
@@ -798,7 +798,8 @@ test "each supervisor of two roles gets one warning, and one of a single role no
   })
 }
 
-test "that warning stays until every reliance that's left out is struck" with scenarios {
+test "a supervisor of two roles is doubted until each reliance that's left out is struck"
+    with scenarios {
   with_pagers(() => {
     relay_feed()
     strikes = [
@@ -1033,7 +1034,7 @@ test "whenever another process takes a copy's id, it earns no all-clear" with sc
   })
 }
 
-test "a reader that goes away ends the tool quietly" with scenarios {
+test "the tool ends quietly if the reader of its report goes away" with scenarios {
   with_pagers(() => {
     write("plan", paging)
     process = scenarios.start_command("plan")
@@ -1211,7 +1212,7 @@ test "each namespace has loopback addresses of its own" with scenarios {
   })
 }
 
-test "any other address may be served from any namespace" with scenarios {
+test "an address that isn't a loopback one may be served from any namespace" with scenarios {
   with_callers(namespaces: ["a", "b"], scene: () => {
     start_in("c", 70, "db")
     listen([(70, 3)], "0.0.0.0:5432", "c")
@@ -1296,7 +1297,7 @@ test "a supervisor needs a server that runs under an inner one" with scenarios {
   })
 }
 
-test "it needs a feed that runs there too" with scenarios {
+test "a supervisor needs a feed that runs under an inner one" with scenarios {
   with_callers(() => {
     nest_supervisors()
     start(80, "feed", parent: 61)
@@ -1305,7 +1306,7 @@ test "it needs a feed that runs there too" with scenarios {
   })
 }
 
-test "it doesn't need the inner supervisor, a copy or a copy's worker" with scenarios {
+test "an outer supervisor doesn't need the inner one, a copy or a copy's worker" with scenarios {
   called = each(61, 101, 111)
   with_callers(() => {
     nest_supervisors()
@@ -1318,7 +1319,7 @@ test "it doesn't need the inner supervisor, a copy or a copy's worker" with scen
   })
 }
 
-test "nor does it need a helper under a lone copy's wrapper" with scenarios {
+test "a supervisor doesn't need a helper under a lone copy's wrapper" with scenarios {
   with_callers(() => {
     start(60, "outer")
     start(61, "wrap", parent: 60)
@@ -1520,7 +1521,8 @@ test "a process with a socket is doubted if its connections can't be read" with 
   })
 }
 
-test "so is one that was passed a call from a namespace that can't be read" with scenarios {
+test "a process is doubted if it was passed a call from a namespace that can't be read"
+    with scenarios {
   path = each("/proc/70/ns/net", "/namespaces/box/tcp", "/namespaces/box/unix")
   with_callers(() => {
     start_in("box", 70, "broker")
@@ -1946,7 +1948,7 @@ test "a file that passes between a descriptor and a mapping is still found" with
   })
 }
 
-test "so is a pipe's partner that opens its end again" with scenarios {
+test "a pipe's partner that opens its end again is still found" with scenarios {
   with_pagers(() => {
     for pid in [101, 102] { open_pipe(pid, 0, "feed", :reading) }
     for pid in [80, 81] {
@@ -2166,19 +2168,25 @@ test "a drawn machine gets the model's reliances and failures" (machine: Machine
   compare_with_model(machine)
 }
 
-test "so does one with a supervisor of two roles" (drawing: Supervised) with scenarios {
+test "a drawn machine with a supervisor of two roles gets the model's findings" (
+  drawing: Supervised,
+) with scenarios {
   compare_with_model(drawing.machine())
 }
 
-test "so does one with calls" (machine: Machine, network: Network) with scenarios {
+test "a drawn machine with calls gets the model's findings" (machine: Machine, network: Network)
+    with scenarios {
   compare_with_model(machine, network)
 }
 
-test "so does one whose supervisor of two roles makes a call" (drawing: Checked) with scenarios {
+test "a drawn machine whose supervisor of two roles makes a call gets the model's findings" (
+  drawing: Checked,
+) with scenarios {
   compare_with_model(drawing.machine(), drawing.network())
 }
 
-test "so does one with a supervisor above another" (drawing: Nested) with scenarios {
+test "a drawn machine with a supervisor above another gets the model's findings" (drawing: Nested)
+    with scenarios {
   compare_with_model(drawing.machine(), drawing.network())
 }
 
@@ -2187,11 +2195,13 @@ test "a role that fails alone never gets an all-clear beside another" (drawing: 
   compare_with_each_role(drawing.machine())
 }
 
-test "nor does one whose supervisor makes a call" (drawing: Checked) with scenarios {
+test "adding a role never clears a failing one whose supervisor makes a call" (drawing: Checked)
+    with scenarios {
   compare_with_each_role(drawing.machine(), drawing.network())
 }
 
-test "nor does one whose supervisor is above another" (drawing: Nested) with scenarios {
+test "adding a role never clears a failing one whose supervisor is above another" (drawing: Nested)
+    with scenarios {
   compare_with_each_role(drawing.machine(), drawing.network())
 }
 
@@ -2276,8 +2286,11 @@ fn Obstacle.path(self, machine: Machine) -> Text {
   }
 }
 
-test "nor does it on one with calls" (machine: Machine, network: Network, obstacle: Obstacle)
-    with scenarios {
+test "what's hidden on a drawn machine with calls never hides a failure without a warning" (
+  machine: Machine,
+  network: Network,
+  obstacle: Obstacle,
+) with scenarios {
   compare_with_full_view(machine, network, obstacle.path(machine))
 }
 

@@ -42,7 +42,8 @@ test "a process that can't be read makes the index incomplete" with scenarios {
   })
 }
 
-test "so does a descriptor that has the pipe's inode, but can't be followed" with scenarios {
+test "a descriptor with the pipe's inode that can't be followed makes the index incomplete"
+    with scenarios {
   with_pipe(() => {
     fake_proc.write("/proc/102/fdinfo/1", "flags:\t01\nino:\t{fake_proc.pipe_inode("log")}\n")
     expect scenarios.run_command("").stdout == "[103] [101, 102] true\n"
