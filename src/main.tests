@@ -115,7 +115,7 @@ test "a copy that a debugger has stopped is doubtful" with scenarios {
   })
 }
 
-const by_pidfiles = "role paging needs 1\npidfile a.pid\npidfile b.pid\n"
+const paging_by_pidfiles = "role paging needs 1\npidfile a.pid\npidfile b.pid\n"
 
 test "a process that's much younger than its pid file is a doubtful copy" with scenarios {
   (age, is_stale) = each((24h, true), (8s, true), (2s, false))
@@ -123,7 +123,7 @@ test "a process that's much younger than its pid file is a doubtful copy" with s
     start(102, "backup")
     write_pidfile("a.pid", 101, since_boot: 6s)
     write_pidfile("b.pid", 102, since_boot: 5s - age)
-    outcome = check(by_pidfiles)
+    outcome = check(paging_by_pidfiles)
     expect outcome.stdout.contains("paging needs 1 of 2: pagerd[101], backup[102]\n")
 
     warning = "line 3 (pidfile b.pid) matches backup[102], which started after the file was last"
@@ -261,7 +261,8 @@ fn pipe_output(stream: Int, name: Str) {
   fake_proc.link("/shared/{name}", "/proc/self/fd/{stream}")
 }
 
-const loosely = "role paging needs 1\ncommand *pagerd*\nstrike * {fake_proc.pipe_path}*\n"
+const paging_by_command_no_pipes =
+  "role paging needs 1\ncommand *pagerd*\nstrike * {fake_proc.pipe_path}*\n"
 
 test "what reads the check's output is a doubtful copy of a command" with scenarios {
   with_pagers(() => {
@@ -269,14 +270,14 @@ test "what reads the check's output is a doubtful copy of a command" with scenar
     pipe_output(1, "report")
     open_pipe(102, 0, "report", :reading)
     write("/proc/102/cmdline", "tee\0pagerd.report\0")
-    outcome = check(loosely)
+    outcome = check(paging_by_command_no_pipes)
     expect outcome.stdout.contains("paging needs 1 of 2: pagerd[101], tee[102]\n")
 
     warning = "line 2 (command *pagerd*) matches tee[102], which reads this check's output"
     expect verdict(outcome) == (3, [], [warning])
 
     write("/proc/102/cmdline", "tee\0nightly.report\0")
-    alone = check(loosely)
+    alone = check(paging_by_command_no_pipes)
     expect alone.stdout.contains("paging needs 1 of 1: pagerd[101]\n")
     expect verdict(alone) == (1, ["process pagerd[101]"], [])
   })
@@ -409,10 +410,7 @@ test "reused ids that make the ancestry a cycle don't hang the tool" with scenar
 
 // The resources that a report lists as single failures.
 fn singles(outcome: CommandResult) -> List<Text> {
-  section = outcome.stdout.cut_text("Single failures\n").1 else return []
-  lines = section.cut_text("Paired failures\n").0.cut_text("Warnings\n").0.lines()
-  resources = lines.filter(line => line.starts_with("    ") and not line.starts_with("     "))
-  resources.map(line => resource_in(line.trim())).sorted()
+  Printed.of(outcome.stdout).single_labels().map(line => resource_in(line)).sorted()
 }
 
 // The simulated disk gives every pipe the same real path, so pipes are told apart by their inodes.
@@ -603,7 +601,7 @@ test "a process that's been struck out causes no warning" with scenarios {
 }
 
 // The fake pipes have names, and so a file system, which these tests aren't about.
-const piped = "{paging}strike * is on file system *\n"
+const paging_no_disks = "{paging}strike * is on file system *\n"
 
 fn connect(writer: Int, reader: Int, name: Str, number: Int) {
   open_pipe(writer, number, name, :writing)
@@ -616,7 +614,7 @@ test "writers of one pipe rely on it and on its reader, and not on each other" w
     open(70, 9, "/east/log")
     connect(101, 70, "log", 1)
     connect(102, 70, "log", 2)
-    outcome = check(piped)
+    outcome = check(paging_no_disks)
     expect singles(outcome) == ["file /east/log", pipe("log"), "process logger[70]"]
     expect outcome.stdout.contains("/proc/102/fd/2 and /proc/70/fd: pagerd[102] writes to ")
     expect outcome.stdout.count(", read by logger[70]\n") == 2
@@ -628,8 +626,8 @@ test "a logger doesn't need its inputs, unless all pipes are asked for" with sce
     start(70, "logger")
     connect(101, 70, "a", 1)
     connect(102, 70, "b", 2)
-    expect singles(check(piped)) == ["process logger[70]"]
-    expect singles(check(piped, "--all-pipes")).has("process pagerd[101]")
+    expect singles(check(paging_no_disks)) == ["process logger[70]"]
+    expect singles(check(paging_no_disks, "--all-pipes")).has("process pagerd[101]")
   })
 }
 
@@ -642,13 +640,14 @@ test "a supervisor doesn't need the copies that it's piped to" with scenarios {
       connect(pid, 61, "out{pid}", pid + 10)
     }
 
-    expect singles(check(piped)) == ["process super[61]"]
-    expect singles(check(piped, "--all-pipes")).has("process pagerd[101]")
+    expect singles(check(paging_no_disks)) == ["process super[61]"]
+    expect singles(check(paging_no_disks, "--all-pipes")).has("process pagerd[101]")
 
     // It does need a child that isn't a copy.
     start(80, "radio", parent: 61)
     connect(80, 61, "feed", 5)
-    expect singles(check(piped)) == [pipe("feed"), "process radio[80]", "process super[61]"]
+    expect singles(check(paging_no_disks))
+      == [pipe("feed"), "process radio[80]", "process super[61]"]
   })
 }
 
@@ -664,8 +663,8 @@ test "a feed is followed upstream, even through a process that also takes output
     }
 
     // The radio is stuck if a decoder is, so that has to be struck out to part the two sides.
-    expect singles(check(piped)).has("process decoder[71]")
-    expect singles(check("{piped}strike radio[80] writes to *, read by *"))
+    expect singles(check(paging_no_disks)).has("process decoder[71]")
+    expect singles(check("{paging_no_disks}strike radio[80] writes to *, read by *"))
       == [pipe("feed"), "process radio[80]"]
   })
 }
@@ -673,17 +672,17 @@ test "a feed is followed upstream, even through a process that also takes output
 test "a pipe whose partners may be hidden prevents an all-clear" with scenarios {
   with_pagers(() => {
     open_pipe(101, 1, "log", :writing)
-    outcome = check(piped)
+    outcome = check(paging_no_disks)
     expect outcome.exit_code == 3
       and outcome.stdout.contains("no process was seen at its other end")
 
     start(70, "logger")
     open_pipe(70, 0, "log", :reading)
-    expect check(piped).exit_code == 0
+    expect check(paging_no_disks).exit_code == 0
 
     deny("/proc/1/fd")
-    expect check(piped).exit_code == 3
-    expect check("{piped}strike * writes to *").exit_code == 0
+    expect check(paging_no_disks).exit_code == 3
+    expect check("{paging_no_disks}strike * writes to *").exit_code == 0
   })
 }
 
@@ -692,7 +691,7 @@ test "a hidden partner prevents an all-clear, though the pipes are struck out" w
     start(70, "logger")
     connect(101, 70, "a", 1)
     connect(102, 70, "b", 2)
-    plan = "{piped}strike * writes to {fake_proc.pipe_path}\n"
+    plan = "{paging_no_disks}strike * writes to {fake_proc.pipe_path}\n"
     expect singles(check(plan)) == ["process logger[70]"]
 
     deny("/proc/70/fd")
@@ -707,7 +706,7 @@ test "a strike that covers no partner leaves the warning of hidden ones" with sc
     connect(101, 70, "a", 1)
     connect(102, 70, "b", 2)
     deny("/proc/70/fd")
-    expect check("{piped}strike * {fake_proc.pipe_path}\nstrike * ?").exit_code == 3
+    expect check("{paging_no_disks}strike * {fake_proc.pipe_path}\nstrike * ?").exit_code == 3
   })
 }
 
@@ -717,7 +716,7 @@ test "whatever a strike ends in, hiding a partner doesn't earn an all-clear" wit
     start(70, "logger")
     connect(101, 70, "a", 1)
     connect(102, 70, "b", 2)
-    plan = "{piped}strike * {fake_proc.pipe_path}\nstrike * read by {ending}"
+    plan = "{paging_no_disks}strike * {fake_proc.pipe_path}\nstrike * read by {ending}"
     is_clear_in_full_view = check(plan).exit_code == 0
     deny("/proc/70/fd")
     expect (check(plan).exit_code == 0) == is_clear_in_full_view
@@ -735,13 +734,13 @@ test "a hidden feed prevents an all-clear, on a pipe that seems to be a worker's
       open_pipe(80, pid, "feed{pid}", :writing)
     }
 
-    expect singles(check(piped)).has("process radio[80]")
+    expect singles(check(paging_no_disks)).has("process radio[80]")
     deny("/proc/80/fd")
-    expect check(piped).exit_code == 3
+    expect check(paging_no_disks).exit_code == 3
   })
 }
 
-const with_feed = "{piped}role feed needs 1\nname feed\n"
+const paging_then_feed_no_disks = "{paging_no_disks}role feed needs 1\nname feed\n"
 
 // supa runs a pager and a feed, and reads from that feed, which shares a file with the other pager.
 fn relay_feed() {
@@ -768,10 +767,11 @@ fn left_out(supervisor: Str, partners: Str) -> Text {
 test "a role that hides a supervisor's feed prevents an all-clear" with scenarios {
   with_pagers(() => {
     relay_feed()
-    expect verdict(check(piped)) == (1, ["file /east/units.db"], [])
-    expect verdict(check(with_feed)) == (3, [], [left_out("supa[61]", "feed[201]")])
-    expect verdict(check(with_feed, "--all-pipes")) == (1, ["file /east/units.db"], [])
-    expect verdict(check("{with_feed}strike supa[*] reads from *")) == (0, [], [])
+    expect verdict(check(paging_no_disks)) == (1, ["file /east/units.db"], [])
+    expect verdict(check(paging_then_feed_no_disks)) == (3, [], [left_out("supa[61]", "feed[201]")])
+    expect verdict(check(paging_then_feed_no_disks, "--all-pipes"))
+      == (1, ["file /east/units.db"], [])
+    expect verdict(check("{paging_then_feed_no_disks}strike supa[*] reads from *")) == (0, [], [])
   })
 }
 
@@ -783,7 +783,7 @@ test "each supervisor of two roles gets one warning, and one of a single role no
       connect(pager, supervisor, "out{pager}", 1)
     }
 
-    expect check(piped).exit_code == 0
+    expect check(paging_no_disks).exit_code == 0
     for (supervisor, mapper) in [(61, 201), (62, 202)] {
       start(mapper, "mapd", parent: supervisor)
       connect(mapper, supervisor, "out{mapper}", 2)
@@ -794,7 +794,7 @@ test "each supervisor of two roles gets one warning, and one of a single role no
       left_out("supb[62]", "pagerd[102], mapd[202]"),
     ]
 
-    expect verdict(check("{piped}role mapping needs 1\nname mapd")) == (3, [], expected)
+    expect verdict(check("{paging_no_disks}role mapping needs 1\nname mapd")) == (3, [], expected)
   })
 }
 
@@ -807,11 +807,12 @@ test "a supervisor of two roles is doubted until each reliance that's left out i
       "strike *, written by feed[*]\n",
     ]
     for strike in strikes {
-      expect warnings(check(with_feed + strike)) == [left_out("supa[61]", "feed[201]")]
+      expect warnings(check(paging_then_feed_no_disks + strike))
+        == [left_out("supa[61]", "feed[201]")]
     }
 
-    expect check(with_feed + strikes.join("")).exit_code == 0
-    expect check("{with_feed}strike pagerd[*] is a child of *").exit_code == 0
+    expect check(paging_then_feed_no_disks + strikes.join("")).exit_code == 0
+    expect check("{paging_then_feed_no_disks}strike pagerd[*] is a child of *").exit_code == 0
   })
 }
 
@@ -821,10 +822,10 @@ test "another role's supervisor is doubted if it feeds a copy, but not as its lo
     relay_feed()
     start(101, "pagerd")
     connect(101, 61, "log", 2)
-    expect verdict(check(with_feed)) == (0, [], [])
+    expect verdict(check(paging_then_feed_no_disks)) == (0, [], [])
 
     connect(61, 101, "relay", 3)
-    expect verdict(check(with_feed)) == (3, [], [left_out("supa[61]", "feed[201]")])
+    expect verdict(check(paging_then_feed_no_disks)) == (3, [], [left_out("supa[61]", "feed[201]")])
   })
 }
 
@@ -878,7 +879,7 @@ test "a container's layers count, even if an outsider is seen using it first" wi
   })
 }
 
-const after_feed = "role feed needs 1\nname feed\n{paging}"
+const feed_then_paging = "role feed needs 1\nname feed\n{paging}"
 
 fn map_file(pid: Int, device: Str, inode: Int, path: Str) {
   write("/proc/{pid}/maps", "1000-2000 r--s 0 {device} {inode} {path}\n")
@@ -895,8 +896,8 @@ test "a role that knows a file by a struck name doesn't earn an all-clear" with 
 
     warning = "a strike matches only because of the name that was seen first, and wouldn't match: "
       + "/east/units is on file system /east"
-    expect verdict(check(after_feed + strike)) == (3, [], [warning])
-    expect check("{after_feed}{strike}\nstrike /east/units is on *").exit_code == 0
+    expect verdict(check(feed_then_paging + strike)) == (3, [], [warning])
+    expect check("{feed_then_paging}{strike}\nstrike /east/units is on *").exit_code == 0
   })
 }
 
@@ -933,7 +934,7 @@ test "whatever names another role has for things, it hides no failure" (
     strike = "strike {wording.pattern()}"
     alone = check(paging + strike)
     expect warnings(alone).is_empty()
-    expect alone.exit_code != 1 or check(after_feed + strike).exit_code != 0
+    expect alone.exit_code != 1 or check(feed_then_paging + strike).exit_code != 0
   })
 }
 
@@ -948,7 +949,7 @@ test "a System V segment is known by its id, which may be 0" with scenarios {
 }
 
 // The simulated disk gives every device the same numbers, so test/real_processes.py covers those.
-const by_node = "{paging}strike * stands for *\n"
+const paging_no_device_numbers = "{paging}strike * stands for *\n"
 
 test "a device is on no file system, even if it's mapped too" with scenarios {
   with_pagers(() => {
@@ -957,9 +958,9 @@ test "a device is on no file system, even if it's mapped too" with scenarios {
       write("/proc/{pid}/maps", "1000-2000 rw-s 0 08:01 {fake_proc.inode(path)}   {path}\n")
     }
 
-    expect check(by_node).exit_code == 0
+    expect check(paging_no_device_numbers).exit_code == 0
     fake_proc.open_device(102, 4, "/dev/radio1")
-    expect singles(check(by_node)) == ["device /dev/radio1"]
+    expect singles(check(paging_no_device_numbers)) == ["device /dev/radio1"]
   })
 }
 
@@ -972,7 +973,7 @@ test "devices that are only mapped share no file system" with scenarios {
   with_pagers(() => {
     map_device(101, "/dev/radio1")
     map_device(102, "/dev/radio2")
-    expect singles(check(by_node)).is_empty()
+    expect singles(check(paging_no_device_numbers)).is_empty()
   })
 }
 
@@ -985,7 +986,7 @@ test "a device is the same resource however each copy holds it" with scenarios {
       if ways[at] != "open" { map_device(pid, paths[at]) }
     }
 
-    expect singles(check(by_node)).join(", ")
+    expect singles(check(paging_no_device_numbers)).join(", ")
       == if paths[0] == paths[1] { "device /dev/radio1" } else { "" }
   })
 }
@@ -1008,7 +1009,7 @@ test "whenever another process takes a copy's id, it earns no all-clear" with sc
       (outcome, replaced) = sim.pause_at_file_operation(
         operation,
         1m,
-        () => check(piped),
+        () => check(paging_no_disks),
         _ => {
           start(101, "backup", ticks: 900)
           close(101, 3)
@@ -1051,7 +1052,8 @@ test "a stat file that describes another process is refused" with scenarios {
   })
 }
 
-const calling = "role paging needs 1\nname pagera\nname pagerb\nstrike * is on file system *\n"
+const a_and_b_no_disks =
+  "role paging needs 1\nname pagera\nname pagerb\nstrike * is on file system *\n"
 
 // Runs a test on a machine with pagera[101] and pagerb[102], which are in these network namespaces.
 fn with_callers(scene: fn(), namespaces: [Str; 2] = ["host", "host"]) {
@@ -1081,14 +1083,14 @@ test "calls to another machine share its host" with scenarios {
   with_callers(() => {
     add_end([(101, 3)], "{own}:40001", "{written}:5432", state: state)
     add_end([(102, 3)], "{own}:40002", "{written}:6379", state: state)
-    outcome = check(calling)
+    outcome = check(a_and_b_no_disks)
     expect verdict(outcome) == (1, ["host {host}"], []) and pair_count(outcome) == 4
 
     address = if host.has(':') { "[{host}]:5432" } else { "{host}:5432" }
     expect outcome.stdout.contains("from /proc/101/fd/3: pagera[101] calls {address}\n")
     expect outcome.stdout.contains("from /proc/101/fd/3: {address} is on host {host}\n")
     expect not outcome.stdout.contains("4000")
-    expect check("{calling}strike * is on host *").exit_code == 0
+    expect check("{a_and_b_no_disks}strike * is on host *").exit_code == 0
   })
 }
 
@@ -1108,7 +1110,7 @@ test "neither listening nor accepting a call is a reliance" with scenarios {
       add_end([(70, pid)], "{host}:40{pid}", "{host}:7{pid}")
     }
 
-    outcome = check(calling, "--graph")
+    outcome = check(a_and_b_no_disks, "--graph")
     expect outcome.exit_code == 0 and pair_count(outcome) == 1
     expect not outcome.stdout.contains("console") and not outcome.stdout.contains("calls")
   })
@@ -1126,7 +1128,7 @@ test "a listener that couldn't have accepted a connection doesn't hide it" with 
     start_in(namespace, 70, "web")
     listen([(70, 3)], listener, namespace)
     add_end([(101, 3), (102, 3)], own, server)
-    expect singles(check(calling)).has("address {server}")
+    expect singles(check(a_and_b_no_disks)).has("address {server}")
   })
 }
 
@@ -1134,7 +1136,7 @@ test "a descriptor that only names a socket's file is no call" with scenarios {
   with_callers(() => {
     add_end([(101, 3), (102, 3)], "10.0.0.2:40001", "10.0.0.9:5432")
     write("/proc/102/fdinfo/3", "flags:\t010000000\n")
-    expect check(calling).exit_code == 0
+    expect check(a_and_b_no_disks).exit_code == 0
   })
 }
 
@@ -1162,7 +1164,7 @@ test "copies that call one database share its address, its process and its files
       add_end([(70, number)], "{host}:5432", "{host}:400{number}")
     }
 
-    outcome = check(calling, "--graph")
+    outcome = check(a_and_b_no_disks, "--graph")
     address = "address 127.0.0.1:5432"
     expect verdict(outcome) == (1, [address, "file /east/units.db", "process db[70]"], [])
     expect outcome.stdout.contains("    {address}\n")
@@ -1175,8 +1177,8 @@ test "copies that call one database share its address, its process and its files
     ]
 
     expect shown.reliances.count(link => link.statement.starts_with("pagera")) == 2
-    expect verdict(check("{calling}strike * served by db[*]")) == (1, [address], [])
-    expect check("{calling}strike * calls *").exit_code == 0
+    expect verdict(check("{a_and_b_no_disks}strike * served by db[*]")) == (1, [address], [])
+    expect check("{a_and_b_no_disks}strike * calls *").exit_code == 0
   })
 }
 
@@ -1190,7 +1192,7 @@ test "a call is served by whoever holds its far end, and not by the listener" wi
       add_end([(pid + 100, 3)], "[::1]:5432", "[::1]:40{pid}")
     }
 
-    outcome = check(calling)
+    outcome = check(a_and_b_no_disks)
     expect verdict(outcome) == (1, ["address [::1]:5432", "process db[70]"], [])
     expect pair_count(outcome) == 4 and not outcome.stdout.contains("served by db")
   })
@@ -1204,7 +1206,7 @@ test "each namespace has loopback addresses of its own" with scenarios {
       call(pid, pid + 100, 5432, 4, namespace)
     }
 
-    outcome = check(calling)
+    outcome = check(a_and_b_no_disks)
     expect outcome.exit_code == 0 and pair_count(outcome) == 9
 
     number = fake_sockets.namespace_number("a")
@@ -1221,7 +1223,7 @@ test "an address that isn't a loopback one may be served from any namespace" wit
       add_end([(70, pid)], "172.17.0.4:5432", own, "c")
     }
 
-    outcome = check(calling, "--graph")
+    outcome = check(a_and_b_no_disks, "--graph")
     expect verdict(outcome) == (1, ["address 172.17.0.4:5432", "process db[70]"], [])
     expect not outcome.stdout.contains("host")
   })
@@ -1236,7 +1238,7 @@ test "containers that reuse an address each keep their own server" with scenario
       add_end([(pid + 100, 4)], "10.0.2.100:5432", "10.0.2.100:40000", namespace)
     }
 
-    expect verdict(check(calling)) == (1, ["address 10.0.2.100:5432"], [])
+    expect verdict(check(a_and_b_no_disks)) == (1, ["address 10.0.2.100:5432"], [])
   })
 }
 
@@ -1244,8 +1246,8 @@ test "a heartbeat between copies counts until it's struck out" with scenarios {
   with_callers(() => {
     listen([(102, 3)], "127.0.0.1:7001")
     call(101, 102, 7001, 4)
-    expect verdict(check(calling)) == (1, ["process pagerb[102]"], [])
-    expect check("{calling}strike pagera[*] calls 127.0.0.1:7001*").exit_code == 0
+    expect verdict(check(a_and_b_no_disks)) == (1, ["process pagerb[102]"], [])
+    expect check("{a_and_b_no_disks}strike pagera[*] calls 127.0.0.1:7001*").exit_code == 0
   })
 }
 
@@ -1258,9 +1260,9 @@ test "a supervisor doesn't need the copies that it calls" with scenarios {
       call(61, pid, 7000 + pid, pid)
     }
 
-    outcome = check(calling)
+    outcome = check(a_and_b_no_disks)
     expect verdict(outcome) == (1, ["process sup[61]"], []) and pair_count(outcome) == 1
-    expect singles(check(calling, "--all-pipes")) == [
+    expect singles(check(a_and_b_no_disks, "--all-pipes")) == [
       "address 127.0.0.1:7101",
       "address 127.0.0.1:7102",
       "process pagera[101]",
@@ -1272,12 +1274,12 @@ test "a supervisor doesn't need the copies that it calls" with scenarios {
     start_database()
     start(70, "db", parent: 61)
     call(61, 70, 5432, 5)
-    expect singles(check(calling))
+    expect singles(check(a_and_b_no_disks))
       == ["address 127.0.0.1:5432", "process db[70]", "process sup[61]"]
   })
 }
 
-const nested = "{calling}accept process outer[*]\naccept process inner[*]\n"
+const accepting_supervisors = "{a_and_b_no_disks}accept process outer[*]\naccept process inner[*]\n"
 
 // outer[60] runs inner[61], which runs both copies.
 fn nest_supervisors() {
@@ -1293,7 +1295,8 @@ test "a supervisor needs a server that runs under an inner one" with scenarios {
     start_database()
     start(70, "db", parent: 61)
     call(60, 70, 5432, 4)
-    expect verdict(check(nested)) == (1, ["address 127.0.0.1:5432", "process db[70]"], [])
+    expect verdict(check(accepting_supervisors))
+      == (1, ["address 127.0.0.1:5432", "process db[70]"], [])
   })
 }
 
@@ -1302,7 +1305,7 @@ test "a supervisor needs a feed that runs under an inner one" with scenarios {
     nest_supervisors()
     start(80, "feed", parent: 61)
     connect(80, 60, "feed", 4)
-    expect verdict(check(nested)) == (1, [pipe("feed"), "process feed[80]"], [])
+    expect verdict(check(accepting_supervisors)) == (1, [pipe("feed"), "process feed[80]"], [])
   })
 }
 
@@ -1313,7 +1316,7 @@ test "an outer supervisor doesn't need the inner one, a copy or a copy's worker"
     start_in("host", 111, "worker", parent: 101)
     listen([(called, 3)], "127.0.0.1:5432")
     call(60, called, 5432, 4)
-    outcome = check(nested)
+    outcome = check(accepting_supervisors)
     expect verdict(outcome) == (0, [], [])
     expect accepted(outcome) == ["process inner[61]", "process outer[60]"]
   })
@@ -1328,7 +1331,7 @@ test "a supervisor doesn't need a helper under a lone copy's wrapper" with scena
     start(102, "pagerb", parent: 60)
     connect(101, 80, "raw", 3)
     connect(80, 60, "stamped", 4)
-    expect verdict(check(calling)) == (1, ["process outer[60]"], [])
+    expect verdict(check(a_and_b_no_disks)) == (1, ["process outer[60]"], [])
   })
 }
 
@@ -1343,13 +1346,13 @@ test "a server's inputs count, even if it was first met as a logger" with scenar
       connect(pid, 80, "second{pid}", pid + 10)
     }
 
-    expect not singles(check(calling)).has("process radio[90]")
+    expect not singles(check(a_and_b_no_disks)).has("process radio[90]")
     call(80, 70, 5432, 6)
-    expect singles(check(calling)).has("process radio[90]")
+    expect singles(check(a_and_b_no_disks)).has("process radio[90]")
   })
 }
 
-const calling_with_feed = "{calling}role feed needs 1\nname feed\n"
+const a_and_b_then_feed_no_disks = "{a_and_b_no_disks}role feed needs 1\nname feed\n"
 
 // supa runs pagera and a feed, and calls that feed, which shares a file with pagerb.
 fn call_feed() {
@@ -1367,14 +1370,15 @@ test "a role that hides a supervisor's call prevents an all-clear" with scenario
     call_feed()
     warning = "supa[61] may need its calls to feed[201], which are left out only because of the"
       + " plan's other roles: --all-pipes counts them"
-    expect verdict(check(calling)) == (1, ["file /east/units.db"], [])
-    expect verdict(check(calling_with_feed)) == (3, [], [warning])
-    expect verdict(check(calling_with_feed, "--all-pipes")) == (1, ["file /east/units.db"], [])
+    expect verdict(check(a_and_b_no_disks)) == (1, ["file /east/units.db"], [])
+    expect verdict(check(a_and_b_then_feed_no_disks)) == (3, [], [warning])
+    expect verdict(check(a_and_b_then_feed_no_disks, "--all-pipes"))
+      == (1, ["file /east/units.db"], [])
     for part in ["* calls 127.0.0.1:7201", "* served by *"] {
-      expect warnings(check("{calling_with_feed}strike {part}")) == [warning]
+      expect warnings(check("{a_and_b_then_feed_no_disks}strike {part}")) == [warning]
     }
 
-    expect check("{calling_with_feed}strike supa[*] calls *").exit_code == 0
+    expect check("{a_and_b_then_feed_no_disks}strike supa[*] calls *").exit_code == 0
   })
 }
 
@@ -1382,7 +1386,7 @@ test "a supervisor gets one warning for its pipes and its calls" with scenarios 
   with_callers(() => {
     call_feed()
     connect(101, 61, "log", 6)
-    expect warnings(check(calling_with_feed))
+    expect warnings(check(a_and_b_then_feed_no_disks))
       == [left_out("supa[61]", "pagera[101] and its calls to feed[201]")]
   })
 }
@@ -1396,8 +1400,9 @@ test "another role's supervisor is doubted if a copy's logger calls it" with sce
     connect(101, 80, "log", 2)
     listen([(61, 4)], "127.0.0.1:7061")
     call(80, 61, 7061, 5)
-    expect verdict(check(calling)) == (1, ["file /east/units.db"], [])
-    expect verdict(check(calling_with_feed)) == (3, [], [left_out("supa[61]", "feed[201]")])
+    expect verdict(check(a_and_b_no_disks)) == (1, ["file /east/units.db"], [])
+    expect verdict(check(a_and_b_then_feed_no_disks))
+      == (3, [], [left_out("supa[61]", "feed[201]")])
   })
 }
 
@@ -1410,11 +1415,12 @@ test "a call that isn't accepted yet, and those to Unix sockets, are warnings" w
     add_end([], "127.0.0.1:5432", "127.0.0.1:40001")
     for number in [3, 4] { add_unix_end([(102, number)]) }
     add_unix_end([(101, 4)], name: "/run/pagera.sock")
-    outcome = check(calling)
+    outcome = check(a_and_b_no_disks)
     unix_call = "pagerb[102] calls an unknown Unix socket, whose far end /proc doesn't show"
     expect verdict(outcome) == (3, [], [unserved, unix_call]) and pair_count(outcome) == 2
-    expect warnings(check("{calling}strike pagerb[*] calls an unknown Unix socket")) == [unserved]
-    expect check("{calling}strike * calls *").exit_code == 0
+    expect warnings(check("{a_and_b_no_disks}strike pagerb[*] calls an unknown Unix socket"))
+      == [unserved]
+    expect check("{a_and_b_no_disks}strike * calls *").exit_code == 0
   })
 }
 
@@ -1428,11 +1434,11 @@ test "a call with no server is doubted until any server that it might have is st
     listen([(70, 3)], "127.0.0.1:5432", "box")
     add_end([(70, 4)], "127.0.0.1:5432", "127.0.0.1:40001", "box")
     for pattern in ["* calls 127.0.0.1:5432", "* served by db[*]", "pagerb[*] calls *"] {
-      expect verdict(check("{calling}strike {pattern}")) == (3, [], [unserved])
+      expect verdict(check("{a_and_b_no_disks}strike {pattern}")) == (3, [], [unserved])
     }
 
     for pattern in ["* calls 127.0.0.1:5432*", "* served by *"] {
-      expect check("{calling}strike {pattern}").exit_code == 0
+      expect check("{a_and_b_no_disks}strike {pattern}").exit_code == 0
     }
   })
 }
@@ -1447,7 +1453,7 @@ test "a call between two ends with one address is to this machine" with scenario
 
   with_callers(() => {
     add_end([(101, 3)], "{own}:40001", "{called}:5432")
-    outcome = check(calling, "--graph")
+    outcome = check(a_and_b_no_disks, "--graph")
     warning = "pagera[101] calls {shown}:5432, but no process was seen at its far end"
     expect verdict(outcome) == (3, [], [warning]) and pair_count(outcome) == 2
     expect not outcome.stdout.contains("host")
@@ -1464,9 +1470,9 @@ test "a call is doubted if any process's descriptors or connections are hidden" 
     start_in("box", 70, "db")
     add_end([(101, 3)], "10.0.0.2:40001", "10.0.0.9:5432")
     deny(path)
-    expect verdict(check(calling)) == (3, [], [missing_server("pagera[101]")])
-    expect check("{calling}strike * calls 10.0.0.9:5432").exit_code == 3
-    expect check("{calling}strike * served by *").exit_code == 0
+    expect verdict(check(a_and_b_no_disks)) == (3, [], [missing_server("pagera[101]")])
+    expect check("{a_and_b_no_disks}strike * calls 10.0.0.9:5432").exit_code == 3
+    expect check("{a_and_b_no_disks}strike * served by *").exit_code == 0
   })
 }
 
@@ -1490,11 +1496,11 @@ test "a far end that can't be followed is a doubt about calls, and not pipes" wi
     inode = fake_proc.inode("/proc/70/fd/4")
     write("/proc/1/fd/9", "")
     write("/proc/1/fdinfo/9", "flags:\t02\nino:\t{inode}\n")
-    expect not check(calling, "--graph").stdout.contains("init")
+    expect not check(a_and_b_no_disks, "--graph").stdout.contains("init")
 
     deny("/proc/1/fd/9")
-    expect verdict(check(calling)) == (3, [], [missing_server("pagera[101]")])
-    expect check("{calling}strike * calls *").exit_code == 0
+    expect verdict(check(a_and_b_no_disks)) == (3, [], [missing_server("pagera[101]")])
+    expect check("{a_and_b_no_disks}strike * calls *").exit_code == 0
   })
 }
 
@@ -1508,16 +1514,16 @@ test "a process with a socket is doubted if its connections can't be read" with 
   )
   with_callers(namespaces: ["a", "host"], scene: () => {
     if path == "garbled" { write("/namespaces/a/tcp", "0: 0\n") } else { deny(path) }
-    expect check(calling).exit_code == 0
+    expect check(a_and_b_no_disks).exit_code == 0
 
     _ = fake_sockets.add_socket([(101, 3)])
     warning = "the connections of pagera[101] couldn't be read"
     for pattern in ["* calls *:*", "* Unix socket", "* served by *", "pagerb[*] calls *"] {
-      expect verdict(check("{calling}strike {pattern}")) == (3, [], [warning])
+      expect verdict(check("{a_and_b_no_disks}strike {pattern}")) == (3, [], [warning])
     }
 
-    expect check("{calling}strike pagera[*] calls *").exit_code == 0
-    expect check("{calling}strike * calls *:*\nstrike * Unix socket").exit_code == 0
+    expect check("{a_and_b_no_disks}strike pagera[*] calls *").exit_code == 0
+    expect check("{a_and_b_no_disks}strike * calls *:*\nstrike * Unix socket").exit_code == 0
   })
 }
 
@@ -1529,8 +1535,9 @@ test "a process is doubted if it was passed a call from a namespace that can't b
     add_end([(70, 3), (101, 3)], "[fd00::2]:40001", "[fd00::9]:5432", "box")
     listen([(102, 3)], "0.0.0.0:7001")
     deny(path)
-    expect verdict(check(calling)) == (3, [], ["the connections of pagera[101] couldn't be read"])
-    expect check("{calling}strike pagera[*] calls *").exit_code == 0
+    expect verdict(check(a_and_b_no_disks))
+      == (3, [], ["the connections of pagera[101] couldn't be read"])
+    expect check("{a_and_b_no_disks}strike pagera[*] calls *").exit_code == 0
   })
 }
 
@@ -1540,7 +1547,7 @@ test "another user's process casts no doubt on a socket that isn't TCP" with sce
     start_in(namespace, 70, "other")
     _ = fake_sockets.add_socket([(101, 3)])
     for name in ["fd", "ns/net"] { deny("/proc/70/{name}") }
-    expect check(calling).exit_code == 0
+    expect check(a_and_b_no_disks).exit_code == 0
   })
 }
 
@@ -1552,7 +1559,7 @@ test "a zombie, a kernel without IPv6 and other kinds of socket are no warning" 
     scenarios.remove_file("/namespaces/host/tcp6")
     _ = fake_sockets.add_socket([(101, 3), (102, 3)])
     add_end([(101, 4)], "10.0.0.2:40001", "10.0.0.9:5432")
-    outcome = check(calling)
+    outcome = check(a_and_b_no_disks)
     expect outcome.exit_code == 0 and pair_count(outcome) == 3
   })
 }
@@ -1574,7 +1581,7 @@ const both_files: List<Text> = ["file /shared/pager.log", "file /shared/units.db
 test "an accepted failure gets one line, and the others still count" with scenarios {
   with_callers(() => {
     share_two_files()
-    outcome = check("{calling}accept file /shared/pager.log")
+    outcome = check("{a_and_b_no_disks}accept file /shared/pager.log")
     expect verdict(outcome) == (1, ["file /shared/units.db"], [])
 
     line = "file /shared/pager.log (inode {fake_proc.inode("/shared/pager.log")} on 8:1)"
@@ -1586,12 +1593,12 @@ test "an accepted failure gets one line, and the others still count" with scenar
   })
 }
 
-const accepting = "accept file /shared/*\n{calling}accept *.log\n"
+const accepting_both_files = "accept file /shared/*\n{a_and_b_no_disks}accept *.log\n"
 
 test "accepting every single failure earns an all-clear" with scenarios {
   with_callers(() => {
     share_two_files()
-    outcome = check(accepting)
+    outcome = check(accepting_both_files)
     expect outcome.exit_code == 0 and not outcome.stdout.contains("Single failures")
     expect accepted(outcome) == both_files
     expect outcome.stdout.contains(
@@ -1604,11 +1611,11 @@ test "an accept has to match a whole name, without its details" with scenarios {
   pattern = each("/shared/pager.log", "file /shared/pager", "file /shared/pager.log (*)")
   with_callers(() => {
     share_two_files()
-    outcome = check("{calling}accept {pattern}")
+    outcome = check("{a_and_b_no_disks}accept {pattern}")
     expect verdict(outcome) == (1, both_files, [])
     expect not outcome.stdout.contains("Accepted\n")
     expect outcome.stdout.contains("\nAccepted 0 single failures.\n")
-    expect not check(calling).stdout.contains("Accepted")
+    expect not check(a_and_b_no_disks).stdout.contains("Accepted")
   })
 }
 
@@ -1625,17 +1632,17 @@ test "accepting a file system doesn't accept its files, nor the other way round"
 test "accepting leaves a warning, and a role that's short" with scenarios {
   with_callers(() => {
     share_two_files()
-    expect verdict(check("{accepting}role mapping needs 2\npid 1")) == (1, [], [])
+    expect verdict(check("{accepting_both_files}role mapping needs 2\npid 1")) == (1, [], [])
 
     add_unix_end([(102, 5)])
     warning = "pagerb[102] calls an unknown Unix socket, whose far end /proc doesn't show"
-    expect verdict(check(accepting)) == (3, [], [warning])
+    expect verdict(check(accepting_both_files)) == (3, [], [warning])
   })
 }
 
 test "what's only in a pair isn't accepted" with scenarios {
   with_callers(() => {
-    outcome = check("{calling}accept process pagera[*]")
+    outcome = check("{a_and_b_no_disks}accept process pagera[*]")
     expect outcome.exit_code == 0 and outcome.stdout.contains("\nAccepted 0 single failures.\n")
     expect Printed.of(outcome.stdout).pair_labels()
       == [("process pagera[101]", "process pagerb[102]")]
@@ -1654,7 +1661,7 @@ test "the evidence for what lies beyond an accepted failure starts at the copies
     start(61, "runsv")
     open(61, 3, "/east/runsv.log")
     for pid in [101, 102] { start(pid, "pagerd", parent: 61) }
-    shown = Printed.of(check("{piped}accept process runsv[61]").stdout)
+    shown = Printed.of(check("{paging_no_disks}accept process runsv[61]").stdout)
     expect shown.accepted == ["process runsv[61]"]
     expect shown.singles[0].group.members[0].evidence.map(link => link.statement) == [
       "pagerd[101] is a child of runsv[61]",
@@ -1671,30 +1678,30 @@ fn alias_units() {
   for pid in [101, 102] { map_file(pid, "08:02", 900, "/east/units") }
 }
 
-const feed = "role feed needs 1\nname feed\n"
+const feed_role = "role feed needs 1\nname feed\n"
 
 test "a role that knows a file by an accepted name doesn't earn an all-clear" with scenarios {
   with_pagers(() => {
     alias_units()
     accept = "accept file /east/alias\n"
-    expect verdict(check(piped + accept)) == (1, ["file /east/units"], [])
+    expect verdict(check(paging_no_disks + accept)) == (1, ["file /east/units"], [])
 
-    outcome = check(feed + piped + accept)
+    outcome = check(feed_role + paging_no_disks + accept)
     warning = "file /east/alias is accepted by the name that was seen first, but paging may know it"
       + " by one that isn't accepted: file /east/units"
     expect verdict(outcome) == (3, [], [warning]) and accepted(outcome) == ["file /east/alias"]
-    expect check("{feed}{piped}{accept}accept file /east/units").exit_code == 0
+    expect check("{feed_role}{paging_no_disks}{accept}accept file /east/units").exit_code == 0
   })
 }
 
 test "a name that no role would report its failure by is no warning" with scenarios {
   with_pagers(() => {
     alias_units()
-    plan = "{piped}accept file /east/units\n"
-    expect verdict(check(plan + feed)) == (0, [], [])
+    plan = "{paging_no_disks}accept file /east/units\n"
+    expect verdict(check(plan + feed_role)) == (0, [], [])
 
     map_file(102, "08:02", 900, "/east/alias")
-    for roles in ["", feed] { expect verdict(check(plan + roles)) == (0, [], []) }
+    for roles in ["", feed_role] { expect verdict(check(plan + roles)) == (0, [], []) }
   })
 }
 
@@ -1724,9 +1731,9 @@ test "whatever names another role has for things, accepting them hides no failur
       map_file(pid, "00:28", if seen.is_first_file { 7 } else { 8 }, "{point}/{seen.name.name}")
     }
 
-    accepts = accept_all_of(after_feed)
-    together = check(after_feed + accepts).exit_code
-    alone = [feed, paging].map(role => check(role + accepts).exit_code)
+    accepts = accept_all_of(feed_then_paging)
+    together = check(feed_then_paging + accepts).exit_code
+    alone = [feed_role, paging].map(role => check(role + accepts).exit_code)
     expect together == 3 or (together == 0 and alone == [0, 0])
 
     // If the copies themselves see all that's shared, a warning is never a false one.
@@ -1744,7 +1751,7 @@ test "a descriptor that's closed or reused doesn't cost a file its name" with sc
   with_pagers(() => {
     for (pid, number) in [(101, 3), (101, 50), (102, 3)] { open(pid, number, "/east/units.db") }
     outcomes = at_each_moment(
-      "{piped}accept file /east/tiles/*",
+      "{paging_no_disks}accept file /east/tiles/*",
       change: () => {
         close(101, 3)
         if is_reused { open(101, 3, "/east/tiles/a7.png") }
@@ -1841,7 +1848,7 @@ test "a file that's opened again during a run is still found" with scenarios {
   with_pagers(() => {
     for pid in [101, 102] { open(pid, old_number, "/east/units.db") }
     outcomes = at_each_moment(
-      piped,
+      paging_no_disks,
       change: () => reopen(101, "/east/units.db", from: old_number, to: new_number),
       undo: () => reopen(101, "/east/units.db", from: new_number, to: old_number),
     )
@@ -1894,7 +1901,7 @@ fn need_units(is_by_parent: Bool) -> Int {
   if is_by_parent { 61 } else { 101 }
 }
 
-const unpiped = "{piped}strike * writes to *\n"
+const paging_no_disks_or_writes = "{paging_no_disks}strike * writes to *\n"
 
 test "a process that keeps renewing a file gives that reliance, or a warning" (
   others: (Others, Others),
@@ -1904,7 +1911,8 @@ test "a process that keeps renewing a file gives that reliance, or a warning" (
   with_pagers(() => {
     holder = need_units(is_by_parent)
     var renewer = Renewer.with_units(holder, others.0, others.1)
-    (outcome, _) = check_while(unpiped, rhythm.first, rhythm.gap, change: _ => renewer.step())
+    (outcome, _) =
+      check_while(paging_no_disks_or_writes, rhythm.first, rhythm.gap, change: _ => renewer.step())
     title = if is_by_parent { "runsv[61]" } else { "pagerd[101]" }
     warning = "the open files of {title} changed while it was being examined"
     expect warnings(outcome).filter(given => given != warning) == []
@@ -1923,8 +1931,11 @@ test "one burst of renewals, at any moment, gives the reliance and no warning" (
   with_pagers(() => {
     holder = need_units(is_by_parent)
     var renewer = Renewer.with_units(holder, others.0, others.1)
-    outcomes =
-      at_each_moment(unpiped, change: () => for _ in 0..steps { renewer.step() }, undo: () => {})
+    outcomes = at_each_moment(
+      paging_no_disks_or_writes,
+      change: () => for _ in 0..steps { renewer.step() },
+      undo: () => {},
+    )
 
     expect verdicts(outcomes) == [(1, ["file /east/units.db"], [])]
   })
@@ -1943,7 +1954,8 @@ test "a file that passes between a descriptor and a mapping is still found" with
   with_pagers(() => {
     open(102, 3, "/east/units.db")
     hold_units(is_mapped)
-    outcomes = at_each_moment(piped, () => hold_units(not is_mapped), () => hold_units(is_mapped))
+    outcomes =
+      at_each_moment(paging_no_disks, () => hold_units(not is_mapped), () => hold_units(is_mapped))
     expect verdicts(outcomes) == [(1, ["file /east/units.db"], [])]
   })
 }
@@ -1957,7 +1969,7 @@ test "a pipe's partner that opens its end again is still found" with scenarios {
     }
 
     outcomes = at_each_moment(
-      "{piped}strike radio[*] writes to *",
+      "{paging_no_disks}strike radio[*] writes to *",
       change: () => {
         open_pipe(80, 3, "feed", :writing)
         close(80, 4)
@@ -1985,7 +1997,7 @@ test "a call that's renewed during a run is still followed" with scenarios {
     var number = 5
     call(101, 70, 5432, number)
     outcomes = at_each_moment(
-      calling,
+      a_and_b_no_disks,
       change: () => {
         call(101, 70, 5432, number + 1)
         hang_up(101, 70, number)
@@ -2079,7 +2091,7 @@ test "a process that keeps renewing a call gives that reliance, or a warning" (
   with_callers(() => {
     var redialer = Redialer.of(place, is_forking, is_by_parent)
     (first, gap) = (rhythm.first * slowdown, rhythm.gap * slowdown)
-    (outcome, _) = check_while(calling, first, gap, change: _ => redialer.step())
+    (outcome, _) = check_while(a_and_b_no_disks, first, gap, change: _ => redialer.step())
     title = if is_by_parent { "runsv[61]" } else { "pagera[101]" }
     expect place.failures().all(failure => singles(outcome).has(failure))
       or warnings(outcome).any(warning => warning.contains(title))
@@ -2094,7 +2106,7 @@ test "one renewal of a call, at any moment, gives the reliance and no warning" w
     var redialer = Redialer.of(place, is_forking: false, is_by_parent: false)
     if has_socket_ready { redialer.step() }
     outcomes = at_each_moment(
-      calling,
+      a_and_b_no_disks,
       change: () => for _ in 0..steps_per_call { redialer.step() },
       undo: () => {},
     )
@@ -2112,7 +2124,7 @@ test "a copy that renews its own file and a caller's call still earns an all-cle
     call(70, 101, 7001, number)
     open(101, number + 1, "/east/own.log")
     outcomes = at_each_moment(
-      calling,
+      a_and_b_no_disks,
       change: () => {
         reopen(101, "/east/own.log", from: number + 1, to: number + 3)
         call(70, 101, 7001, number + 2)
