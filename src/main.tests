@@ -3,24 +3,25 @@ import sim
 import server/scenarios { CommandResult, run_command }
 import ./drawn { Machine, Supervised }
 import ./drawn_calls { Checked, Namespace, Nested, Network }
-import ./fake_proc { caller, close, deny, open, open_pipe, pipe_inode, start, write, write_pidfile }
+import ./fake_proc { caller, close, deny, open, open_pipe, start, write, write_pidfile }
 import ./fake_sockets { add_end, add_unix_end, enter, listen }
-import ./meddling { at_each_moment, check_while }
+import ./meddling { check_while, at_each_moment }
 import ./model { Model, Outages }
 import ./printed { Printed }
-
-// Runs a test on a machine with two copies of pagerd, which share nothing yet.
-fn with_pagers(scene: fn()) {
-  scenarios.run(main, autostart: false, () => {
-    start(1, "init")
-    start(caller, "sh")
-    start(101, "pagerd")
-    start(102, "pagerd")
-    scene()
-  })
+import ./end_to_end/outcomes {
+  accept_all_of, accepted, check, name_in, pair_count, pipe, refused, resource_in, singles, verdict,
+  verdicts, warnings,
+}
+import ./end_to_end/plans {
+  a_and_b_no_disks, a_and_b_then_feed_no_disks, feed_role, feed_then_paging, paging,
+  paging_no_disks, paging_then_feed_no_disks,
+}
+import ./end_to_end/scenes {
+  call, call_feed, connect, map_file, start_database, start_in, with_callers, with_pagers,
 }
 
-fn check(plan: Str, options: Str = "") -> CommandResult { run_command("- {options}", input: plan) }
+// Runs a test on a machine that has the tool, and nothing in /proc yet.
+pub fn with_empty_machine(scene: fn()) { scenarios.run(main, autostart: false, scene) }
 
 test "each kind of line names copies, and none is counted twice" with scenarios {
   lines = each("name pagerd", "command */pagerd --id *", "pid 101\npidfile b.pid\npid 102")
@@ -321,10 +322,6 @@ test "just the readers of the tool's output are doubted, and only by a command l
   })
 }
 
-fn refused(message: Str) -> CommandResult {
-  CommandResult { exit_code: 2, stderr: "spares: {message}\n" }
-}
-
 test "a plan that can't be used ends the run with 2" with scenarios {
   with_pagers(() => {
     expect check("pid 1") == refused("line 1: a role line has to come first")
@@ -333,8 +330,6 @@ test "a plan that can't be used ends the run with 2" with scenarios {
     expect run_command("").exit_code == 2
   })
 }
-
-const paging = "role paging needs 1\nname pagerd\n"
 
 test "separate supervisors are a pair, and the one above them is a single failure" with scenarios {
   with_pagers(() => {
@@ -407,20 +402,6 @@ test "reused ids that make the ancestry a cycle don't hang the tool" with scenar
     expect check(paging).exit_code == 0
   })
 }
-
-// The resources that a report lists as single failures.
-fn singles(outcome: CommandResult) -> List<Text> {
-  Printed.of(outcome.stdout).single_labels().map(line => resource_in(line)).sorted()
-}
-
-// The simulated disk gives every pipe the same real path, so pipes are told apart by their inodes.
-fn resource_in(line: Str) -> Text {
-  if line.starts_with("address ") { return line }
-  (label, some(detail)) = line.cut_text(" (inode ") else return line.cut_text(" (").0
-  if label.starts_with("pipe ") { "pipe {detail.cut(' ').0}" } else { label }
-}
-
-fn pipe(name: Str) -> Text { "pipe {pipe_inode(name)}" }
 
 test "a shared file is a single failure, and so is its file system" with scenarios {
   with_pagers(() => {
@@ -600,14 +581,6 @@ test "a process that's been struck out causes no warning" with scenarios {
   })
 }
 
-// The fake pipes have names, and so a file system, which these tests aren't about.
-const paging_no_disks = "{paging}strike * is on file system *\n"
-
-fn connect(writer: Int, reader: Int, name: Str, number: Int) {
-  open_pipe(writer, number, name, :writing)
-  open_pipe(reader, number, name, :reading)
-}
-
 test "writers of one pipe rely on it and on its reader, and not on each other" with scenarios {
   with_pagers(() => {
     start(70, "logger")
@@ -740,8 +713,6 @@ test "a hidden feed prevents an all-clear, on a pipe that seems to be a worker's
   })
 }
 
-const paging_then_feed_no_disks = "{paging_no_disks}role feed needs 1\nname feed\n"
-
 // supa runs a pager and a feed, and reads from that feed, which shares a file with the other pager.
 fn relay_feed() {
   start(61, "supa")
@@ -750,13 +721,6 @@ fn relay_feed() {
   start(202, "feed")
   connect(201, 61, "calls", 1)
   for pid in [201, 102] { open(pid, 3, "/east/units.db") }
-}
-
-fn warnings(outcome: CommandResult) -> List<Text> { Printed.of(outcome.stdout).warnings }
-
-// The exit code, the single failures and the warnings.
-fn verdict(outcome: CommandResult) -> (Int, List<Text>, List<Text>) {
-  (outcome.exit_code, singles(outcome), warnings(outcome))
 }
 
 fn left_out(supervisor: Str, partners: Str) -> Text {
@@ -877,12 +841,6 @@ test "a container's layers count, even if an outsider is seen using it first" wi
     write("/proc/101/maps", "1000-2000 r-xp 00000000 00:{102.hex(2)} {inode}   {path}\n")
     expect singles(check(paging)).has("file system /east")
   })
-}
-
-const feed_then_paging = "role feed needs 1\nname feed\n{paging}"
-
-fn map_file(pid: Int, device: Str, inode: Int, path: Str) {
-  write("/proc/{pid}/maps", "1000-2000 r--s 0 {device} {inode} {path}\n")
 }
 
 test "a role that knows a file by a struck name doesn't earn an all-clear" with scenarios {
@@ -1052,26 +1010,6 @@ test "a stat file that describes another process is refused" with scenarios {
   })
 }
 
-const a_and_b_no_disks =
-  "role paging needs 1\nname pagera\nname pagerb\nstrike * is on file system *\n"
-
-// Runs a test on a machine with pagera[101] and pagerb[102], which are in these network namespaces.
-fn with_callers(scene: fn(), namespaces: [Str; 2] = ["host", "host"]) {
-  with_pagers(() => {
-    start_in("host", 1, "init")
-    start_in(namespaces[0], 101, "pagera")
-    start_in(namespaces[1], 102, "pagerb")
-    scene()
-  })
-}
-
-fn start_in(namespace: Str, pid: Int, name: Str, parent: Int = 0) {
-  start(pid, name, parent)
-  enter(pid, namespace)
-}
-
-fn pair_count(outcome: CommandResult) -> Int { Printed.of(outcome.stdout).pair_labels().size }
-
 test "calls to another machine share its host" with scenarios {
   (own, host, written) = each(
     ("10.0.0.2", "10.0.0.9", "10.0.0.9"),
@@ -1138,19 +1076,6 @@ test "a descriptor that only names a socket's file is no call" with scenarios {
     write("/proc/102/fdinfo/3", "flags:\t010000000\n")
     expect check(a_and_b_no_disks).exit_code == 0
   })
-}
-
-// Adds both ends of a connection over the loopback. The number of each descriptor is `number`.
-fn call(caller_pid: Int, server: Int, port: Int, number: Int, namespace: Str = "host") {
-  (own, address) = ("127.0.0.1:{40000 + number}", "127.0.0.1:{port}")
-  add_end([(caller_pid, number)], own, address, namespace)
-  add_end([(server, number)], address, own, namespace)
-}
-
-// db[70] listens on 127.0.0.1:5432.
-fn start_database() {
-  start_in("host", 70, "db")
-  listen([(70, 3)], "127.0.0.1:5432")
 }
 
 test "copies that call one database share its address, its process and its files" with scenarios {
@@ -1350,19 +1275,6 @@ test "a server's inputs count, even if it was first met as a logger" with scenar
     call(80, 70, 5432, 6)
     expect singles(check(a_and_b_no_disks)).has("process radio[90]")
   })
-}
-
-const a_and_b_then_feed_no_disks = "{a_and_b_no_disks}role feed needs 1\nname feed\n"
-
-// supa runs pagera and a feed, and calls that feed, which shares a file with pagerb.
-fn call_feed() {
-  start_in("host", 61, "supa")
-  start(101, "pagera", parent: 61)
-  start_in("host", 201, "feed", parent: 61)
-  start(202, "feed")
-  listen([(201, 4)], "127.0.0.1:7201")
-  call(61, 201, 7201, 5)
-  for pid in [201, 102] { open(pid, 3, "/east/units.db") }
 }
 
 test "a role that hides a supervisor's call prevents an all-clear" with scenarios {
@@ -1572,10 +1484,6 @@ fn share_two_files() {
   }
 }
 
-fn accepted(outcome: CommandResult) -> List<Text> {
-  Printed.of(outcome.stdout).accepted.map(line => resource_in(line)).sorted()
-}
-
 const both_files: List<Text> = ["file /shared/pager.log", "file /shared/units.db"]
 
 test "an accepted failure gets one line, and the others still count" with scenarios {
@@ -1678,8 +1586,6 @@ fn alias_units() {
   for pid in [101, 102] { map_file(pid, "08:02", 900, "/east/units") }
 }
 
-const feed_role = "role feed needs 1\nname feed\n"
-
 test "a role that knows a file by an accepted name doesn't earn an all-clear" with scenarios {
   with_pagers(() => {
     alias_units()
@@ -1708,11 +1614,6 @@ test "a name that no role would report its failure by is no warning" with scenar
 // Where a process sees an overlay, and which of its files it maps, by what name.
 type Sightings = [Sighting?; 6]
 
-// Accepts each single failure that the plan has. Returns the lines that do so.
-fn accept_all_of(plan: Str) -> Text {
-  Printed.of(check(plan).stdout).single_labels().map(line => "accept {name_in(line)}\n").join("")
-}
-
 test "whatever names another role has for things, accepting them hides no failure" (
   sightings: Sightings,
 ) with scenarios {
@@ -1739,11 +1640,6 @@ test "whatever names another role has for things, accepting them hides no failur
     // If the copies themselves see all that's shared, a warning is never a false one.
     if sightings[4] is none and sightings[5] is none { expect (together == 3) == alone.has(1) }
   })
-}
-
-// The different verdicts that some runs got.
-fn verdicts(outcomes: [CommandResult]) -> List<(Int, List<Text>, List<Text>)> {
-  Set.of(outcomes.map(verdict)).keys()
 }
 
 test "a descriptor that's closed or reused doesn't cost a file its name" with scenarios {
@@ -2147,7 +2043,7 @@ fn outages(shown: Printed) -> Outages {
 }
 
 fn compare_with_model(machine: Machine, network: Network = Network {}) {
-  scenarios.run(main, autostart: false, () => {
+  with_empty_machine(() => {
     machine.install()
     network.install()
     expected = Model.of(machine, network)
@@ -2218,7 +2114,7 @@ test "adding a role never clears a failing one whose supervisor is above another
 }
 
 fn compare_with_each_role(machine: Machine, network: Network = Network {}) {
-  scenarios.run(main, autostart: false, () => {
+  with_empty_machine(() => {
     machine.install()
     network.install()
     strikes = Model.of(machine, network).strikes()
@@ -2243,14 +2139,12 @@ fn Acceptance.pattern(self, names: [Text]) -> Text {
   }
 }
 
-fn name_in(line: Str) -> Text { line.cut_text(" (").0 }
-
 test "accepting moves the single failures that match, and changes nothing else" (
   machine: Machine,
   network: Network,
   acceptances: Acceptances,
 ) with scenarios {
-  scenarios.run(main, autostart: false, () => {
+  with_empty_machine(() => {
     machine.install()
     network.install()
     plan = Model.of(machine, network).plan()
@@ -2307,7 +2201,7 @@ test "what's hidden on a drawn machine with calls never hides a failure without 
 }
 
 fn compare_with_full_view(machine: Machine, network: Network, hidden_path: Str) {
-  scenarios.run(main, autostart: false, () => {
+  with_empty_machine(() => {
     machine.install()
     network.install()
     in_full_view = Model.of(machine, network)
@@ -2333,7 +2227,7 @@ test "with every call struck out, sockets make no difference" (
   network: Network,
   obstacle: Obstacle?,
 ) with scenarios {
-  scenarios.run(main, autostart: false, () => {
+  with_empty_machine(() => {
     machine.install()
     plan = Model.of(machine).plan()
     if obstacle is some(hidden) { deny(hidden.path(machine)) }
@@ -2350,7 +2244,7 @@ test "with every call struck out, sockets make no difference" (
 
 test "being called changes nothing that a process relies on" (machine: Machine, network: Network)
     with scenarios {
-  scenarios.run(main, autostart: false, () => {
+  with_empty_machine(() => {
     machine.install()
     network.install()
     plan = Model.of(machine, network).plan()
