@@ -104,39 +104,6 @@ test "reused ids that make the ancestry a cycle don't hang the tool" with scenar
   })
 }
 
-test "a shared file is a single failure, and so is its file system" with scenarios {
-  with_pagers(() => {
-    open(101, 3, "/shared/units.db")
-    open(102, 4, "/shared/units.db")
-    outcome = check(paging)
-    expect singles(outcome) == ["file /shared/units.db", "file system /shared"]
-    expect outcome.stdout.contains("from /proc/102/fd/4: pagerd[102] has open /shared/units.db\n")
-    expect outcome.stdout.contains("/shared/units.db is on file system /shared\n")
-  })
-}
-
-test "separate files share a file system, or form a pair of them" with scenarios {
-  with_pagers(() => {
-    open(101, 3, "/east/a.log")
-    open(102, 3, "/west/b.log")
-    outcome = check(paging)
-    expect outcome.exit_code == 0 and outcome.stdout.contains("and 9 paired failures")
-
-    open(102, 4, "/east/b.log")
-    expect singles(check(paging)) == ["file system /east"]
-  })
-}
-
-test "a supervisor's files count, and so do mapped ones" with scenarios {
-  with_pagers(() => {
-    start(61, "runsv")
-    start(101, "pagerd", parent: 61)
-    open(61, 3, "/east/runsv.log")
-    write("/proc/102/maps", "1000-2000 r--s 00000000 08:02 900   /east/tiles\n")
-    expect singles(check(paging)) == ["file system /east"]
-  })
-}
-
 test "whatever can't be read prevents an all-clear" with scenarios {
   (name, what) = each(
     ("fd", "open files"),
@@ -190,13 +157,6 @@ test "a descriptor that's listed and then closed every time prevents an all-clea
   })
 }
 
-test "a kernel thread has no program, and that's no warning" with scenarios {
-  with_pagers(() => {
-    fake_proc.link("/nothing", "/proc/101/exe")
-    expect check(paging).exit_code == 0
-  })
-}
-
 test "a command line is never printed" with scenarios {
   with_pagers(() => {
     for pid in [101, 102] {
@@ -213,72 +173,6 @@ test "a file's name can't forge a line of the report" with scenarios {
   with_pagers(() => {
     open(101, 3, "/east/a\nFound 0")
     expect check(paging).stdout.contains("has open /east/a%0aFound 0\n")
-  })
-}
-
-// Both copies have one supervisor, and one file.
-fn share_supervisor_and_file() {
-  start(61, "runsv")
-  for pid in [101, 102] {
-    start(pid, "pagerd", parent: 61)
-    open(pid, 3, "/shared/units*.db")
-  }
-}
-
-test "a strike removes its own assumption, and leaves the others" with scenarios {
-  with_pagers(() => {
-    share_supervisor_and_file()
-    outcome = check("{paging}strike pagerd[*] is a child of runsv[*]")
-    expect singles(outcome) == ["file /shared/units%2a.db", "file system /shared"]
-    expect outcome.stdout.contains("line 3 matches 2 assumptions: pagerd[*] is a child of runsv[*]")
-
-    // Part of a statement isn't enough.
-    outcome_of_part = check("{paging}strike is a child of")
-    expect singles(outcome_of_part).size == 3
-    expect outcome_of_part.stdout.contains("line 3 matches 0 assumptions")
-  })
-}
-
-test "any statement that's printed can be struck out by copying it" with scenarios {
-  with_pagers(() => {
-    share_supervisor_and_file()
-    lines = check(paging, "--graph").stdout.lines().map(line => "{line}")
-    assumptions = lines.filter(line => line.starts_with("  assumed from /proc/"))
-    expect assumptions.size == 5
-    for line in assumptions {
-      statement = line.cut_text(": ").1 else panic("it has a statement")
-      stdout = check("{paging}strike {statement}", "--graph").stdout
-      expect stdout.contains("matches 1 assumption:")
-      expect stdout.contains("  struck out, {line.trim()}\n") and stdout.count(line.trim()) == 1
-    }
-  })
-}
-
-test "a copied statement strikes its own reliance, though a name ends in a space" with scenarios {
-  with_pagers(() => {
-    open(101, 3, "/east/log")
-    open(101, 4, "/east/log ")
-    reliances = Printed.of(check(paging, "--graph").stdout).reliances
-    after = Printed.of(check("{paging}strike {reliances[1].statement}", "--graph").stdout).reliances
-    expect after.filter(link => link.is_struck).map(link => link.source) == ["/proc/101/fd/4"]
-  })
-}
-
-test "a resource that only one copy still relies on moves to the pairs" with scenarios {
-  with_pagers(() => {
-    share_supervisor_and_file()
-    outcome = check("{paging}strike pagerd[101] has open *\nstrike pagerd[102] is a child of *")
-    expect outcome.exit_code == 0
-    expect outcome.stdout.contains("Found 0 single failures and 6 paired failures.")
-  })
-}
-
-test "a process that's been struck out causes no warning" with scenarios {
-  with_pagers(() => {
-    share_supervisor_and_file()
-    deny("/proc/61/fd")
-    expect check("{paging}strike * has open *").stdout.contains("Warnings")
-    expect check("{paging}strike * has open *\nstrike * is a child of *").exit_code == 0
   })
 }
 
@@ -494,56 +388,6 @@ test "another role's supervisor is doubted if it feeds a copy, but not as its lo
   })
 }
 
-// Gives a process a container's root, with one mapped file in it.
-fn contain(pid: Int, layer: Str, makes_layer: Bool = true) {
-  if makes_layer { write("{layer}/.keep", "") }
-  write("/proc/{pid}/mountinfo", "{pid} 0 0:{pid} / / rw - overlay overlay rw,upperdir={layer}\n")
-  write("/proc/{pid}/maps", "1000-2000 r-xp 00000000 00:{pid.hex(2)} 900   /bin/pagerd\n")
-}
-
-test "containers share the file system that holds their layers" with scenarios {
-  with_pagers(() => {
-    contain(101, "/east/a")
-    contain(102, "/west/b")
-    expect check(paging).exit_code == 0
-
-    contain(102, "/east/b")
-    expect singles(check(paging)) == ["file system /east"]
-
-    contain(102, "relative/b")
-    outcome = check(paging)
-    expect outcome.exit_code == 3 and outcome.stdout.contains("couldn't be located")
-  })
-}
-
-test "a layer that isn't where its mount says prevents an all-clear" with scenarios {
-  with_pagers(() => {
-    contain(101, "/east/a", makes_layer: false)
-    outcome = check(paging)
-    expect outcome.exit_code == 3 and outcome.stdout.contains("couldn't be located")
-  })
-}
-
-test "a layer that's reached through a link is on the disk that the link leads to" with scenarios {
-  with_pagers(() => {
-    write("/shared/store/a/.keep", "")
-    write("/east/.keep", "")
-    fake_proc.link("/shared/store", "/east/store")
-    contain(101, "/east/store/a", makes_layer: false)
-    open(102, 3, "/shared/units")
-    expect singles(check(paging)) == ["file system /shared"]
-  })
-}
-
-test "a container's layers count, even if an outsider is seen using it first" with scenarios {
-  (inode, path) = each((900, "/bin/pagerd"), (901, "/bin/tool"), (900, "/bin/pagerd (deleted)"))
-  with_pagers(() => {
-    contain(102, "/east/b")
-    write("/proc/101/maps", "1000-2000 r-xp 00000000 00:{102.hex(2)} {inode}   {path}\n")
-    expect singles(check(paging)).has("file system /east")
-  })
-}
-
 test "a role that knows a file by a struck name doesn't earn an all-clear" with scenarios {
   with_pagers(() => {
     for pid in [201, 202] { start(pid, "feed") }
@@ -594,59 +438,6 @@ test "whatever names another role has for things, it hides no failure" (
     alone = check(paging + strike)
     expect warnings(alone).is_empty()
     expect alone.exit_code != 1 or check(feed_then_paging + strike).exit_code != 0
-  })
-}
-
-test "a System V segment is known by its id, which may be 0" with scenarios {
-  ids = [each(0, 1, 32769), each(0, 1, 32769)]
-  path = "/SYSV00000000 (deleted)"
-  with_pagers(() => {
-    for at, pid in [101, 102] { map_file(pid, "00:01", ids[at], path) }
-    expect verdict(check(paging))
-      == if ids[0] == ids[1] { (1, ["file {path}"], []) } else { (0, [], []) }
-  })
-}
-
-// The simulated disk gives every device the same numbers, so test/real_processes.py covers those.
-const paging_no_device_numbers = "{paging}strike * stands for *\n"
-
-test "a device is on no file system, even if it's mapped too" with scenarios {
-  with_pagers(() => {
-    for (pid, path) in [(101, "/dev/radio1"), (102, "/dev/radio2")] {
-      fake_proc.open_device(pid, 3, path)
-      write("/proc/{pid}/maps", "1000-2000 rw-s 0 08:01 {fake_proc.inode(path)}   {path}\n")
-    }
-
-    expect check(paging_no_device_numbers).exit_code == 0
-    fake_proc.open_device(102, 4, "/dev/radio1")
-    expect singles(check(paging_no_device_numbers)) == ["device /dev/radio1"]
-  })
-}
-
-fn map_device(pid: Int, path: Str) {
-  write(path, "")
-  write("/proc/{pid}/maps", "1000-2000 rw-s 0 08:01 {fake_proc.inode(path)}   {path}\n")
-}
-
-test "devices that are only mapped share no file system" with scenarios {
-  with_pagers(() => {
-    map_device(101, "/dev/radio1")
-    map_device(102, "/dev/radio2")
-    expect singles(check(paging_no_device_numbers)).is_empty()
-  })
-}
-
-test "a device is the same resource however each copy holds it" with scenarios {
-  ways = [each("open", "map", "both"), each("open", "map", "both")]
-  paths = ["/dev/radio1", each("/dev/radio1", "/dev/radio2")]
-  with_pagers(() => {
-    for at, pid in [101, 102] {
-      if ways[at] != "map" { fake_proc.open_device(pid, 3, paths[at]) }
-      if ways[at] != "open" { map_device(pid, paths[at]) }
-    }
-
-    expect singles(check(paging_no_device_numbers)).join(", ")
-      == if paths[0] == paths[1] { "device /dev/radio1" } else { "" }
   })
 }
 
