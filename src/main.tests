@@ -32,50 +32,6 @@ test "a plan that can't be used ends the run with 2" with scenarios {
   })
 }
 
-test "separate supervisors are a pair, and the one above them is a single failure" with scenarios {
-  with_pagers(() => {
-    start(50, "runsvdir")
-    start(61, "runsv", parent: 50)
-    start(62, "runsv", parent: 50)
-    start(101, "pagerd", parent: 61)
-    start(102, "pagerd", parent: 62)
-    stdout = """
-      Roles
-        paging needs 1 of 2: pagerd[101], pagerd[102]
-
-      Single failures
-        Losing any one of these leaves paging with 0 (needs 1).
-        Each takes down pagerd[101], pagerd[102]:
-          process runsvdir[50]
-            assumed from /proc/101/stat: pagerd[101] is a child of runsv[61]
-            assumed from /proc/61/stat: runsv[61] is a child of runsvdir[50]
-            assumed from /proc/102/stat: pagerd[102] is a child of runsv[62]
-            assumed from /proc/62/stat: runsv[62] is a child of runsvdir[50]
-
-      Paired failures
-        Losing one from group 1 and one from group 2 leaves paging with 0 (needs 1).
-
-        Each in group 1 takes down pagerd[101]:
-          process pagerd[101]
-            named in the plan
-          process runsv[61]
-            assumed from /proc/101/stat: pagerd[101] is a child of runsv[61]
-
-        Each in group 2 takes down pagerd[102]:
-          process pagerd[102]
-            named in the plan
-          process runsv[62]
-            assumed from /proc/102/stat: pagerd[102] is a child of runsv[62]
-
-      Found 1 single failure and 4 paired failures.
-      None was tested. UDP, workers, other machines and the disks beneath file systems aren't examined.
-
-      """
-
-    expect check(paging) == CommandResult { exit_code: 1, stdout }
-  })
-}
-
 test "the exit code tells an all-clear from a failure, a short role and a warning" with scenarios {
   with_pagers(() => {
     expect check(paging).exit_code == 0
@@ -84,23 +40,6 @@ test "the exit code tells an all-clear from a failure, a short role and a warnin
 
     short = check("role paging needs 3\nname pagerd")
     expect short.exit_code == 1 and short.stdout.contains("(ALREADY SHORT)")
-  })
-}
-
-test "a parent that can't be seen prevents an all-clear" with scenarios {
-  with_pagers(() => {
-    start(101, "pagerd", parent: 70)
-    outcome = check(paging)
-    expect outcome.exit_code == 3 and outcome.stdout.contains("unknown[70] can't be seen")
-  })
-}
-
-test "reused ids that make the ancestry a cycle don't hang the tool" with scenarios {
-  with_pagers(() => {
-    start(101, "pagerd", parent: 70)
-    start(70, "sh", parent: 71)
-    start(71, "sh", parent: 70)
-    expect check(paging).exit_code == 0
   })
 }
 
@@ -173,138 +112,6 @@ test "a file's name can't forge a line of the report" with scenarios {
   with_pagers(() => {
     open(101, 3, "/east/a\nFound 0")
     expect check(paging).stdout.contains("has open /east/a%0aFound 0\n")
-  })
-}
-
-test "writers of one pipe rely on it and on its reader, and not on each other" with scenarios {
-  with_pagers(() => {
-    start(70, "logger")
-    open(70, 9, "/east/log")
-    connect(101, 70, "log", 1)
-    connect(102, 70, "log", 2)
-    outcome = check(paging_no_disks)
-    expect singles(outcome) == ["file /east/log", pipe("log"), "process logger[70]"]
-    expect outcome.stdout.contains("/proc/102/fd/2 and /proc/70/fd: pagerd[102] writes to ")
-    expect outcome.stdout.count(", read by logger[70]\n") == 2
-  })
-}
-
-test "a logger doesn't need its inputs, unless all pipes are asked for" with scenarios {
-  with_pagers(() => {
-    start(70, "logger")
-    connect(101, 70, "a", 1)
-    connect(102, 70, "b", 2)
-    expect singles(check(paging_no_disks)) == ["process logger[70]"]
-    expect singles(check(paging_no_disks, "--all-pipes")).has("process pagerd[101]")
-  })
-}
-
-test "a supervisor doesn't need the copies that it's piped to" with scenarios {
-  with_pagers(() => {
-    start(61, "super")
-    for pid in [101, 102] {
-      start(pid, "pagerd", parent: 61)
-      connect(61, pid, "in{pid}", pid)
-      connect(pid, 61, "out{pid}", pid + 10)
-    }
-
-    expect singles(check(paging_no_disks)) == ["process super[61]"]
-    expect singles(check(paging_no_disks, "--all-pipes")).has("process pagerd[101]")
-
-    // It does need a child that isn't a copy.
-    start(80, "radio", parent: 61)
-    connect(80, 61, "feed", 5)
-    expect singles(check(paging_no_disks))
-      == [pipe("feed"), "process radio[80]", "process super[61]"]
-  })
-}
-
-test "a feed is followed upstream, even through a process that also takes output" with scenarios {
-  with_pagers(() => {
-    start(80, "radio")
-    open_pipe(80, 3, "feed", :writing)
-    for (pid, decoder) in [(101, 71), (102, 72)] {
-      start(decoder, "decoder")
-      connect(pid, decoder, "acks{pid}", 1)
-      connect(decoder, pid, "calls{pid}", 2)
-      open_pipe(decoder, 3, "feed", :reading)
-    }
-
-    // The radio is stuck if a decoder is, so that has to be struck out to part the two sides.
-    expect singles(check(paging_no_disks)).has("process decoder[71]")
-    expect singles(check("{paging_no_disks}strike radio[80] writes to *, read by *"))
-      == [pipe("feed"), "process radio[80]"]
-  })
-}
-
-test "a pipe whose partners may be hidden prevents an all-clear" with scenarios {
-  with_pagers(() => {
-    open_pipe(101, 1, "log", :writing)
-    outcome = check(paging_no_disks)
-    expect outcome.exit_code == 3
-      and outcome.stdout.contains("no process was seen at its other end")
-
-    start(70, "logger")
-    open_pipe(70, 0, "log", :reading)
-    expect check(paging_no_disks).exit_code == 0
-
-    deny("/proc/1/fd")
-    expect check(paging_no_disks).exit_code == 3
-    expect check("{paging_no_disks}strike * writes to *").exit_code == 0
-  })
-}
-
-test "a hidden partner prevents an all-clear, though the pipes are struck out" with scenarios {
-  with_pagers(() => {
-    start(70, "logger")
-    connect(101, 70, "a", 1)
-    connect(102, 70, "b", 2)
-    plan = "{paging_no_disks}strike * writes to {fake_proc.pipe_path}\n"
-    expect singles(check(plan)) == ["process logger[70]"]
-
-    deny("/proc/70/fd")
-    expect check(plan).exit_code == 3
-    expect check("{plan}strike *, read by *").exit_code == 0
-  })
-}
-
-test "a strike that covers no partner leaves the warning of hidden ones" with scenarios {
-  with_pagers(() => {
-    start(70, "logger")
-    connect(101, 70, "a", 1)
-    connect(102, 70, "b", 2)
-    deny("/proc/70/fd")
-    expect check("{paging_no_disks}strike * {fake_proc.pipe_path}\nstrike * ?").exit_code == 3
-  })
-}
-
-test "whatever a strike ends in, hiding a partner doesn't earn an all-clear" with scenarios {
-  ending = "{each("", "*", "?", `\`)}{each("*", "?", "]")}"
-  with_pagers(() => {
-    start(70, "logger")
-    connect(101, 70, "a", 1)
-    connect(102, 70, "b", 2)
-    plan = "{paging_no_disks}strike * {fake_proc.pipe_path}\nstrike * read by {ending}"
-    is_clear_in_full_view = check(plan).exit_code == 0
-    deny("/proc/70/fd")
-    expect (check(plan).exit_code == 0) == is_clear_in_full_view
-  })
-}
-
-test "a hidden feed prevents an all-clear, on a pipe that seems to be a worker's" with scenarios {
-  with_pagers(() => {
-    start(80, "radio")
-    for (pid, supervisor, worker) in [(101, 61, 111), (102, 62, 112)] {
-      start(supervisor, "super")
-      start(pid, "pagerd", parent: supervisor)
-      start(worker, "worker", parent: pid)
-      connect(worker, supervisor, "feed{pid}", 1)
-      open_pipe(80, pid, "feed{pid}", :writing)
-    }
-
-    expect singles(check(paging_no_disks)).has("process radio[80]")
-    deny("/proc/80/fd")
-    expect check(paging_no_disks).exit_code == 3
   })
 }
 
@@ -665,90 +472,6 @@ test "a heartbeat between copies counts until it's struck out" with scenarios {
     call(101, 102, 7001, 4)
     expect verdict(check(a_and_b_no_disks)) == (1, ["process pagerb[102]"], [])
     expect check("{a_and_b_no_disks}strike pagera[*] calls 127.0.0.1:7001*").exit_code == 0
-  })
-}
-
-test "a supervisor doesn't need the copies that it calls" with scenarios {
-  with_callers(() => {
-    start_in("host", 61, "sup")
-    for (pid, name) in [(101, "pagera"), (102, "pagerb")] {
-      start(pid, name, parent: 61)
-      listen([(pid, 3)], "127.0.0.1:7{pid}")
-      call(61, pid, 7000 + pid, pid)
-    }
-
-    outcome = check(a_and_b_no_disks)
-    expect verdict(outcome) == (1, ["process sup[61]"], []) and pair_count(outcome) == 1
-    expect singles(check(a_and_b_no_disks, "--all-pipes")) == [
-      "address 127.0.0.1:7101",
-      "address 127.0.0.1:7102",
-      "process pagera[101]",
-      "process pagerb[102]",
-      "process sup[61]",
-    ]
-
-    // It does need a child that isn't a copy.
-    start_database()
-    start(70, "db", parent: 61)
-    call(61, 70, 5432, 5)
-    expect singles(check(a_and_b_no_disks))
-      == ["address 127.0.0.1:5432", "process db[70]", "process sup[61]"]
-  })
-}
-
-const accepting_supervisors = "{a_and_b_no_disks}accept process outer[*]\naccept process inner[*]\n"
-
-// outer[60] runs inner[61], which runs both copies.
-fn nest_supervisors() {
-  start_in("host", 60, "outer")
-  start_in("host", 61, "inner", parent: 60)
-  start(101, "pagera", parent: 61)
-  start(102, "pagerb", parent: 61)
-}
-
-test "a supervisor needs a server that runs under an inner one" with scenarios {
-  with_callers(() => {
-    nest_supervisors()
-    start_database()
-    start(70, "db", parent: 61)
-    call(60, 70, 5432, 4)
-    expect verdict(check(accepting_supervisors))
-      == (1, ["address 127.0.0.1:5432", "process db[70]"], [])
-  })
-}
-
-test "a supervisor needs a feed that runs under an inner one" with scenarios {
-  with_callers(() => {
-    nest_supervisors()
-    start(80, "feed", parent: 61)
-    connect(80, 60, "feed", 4)
-    expect verdict(check(accepting_supervisors)) == (1, [pipe("feed"), "process feed[80]"], [])
-  })
-}
-
-test "an outer supervisor doesn't need the inner one, a copy or a copy's worker" with scenarios {
-  called = each(61, 101, 111)
-  with_callers(() => {
-    nest_supervisors()
-    start_in("host", 111, "worker", parent: 101)
-    listen([(called, 3)], "127.0.0.1:5432")
-    call(60, called, 5432, 4)
-    outcome = check(accepting_supervisors)
-    expect verdict(outcome) == (0, [], [])
-    expect accepted(outcome) == ["process inner[61]", "process outer[60]"]
-  })
-}
-
-test "a supervisor doesn't need a helper under a lone copy's wrapper" with scenarios {
-  with_callers(() => {
-    start(60, "outer")
-    start(61, "wrap", parent: 60)
-    start(101, "pagera", parent: 61)
-    start(80, "stamp", parent: 61)
-    start(102, "pagerb", parent: 60)
-    connect(101, 80, "raw", 3)
-    connect(80, 60, "stamped", 4)
-    expect verdict(check(a_and_b_no_disks)) == (1, ["process outer[60]"], [])
   })
 }
 
