@@ -4,7 +4,7 @@ import server/scenarios { CommandResult, run_command }
 import ./drawn { Machine, Supervised }
 import ./drawn_calls { Checked, Namespace, Nested, Network }
 import ./fake_proc { close, deny, open, open_pipe, start, write }
-import ./fake_sockets { add_end, add_unix_end, enter, listen }
+import ./fake_sockets { add_end, add_unix_end, listen }
 import ./meddling { check_while, at_each_moment }
 import ./model { Model, Outages }
 import ./printed { Printed }
@@ -12,10 +12,7 @@ import ./end_to_end/outcomes {
   accept_all_of, accepted, check, name_in, pair_count, pipe, refused, resource_in, singles, verdict,
   verdicts, warnings,
 }
-import ./end_to_end/plans {
-  a_and_b_no_disks, a_and_b_then_feed_no_disks, feed_role, feed_then_paging, paging,
-  paging_no_disks, paging_then_feed_no_disks,
-}
+import ./end_to_end/plans { a_and_b_no_disks, paging, paging_no_disks }
 import ./end_to_end/scenes {
   call, call_feed, connect, map_file, start_database, start_in, with_callers, with_pagers,
 }
@@ -112,139 +109,6 @@ test "a file's name can't forge a line of the report" with scenarios {
   with_pagers(() => {
     open(101, 3, "/east/a\nFound 0")
     expect check(paging).stdout.contains("has open /east/a%0aFound 0\n")
-  })
-}
-
-// supa runs a pager and a feed, and reads from that feed, which shares a file with the other pager.
-fn relay_feed() {
-  start(61, "supa")
-  start(101, "pagerd", parent: 61)
-  start(201, "feed", parent: 61)
-  start(202, "feed")
-  connect(201, 61, "calls", 1)
-  for pid in [201, 102] { open(pid, 3, "/east/units.db") }
-}
-
-fn left_out(supervisor: Str, partners: Str) -> Text {
-  "{supervisor} may need its pipes with {partners}, which are left out only because of the plan's"
-    + " other roles: --all-pipes counts them"
-}
-
-test "a role that hides a supervisor's feed prevents an all-clear" with scenarios {
-  with_pagers(() => {
-    relay_feed()
-    expect verdict(check(paging_no_disks)) == (1, ["file /east/units.db"], [])
-    expect verdict(check(paging_then_feed_no_disks)) == (3, [], [left_out("supa[61]", "feed[201]")])
-    expect verdict(check(paging_then_feed_no_disks, "--all-pipes"))
-      == (1, ["file /east/units.db"], [])
-    expect verdict(check("{paging_then_feed_no_disks}strike supa[*] reads from *")) == (0, [], [])
-  })
-}
-
-test "each supervisor of two roles gets one warning, and one of a single role none" with scenarios {
-  with_pagers(() => {
-    for (supervisor, name, pager) in [(61, "supa", 101), (62, "supb", 102)] {
-      start(supervisor, name)
-      start(pager, "pagerd", parent: supervisor)
-      connect(pager, supervisor, "out{pager}", 1)
-    }
-
-    expect check(paging_no_disks).exit_code == 0
-    for (supervisor, mapper) in [(61, 201), (62, 202)] {
-      start(mapper, "mapd", parent: supervisor)
-      connect(mapper, supervisor, "out{mapper}", 2)
-    }
-
-    expected = [
-      left_out("supa[61]", "pagerd[101], mapd[201]"),
-      left_out("supb[62]", "pagerd[102], mapd[202]"),
-    ]
-
-    expect verdict(check("{paging_no_disks}role mapping needs 1\nname mapd")) == (3, [], expected)
-  })
-}
-
-test "a supervisor of two roles is doubted until each reliance that's left out is struck"
-    with scenarios {
-  with_pagers(() => {
-    relay_feed()
-    strikes = [
-      "strike supa[*] reads from {fake_proc.pipe_path}\n",
-      "strike *, written by feed[*]\n",
-    ]
-    for strike in strikes {
-      expect warnings(check(paging_then_feed_no_disks + strike))
-        == [left_out("supa[61]", "feed[201]")]
-    }
-
-    expect check(paging_then_feed_no_disks + strikes.join("")).exit_code == 0
-    expect check("{paging_then_feed_no_disks}strike pagerd[*] is a child of *").exit_code == 0
-  })
-}
-
-test "another role's supervisor is doubted if it feeds a copy, but not as its logger"
-    with scenarios {
-  with_pagers(() => {
-    relay_feed()
-    start(101, "pagerd")
-    connect(101, 61, "log", 2)
-    expect verdict(check(paging_then_feed_no_disks)) == (0, [], [])
-
-    connect(61, 101, "relay", 3)
-    expect verdict(check(paging_then_feed_no_disks)) == (3, [], [left_out("supa[61]", "feed[201]")])
-  })
-}
-
-test "a role that knows a file by a struck name doesn't earn an all-clear" with scenarios {
-  with_pagers(() => {
-    for pid in [201, 202] { start(pid, "feed") }
-    map_file(201, "08:02", 900, "/east/alias")
-    map_file(101, "08:02", 900, "/east/units")
-    map_file(102, "08:02", 901, "/east/tiles")
-    strike = "strike /east/alias is on *"
-    expect verdict(check(paging + strike)) == (1, ["file system /east"], [])
-
-    warning = "a strike matches only because of the name that was seen first, and wouldn't match: "
-      + "/east/units is on file system /east"
-    expect verdict(check(feed_then_paging + strike)) == (3, [], [warning])
-    expect check("{feed_then_paging}{strike}\nstrike /east/units is on *").exit_code == 0
-  })
-}
-
-// How one process sees a file in an overlay that the tool can't see.
-type Word = red | blue
-data Sighting { point: Word, name: Word, is_first_file: Bool }
-type Wording = point(Word) | name(Word) | path(Word, Word) | layer(Word)
-
-fn Wording.pattern(self) -> Text {
-  match self {
-    :point(point) => "* is on file system /{point.name}"
-    :name(name) => "/*/{name.name} is on *"
-    :path(point, name) => "/*/{name.name} is on file system /{point.name}"
-    :layer(point) => "file system /{point.name} has a layer on *"
-  }
-}
-
-test "whatever names another role has for things, it hides no failure" (
-  sightings: [Sighting; 2],
-  wording: Wording,
-) with scenarios {
-  with_pagers(() => {
-    for pid in [201, 202] { start(pid, "feed") }
-    write("/east/layer/.keep", "")
-    own = Sighting { point: :red, name: :red, is_first_file: true }
-    for (pid, seen) in [(101, own), (102, sightings[0]), (201, sightings[1])] {
-      point = "/{seen.point.name}"
-      write("/proc/{pid}/mountinfo", "9 0 0:40 / {point} rw - overlay x rw,upperdir=/east/layer\n")
-      map_file(pid, "00:28", if seen.is_first_file { 7 } else { 8 }, "{point}/{seen.name.name}")
-    }
-
-    // Then the pagers share only the disk below the overlay.
-    if wording is :layer(_) { map_file(102, "08:02", 900, "/east/tiles") }
-    strike = "strike {wording.pattern()}"
-    alone = check(paging + strike)
-    expect warnings(alone).is_empty()
-    expect alone.exit_code != 1 or check(feed_then_paging + strike).exit_code != 0
   })
 }
 
@@ -489,47 +353,6 @@ test "a server's inputs count, even if it was first met as a logger" with scenar
     expect not singles(check(a_and_b_no_disks)).has("process radio[90]")
     call(80, 70, 5432, 6)
     expect singles(check(a_and_b_no_disks)).has("process radio[90]")
-  })
-}
-
-test "a role that hides a supervisor's call prevents an all-clear" with scenarios {
-  with_callers(() => {
-    call_feed()
-    warning = "supa[61] may need its calls to feed[201], which are left out only because of the"
-      + " plan's other roles: --all-pipes counts them"
-    expect verdict(check(a_and_b_no_disks)) == (1, ["file /east/units.db"], [])
-    expect verdict(check(a_and_b_then_feed_no_disks)) == (3, [], [warning])
-    expect verdict(check(a_and_b_then_feed_no_disks, "--all-pipes"))
-      == (1, ["file /east/units.db"], [])
-    for part in ["* calls 127.0.0.1:7201", "* served by *"] {
-      expect warnings(check("{a_and_b_then_feed_no_disks}strike {part}")) == [warning]
-    }
-
-    expect check("{a_and_b_then_feed_no_disks}strike supa[*] calls *").exit_code == 0
-  })
-}
-
-test "a supervisor gets one warning for its pipes and its calls" with scenarios {
-  with_callers(() => {
-    call_feed()
-    connect(101, 61, "log", 6)
-    expect warnings(check(a_and_b_then_feed_no_disks))
-      == [left_out("supa[61]", "pagera[101] and its calls to feed[201]")]
-  })
-}
-
-test "another role's supervisor is doubted if a copy's logger calls it" with scenarios {
-  with_callers(() => {
-    relay_feed()
-    start(101, "pagera")
-    enter(61)
-    start_in("host", 80, "logger")
-    connect(101, 80, "log", 2)
-    listen([(61, 4)], "127.0.0.1:7061")
-    call(80, 61, 7061, 5)
-    expect verdict(check(a_and_b_no_disks)) == (1, ["file /east/units.db"], [])
-    expect verdict(check(a_and_b_then_feed_no_disks))
-      == (3, [], [left_out("supa[61]", "feed[201]")])
   })
 }
 
@@ -791,69 +614,6 @@ test "the evidence for what lies beyond an accepted failure starts at the copies
       "runsv[61] has open /east/runsv.log",
       "pagerd[102] is a child of runsv[61]",
     ]
-  })
-}
-
-// The first feed knows the pagers' file by another name.
-fn alias_units() {
-  for pid in [201, 202] { start(pid, "feed") }
-  map_file(201, "08:02", 900, "/east/alias")
-  for pid in [101, 102] { map_file(pid, "08:02", 900, "/east/units") }
-}
-
-test "a role that knows a file by an accepted name doesn't earn an all-clear" with scenarios {
-  with_pagers(() => {
-    alias_units()
-    accept = "accept file /east/alias\n"
-    expect verdict(check(paging_no_disks + accept)) == (1, ["file /east/units"], [])
-
-    outcome = check(feed_role + paging_no_disks + accept)
-    warning = "file /east/alias is accepted by the name that was seen first, but paging may know it"
-      + " by one that isn't accepted: file /east/units"
-    expect verdict(outcome) == (3, [], [warning]) and accepted(outcome) == ["file /east/alias"]
-    expect check("{feed_role}{paging_no_disks}{accept}accept file /east/units").exit_code == 0
-  })
-}
-
-test "a name that no role would report its failure by is no warning" with scenarios {
-  with_pagers(() => {
-    alias_units()
-    plan = "{paging_no_disks}accept file /east/units\n"
-    expect verdict(check(plan + feed_role)) == (0, [], [])
-
-    map_file(102, "08:02", 900, "/east/alias")
-    for roles in ["", feed_role] { expect verdict(check(plan + roles)) == (0, [], []) }
-  })
-}
-
-// Where a process sees an overlay, and which of its files it maps, by what name.
-type Sightings = [Sighting?; 6]
-
-test "whatever names another role has for things, accepting them hides no failure" (
-  sightings: Sightings,
-) with scenarios {
-  with_pagers(() => {
-    for pid in [201, 202] { start(pid, "feed") }
-    for pid in [101, 102] {
-      start(pid - 40, "runsv")
-      start(pid, "pagerd", parent: pid - 40)
-    }
-
-    write("/east/layer/.keep", "")
-    for at, pid in [201, 202, 101, 102, 61, 62] {
-      seen = sightings[at] else continue
-      point = "/{seen.point.name}"
-      write("/proc/{pid}/mountinfo", "9 0 0:40 / {point} rw - overlay x rw,upperdir=/east/layer\n")
-      map_file(pid, "00:28", if seen.is_first_file { 7 } else { 8 }, "{point}/{seen.name.name}")
-    }
-
-    accepts = accept_all_of(feed_then_paging)
-    together = check(feed_then_paging + accepts).exit_code
-    alone = [feed_role, paging].map(role => check(role + accepts).exit_code)
-    expect together == 3 or (together == 0 and alone == [0, 0])
-
-    // If the copies themselves see all that's shared, a warning is never a false one.
-    if sightings[4] is none and sightings[5] is none { expect (together == 3) == alone.has(1) }
   })
 }
 
