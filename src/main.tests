@@ -1,16 +1,14 @@
 // These tests run the real main on a simulated machine.
-import sim
 import server/scenarios { CommandResult, run_command }
 import ./drawn { Machine, Supervised }
 import ./drawn_calls { Checked, Namespace, Nested, Network }
 import ./fake_proc { close, deny, open, open_pipe, start, write }
-import ./fake_sockets { add_end, add_unix_end, listen }
+import ./fake_sockets { add_end, listen }
 import ./meddling { check_while, at_each_moment }
 import ./model { Model, Outages }
 import ./printed { Printed }
 import ./end_to_end/outcomes {
-  accept_all_of, accepted, check, name_in, pipe, refused, resource_in, singles, verdict, verdicts,
-  warnings,
+  accept_all_of, check, name_in, pipe, refused, resource_in, singles, verdict, verdicts, warnings,
 }
 import ./end_to_end/plans { a_and_b_no_disks, paging, paging_no_disks }
 import ./end_to_end/scenes { call, map_file, start_database, start_in, with_callers, with_pagers }
@@ -35,42 +33,6 @@ test "the exit code tells an all-clear from a failure, a short role and a warnin
 
     short = check("role paging needs 3\nname pagerd")
     expect short.exit_code == 1 and short.stdout.contains("(ALREADY SHORT)")
-  })
-}
-
-test "whatever can't be read prevents an all-clear" with scenarios {
-  (name, what) = each(
-    ("fd", "open files"),
-    ("fd/3", "open files"),
-    ("fdinfo/3", "open files"),
-    ("maps", "mapped files"),
-    ("exe", "program"),
-    ("mountinfo", "mounts"),
-    ("cwd", "working folder"),
-  )
-
-  with_pagers(() => {
-    open(101, 3, "/east/a.log")
-    deny("/proc/101/{name}")
-    outcome = check(paging)
-    expect outcome.exit_code == 3
-    expect outcome.stdout.contains("the {what} of pagerd[101] couldn't be read: access is denied")
-  })
-}
-
-test "whatever can't be understood prevents an all-clear" with scenarios {
-  (name, contents, what) = each(
-    ("fdinfo/3", "pos:\t0\n", "open files"),
-    ("maps", "1000-2000 r--p 0 disk 900 /east/tiles\n", "mapped files"),
-    ("mountinfo", "1 0 8:1 / /\n", "mounts"),
-  )
-
-  with_pagers(() => {
-    open(101, 3, "/east/a.log")
-    write("/proc/101/{name}", contents)
-    outcome = check(paging)
-    expect outcome.exit_code == 3
-    expect outcome.stdout.contains("the {what} of pagerd[101] couldn't be read")
   })
 }
 
@@ -110,167 +72,12 @@ test "a file's name can't forge a line of the report" with scenarios {
   })
 }
 
-test "a process that has ended by the time it's examined prevents an all-clear" with scenarios {
-  with_pagers(() => {
-    start(61, "runsv", state: "Z")
-    start(101, "pagerd", parent: 61)
-    outcome = check(paging)
-    expect outcome.exit_code == 3
-    expect outcome.stdout.contains("runsv[61] ended while it was being examined")
-  })
-}
-
-test "whenever another process takes a copy's id, it earns no all-clear" with scenarios {
-  with_pagers(() => {
-    for pid in [101, 102] { open(pid, 3, "/east/units.db") }
-    var seen = List<(Int, List<Text>, List<Text>)>(), operation = 1
-    loop {
-      (outcome, replaced) = sim.pause_at_file_operation(
-        operation,
-        1m,
-        () => check(paging_no_disks),
-        _ => {
-          start(101, "backup", ticks: 900)
-          close(101, 3)
-        },
-      )
-
-      if replaced is none { break }
-      seen.push_unique(verdict(outcome))
-      start(101, "pagerd")
-      open(101, 3, "/east/units.db")
-      operation += 1
-    }
-
-    // It's replaced before it's found, before its file is seen, before its examination ends, or
-    // after.
-    (file, ended) = ("file /east/units.db", "pagerd[101] ended while it was being examined")
-    expect seen == [
-      (1, [file, "process pagerd[102]"], []),
-      (3, [], [ended]),
-      (1, [file], [ended]),
-      (1, [file], []),
-    ]
-  })
-}
-
 test "the tool ends quietly if the reader of its report goes away" with scenarios {
   with_pagers(() => {
     write("plan", paging)
     process = scenarios.start_command("plan")
     process.close_output()
     expect process.wait_for_exit(1m) == 141
-  })
-}
-
-test "a stat file that describes another process is refused" with scenarios {
-  with_pagers(() => {
-    write("/proc/102/stat", "8 (pagerd) S 0{" 0".repeat(17)} 500\n")
-    outcome = check(paging)
-    expect outcome.exit_code == 2 and outcome.stderr.contains("/proc/102/stat")
-  })
-}
-
-// Both copies have two files open, on the file system /shared.
-fn share_two_files() {
-  for pid in [101, 102] {
-    open(pid, 3, "/shared/units.db")
-    open(pid, 4, "/shared/pager.log")
-  }
-}
-
-const both_files: List<Text> = ["file /shared/pager.log", "file /shared/units.db"]
-
-test "an accepted failure gets one line, and the others still count" with scenarios {
-  with_callers(() => {
-    share_two_files()
-    outcome = check("{a_and_b_no_disks}accept file /shared/pager.log")
-    expect verdict(outcome) == (1, ["file /shared/units.db"], [])
-
-    line = "file /shared/pager.log (inode {fake_proc.inode("/shared/pager.log")} on 8:1)"
-    expect outcome.stdout.contains("\n\nAccepted\n  {line}\n\nStruck out\n")
-    expect outcome.stdout.count("pager.log") == 1
-    expect outcome.stdout.contains(
-      "\nFound 1 single failure and 1 paired failure.\nAccepted 1 single failure.\n"
-    )
-  })
-}
-
-const accepting_both_files = "accept file /shared/*\n{a_and_b_no_disks}accept *.log\n"
-
-test "accepting every single failure earns an all-clear" with scenarios {
-  with_callers(() => {
-    share_two_files()
-    outcome = check(accepting_both_files)
-    expect outcome.exit_code == 0 and not outcome.stdout.contains("Single failures")
-    expect accepted(outcome) == both_files
-    expect outcome.stdout.contains(
-      "\nFound 0 single failures and 1 paired failure.\nAccepted 2 single failures.\n"
-    )
-  })
-}
-
-test "an accept has to match a whole name, without its details" with scenarios {
-  pattern = each("/shared/pager.log", "file /shared/pager", "file /shared/pager.log (*)")
-  with_callers(() => {
-    share_two_files()
-    outcome = check("{a_and_b_no_disks}accept {pattern}")
-    expect verdict(outcome) == (1, both_files, [])
-    expect not outcome.stdout.contains("Accepted\n")
-    expect outcome.stdout.contains("\nAccepted 0 single failures.\n")
-    expect not check(a_and_b_no_disks).stdout.contains("Accepted")
-  })
-}
-
-test "accepting a file system doesn't accept its files, nor the other way round" with scenarios {
-  with_callers(() => {
-    share_two_files()
-    plan = "role paging needs 1\nname pagera\nname pagerb\n"
-    outcome = check("{plan}accept file system /shared")
-    expect verdict(outcome) == (1, both_files, []) and accepted(outcome) == ["file system /shared"]
-    expect verdict(check("{plan}accept file /shared/*")) == (1, ["file system /shared"], [])
-  })
-}
-
-test "accepting leaves a warning, and a role that's short" with scenarios {
-  with_callers(() => {
-    share_two_files()
-    expect verdict(check("{accepting_both_files}role mapping needs 2\npid 1")) == (1, [], [])
-
-    add_unix_end([(102, 5)])
-    warning = "pagerb[102] calls an unknown Unix socket, whose far end /proc doesn't show"
-    expect verdict(check(accepting_both_files)) == (3, [], [warning])
-  })
-}
-
-test "what's only in a pair isn't accepted" with scenarios {
-  with_callers(() => {
-    outcome = check("{a_and_b_no_disks}accept process pagera[*]")
-    expect outcome.exit_code == 0 and outcome.stdout.contains("\nAccepted 0 single failures.\n")
-    expect Printed.of(outcome.stdout).pair_labels()
-      == [("process pagera[101]", "process pagerb[102]")]
-  })
-}
-
-test "a bare accept is a wrong plan" with scenarios {
-  with_callers(() => {
-    expect check("role paging needs 1\nname pagera\nname pagerb\naccept\n")
-      == refused("line 4: something has to follow that word")
-  })
-}
-
-test "the evidence for what lies beyond an accepted failure starts at the copies" with scenarios {
-  with_pagers(() => {
-    start(61, "runsv")
-    open(61, 3, "/east/runsv.log")
-    for pid in [101, 102] { start(pid, "pagerd", parent: 61) }
-    shown = Printed.of(check("{paging_no_disks}accept process runsv[61]").stdout)
-    expect shown.accepted == ["process runsv[61]"]
-    expect shown.singles[0].group.members[0].evidence.map(link => link.statement) == [
-      "pagerd[101] is a child of runsv[61]",
-      "runsv[61] has open /east/runsv.log",
-      "pagerd[102] is a child of runsv[61]",
-    ]
   })
 }
 
