@@ -105,6 +105,12 @@ pub fn close(pid: Int, number: Int) {
   for folder in ["fd", "fdinfo"] { remove("/proc/{pid}/{folder}/{number}") }
 }
 
+// Opens the file again, and only then closes the old descriptor.
+pub fn reopen(pid: Int, path: Str, from: Int, to: Int) {
+  open(pid, to, path)
+  close(pid, from)
+}
+
 // A link is removed, and not what it leads to.
 pub fn remove(path: Str) {
   main_host().edit_disk(disk => {

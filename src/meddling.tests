@@ -47,3 +47,9 @@ pub fn at_each_moment(plan: Str, change: fn(), undo: fn()) -> List<CommandResult
     undo()
   }
 }
+
+// A process makes a change before the tool's file operation number `first`, and then after each
+// `gap` more.
+pub data Rhythm { first: FirstChange, gap: ChangeGap }
+type FirstChange = Int where 1 <= it <= 12
+type ChangeGap = Int where 1 <= it <= 8
