@@ -33,6 +33,16 @@ pub fn link(target: Str, at: Str) {
   })
 }
 
+pub fn hard_link(existing: Str, at: Str) {
+  main_host().edit_disk(disk => {
+    with Fs, Disk, FileInfo, FileControl = edit disk {
+      file_details.make_hard_link(system.any_path(existing), system.any_path(at)) catch e {
+        panic("couldn't make a hard link: {e}")
+      }
+    }
+  })
+}
+
 // The id that a scenario gives the tool's parent.
 pub const caller = 3_999_999
 

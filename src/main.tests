@@ -1,7 +1,8 @@
-// These tests run the real main on a simulated machine.
+// These tests run the real main on a simulated machine, for what concerns the command as a whole.
+// end_to_end/ has a file of such tests for each other subject.
 import server/scenarios { run_command }
 import ./fake_proc { open, write }
-import ./end_to_end/outcomes { check, refused }
+import ./end_to_end/outcomes { check, pair_count, refused, verdict }
 import ./end_to_end/plans { paging }
 import ./end_to_end/scenes { with_pagers }
 
@@ -14,6 +15,13 @@ test "a plan that can't be used ends the run with 2" with scenarios {
     expect run_command("-", input: [0xff]) == refused("the plan isn't UTF-8")
     expect run_command("absent") == refused("\"absent\": no such file or folder")
     expect run_command("").exit_code == 2
+  })
+}
+
+test "a plan may have a byte order mark, and lines that end in CR LF" with scenarios {
+  with_pagers(() => {
+    outcome = check("\u{feff}role paging needs 1\r\npid 101\r\npid 102\r\n")
+    expect verdict(outcome) == (0, [], []) and pair_count(outcome) == 1
   })
 }
 

@@ -1,9 +1,9 @@
 // Processes that renew their calls while they're being read.
 import server/scenarios
-import ../fake_proc { open, reopen, start }
+import ../fake_proc { close, open, reopen, start }
 import ../fake_sockets { add_end, listen }
-import ../meddling { check_while, at_each_moment, Rhythm }
-import ./outcomes { singles, verdicts, warnings }
+import ../meddling { Rhythm, at_each_moment, check_while }
+import ./outcomes { singles, verdict, verdicts, warnings }
 import ./plans { a_and_b_no_disks }
 import ./scenes { call, start_database, start_in, with_callers }
 
@@ -158,5 +158,35 @@ test "a copy that renews its own file and a caller's call still earns an all-cle
     )
 
     expect verdicts(outcomes) == [(0, [], [])]
+  })
+}
+
+test "a socket that never outlasts the tables' reading is doubted until calls are struck"
+    with scenarios {
+  // With the longer gap, the descriptors hold still each time that they're read.
+  (gap, holds_still) = each((10, false), (80, true))
+  with_callers(() => {
+    // The tables' reading looks up each process's namespace, so these make it longer than the gap.
+    for pid in 200..200 + gap { start_in("host", pid, "other") }
+    _ = fake_sockets.add_socket([(101, 3)])
+    [unstruck, struck] = ["", "strike pagera[*] calls *"].map(strike => {
+      (outcome, _) = check_while(a_and_b_no_disks + strike, first: 1, gap: gap, change: _ => {
+        close(101, 3)
+        _ = fake_sockets.add_socket([(101, 3)])
+      })
+
+      verdict(outcome)
+    }) else panic("there are two runs")
+
+    about_files: List<Text> = if holds_still {
+      []
+    } else {
+      ["the open files of pagera[101] changed while it was being examined"]
+    }
+
+    about_calls = "the connections of pagera[101] changed while it was being examined, so a call"
+      + " may have been missed"
+    expect unstruck == (3, [], about_files + [about_calls])
+    expect struck == (if holds_still { 0 } else { 3 }, [], about_files)
   })
 }

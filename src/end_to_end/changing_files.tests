@@ -1,11 +1,11 @@
 // Processes that open, close and map files while they're being read.
 import server/scenarios { CommandResult }
 import ../fake_proc { close, open, open_pipe, reopen, start, write }
-import ../meddling { check_while, at_each_moment, Rhythm }
+import ../meddling { Rhythm, at_each_moment, check_while }
 import ../printed { Printed }
 import ./outcomes { check, pipe, singles, verdict, verdicts, warnings }
-import ./plans { paging, paging_no_disks }
-import ./scenes { map_file, with_pagers }
+import ./plans { a_and_b_no_disks, paging, paging_no_disks }
+import ./scenes { map_file, with_callers, with_pagers }
 
 test "a descriptor that has just been closed doesn't hide the others" with scenarios {
   with_pagers(() => {
@@ -224,6 +224,17 @@ test "a file that passes between a descriptor and a mapping is still found" with
     outcomes =
       at_each_moment(paging_no_disks, () => hold_units(not is_mapped), () => hold_units(is_mapped))
     expect verdicts(outcomes) == [(1, ["file /east/units.db"], [])]
+  })
+}
+
+test "mappings that show another file at each reading prevent an all-clear" with scenarios {
+  with_callers(() => {
+    (outcome, _) = check_while(a_and_b_no_disks, first: 1, gap: 1, change: count => {
+      map_file(101, "08:02", 900 + count, "/east/tile{count}")
+    })
+
+    expect verdict(outcome)
+      == (3, [], ["the mapped files of pagera[101] changed while it was being examined"])
   })
 }
 

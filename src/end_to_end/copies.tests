@@ -17,6 +17,18 @@ test "each kind of line names copies, and none is counted twice" with scenarios 
   })
 }
 
+test "a backslash in a command's pattern escapes the next character" with scenarios {
+  with_pagers(() => {
+    write("/proc/101/cmdline", "pager\\d\020\0")
+    copied = check("role paging needs 1\n" + `command pager\d 20`)
+    expect Printed.of(copied.stdout).roles == ["paging needs 1 of 0 (ALREADY SHORT)"]
+    expect verdict(copied) == (1, [], [`line 2 (command pager\d 20) matches no running process`])
+
+    escaped = check("role paging needs 1\n" + `command pager\\d 20`)
+    expect Printed.of(escaped.stdout).roles == ["paging needs 1 of 1: pagerd[101]"]
+  })
+}
+
 test "a long name matches the part that the kernel keeps" with scenarios {
   with_pagers(() => {
     start(103, "dispatch-mappin")
@@ -270,6 +282,18 @@ test "what reads the check's output is a doubtful copy of a command" with scenar
     alone = check(paging_by_command_no_pipes)
     expect alone.stdout.contains("paging needs 1 of 1: pagerd[101]\n")
     expect verdict(alone) == (1, ["process pagerd[101]"], [])
+  })
+}
+
+test "what both started the check and reads its errors gets one warning" with scenarios {
+  with_pagers(() => {
+    start(102, "mapd")
+    write("/proc/{caller}/cmdline", "sh\0pagerd.sh\0")
+    pipe_output(2, "errors")
+    open_pipe(caller, 3, "errors", :reading)
+    warning = "line 2 (command *pagerd*) matches sh[{caller}], which started this check, and which"
+      + " reads this check's output"
+    expect verdict(check(paging_by_command_no_pipes)) == (3, [], [warning])
   })
 }
 

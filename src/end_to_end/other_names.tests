@@ -1,6 +1,6 @@
 // Strikes and accepts that match only because another role has a different name for something.
 import server/scenarios
-import ../fake_proc { start, write }
+import ../fake_proc { open, start, write }
 import ./outcomes { accept_all_of, accepted, check, verdict, warnings }
 import ./plans { feed_role, feed_then_paging, paging, paging_no_disks }
 import ./scenes { map_file, with_pagers }
@@ -78,6 +78,31 @@ test "a role that knows a file by an accepted name doesn't earn an all-clear" wi
       + " by one that isn't accepted: file /east/units"
     expect verdict(outcome) == (3, [], [warning]) and accepted(outcome) == ["file /east/alias"]
     expect check("{feed_role}{paging_no_disks}{accept}accept file /east/units").exit_code == 0
+  })
+}
+
+test "another role's hard link is doubted only if losing the file leaves a role short"
+    with scenarios {
+  with_pagers(() => {
+    for (pid, name) in [(101, "pagera"), (102, "pagerb"), (103, "pagerc")] { start(pid, name) }
+    for (pid, name) in [(201, "feeda"), (202, "feedb")] { start(pid, name) }
+    for pid in [101, 102] { open(pid, 3, "/east/units.db") }
+    fake_proc.hard_link("/east/units.db", "/east/alias")
+    open(201, 3, "/east/alias")
+    [needing_one, needing_two] = [1, 2].map(needs => {
+      "role feed needs 1\nname feeda\nname feedb\n"
+        + "role paging needs {needs}\nname pagera\nname pagerb\nname pagerc\n"
+        + "strike * is on file system *\naccept file /east/alias\n"
+    }) else panic("there are two plans")
+
+    doubted = check(needing_two)
+    warning = "file /east/alias is accepted by the name that was seen first, but paging may know it"
+      + " by one that isn't accepted: file /east/units.db"
+    expect verdict(doubted) == (3, [], [warning]) and accepted(doubted) == ["file /east/alias"]
+    expect verdict(check("{needing_two}accept file /east/units.db")) == (0, [], [])
+
+    harmless = check(needing_one)
+    expect verdict(harmless) == (0, [], []) and accepted(harmless) == []
   })
 }
 

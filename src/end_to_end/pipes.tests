@@ -1,9 +1,9 @@
 // Pipes and their partners, seen or hidden.
 import server/scenarios
 import ../fake_proc { deny, open, open_pipe, start }
-import ./outcomes { check, pipe, singles }
-import ./plans { paging_no_disks }
-import ./scenes { connect, with_pagers }
+import ./outcomes { check, pipe, singles, verdict }
+import ./plans { a_and_b_no_disks, paging_no_disks }
+import ./scenes { connect, with_callers, with_pagers }
 
 test "writers of one pipe rely on it and on its reader, and not on each other" with scenarios {
   with_pagers(() => {
@@ -25,6 +25,28 @@ test "a logger doesn't need its inputs, unless all pipes are asked for" with sce
     connect(102, 70, "b", 2)
     expect singles(check(paging_no_disks)) == ["process logger[70]"]
     expect singles(check(paging_no_disks, "--all-pipes")).has("process pagerd[101]")
+  })
+}
+
+test "a logger's supervisor doesn't need its inputs, unless all pipes are asked for"
+    with scenarios {
+  with_callers(() => {
+    start(60, "logsup")
+    start(70, "logger", parent: 60)
+    start(80, "feed")
+    connect(101, 70, "log", 1)
+    connect(102, 70, "log", 2)
+    connect(80, 60, "feed", 3)
+    usual: List<Text> = [pipe("log"), "process logger[70]", "process logsup[60]"]
+    expect verdict(check(a_and_b_no_disks)) == (1, usual, [])
+
+    more: List<Text> = [
+      pipe("feed"),
+      "process feed[80]",
+      "process pagera[101]",
+      "process pagerb[102]",
+    ]
+    expect verdict(check(a_and_b_no_disks, "--all-pipes")) == (1, (usual + more).sorted(), [])
   })
 }
 

@@ -170,3 +170,18 @@ test "a supervisor doesn't need a helper under a lone copy's wrapper" with scena
     expect verdict(check(a_and_b_no_disks)) == (1, ["process outer[60]"], [])
   })
 }
+
+test "a supervisor's call to a helper under a wrapper counts only with all pipes" with scenarios {
+  with_callers(() => {
+    start_in("host", 60, "outer")
+    start(61, "wrap", parent: 60)
+    start(101, "pagera", parent: 61)
+    start_in("host", 80, "helper", parent: 61)
+    start(102, "pagerb", parent: 60)
+    listen([(80, 3)], "127.0.0.1:5432")
+    call(60, 80, 5432, 4)
+    expect verdict(check(a_and_b_no_disks)) == (1, ["process outer[60]"], [])
+    expect singles(check(a_and_b_no_disks, "--all-pipes"))
+      == ["address 127.0.0.1:5432", "process helper[80]", "process outer[60]", "process wrap[61]"]
+  })
+}
