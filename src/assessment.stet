@@ -1,6 +1,6 @@
 // Everything that a run concludes.
 import glob
-import ./failures { Findings, Role, Spare }
+import ./failures { Findings, RoleInGraph, Spare }
 import ./ledger { Ledger }
 import ./plan { Accept, Strike }
 import ./reliance { Graph, Reliance, ResourceId }
@@ -10,7 +10,7 @@ pub type Assessment {
   pub readonly graph: Graph,
   pub readonly strikes: List<Strike>,
   pub readonly accepts: List<Accept>,
-  pub readonly roles: List<Role>,
+  pub readonly roles: List<RoleInGraph>,
   pub readonly findings: Findings,
   pub readonly accepted: Set<ResourceId>,  // these stay in `findings`, and so out of its pairs
   pub readonly warnings: List<Text>,
@@ -69,7 +69,7 @@ pub fn Assessment.of(inferred: Ledger, named: Roster, accepts: [Accept]) -> Asse
   }
 
   graph = inferred.graph
-  roles = named.roles.map(role => Role {
+  roles = named.roles.map(role => RoleInGraph {
     name: role.name,
     needs: role.needs,
     spares: role.copies.keys().map(pid => {
@@ -114,7 +114,7 @@ pub fn Assessment.unaccepted(self) -> List<List<ResourceId>> {
   @findings.members().map(members => members.filter(id => not @accepted.has(id)))
 }
 
-fn with_blind_spots(earlier: [Text], graph: Graph, roles: [Role]) -> List<Text> {
+fn with_blind_spots(earlier: [Text], graph: Graph, roles: [RoleInGraph]) -> List<Text> {
   claim every warning in earlier { result.has(warning) }
   claim every id, resource in graph.resources {
     if is_relied_on(roles, id) {
@@ -139,7 +139,7 @@ fn with_blind_spots(earlier: [Text], graph: Graph, roles: [Role]) -> List<Text> 
   warnings.keys()
 }
 
-spec fn is_blind_spot(graph: Graph, roles: [Role], warning: Text) -> Bool {
+spec fn is_blind_spot(graph: Graph, roles: [RoleInGraph], warning: Text) -> Bool {
   any id, resource in graph.resources {
     is_relied_on(roles, id) and resource.blind_spots.has(warning)
   }
@@ -155,7 +155,7 @@ pub fn Assessment.reliances(self) -> List<Reliance> {
   reliances
 }
 
-fn is_relied_on(roles: [Role], id: ResourceId) -> Bool {
+fn is_relied_on(roles: [RoleInGraph], id: ResourceId) -> Bool {
   claim result == any role in roles {
     any spare in role.spares { spare.reach.has(id) }
   }

@@ -51,7 +51,7 @@ type Named = List<Slot> where 1 <= it.size <= 3
 type Margin = Int where 0 <= it <= 1
 
 // A process may be named twice.
-pub data Role { named: Named, to_spare: Margin }
+pub data DrawnRole { named: Named, to_spare: Margin }
 
 pub table Verb | words: Str {
   child        | " is a child of "
@@ -74,8 +74,8 @@ type Strikes = List<Strike> where it.size <= 3
 pub data Machine {
   processes: [Process; 6],
   pipe_ends: PipeEnds,
-  first: Role,
-  second: Role?,
+  first: DrawnRole,
+  second: DrawnRole?,
   strikes: Strikes,
   all_pipes: Bool,
   route: Route,
@@ -115,8 +115,8 @@ pub fn Supervised.machine(self) -> Machine {
   Machine {
     processes,
     pipe_ends: supervisors_pipe + @other_ends,
-    first: Role { named: [1, 3 + @spares.0 % 3], to_spare: 1 },
-    second: Role { named: [2, 3 + @spares.1 % 3], to_spare: 1 },
+    first: DrawnRole { named: [1, 3 + @spares.0 % 3], to_spare: 1 },
+    second: DrawnRole { named: [2, 3 + @spares.1 % 3], to_spare: 1 },
     strikes: if @strike is some(strike) { [strike] } else { [] },
     all_pipes: false,
     route: :direct,
@@ -140,14 +140,14 @@ pub fn Machine.entry(self, slot: Int) -> Text {
   if @processes[slot].has_ended_main_thread { fake_proc.thread_folder(pid) } else { "/proc/{pid}" }
 }
 
-pub fn Machine.roles(self) -> List<Role> { [some(@first), @second].filter_map(role => role) }
+pub fn Machine.roles(self) -> List<DrawnRole> { [some(@first), @second].filter_map(role => role) }
 
-pub fn Machine.with_only(self, role: Role) -> Machine {
+pub fn Machine.with_only(self, role: DrawnRole) -> Machine {
   Machine { ..self, first: role, second: none }
 }
 
-pub fn Role.copies(self) -> Set<Int> { Set.of(@named.map(slot => Int(slot))) }
-pub fn Role.needs(self) -> Int { max(@copies().size - @to_spare, 1) }
+pub fn DrawnRole.copies(self) -> Set<Int> { Set.of(@named.map(slot => Int(slot))) }
+pub fn DrawnRole.needs(self) -> Int { max(@copies().size - @to_spare, 1) }
 
 pub fn Process.maps(self) -> List<File> { [@mapped, @program].filter_map(file => file) }
 

@@ -1,5 +1,5 @@
 // The calls on a drawn machine, and how to put them in the fake /proc.
-import ./drawn { Machine, PipeEnd, Process, Role, Slot, Supervised, pids }
+import ./drawn { DrawnRole, Machine, PipeEnd, Process, Slot, Supervised, pids }
 import ./fake_proc { End }
 import ./fake_sockets { Holder }
 
@@ -176,8 +176,8 @@ pub fn Nested.machine(self) -> Machine {
   }
 }
 
-fn role_below_supervisors(drawn_slots: (Slot, Slot)) -> Role {
-  Role { named: [2 + drawn_slots.0 % 4, 2 + drawn_slots.1 % 4], to_spare: 1 }
+fn role_below_supervisors(drawn_slots: (Slot, Slot)) -> DrawnRole {
+  DrawnRole { named: [2 + drawn_slots.0 % 4, 2 + drawn_slots.1 % 4], to_spare: 1 }
 }
 
 pub fn Nested.network(self) -> Network {

@@ -3,18 +3,20 @@ import ./reliance { Reach, ResourceId }
 
 // One running copy of a service, and all that it relies on.
 pub data Spare { process: ResourceId, reach: Reach }
-pub data Role { name: Text, needs: Size, spares: List<Spare> }
+
+// A role whose copies have been followed through the graph.
+pub data RoleInGraph { name: Text, needs: Size, spares: List<Spare> }
 
 // A role that's short already is reported as that. If it took part in the search, every resource
 // would be a failure point, and would hide the pairs of the other roles.
-pub fn Role.is_short(self) -> Bool { @spares.size < @needs }
+pub fn RoleInGraph.is_short(self) -> Bool { @spares.size < @needs }
 
 // Losing `a` and `b` takes a role from enough copies to too few. For one resource, pass it twice.
-pub spec fn is_fatal(roles: [Role], a: ResourceId, b: ResourceId) -> Bool {
+pub spec fn is_fatal(roles: [RoleInGraph], a: ResourceId, b: ResourceId) -> Bool {
   any role in roles { survivors(role, a, b) < role.needs <= role.spares.size }
 }
 
-spec fn survivors(role: Role, a: ResourceId, b: ResourceId) -> Int {
+spec fn survivors(role: RoleInGraph, a: ResourceId, b: ResourceId) -> Int {
   role.spares.count(spare => not spare.reach.has(a) and not spare.reach.has(b))
 }
 
@@ -42,7 +44,7 @@ spec fn lists_pair(findings: Findings, a: ResourceId, b: ResourceId) -> Bool {
 }
 
 // Just the right resources are listed alone, and just the right pairs.
-pub spec fn is_exact(findings: Findings, roles: [Role], resource_count: Size) -> Bool {
+pub spec fn is_exact(findings: Findings, roles: [RoleInGraph], resource_count: Size) -> Bool {
   findings.group_of.size == resource_count
     and (every a in 0..resource_count { lists_single(findings, a) == is_fatal(roles, a, a) })
     and every a in 0..resource_count {
@@ -55,7 +57,7 @@ pub spec fn is_exact(findings: Findings, roles: [Role], resource_count: Size) ->
 
 // The report describes each listed group by its effect, and adds up the groups' sizes. So each has
 // to have members, which all have that effect, and nothing may be listed twice.
-pub spec fn is_well_grouped(findings: Findings, roles: [Role]) -> Bool {
+pub spec fn is_well_grouped(findings: Findings, roles: [RoleInGraph]) -> Bool {
   (every resource, group in findings.group_of {
     group < findings.effects.size and is_effect_of(roles, resource, findings.effects[group])
   })
@@ -66,7 +68,7 @@ pub spec fn is_well_grouped(findings: Findings, roles: [Role]) -> Bool {
     and findings.pairs.all_distinct(pair => pair)
 }
 
-pub fn find(roles: [Role], resource_count: Size) -> Findings {
+pub fn find(roles: [RoleInGraph], resource_count: Size) -> Findings {
   claim is_exact(result, roles, resource_count)
   claim is_well_grouped(result, roles)
 
@@ -105,7 +107,7 @@ pub fn Findings.members(self) -> List<List<ResourceId>> {
   members
 }
 
-fn group_by_effect(roles: [Role], resource_count: Size) -> (List<GroupId>, List<Effect>) {
+fn group_by_effect(roles: [RoleInGraph], resource_count: Size) -> (List<GroupId>, List<Effect>) {
   claim result.0.size == resource_count
   claim every resource, group in result.0 {
     group < result.1.size and is_effect_of(roles, resource, result.1[group])
@@ -130,13 +132,16 @@ fn group_by_effect(roles: [Role], resource_count: Size) -> (List<GroupId>, List<
   (group_of, effects)
 }
 
-fn effect_of(roles: [Role], resource: ResourceId) -> Effect {
+fn effect_of(roles: [RoleInGraph], resource: ResourceId) -> Effect {
   claim is_effect_of(roles, resource, result)
 
   roles.map(role => role.spares.map(spare => spare.reach.has(resource)))
 }
 
-fn fatal_groups(roles: [Role], effects: [Effect]) -> (List<GroupId>, List<(GroupId, GroupId)>) {
+fn fatal_groups(
+  roles: [RoleInGraph],
+  effects: [Effect],
+) -> (List<GroupId>, List<(GroupId, GroupId)>) {
   claim every group, effect in effects { result.0.has(group) == are_fatal(roles, effect, effect) }
   claim every first in 0..effects.size {
     every second in 0..effects.size {
@@ -178,7 +183,7 @@ fn fatal_groups(roles: [Role], effects: [Effect]) -> (List<GroupId>, List<(Group
   (singles, pairs)
 }
 
-fn leaves_short(roles: [Role], first: Effect, second: Effect) -> Bool {
+fn leaves_short(roles: [RoleInGraph], first: Effect, second: Effect) -> Bool {
   claim result == are_fatal(roles, first, second)
 
   for at, role in roles {
@@ -189,7 +194,7 @@ fn leaves_short(roles: [Role], first: Effect, second: Effect) -> Bool {
 }
 
 // Returns how many copies would be left after both losses, if that makes the role short.
-pub fn Role.shortfall(self, first: [Bool], second: [Bool]) -> Size? {
+pub fn RoleInGraph.shortfall(self, first: [Bool], second: [Bool]) -> Size? {
   claim (result is not none) == (standing(first, second, @spares.size) < @needs <= @spares.size)
   claim if result is some(count) { count == standing(first, second, @spares.size) }
 
@@ -203,7 +208,7 @@ pub fn Role.shortfall(self, first: [Bool], second: [Bool]) -> Size? {
 
 // The rest shows that searching groups gives the same answer as searching resources.
 
-spec fn is_effect_of(roles: [Role], resource: ResourceId, effect: Effect) -> Bool {
+spec fn is_effect_of(roles: [RoleInGraph], resource: ResourceId, effect: Effect) -> Bool {
   effect.size == roles.size
     and every at, role in roles { marks_lost(role.spares, resource, effect[at]) }
 }
@@ -219,7 +224,7 @@ spec fn standing(first: [Bool], second: [Bool], count: Int) -> Int {
   standing(first, second, count - 1) + if stands { 1 } else { 0 }
 }
 
-spec fn are_fatal(roles: [Role], first: Effect, second: Effect) -> Bool {
+spec fn are_fatal(roles: [RoleInGraph], first: Effect, second: Effect) -> Bool {
   any at, role in roles {
     at < first.size
       and at < second.size
@@ -227,7 +232,7 @@ spec fn are_fatal(roles: [Role], first: Effect, second: Effect) -> Bool {
   }
 }
 
-spec fn is_minimal_pair(roles: [Role], effects: [Effect], a: Int, b: Int) -> Bool {
+spec fn is_minimal_pair(roles: [RoleInGraph], effects: [Effect], a: Int, b: Int) -> Bool {
   0 <= a < b < effects.size
     and are_fatal(roles, effects[a], effects[b])
     and not are_fatal(roles, effects[a], effects[a])
@@ -236,7 +241,7 @@ spec fn is_minimal_pair(roles: [Role], effects: [Effect], a: Int, b: Int) -> Boo
 
 // A resource's effect is all that matters about it, so any member can stand for its group.
 proof fn effects_decide(
-  roles: [Role],
+  roles: [RoleInGraph],
   a: ResourceId,
   b: ResourceId,
   first: Effect,

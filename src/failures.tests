@@ -8,7 +8,7 @@ data Listed { singles: List<Int>, pairs: List<(Int, Int)> }
 
 fn listed(edges: [Edge], wanted: [Wanted]) -> Listed {
   graph = graph_of(edges)
-  roles = wanted.map(each_role => Role {
+  roles = wanted.map(each_role => RoleInGraph {
     name: "role",
     needs: each_role.needs,
     spares: each_role.copies.map(process => Spare { process, reach: graph.reach(process) }),

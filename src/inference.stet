@@ -10,7 +10,7 @@ import ./partners { End, Rule }
 import ./pipes { Ends, Index }
 import ./plan { Accept, Strike }
 import ./printable
-import ./relays { Link, Relays }
+import ./relays { ProcessReliance, Relays }
 import ./reliance { Graph, ResourceId }
 import ./roster { Role }
 import ./survey { Survey }
@@ -419,7 +419,7 @@ fn Builder.assume_on_process(
   target = @process_id(pid)
   if not @ledger.is_struck(statement) {
     @schedule(pid, side)
-    @relays.add_link(from, Link { target, is_upstream: side is :upstream, is_call })
+    @relays.add_reliance(from, ProcessReliance { target, is_upstream: side is :upstream, is_call })
   }
 
   @ledger.assume(from, target, statement, source)

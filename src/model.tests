@@ -1,6 +1,6 @@
 // What the tool should say of a drawn machine, worked out slowly from README.md and NOTES.md. It
 // calls none of the tool's code, and knows a resource by its label.
-import ./drawn { Machine, Pipe, pids, title }
+import ./drawn { DrawnRole, Machine, Pipe, pids, title }
 import ./drawn_calls { Call, Network }
 import ./fake_proc { End, pipe_path }
 import ./fake_sockets
@@ -325,7 +325,7 @@ pub fn Model.doubted_supervisors(self) -> List<Text> {
   slots().filter(slot => @machine.roles().any(role => @loses_reliance(slot, role))).map(title)
 }
 
-fn Model.loses_reliance(self, slot: Int, role: drawn.Role) -> Bool {
+fn Model.loses_reliance(self, slot: Int, role: DrawnRole) -> Bool {
   Model.unstruck(@machine.with_only(role), @network).facts.any(fact => {
     if fact.from != process(slot) or @facts.has(fact) or @is_struck(fact) { return false }
 

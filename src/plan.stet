@@ -3,8 +3,14 @@ import glob
 
 pub type Positive = Size where it > 0
 
-pub data Plan { roles: List<Role> = [], strikes: List<Strike> = [], accepts: List<Accept> = [] }
-pub data Role { name: Text, needs: Positive, entries: List<Entry> = [] }
+pub data Plan {
+  roles: List<PlannedRole> = [],
+  strikes: List<Strike> = [],
+  accepts: List<Accept> = [],
+}
+
+// A role as the plan gives it, before its copies have been looked for.
+pub data PlannedRole { name: Text, needs: Positive, entries: List<Entry> = [] }
 
 // A line that names some of a role's processes. `text` is the line as it was written.
 pub data Entry { selector: Selector, line_number: Size, text: Text }
@@ -77,7 +83,7 @@ fn Plan.add_role(edit self, value: Str) {
   [name, "needs", count] = value.words().list() else fail Problem.bad_role
   needs = parse_positive(count) else fail Problem.bad_role
   if @roles.any(role => role.name == name) { fail Problem.repeated_role }
-  @roles.push(Role { name, needs })
+  @roles.push(PlannedRole { name, needs })
 }
 
 fn parse_selector(keyword: Str, value: Str) -> Selector {

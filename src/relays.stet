@@ -9,18 +9,19 @@ import ./partners { End, Rule }
 import ./reliance { ResourceId }
 import ./roster { Role }
 
-// `is_upstream` is false for a process that only takes output, and for what that one relies on.
-pub data Link { target: ResourceId, is_upstream: Bool, is_call: Bool }
+// An unstruck reliance of one process on another. `is_upstream` is false for a process that only
+// takes output, and for what that one relies on.
+pub data ProcessReliance { target: ResourceId, is_upstream: Bool, is_call: Bool }
 
 pub type Relays {
-  links: Map<ResourceId, List<Link>> = Map(),  // the unstruck reliances between processes
-  held: Map<ResourceId, List<End>> = Map(),    // by supervisor
+  reliances: Map<ResourceId, List<ProcessReliance>> = Map(),
+  held: Map<ResourceId, List<End>> = Map(),  // by supervisor
 }
 
 pub fn Relays.new() -> Relays { Relays {} }
 
-pub fn Relays.add_link(edit self, from: ResourceId, link: Link) {
-  @links.get_or_insert(from, []).push(link)
+pub fn Relays.add_reliance(edit self, from: ResourceId, reliance: ProcessReliance) {
+  @reliances.get_or_insert(from, []).push(reliance)
 }
 
 pub fn Relays.add_end(edit self, supervisor: ResourceId, take end: End) {
@@ -36,7 +37,7 @@ pub fn Relays.warnings(self, rule: Rule, roles: [Role], made: Ledger) -> List<(R
     alone = Rule.new(rule.processes, [role], rule.tool, rule.keeps_all)
     copies = role.copies.map(pid => made.ids[:process(pid)])
     relied_on = @reached(copies, _ => true)
-    upstream = @reached(copies + @servers_of(relied_on), link => link.is_upstream)
+    upstream = @reached(copies + @servers_of(relied_on), reliance => reliance.is_upstream)
     for id in relied_on {
       for end in @held.get(id) else [] {
         // To this role it's only a logger, whose inputs would be left out anyway.
@@ -71,19 +72,23 @@ fn titles(processes: Processes, pids: Set<Pid>) -> Text {
 fn Relays.servers_of(self, callers: Set<ResourceId>) -> List<ResourceId> {
   var servers = List<ResourceId>()
   for id in callers {
-    for link in @links.get(id) else [] {
-      if link.is_call { servers.push(link.target) }
+    for reliance in @reliances.get(id) else [] {
+      if reliance.is_call { servers.push(reliance.target) }
     }
   }
 
   servers
 }
 
-fn Relays.reached(self, starts: [ResourceId], follows: fn(Link) -> Bool) -> Set<ResourceId> {
+fn Relays.reached(
+  self,
+  starts: [ResourceId],
+  follows: fn(ProcessReliance) -> Bool,
+) -> Set<ResourceId> {
   var found = Set.of(starts), waiting: List<ResourceId> = copy starts
   while waiting.pop() is some(id) {
-    for link in @links.get(id) else [] {
-      if follows(link) and found.add(link.target) { waiting.push(link.target) }
+    for reliance in @reliances.get(id) else [] {
+      if follows(reliance) and found.add(reliance.target) { waiting.push(reliance.target) }
     }
   }
 

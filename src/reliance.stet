@@ -23,10 +23,10 @@ pub data Reliance {
 pub data Graph { resources: List<Resource> = [] }
 
 // The last link of a shortest chain: reliance number `index` of the resource `from`.
-pub data Link { from: ResourceId, index: Size }
+pub data ChainLink { from: ResourceId, index: Size }
 
 // How a resource was reached. Only the start of a search has no link.
-pub data Arrival { link: Link?, distance: Size }
+pub data Arrival { link: ChainLink?, distance: Size }
 
 // All that one resource relies on, directly or not, including itself.
 pub type Reach = Map<ResourceId, Arrival>
@@ -60,7 +60,7 @@ pub spec fn is_grounded(graph: Graph, start: Int, reach: Reach) -> Bool {
   }
 }
 
-spec fn is_link_to(graph: Graph, link: Link, to: Int) -> Bool {
+spec fn is_link_to(graph: Graph, link: ChainLink, to: Int) -> Bool {
   link.from < graph.resources.size
     and link.index < graph.resources[link.from].reliances.size
     and graph.resources[link.from].reliances[link.index].target == to
@@ -93,7 +93,7 @@ pub fn Graph.reach(self, start: ResourceId) -> Reach {
       }
 
       if reliance.is_struck or reach.has(reliance.target) { continue }
-      reach[reliance.target] = Arrival { link: Link { from, index }, distance }
+      reach[reliance.target] = Arrival { link: ChainLink { from, index }, distance }
       queue.push(reliance.target)
     }
 

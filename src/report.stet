@@ -3,7 +3,7 @@ import ./assessment { Assessment }
 import ./failures { GroupId, Spare }
 import ./plan { Strike }
 import ./printable
-import ./reliance { Graph, Link, Reliance, Resource, ResourceId }
+import ./reliance { ChainLink, Graph, Reliance, Resource, ResourceId }
 
 pub fn render(outcome: Assessment, shows_graph: Bool) -> Text {
   members = outcome.unaccepted()
@@ -113,10 +113,14 @@ fn name_and_detail(resource: Resource) -> Text {
 
 // Returns the links that lead from each lost spare to `target`. A chain is cut where it passes
 // through a resource that's listed beside the target, since the rest is shown under that one.
-fn evidence(lost: [Spare], target: ResourceId, is_listed: fn(ResourceId) -> Bool) -> Set<Link> {
-  var links = Set<Link>()
+fn evidence(
+  lost: [Spare],
+  target: ResourceId,
+  is_listed: fn(ResourceId) -> Bool,
+) -> Set<ChainLink> {
+  var links = Set<ChainLink>()
   for spare in lost {
-    var chain = List<Link>(), current = target
+    var chain = List<ChainLink>(), current = target
     while spare.reach[current].link is some(link) {
       chain.push(link)
       current = link.from

@@ -2,7 +2,7 @@ import ./graphs { Edge, Node, graph_of, node_count }
 import ./ledger { Ledger }
 import ./plan { Accept }
 import ./printed { Assumption, Group, Printed }
-import ./roster { Roster }
+import ./roster { Role, Roster }
 
 test "a group's evidence leads from every lost copy to every member" (
   edges: List<Edge>,
@@ -43,12 +43,12 @@ data Scene {
 // Few enough that most scenes still have some failure to list.
 type Accepts = List<Node> where it.size <= 3
 
-fn Scene.roles(self) -> List<roster.Role> {
-  var roles = List<roster.Role>()
+fn Scene.roles(self) -> List<Role> {
+  var roles = List<Role>()
   for wanted in [some(@first), @second].filter_map(given => given) {
     copies = Set.of(wanted.copies.map(id => Int(id)))
     needs = max(copies.size - to_spare[wanted.margin], 1)
-    roles.push(roster.Role { name: "role{roles.size}", needs, copies })
+    roles.push(Role { name: "role{roles.size}", needs, copies })
   }
 
   roles

@@ -13,7 +13,7 @@ const max_name_bytes = 15
 // A process that starts later than this after its pid file was modified may not be the one meant.
 const max_start_delay = 5s
 
-// A process that two lines name is still one copy.
+// A role with its running copies. A process that two lines name is still one copy.
 pub data Role { name: Text, needs: Size, copies: Set<Pid> }
 pub data Roster { roles: List<Role> = [], warnings: List<Text> = [] }
 
