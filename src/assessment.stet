@@ -45,8 +45,10 @@ spec fn is_matched(accepts: [Accept], label: Str) -> Bool {
   any accept in accepts { glob.matches_wildcard(accept.pattern, label) }
 }
 
+// `nothing_flagged` doesn't show that the copies are independent. There may be pairs, accepted
+// failures, or reliances that the tool doesn't look for.
 pub table Verdict | exit_code: u8 {
-  independent     | 0
+  nothing_flagged | 0
   exposed         | 1
   uncertain       | 3
 }
@@ -187,5 +189,5 @@ pub fn Assessment.verdict(self) -> Verdict {
   members = @unaccepted()
   has_single = @findings.singles.any(group => not members[group].is_empty())
   if has_single or @roles.any(role => role.is_short()) { return :exposed }
-  if @warnings.is_empty() { :independent } else { :uncertain }
+  if @warnings.is_empty() { :nothing_flagged } else { :uncertain }
 }

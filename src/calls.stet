@@ -8,10 +8,10 @@ import unix { Metadata }
 import ./connections { Call, Network }
 import ./descriptors
 import ./machine { FileKey, Process, Socket }
-import ./pipes { Holders, Index }
+import ./pipes { Index, SocketHolders }
 import ./proc
 
-pub data Traced { socket: Socket, call: Call, servers: Holders }
+pub data Traced { socket: Socket, call: Call, servers: SocketHolders }
 
 pub data Calls {
   traced: List<Traced> = [],
@@ -110,10 +110,10 @@ fn calls_on(
   is_complete: Bool = true,
 ) -> List<Traced> {
   network.calls_on(socket.key.inode).map(call => {
-    var servers = Holders { is_complete }
+    var servers = SocketHolders { is_complete }
     for inode in call.far_ends {
       // All sockets are on one device.
-      found = index.holders(FileKey { ..socket.key, inode })
+      found = index.socket_holders(FileKey { ..socket.key, inode })
       servers.pids.add_all(found.pids)
       servers.is_complete = servers.is_complete and found.is_complete
     }

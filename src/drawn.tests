@@ -1,5 +1,5 @@
 // Small machines for generated tests, and how to put one in the fake /proc.
-import ./fake_proc { End }
+import ./fake_proc { PipeMode }
 
 // A parent comes earlier in this list than its children, so the ids are in no order.
 pub const pids = [50, 12, 71, 33, 94, 25]
@@ -32,7 +32,7 @@ pub table Route | prefix: Str {
 }
 
 pub type Pipe = calls | logs | alarms
-pub data PipeEnd { holder: Slot, pipe: Pipe, end: End }
+pub data PipeEnd { holder: Slot, pipe: Pipe, end: PipeMode }
 
 type Files = List<File> where it.size <= 2
 type PipeEnds = List<PipeEnd> where it.size <= 8
@@ -84,9 +84,9 @@ pub data Machine {
 // A machine whose first process runs a copy of each of two roles. Few of the machines above have
 // such a supervisor, and most of them have too much in common to earn an all-clear.
 pub data Supervised {
-  parents: [Slot?; 3],  // of the last three processes
-  piped_to: Slot,       // holds a pipe with the supervisor
-  ends: (End, End),     // the supervisor's, and that process's
+  parents: [Slot?; 3],         // of the last three processes
+  piped_to: Slot,              // holds a pipe with the supervisor
+  ends: (PipeMode, PipeMode),  // the supervisor's, and that process's
   other_ends: FewPipeEnds,
   open: (Slot, Slot),  // these share a file
   spares: (Slot, Slot),

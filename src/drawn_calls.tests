@@ -1,6 +1,6 @@
 // The calls on a drawn machine, and how to put them in the fake /proc.
 import ./drawn { DrawnRole, Machine, PipeEnd, Process, Slot, Supervised, pids }
-import ./fake_proc { End }
+import ./fake_proc { PipeMode }
 import ./fake_sockets { Holder }
 
 pub type Namespace = host | box
@@ -151,7 +151,7 @@ pub data Nested {
   second: (Slot, Slot)?,
   called: Slot,
   piped_to: Slot,
-  ends: (End, End),  // the outer supervisor's, and that process's
+  ends: (PipeMode, PipeMode),  // the outer supervisor's, and that process's
 }
 
 pub fn Nested.machine(self) -> Machine {

@@ -142,10 +142,10 @@ pub fn work_in(pid: Int, folder: Str) {
   link(folder, "/proc/{pid}/cwd")
 }
 
-pub table End | flags: Str {
-  reading     | "00"
-  writing     | "01"
-  both        | "02"
+pub table PipeMode | flags: Str {
+  reading          | "00"
+  writing          | "01"
+  both             | "02"
 }
 
 // Each pipe is on the disk /shared.
@@ -161,7 +161,7 @@ pub fn make_pipe(name: Str) {
 }
 
 // Opens one end of the pipe with that name.
-pub fn open_pipe(pid: Int, number: Int, name: Str, end: End) {
+pub fn open_pipe(pid: Int, number: Int, name: Str, end: PipeMode) {
   make_pipe(name)
   add_descriptor(pid, number, "/shared/{name}", end.flags)
 }

@@ -6,8 +6,8 @@ import ./labels { Labels }
 import ./ledger { Identity, Ledger }
 import ./machine { Address, Details, DeviceKey, FileKey, FileSystem, Holding, Pid, Processes, Task }
 import ./mounts { Mount }
-import ./partners { End, Rule }
-import ./pipes { Ends, Index }
+import ./partners { HeldEnd, PartnerFilter }
+import ./pipes { Index, PipeHolders }
 import ./plan { Accept, Strike }
 import ./printable
 import ./relays { ProcessReliance, Relays }
@@ -21,7 +21,7 @@ type Side = upstream | downstream
 
 type Builder {
   survey: read Survey,
-  rule: read Rule,
+  filter: read PartnerFilter,
   network: Network,
   index: Index,
   ledger: Ledger,
@@ -88,7 +88,7 @@ proof fn stays_followed(before: Ledger, after: Ledger, processes: Processes, pid
 pub fn infer(
   seen: Survey,
   take index: Index,
-  rule: Rule,
+  filter: PartnerFilter,
   roles: [Role],
   strikes: [Strike],
   accepts: [Accept],
@@ -97,7 +97,7 @@ pub fn infer(
 
   // The search starts at every copy, and no strike stops it at a process that's still relied on.
   claim if succeeds {
-    every pid in rule.copies { is_followed(result, seen.processes, pid) }
+    every pid in filter.copies { is_followed(result, seen.processes, pid) }
   }
 
   claim if succeeds {
@@ -110,22 +110,22 @@ pub fn infer(
 
   var builder = Builder {
     survey: seen,
-    rule,
+    filter,
     network: Network.scan(),
     index,
     ledger: Ledger.new(strikes),
     labels: Labels.new(accepts),
   }
 
-  for pid in rule.copies {
-    invariant every named in rule.copies { _rest.has(named) or is_scheduled(builder, named) }
+  for pid in filter.copies {
+    invariant every named in filter.copies { _rest.has(named) or is_scheduled(builder, named) }
 
     _ = builder.process_id(pid)
     builder.schedule(pid, :upstream)
   }
 
   while builder.next_to_visit() is some((pid, side)) {
-    invariant every named in rule.copies { is_scheduled(builder, named) }
+    invariant every named in filter.copies { is_scheduled(builder, named) }
     invariant every done in builder.visited { is_followed(builder.ledger, seen.processes, done) }
 
     // A visit only adds to the ledger, so the earlier processes stay followed.
@@ -153,7 +153,7 @@ pub fn infer(
 // The roles share one graph, which may lack a reliance or a name that one of them would have alone.
 fn Builder.doubts_between(self, roles: [Role]) -> List<(ResourceId, Text)> {
   if roles.size < 2 { return [] }
-  @relays.warnings(@rule, roles, @ledger)
+  @relays.warnings(@filter, roles, @ledger)
     + @aliases.warnings(@ledger)
     + @labels.warnings(roles, @ledger)
 }
@@ -246,18 +246,18 @@ const any_title: Text = "{"\n".repeat(256)}[{"\n".repeat(16)}]"
 
 fn Builder.add_pipe(edit self, pid: Pid, side: Side, holding: Holding) {
   is_reading = holding.how is :read_end
-  if is_reading and side is :downstream and not @rule.keeps_all { return }
+  if is_reading and side is :downstream and not @filter.counts_all_pipes { return }
 
   id = @process_id(pid)
   statement = "{@title(pid)} {holding.how.verb} {name_of(holding)}"
-  Ends { readers, writers } = take @index.ends(holding.key)
+  PipeHolders { readers, writers } = take @index.pipe_holders(holding.key)
   end = if is_reading {
-    End { holder: pid, way: :reading, near: readers, far: writers, statement }
+    HeldEnd { holder: pid, way: :reading, near: readers, far: writers, statement }
   } else {
-    End { holder: pid, way: :writing, near: writers, far: readers, statement }
+    HeldEnd { holder: pid, way: :writing, near: writers, far: readers, statement }
   }
 
-  if @rule.is_supervisor(pid) { @relays.add_end(id, end) }
+  if @filter.is_supervisor(pid) { @relays.add_end(id, end) }
 
   // A hidden partner would count even where the pipe itself doesn't, unless a strike covers any
   // partner.
@@ -265,7 +265,7 @@ fn Builder.add_pipe(edit self, pid: Pid, side: Side, holding: Holding) {
     @ledger.add_blind_spot(id, hidden_partners)
   }
 
-  relied_on = @rule.partners(end) else return
+  relied_on = @filter.counted(end) else return
   pipe = @assume_on_file(id, holding, statement)
   @assume_on_partners(id, end, relied_on, holding.source)
   if not @index.is_complete {
@@ -275,7 +275,7 @@ fn Builder.add_pipe(edit self, pid: Pid, side: Side, holding: Holding) {
   }
 }
 
-fn Builder.assume_on_partners(edit self, from: ResourceId, end: End, pids: [Pid], source: Str) {
+fn Builder.assume_on_partners(edit self, from: ResourceId, end: HeldEnd, pids: [Pid], source: Str) {
   claim every pid in pids { leads_to(@ledger, from, :process(pid)) }
 
   side: Side = if end.way is :writing { :downstream } else { :upstream }
@@ -317,18 +317,24 @@ fn Builder.add_calls(edit self, pid: Pid, found: Calls) {
   for traced in found.traced { @add_call(pid, traced) }
 }
 
-fn Builder.call_end(self, pid: Pid, address: Str, take far: Set<Pid>) -> End {
-  End { holder: pid, way: :calling, near: Set(), far, statement: "{@title(pid)} calls {address}" }
+fn Builder.call_end(self, pid: Pid, address: Str, take far: Set<Pid>) -> HeldEnd {
+  HeldEnd {
+    holder: pid,
+    way: :calling,
+    near: Set(),
+    far,
+    statement: "{@title(pid)} calls {address}",
+  }
 }
 
 fn Builder.add_call(edit self, pid: Pid, traced: Traced) {
   id = @process_id(pid)
   (call, servers) = (traced.call, traced.servers)
   end = @call_end(pid, "{call.address.endpoint}", servers.pids)
-  if @rule.is_supervisor(pid) { @relays.add_end(id, end) }
+  if @filter.is_supervisor(pid) { @relays.add_end(id, end) }
 
   // A hidden server would count. So would the address, if the call is left out for want of one.
-  relied_on = @rule.partners(end)
+  relied_on = @filter.counted(end)
   is_in_full_view = @index.is_complete and @network.is_complete and servers.is_complete
   is_covered = @ledger.is_struck(end.with_partner(any_title))
     and (relied_on is not none or @ledger.is_struck(end.statement))
@@ -344,7 +350,7 @@ fn Builder.follow_call(
   edit self,
   from: ResourceId,
   call: Call,
-  end: End,
+  end: HeldEnd,
   servers: [Pid],
   source: Str,
 ) {

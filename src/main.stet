@@ -7,7 +7,7 @@ import system
 import unix
 import ./assessment { Assessment }
 import ./inference
-import ./partners { Rule }
+import ./partners { PartnerFilter }
 import ./pipes { Index }
 import ./plan
 import ./proc
@@ -48,9 +48,9 @@ fn run(options: Options) -> u8 {
   processes = proc.processes()
   index.include(processes.keys())
   named = Roster.of(wanted, processes, unix.Process.identity().parent, index.audience())
-  rule = Rule.new(processes, named.roles, unix.Process.pid(), options.all_pipes)
+  filter = PartnerFilter.new(processes, named.roles, unix.Process.pid(), options.all_pipes)
   seen = Survey.new(processes)
-  inferred = inference.infer(seen, index, rule, named.roles, wanted.strikes, wanted.accepts)
+  inferred = inference.infer(seen, index, filter, named.roles, wanted.strikes, wanted.accepts)
   outcome = Assessment.of(inferred, named, wanted.accepts)
   io.with_stdout(add => add(report.render(outcome, options.graph)))
   outcome.verdict().exit_code

@@ -2,7 +2,7 @@
 // calls none of the tool's code, and knows a resource by its label.
 import ./drawn { DrawnRole, Machine, Pipe, pids, title }
 import ./drawn_calls { Call, Network }
-import ./fake_proc { End, pipe_path }
+import ./fake_proc { PipeMode, pipe_path }
 import ./fake_sockets
 
 pub data Fact { from: Text, to: Text, statement: Text, source: Text, way: Way = :other }
@@ -136,7 +136,7 @@ fn Model.add_file(edit self, slot: Int, verb: Str, noun: Str, path: Str, disk: S
 fn pipe_label(pipe: Pipe) -> Text { "pipe {fake_proc.pipe_inode(pipe.name)}" }
 
 // Who holds any end of the pipe but `except`.
-fn Model.holders(self, pipe: Pipe, except: End?) -> List<Int> {
+fn Model.holders(self, pipe: Pipe, except: PipeMode?) -> List<Int> {
   ends = @machine.pipe_ends.filter(held => held.pipe == pipe and held.end != except)
   ends.map(held => Int(held.holder))
 }
@@ -149,7 +149,10 @@ fn Model.add_pipe(edit self, slot: Int, pipe: Pipe, way: Way, source: Str) {
   statement = "{title(slot)} {verb} {pipe_path}"
   @add(process(slot), pipe_label(pipe), statement, source, way)
   @add(pipe_label(pipe), "file system /shared", "{pipe_path} is on file system /shared", source)
-  for other in @holders(pipe, except: if way == :input { End.reading } else { End.writing }) {
+  for other in @holders(
+    pipe,
+    except: if way == :input { PipeMode.reading } else { PipeMode.writing },
+  ) {
     if other == slot or @supervises(slot, other) { continue }
     whole = "{statement}, {done} by {title(other)}"
     @add(process(slot), process(other), whole, "{source} and {@machine.entry(other)}/fd", way)

@@ -16,22 +16,28 @@ pub table Way | answered: Str {
 
 // One process's hold on one end of a pipe or a call. `statement` words its reliance on the pipe
 // itself, or the address. `near` is empty for a call, since only its far end says whom it's to.
-pub data End { holder: Pid, way: Way, near: Set<Pid>, far: Set<Pid>, statement: Text }
+pub data HeldEnd { holder: Pid, way: Way, near: Set<Pid>, far: Set<Pid>, statement: Text }
 
-pub fn End.with_partner(self, title: Str) -> Text { "{@statement}, {@way.answered} by {title}" }
+pub fn HeldEnd.with_partner(self, title: Str) -> Text { "{@statement}, {@way.answered} by {title}" }
 
-pub fn End.opposite(self) -> List<Pid> { @far.keys().filter(pid => pid != @holder) }
+pub fn HeldEnd.opposite(self) -> List<Pid> { @far.keys().filter(pid => pid != @holder) }
 
-pub data Rule {
+// Decides which partners count, for one set of roles.
+pub data PartnerFilter {
   processes: read Processes,
   copies: Set<Pid>,
   lineage: Set<Pid>,   // the copies and their ancestors
   wrappers: Set<Pid>,  // the ancestors that are above no more than one copy of any role
   tool: Pid,
-  keeps_all: Bool,
+  counts_all_pipes: Bool,  // --all-pipes, which covers calls too
 }
 
-pub fn Rule.new(processes: Processes, roles: [Role], tool: Pid, keeps_all: Bool) -> Rule {
+pub fn PartnerFilter.new(
+  processes: Processes,
+  roles: [Role],
+  tool: Pid,
+  counts_all_pipes: Bool,
+) -> PartnerFilter {
   var copies = Set<Pid>(), above_any = Set<Pid>(), above_several = Set<Pid>()
   for role in roles {
     var above_role = Set<Pid>()
@@ -44,19 +50,19 @@ pub fn Rule.new(processes: Processes, roles: [Role], tool: Pid, keeps_all: Bool)
   }
 
   lineage = copies.union(above_any)
-  Rule {
+  PartnerFilter {
     processes,
     copies,
     lineage,
     wrappers: above_any.difference(above_several),
     tool,
-    keeps_all,
+    counts_all_pipes,
   }
 }
 
 // Returns the partners that the holder relies on, or none if it doesn't even rely on the pipe or
 // the address.
-pub fn Rule.partners(self, end: End) -> List<Pid>? {
+pub fn PartnerFilter.counted(self, end: HeldEnd) -> List<Pid>? {
   opposite = end.opposite()
   if opposite == [@tool] { return none }  // It's only there for this run.
 
@@ -65,19 +71,19 @@ pub fn Rule.partners(self, end: End) -> List<Pid>? {
   opposite.filter(partner => partner != @tool and not @only_watches(end.holder, partner))
 }
 
-pub fn Rule.other_holders(self, end: End) -> List<Pid> {
+pub fn PartnerFilter.other_holders(self, end: HeldEnd) -> List<Pid> {
   end.near.union(end.far).keys().filter(pid => pid != end.holder and pid != @tool)
 }
 
 // Whether some of the process's pipes and calls may be left out as a supervisor's.
-pub fn Rule.is_supervisor(self, pid: Pid) -> Bool {
-  not @keeps_all and @lineage.has(pid) and not @copies.has(pid)
+pub fn PartnerFilter.is_supervisor(self, pid: Pid) -> Bool {
+  not @counts_all_pipes and @lineage.has(pid) and not @copies.has(pid)
 }
 
 // A supervisor is meant to outlive a copy, along with what's between them and that copy's helpers.
 // It may still need its other descendants, such as a feed that it relays, even if an inner
 // supervisor runs them. One that's a copy itself may need any.
-fn Rule.only_watches(self, supervisor: Pid, other: Pid) -> Bool {
+fn PartnerFilter.only_watches(self, supervisor: Pid, other: Pid) -> Bool {
   if not @is_supervisor(supervisor) { return false }
 
   line = [other] + machine.ancestors(@processes, other)

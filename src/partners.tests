@@ -5,14 +5,14 @@ fn partners_of(holder: Pid, readers: [Pid], writers: [Pid], copies: [Pid] = [12]
   family = [(10, 0), (11, 10), (12, 11), (13, 12), (14, 10)]
   processes = Map.of(family, ((pid, parent)) => (pid, Process { pid, parent, name: [] }))
   role = Role { name: "paging", needs: 1, copies: Set.of(copies) }
-  rule = Rule.new(processes, [role], tool: 99, keeps_all: false)
+  filter = PartnerFilter.new(processes, [role], tool: 99, counts_all_pipes: false)
   (way, near, far) = if readers.has(holder) {
     (Way.reading, readers, writers)
   } else {
     (Way.writing, writers, readers)
   }
 
-  rule.partners(End { holder, way, near: Set.of(near), far: Set.of(far), statement: "" })
+  filter.counted(HeldEnd { holder, way, near: Set.of(near), far: Set.of(far), statement: "" })
 }
 
 expect partners_of(10, [10], [11, 12, 13]) is none

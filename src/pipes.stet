@@ -5,10 +5,10 @@ import ./links
 import ./machine { FileKey, Pid, Socket, Task }
 import ./proc
 
-pub data Ends { readers: Set<Pid> = Set(), writers: Set<Pid> = Set() }
+pub data PipeHolders { readers: Set<Pid> = Set(), writers: Set<Pid> = Set() }
 
 // `is_complete` is false if some descriptor that may lead to the socket couldn't be followed.
-pub data Holders { pids: Set<Pid> = Set(), is_complete: Bool = true }
+pub data SocketHolders { pids: Set<Pid> = Set(), is_complete: Bool = true }
 
 // `scan` counts the times that its process had been scanned before.
 data Descriptor { task: Task, number: Int, scan: Int, reads: Bool, writes: Bool }
@@ -17,8 +17,8 @@ pub type Index {
   by_inode: Map<Int, List<Descriptor>> = Map(),
   latest_scans: Map<Pid, Int> = Map(),
   first_seen: Map<Pid, List<(Int?, Int)>> = Map(),  // the mounts and inodes in each first scan
-  known: Map<FileKey, Ends> = Map(),
-  known_sockets: Map<FileKey, Holders> = Map(),
+  known: Map<FileKey, PipeHolders> = Map(),
+  known_sockets: Map<FileKey, SocketHolders> = Map(),
   pub readonly is_complete: Bool,  // false if some process's descriptors couldn't be read
 }
 
@@ -135,10 +135,10 @@ fn Index.with_inode(self, inode: Int) -> List<Descriptor> {
   descriptors.filter(descriptor => descriptor.scan == @latest_scans[descriptor.task.pid])
 }
 
-pub fn Index.ends(edit self, pipe: FileKey) -> Ends {
+pub fn Index.pipe_holders(edit self, pipe: FileKey) -> PipeHolders {
   if @known.get(pipe) is some(ends) { return ends }
 
-  var ends = Ends {}
+  var ends = PipeHolders {}
   matches = @find(:pipe, pipe)
   if not matches.is_complete { @is_complete = false }
   for descriptor in matches.descriptors {
@@ -153,18 +153,18 @@ pub fn Index.ends(edit self, pipe: FileKey) -> Ends {
 // Returns the processes that read the tool's own standard output or error.
 pub fn Index.audience(edit self) -> Set<Pid> {
   var readers = Set<Pid>()
-  for pipe in proc.own_output_pipes() { readers.add_all(@ends(pipe).readers) }
+  for pipe in proc.own_output_pipes() { readers.add_all(@pipe_holders(pipe).readers) }
   readers
 }
 
 // This leaves the index's own `is_complete` alone, so that a call never causes a warning about
 // pipes.
-pub fn Index.holders(edit self, socket: FileKey) -> Holders {
+pub fn Index.socket_holders(edit self, socket: FileKey) -> SocketHolders {
   if @known_sockets.get(socket) is some(holders) { return holders }
 
   matches = @find(:socket, socket)
   pids = Set.of(matches.descriptors.map(descriptor => descriptor.task.pid))
-  holders = Holders { pids, is_complete: matches.is_complete }
+  holders = SocketHolders { pids, is_complete: matches.is_complete }
   if not pids.is_empty() { @known_sockets[socket] = holders }  // `catch_up` may find one.
   holders
 }

@@ -7,7 +7,7 @@ fn print_ends() -> u8 {
   {
     found = proc.follow("/shared/log") else panic("the pipe was made")
     var index = Index.scan()
-    ends = index.ends(proc.key_of(found))
+    ends = index.pipe_holders(proc.key_of(found))
     Console.print("{ends.readers.keys()} {ends.writers.keys()} {index.is_complete}")
   } catch e {
     return io.report(1, "{e}")

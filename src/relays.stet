@@ -5,7 +5,7 @@
 // failure.
 import ./ledger { Ledger }
 import ./machine { Pid, Processes }
-import ./partners { End, Rule }
+import ./partners { HeldEnd, PartnerFilter }
 import ./reliance { ResourceId }
 import ./roster { Role }
 
@@ -15,7 +15,7 @@ pub data ProcessReliance { target: ResourceId, is_upstream: Bool, is_call: Bool 
 
 pub type Relays {
   reliances: Map<ResourceId, List<ProcessReliance>> = Map(),
-  held: Map<ResourceId, List<End>> = Map(),  // by supervisor
+  held: Map<ResourceId, List<HeldEnd>> = Map(),  // by supervisor
 }
 
 pub fn Relays.new() -> Relays { Relays {} }
@@ -24,17 +24,22 @@ pub fn Relays.add_reliance(edit self, from: ResourceId, reliance: ProcessRelianc
   @reliances.get_or_insert(from, []).push(reliance)
 }
 
-pub fn Relays.add_end(edit self, supervisor: ResourceId, take end: End) {
+pub fn Relays.add_end(edit self, supervisor: ResourceId, take end: HeldEnd) {
   @held.get_or_insert(supervisor, []).push(end)
 }
 
-// Returns one warning for each such supervisor. `rule` is the whole plan's.
-pub fn Relays.warnings(self, rule: Rule, roles: [Role], made: Ledger) -> List<(ResourceId, Text)> {
+// Returns one warning for each such supervisor. `filter` is the whole plan's.
+pub fn Relays.warnings(
+  self,
+  filter: PartnerFilter,
+  roles: [Role],
+  made: Ledger,
+) -> List<(ResourceId, Text)> {
   if @held.is_empty() { return [] }
 
   var lost = Map<ResourceId, Loss>()
   for role in roles {
-    alone = Rule.new(rule.processes, [role], rule.tool, rule.keeps_all)
+    alone = PartnerFilter.new(filter.processes, [role], filter.tool, filter.counts_all_pipes)
     copies = role.copies.map(pid => made.ids[:process(pid)])
     relied_on = @reached(copies, _ => true)
     upstream = @reached(copies + @servers_of(relied_on), reliance => reliance.is_upstream)
@@ -42,7 +47,7 @@ pub fn Relays.warnings(self, rule: Rule, roles: [Role], made: Ledger) -> List<(R
       for end in @held.get(id) else [] {
         // To this role it's only a logger, whose inputs would be left out anyway.
         if end.way is :reading and not upstream.has(id) { continue }
-        for pid in lost_partners(end, alone, rule, made) {
+        for pid in lost_partners(end, alone, filter, made) {
           edit loss = lost.get_or_insert(id, Loss { supervisor: end.holder })
           if end.way is :calling { loss.called.add(pid) } else { loss.piped.add(pid) }
         }
@@ -50,7 +55,7 @@ pub fn Relays.warnings(self, rule: Rule, roles: [Role], made: Ledger) -> List<(R
     }
   }
 
-  lost.map((id, loss) => (id, loss.warning(rule.processes)))
+  lost.map((id, loss) => (id, loss.warning(filter.processes)))
 }
 
 // The processes at the other ends of what one supervisor has had left out.
@@ -96,9 +101,14 @@ fn Relays.reached(
 }
 
 // Returns the processes to name for the unstruck reliances that `alone` has and `whole` doesn't.
-fn lost_partners(end: End, alone: Rule, whole: Rule, made: Ledger) -> List<Pid> {
-  wanted = alone.partners(end) else return []
-  kept = whole.partners(end)
+fn lost_partners(
+  end: HeldEnd,
+  alone: PartnerFilter,
+  whole: PartnerFilter,
+  made: Ledger,
+) -> List<Pid> {
+  wanted = alone.counted(end) else return []
+  kept = whole.counted(end)
   if kept is none and not made.is_struck(end.statement) {
     // The pipe or the address itself is lost, even if nobody holds its other end.
     others = end.opposite().filter(pid => pid != whole.tool)

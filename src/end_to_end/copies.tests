@@ -300,7 +300,7 @@ test "what both started the check and reads its errors gets one warning" with sc
 // The pipes that the tool's standard input, output and error may be, and those that others hold.
 type Plumbing = first | second | third
 
-data Neighbor { held: (Plumbing, fake_proc.End)?, is_pager: Bool }
+data Neighbor { held: (Plumbing, fake_proc.PipeMode)?, is_pager: Bool }
 
 test "just the readers of the tool's output are doubted, and only by a command line" (
   streams: [Plumbing?; 3],
