@@ -6,9 +6,9 @@
 // show it only if it was open before they were read, and after. Otherwise they're read again.
 import unix { Metadata }
 import ./connections { Call, Network }
+import ./descriptor_index { DescriptorIndex, SocketHolders }
 import ./descriptors
 import ./machine { FileKey, Process, Socket }
-import ./pipes { Index, SocketHolders }
 import ./proc
 
 pub data Traced { socket: Socket, call: Call, servers: SocketHolders }
@@ -26,7 +26,12 @@ type Tracer { process: read Process, calls: Calls = Calls {}, explained: Set<Fil
 const max_rereadings = 10
 
 // `seen` has the sockets that the process was just seen to hold.
-pub fn follow(process: Process, seen: [Socket], edit network: Network, edit index: Index) -> Calls {
+pub fn follow(
+  process: Process,
+  seen: [Socket],
+  edit network: Network,
+  edit index: DescriptorIndex,
+) -> Calls {
   if seen.is_empty() { return Calls {} }
 
   var tracer = Tracer { process }, sockets: List<Socket> = copy seen, rereadings = 0
@@ -60,7 +65,7 @@ fn Tracer.explain(
   edit self,
   sockets: [Socket],
   network: Network,
-  edit index: Index,
+  edit index: DescriptorIndex,
 ) -> List<(Socket, List<Traced>)> {
   waiting = sockets.filter(socket => not @explained.has(socket.key))
   if not network.shows(@process.pid) or waiting.any(socket => network.may_hide(socket.key.inode)) {
@@ -89,7 +94,7 @@ fn Tracer.is_open(self, socket: Socket) -> Bool {
 
 // Returns each socket's calls. A far end that nobody is known to hold may have been accepted since
 // the index was made, most likely by a process that already had a socket on its port.
-fn trace(sockets: [Socket], network: Network, edit index: Index) -> List<List<Traced>> {
+fn trace(sockets: [Socket], network: Network, edit index: DescriptorIndex) -> List<List<Traced>> {
   all = sockets.map(socket => calls_on(socket, network, edit index))
   unserved = all.flat_map(traced => traced.filter(one => one.is_held_unseen()))
   if unserved.is_empty() { return all }
@@ -106,7 +111,7 @@ fn Traced.is_held_unseen(self) -> Bool {
 fn calls_on(
   socket: Socket,
   network: Network,
-  edit index: Index,
+  edit index: DescriptorIndex,
   is_complete: Bool = true,
 ) -> List<Traced> {
   network.calls_on(socket.key.inode).map(call => {

@@ -1,4 +1,5 @@
-// Reads all of a process's descriptors, while it may be opening and closing them.
+// Reads all the descriptors of a process that matters, while it may be opening and closing them.
+// src/descriptor_index.stet has a cheaper reading, for the rest of the machine.
 //
 // One pass can miss a file that's always open, if it moves from a descriptor that hasn't been read
 // yet. So the descriptors are listed again and again, until each that's listed leads to the same

@@ -2,12 +2,12 @@
 import ./aliases { Aliases }
 import ./calls { Calls, Traced }
 import ./connections { Call, Network }
+import ./descriptor_index { DescriptorIndex, PipeHolders }
 import ./labels { Labels }
 import ./ledger { Identity, Ledger }
 import ./machine { Address, Details, DeviceKey, FileKey, FileSystem, Holding, Pid, Processes, Task }
 import ./mounts { Mount }
 import ./partners { HeldEnd, PartnerFilter }
-import ./pipes { Index, PipeHolders }
 import ./plan { Accept, Strike }
 import ./printable
 import ./relays { ProcessReliance, Relays }
@@ -23,7 +23,7 @@ type Builder {
   survey: read Survey,
   filter: read PartnerFilter,
   network: Network,
-  index: Index,
+  index: DescriptorIndex,
   ledger: Ledger,
   labels: Labels,
   relays: Relays = Relays.new(),
@@ -87,7 +87,7 @@ proof fn stays_followed(before: Ledger, after: Ledger, processes: Processes, pid
 // Returns the copies, and all that they may rely on.
 pub fn infer(
   seen: Survey,
-  take index: Index,
+  take index: DescriptorIndex,
   filter: PartnerFilter,
   roles: [Role],
   strikes: [Strike],

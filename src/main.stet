@@ -6,9 +6,9 @@ import io
 import system
 import unix
 import ./assessment { Assessment }
+import ./descriptor_index { DescriptorIndex }
 import ./inference
 import ./partners { PartnerFilter }
-import ./pipes { Index }
 import ./plan
 import ./proc
 import ./report
@@ -44,10 +44,11 @@ fn run(options: Options) -> u8 {
   wanted = plan.parse(contents.utf8() else return report_error("the plan isn't UTF-8"))
 
   // The index takes longest, so it goes first, and the list of processes is fresh when it's used.
-  var index = Index.scan()
+  var index = DescriptorIndex.scan()
   processes = proc.processes()
   index.include(processes.keys())
-  named = Roster.of(wanted, processes, unix.Process.identity().parent, index.audience())
+  named =
+    Roster.of(wanted, processes, unix.Process.identity().parent, index.readers_of_own_output())
   filter = PartnerFilter.new(processes, named.roles, unix.Process.pid(), options.all_pipes)
   seen = Survey.new(processes)
   inferred = inference.infer(seen, index, filter, named.roles, wanted.strikes, wanted.accepts)

@@ -6,7 +6,7 @@ import ./fake_proc { deny, open, open_pipe, start }
 fn print_ends() -> u8 {
   {
     found = proc.follow("/shared/log") else panic("the pipe was made")
-    var index = Index.scan()
+    var index = DescriptorIndex.scan()
     ends = index.pipe_holders(proc.key_of(found))
     Console.print("{ends.readers.keys()} {ends.writers.keys()} {index.is_complete}")
   } catch e {
