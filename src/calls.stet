@@ -10,6 +10,7 @@ import ./descriptor_index { DescriptorIndex, SocketHolders }
 import ./descriptors
 import ./machine { FileKey, Process, Socket }
 import ./proc
+import ./rereading
 
 pub data Traced { socket: Socket, call: Call, servers: SocketHolders }
 
@@ -21,9 +22,6 @@ pub data Calls {
 }
 
 type Tracer { process: read Process, calls: Calls = Calls {}, explained: Set<FileKey> = Set() }
-
-// Each reading is of every table on the machine.
-const max_rereadings = 10
 
 // `seen` has the sockets that the process was just seen to hold.
 pub fn follow(
@@ -43,7 +41,7 @@ pub fn follow(
     lasting = unexplained.filter(((socket, _)) => tracer.is_open(socket))
     is_settled = can_settle
       and (unexplained.is_empty() or (were_open_before and lasting.size == unexplained.size))
-    if is_settled or not can_settle or rereadings == max_rereadings {
+    if is_settled or not can_settle or rereadings == rereading.max_table_readings {
       for (_, traced) in lasting { tracer.calls.traced.extend(traced) }
       return Calls { ..tracer.calls, keep_changing: not is_settled }
     }

@@ -8,9 +8,9 @@
 // what fdinfo says, in one pass, and follows a link only when it's asked about that inode. It reads
 // a process again only on seeing that a descriptor has gone.
 import system { FileKind }
-import ./links
 import ./machine { FileKey, Pid, Socket, Task }
 import ./proc
+import ./rereading
 
 pub data PipeHolders { readers: Set<Pid> = Set(), writers: Set<Pid> = Set() }
 
@@ -84,7 +84,7 @@ fn DescriptorIndex.add_process(edit self, pid: Pid, scan: Int) {
   // If one is closed before it's read, its file may have been opened again as a new one. Giving up
   // here is no warning, since any busy stranger would then cast doubt on every pipe and call.
   var added = Set<Int>()
-  for _ in 0..links.max_looks {
+  for _ in 0..rereading.max_looks {
     for number in numbers {
       if not added.has(number) and @add_entry(task, number, scan) { added.add(number) }
     }
@@ -116,7 +116,7 @@ data Matches { entries: List<Entry> = [], is_complete: Bool = true }
 // reused since it was scanned may hold the file by another, so it's scanned again.
 fn DescriptorIndex.find(edit self, kind: FileKind, key: FileKey) -> Matches {
   var matches = Matches {}, waiting = @with_inode(key.inode)
-  for _ in 0..links.max_looks {
+  for _ in 0..rereading.max_looks {
     var changed = Set<Pid>()
     for entry in waiting {
       is_match = entry.leads_to(kind, key) catch _ {

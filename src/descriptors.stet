@@ -10,6 +10,7 @@ import ./links { Target }
 import ./machine { FileKey, Socket, Task }
 import ./proc
 import ./proc_formats { DescriptorInfo }
+import ./rereading
 
 pub data Descriptor { number: Int, info: DescriptorInfo, target: Target }
 
@@ -62,7 +63,7 @@ fn Reader.settle(edit self) -> Bool {
   _ = @are_as_before(@listed)
 
   var calm = 0
-  for _ in 0..links.max_looks {
+  for _ in 0..rereading.max_looks {
     if not @list_again() { continue }
 
     calm += 1

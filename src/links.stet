@@ -6,16 +6,14 @@ import unix { Metadata }
 import ./machine { Task }
 import ./proc
 import ./proc_formats { DescriptorInfo }
+import ./rereading
 
 // `path` is none if the kernel gives no name, as for a deleted file.
 pub data Target { file: Metadata, path: List<u8>? }
 
-// How often to look at something that keeps changing, before giving up with a warning.
-pub const max_looks = 100
-
 // Returns none if there's no such link.
 pub fn follow(task: Task, link: Path) -> Target? {
-  for _ in 0..max_looks {
+  for _ in 0..rereading.max_looks {
     if target(task, link, try proc.follow(link)) is some(found) { return found }
   }
 

@@ -10,6 +10,7 @@ import ./machine {
 }
 import ./mounts { Device, Mount, View }
 import ./proc
+import ./rereading
 import ./proc_formats
 
 // Processes are examined one at a time, as they turn out to matter. The files of the others are
@@ -109,7 +110,7 @@ fn Visit.mapped_files(self) -> MappedFiles {
 // read until it shows the same files twice running.
 fn Visit.settled_mappings(edit self, earlier: MappedFiles) -> MappedFiles {
   var all = copy earlier, before = copy earlier
-  for _ in 0..links.max_looks {
+  for _ in 0..rereading.max_looks {
     now = @mapped_files()
     if now == before { return all }
     for key, path in now { _ = all.get_or_insert(key, path) }

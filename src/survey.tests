@@ -14,8 +14,8 @@ fn mount_of_working_folder(folder: Str, name: Str) -> Int? {
   file_details.make_symlink("/box", "/proc/7/root")
   file_details.make_symlink(system.any_path(folder), "/proc/7/cwd")
 
-  // A name that doesn't lead to the folder is read 28 more times.
-  for _ in 0..(if folder == name or folder == "/box{name}" { 1 } else { 29 }) {
+  leads_to_folder = folder == name or folder == "/box{name}"
+  for _ in 0..(if leads_to_folder { 1 } else { links.readings_of_stray_name }) {
     Disk.real_path.answer_next(:ok(name))
   }
 
