@@ -23,7 +23,17 @@ pub data Calls {
 
 type Tracer { process: read Process, calls: Calls = Calls {}, explained: Set<FileKey> = Set() }
 
-// `seen` has the sockets that the process was just seen to hold.
+// What one reading of the tables left unexplained.
+data Unexplained {
+  count: Size = 0,
+  open_count: Size = 0,           // how many of those sockets were still open afterward
+  open_calls: List<Traced> = [],  // their calls, as the tables show them
+}
+
+fn Unexplained.are_all_open(self) -> Bool { @open_count == @count }
+
+// `seen` has the sockets that the process was just seen to hold. If the tables have to be read
+// again, `network` is replaced for later processes too.
 pub fn follow(
   process: Process,
   seen: [Socket],
@@ -32,45 +42,53 @@ pub fn follow(
 ) -> Calls {
   if seen.is_empty() { return Calls {} }
 
-  var tracer = Tracer { process }, sockets: List<Socket> = copy seen, rereadings = 0
-
-  // The index was made before any table was read.
-  var were_open_before = index.first_saw_just(process.pid, seen), can_settle = true
-  loop {
-    unexplained = tracer.explain(sockets, network, edit index)
-    lasting = unexplained.filter(((socket, _)) => tracer.is_open(socket))
-    is_settled = can_settle
-      and (unexplained.is_empty() or (were_open_before and lasting.size == unexplained.size))
-    if is_settled or not can_settle or rereadings == rereading.max_table_readings {
-      for (_, traced) in lasting { tracer.calls.traced.extend(traced) }
-      return Calls { ..tracer.calls, keep_changing: not is_settled }
-    }
-
-    table = descriptors.read(process.task(), is_socket)
-    sockets = table.descriptors.filter_map(descriptor => descriptor.socket(process.task()))
-    if not table.failures.is_empty() { tracer.calls.are_hidden = true }
-    can_settle = not table.keeps_changing and not proc.has_ended(process)
-    network = Network.scan()
-    were_open_before = true
-    rereadings += 1
+  // The index was made before any table was read, so it tells which sockets were open before.
+  var tracer = Tracer { process }
+  var rest = tracer.explain(seen, network, edit index)
+  if rest.count == 0 or (rest.are_all_open() and index.first_saw_just(process.pid, seen)) {
+    return tracer.finish(rest, keep_changing: false)
   }
+
+  // From here on the sockets are listed before the tables are read, so they were all open before.
+  for _ in 0..rereading.max_table_readings {
+    (sockets, is_whole_list) = tracer.list_sockets()
+    network = Network.scan()
+    rest = tracer.explain(sockets, network, edit index)
+    if not is_whole_list { break }
+    if rest.are_all_open() { return tracer.finish(rest, keep_changing: false) }
+  }
+
+  tracer.finish(rest, keep_changing: true)
+}
+
+// Also returns false if some may be missing, since the process never held still or has ended.
+fn Tracer.list_sockets(edit self) -> (List<Socket>, Bool) {
+  table = descriptors.read(@process.task(), is_socket)
+  if not table.failures.is_empty() { @calls.are_hidden = true }
+  sockets = table.descriptors.filter_map(descriptor => descriptor.socket(@process.task()))
+  (sockets, not table.keeps_changing and not proc.has_ended(@process))
 }
 
 fn is_socket(file: Metadata) -> Bool { file.kind is :socket }
 
-// Records the calls of the sockets that can be explained. Returns the others, each with its calls.
+// The unexplained sockets that are still open are taken as the last reading showed them.
+fn Tracer.finish(take self, take rest: Unexplained, keep_changing: Bool) -> Calls {
+  Calls { ..@calls, traced: @calls.traced + rest.open_calls, keep_changing }
+}
+
+// Records the calls of the sockets that can be explained, and looks at the others once more.
 fn Tracer.explain(
   edit self,
   sockets: [Socket],
   network: Network,
   edit index: DescriptorIndex,
-) -> List<(Socket, List<Traced>)> {
+) -> Unexplained {
   waiting = sockets.filter(socket => not @explained.has(socket.key))
   if not network.shows(@process.pid) or waiting.any(socket => network.may_hide(socket.key.inode)) {
     @calls.are_hidden = true
   }
 
-  var unexplained = List<(Socket, List<Traced>)>()
+  var rest = Unexplained {}
   for at, traced in trace(waiting, network, edit index) {
     inode = waiting[at].key.inode
     if network.is_unix_call(inode) { @calls.has_unix_call = true }
@@ -78,11 +96,15 @@ fn Tracer.explain(
       @explained.add(waiting[at].key)
       @calls.traced.extend(traced)
     } else {
-      unexplained.push((waiting[at], traced))
+      rest.count += 1
+      if @is_open(waiting[at]) {
+        rest.open_count += 1
+        rest.open_calls.extend(traced)
+      }
     }
   }
 
-  unexplained
+  rest
 }
 
 fn Tracer.is_open(self, socket: Socket) -> Bool {
