@@ -1,12 +1,11 @@
 // Builds the graph of possible reliance, working outward from the copies.
-import ./aliases { Aliases }
 import ./calls { Calls, Traced }
 import ./connections { Call, Network }
 import ./descriptor_index { DescriptorIndex, PipeHolders }
-import ./labels { Labels }
 import ./ledger { Identity, Ledger }
 import ./machine { Address, Details, DeviceKey, FileKey, FileSystem, Holding, Pid, Processes, Task }
 import ./mounts { Mount }
+import ./other_names { OtherNames, Placement, Sighting, Viewer }
 import ./partners { HeldEnd, PartnerFilter }
 import ./plan { Accept, Strike }
 import ./printable
@@ -25,9 +24,8 @@ type Builder {
   network: Network,
   index: DescriptorIndex,
   ledger: Ledger,
-  labels: Labels,
+  names: OtherNames,
   relays: Relays = Relays.new(),
-  aliases: Aliases = Aliases.new(),
   upstream: Deque<Pid> = Deque(),
   downstream: Deque<Pid> = Deque(),
   visited: Set<Pid> = Set(),
@@ -114,7 +112,7 @@ pub fn infer(
     network: Network.scan(),
     index,
     ledger: Ledger.new(strikes),
-    labels: Labels.new(accepts),
+    names: OtherNames.new(roles),
   }
 
   for pid in filter.copies {
@@ -140,7 +138,7 @@ pub fn infer(
     }
   }
 
-  for (id, warning) in builder.doubts_between(roles) {
+  for (id, warning) in builder.doubts_between(roles, accepts) {
     invariant misses_no_process(builder)
     invariant every done in builder.visited { is_followed(builder.ledger, seen.processes, done) }
 
@@ -151,11 +149,11 @@ pub fn infer(
 }
 
 // The roles share one graph, which may lack a reliance or a name that one of them would have alone.
-fn Builder.doubts_between(self, roles: [Role]) -> List<(ResourceId, Text)> {
+fn Builder.doubts_between(self, roles: [Role], accepts: [Accept]) -> List<(ResourceId, Text)> {
   if roles.size < 2 { return [] }
   @relays.warnings(@filter, roles, @ledger)
-    + @aliases.warnings(@ledger)
-    + @labels.warnings(roles, @ledger)
+    + @names.warnings_about_strikes(@ledger)
+    + @names.warnings_about_accepts(accepts, roles, @ledger)
 }
 
 fn Builder.schedule(edit self, pid: Pid, side: Side) {
@@ -440,7 +438,7 @@ fn Builder.assume_on_file(
   claim @ledger.ids.get(:file(holding.key)) == result
   claim ledger.states(@ledger.graph, from, result, statement)
 
-  file = @file_id(holding, viewer: from)
+  file = @file_id(holding, viewer: :process(from))
   @ledger.assume(from, file, statement, holding.source)
   file
 }
@@ -459,20 +457,22 @@ fn Builder.process_id(edit self, pid: Pid) -> ResourceId {
 
 // Processes see different mounts, so a later sighting may say where a file is when the first
 // didn't.
-fn Builder.file_id(edit self, holding: Holding, viewer: ResourceId) -> ResourceId {
+fn Builder.file_id(edit self, holding: Holding, viewer: Viewer) -> ResourceId {
   claim @ledger.ids.get(:file(holding.key)) == result
 
   id = @ledger.ids.get(:file(holding.key)) else @add_file(holding)
-  @labels.add(id, viewer, file_label(holding))
   if holding.kind is :device { @devices.add(id) }  // A mapping of it may pass for a file.
   if holding.stands_for is some(device) { @assume_on_device(id, holding, device) }
 
-  if holding.file_system is some(file_system) and not @devices.has(id) {
+  name = name_of(holding)
+  is_placed = holding.file_system is not none and not @devices.has(id)
+  wording = if is_placed { some(name) } else { none }
+  @names.add_sighting(id, Sighting { viewer, label: file_label(holding), wording })
+  if is_placed and holding.file_system is some(file_system) {
     target = @file_system_id(file_system, viewer)
-    name = name_of(holding)
-    @aliases.add(id, name)
     if @ledger.graph.resources[id].reliances.is_empty() {
-      @ledger.assume(id, target, "{name} is on {@label(target)}", holding.source)
+      @names.add_placement(id, :file)
+      @ledger.assume(id, target, Placement.file.statement(name, @label(target)), holding.source)
     }
   }
 
@@ -502,12 +502,12 @@ fn name_of(holding: Holding) -> Text {
   printable.escape(path)
 }
 
-fn Builder.file_system_id(edit self, file_system: FileSystem, viewer: ResourceId) -> ResourceId {
+fn Builder.file_system_id(edit self, file_system: FileSystem, viewer: Viewer) -> ResourceId {
   claim @ledger.ids.get(:file_system(file_system.device)) == result
 
   id = @ledger.ids.get(:file_system(file_system.device)) else @add_file_system(file_system)
-  @aliases.add(id, label_of(file_system))
-  @labels.add(id, viewer, label_of(file_system))
+  label = label_of(file_system)
+  @names.add_sighting(id, Sighting { viewer, label, wording: label })
   if file_system.mount is some(mount) and @mounted.add(id) { @add_layers(id, mount) }
   id
 }
@@ -531,8 +531,12 @@ fn Builder.add_layers(edit self, overlay: ResourceId, mount: Mount) {
 
     host = @survey.locate(layer)
     if host is some(below) and below.device != mount.device {
-      target = @file_system_id(FileSystem { device: below.device, mount: below }, viewer: overlay)
-      statement = "{label} has a layer on {@label(target)}"
+      target = @file_system_id(
+        FileSystem { device: below.device, mount: below },
+        viewer: :overlay(overlay),
+      )
+      statement = Placement.overlay.statement(label, @label(target))
+      @names.add_placement(overlay, :overlay)
       @ledger.assume(overlay, target, statement, "/proc/*/mountinfo, mount {mount.id}")
     } else {
       @ledger.add_blind_spot(overlay, "a layer of {label} couldn't be located")
