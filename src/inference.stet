@@ -13,6 +13,7 @@ import ./relays { ProcessReliance, Relays }
 import ./reliance { Graph, ResourceId }
 import ./roster { Role }
 import ./survey { Survey }
+import ./unseen
 
 // A process is downstream if it only matters because it takes another's output, as a logger does.
 // It has less to do when one of its inputs ends, but isn't assumed to fail.
@@ -236,12 +237,6 @@ spec fn are_recorded(made: Ledger, id: ResourceId, reasons: [Text], holdings: [H
   }
 }
 
-const hidden_partners = "some processes couldn't be read, so pipe partners may be missing"
-
-// Stands for a hidden process. Only a star matches its name or its id, since a plan's line has no
-// newline in it, and they're longer than any real one.
-const any_title: Text = "{"\n".repeat(256)}[{"\n".repeat(16)}]"
-
 fn Builder.add_pipe(edit self, pid: Pid, side: Side, holding: Holding) {
   is_reading = holding.how is :read_end
   if is_reading and side is :downstream and not @filter.counts_all_pipes { return }
@@ -257,20 +252,15 @@ fn Builder.add_pipe(edit self, pid: Pid, side: Side, holding: Holding) {
 
   if @filter.is_supervisor(pid) { @relays.add_end(id, end) }
 
-  // A hidden partner would count even where the pipe itself doesn't, unless a strike covers any
-  // partner.
-  if not @index.is_complete and not @ledger.is_struck(end.with_partner(any_title)) {
-    @ledger.add_blind_spot(id, hidden_partners)
-  }
-
+  @warn(id, unseen.pipe_partner(@ledger, end, @index.is_complete))
   relied_on = @filter.counted(end) else return
   pipe = @assume_on_file(id, holding, statement)
   @assume_on_partners(id, end, relied_on, holding.source)
-  if not @index.is_complete {
-    @ledger.add_blind_spot(pipe, hidden_partners)
-  } else if end.far.is_empty() {
-    @ledger.add_blind_spot(pipe, "{statement}, but no process was seen at its other end")
-  }
+  @warn(pipe, unseen.end_of_pipe(end, @index.is_complete))
+}
+
+fn Builder.warn(edit self, id: ResourceId, warning: Str?) {
+  if warning is some(reason) { @ledger.add_blind_spot(id, reason) }
 }
 
 fn Builder.assume_on_partners(edit self, from: ResourceId, end: HeldEnd, pids: [Pid], source: Str) {
@@ -287,58 +277,22 @@ fn Builder.assume_on_partners(edit self, from: ResourceId, end: HeldEnd, pids: [
   }
 }
 
-// Stands for an address that couldn't be read, as `any_title` does for a process.
-const any_address: Text = "{"\n".repeat(64)}:{"\n".repeat(16)}"
-
 fn Builder.add_calls(edit self, pid: Pid, found: Calls) {
   id = @process_id(pid)
-  title = @title(pid)
-  unix_call = "{title} calls an unknown Unix socket"
-  if found.are_hidden or found.keep_changing {
-    any_call = @call_end(pid, any_address, Set())
-    hidden = [any_call.statement, any_call.with_partner(any_title), unix_call]
-    if not hidden.all(statement => @ledger.is_struck(statement)) {
-      doubt = if found.are_hidden {
-        "couldn't be read"
-      } else {
-        "changed while it was being examined, so a call may have been missed"
-      }
-
-      @ledger.add_blind_spot(id, "the connections of {title} {doubt}")
-    }
-  }
-
-  if found.has_unix_call and not @ledger.is_struck(unix_call) {
-    @ledger.add_blind_spot(id, "{unix_call}, whose far end /proc doesn't show")
-  }
-
+  for warning in unseen.other_calls(@ledger, pid, @title(pid), found) { @warn(id, warning) }
   for traced in found.traced { @add_call(pid, traced) }
-}
-
-fn Builder.call_end(self, pid: Pid, address: Str, take far: Set<Pid>) -> HeldEnd {
-  HeldEnd {
-    holder: pid,
-    way: :calling,
-    near: Set(),
-    far,
-    statement: "{@title(pid)} calls {address}",
-  }
 }
 
 fn Builder.add_call(edit self, pid: Pid, traced: Traced) {
   id = @process_id(pid)
   (call, servers) = (traced.call, traced.servers)
-  end = @call_end(pid, "{call.address.endpoint}", servers.pids)
+  end = HeldEnd.of_call(pid, @title(pid), "{call.address.endpoint}", servers.pids)
   if @filter.is_supervisor(pid) { @relays.add_end(id, end) }
 
-  // A hidden server would count. So would the address, if the call is left out for want of one.
   relied_on = @filter.counted(end)
   is_in_full_view = @index.is_complete and @network.is_complete and servers.is_complete
-  is_covered = @ledger.is_struck(end.with_partner(any_title))
-    and (relied_on is not none or @ledger.is_struck(end.statement))
-  if not is_in_full_view and not is_covered {
-    doubt = "some processes couldn't be read, so a server may be missing"
-    @ledger.add_blind_spot(id, "{@title(pid)} has a call, but {doubt}")
+  if not is_in_full_view {
+    @warn(id, unseen.hidden_server(@ledger, @title(pid), end, is_left_out: relied_on is none))
   }
 
   if relied_on is some(pids) { @follow_call(id, call, end, pids, traced.socket.source) }
@@ -363,7 +317,7 @@ fn Builder.follow_call(
   }
 
   claim if not call.is_to_another_machine() and end.far.is_empty() {
-    @ledger.is_struck(end.with_partner(any_title))
+    unseen.is_every_partner_struck(@ledger, end)
       or @ledger.graph.resources[from].blind_spots.size > 0
   }
 
@@ -373,8 +327,8 @@ fn Builder.follow_call(
   if call.is_to_another_machine() {
     // A call that's struck out says nothing about where the address is to its other callers.
     if not @ledger.is_struck(end.statement) { @assume_on_host(address, call.address, source) }
-  } else if end.far.is_empty() and not @ledger.is_struck(end.with_partner(any_title)) {
-    @ledger.add_blind_spot(from, "{end.statement}, but no process was seen at its far end")
+  } else {
+    @warn(from, unseen.end_of_call(@ledger, end))
   }
 }
 

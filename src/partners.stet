@@ -18,6 +18,10 @@ pub table Way | answered: Str {
 // itself, or the address. `near` is empty for a call, since only its far end says whom it's to.
 pub data HeldEnd { holder: Pid, way: Way, near: Set<Pid>, far: Set<Pid>, statement: Text }
 
+pub fn HeldEnd.of_call(holder: Pid, title: Str, address: Str, take servers: Set<Pid>) -> HeldEnd {
+  HeldEnd { holder, way: :calling, near: Set(), far: servers, statement: "{title} calls {address}" }
+}
+
 pub fn HeldEnd.with_partner(self, title: Str) -> Text { "{@statement}, {@way.answered} by {title}" }
 
 pub fn HeldEnd.opposite(self) -> List<Pid> { @far.keys().filter(pid => pid != @holder) }
