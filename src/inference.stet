@@ -1,4 +1,5 @@
 // Builds the graph of possible reliance, working outward from the copies.
+import ./agenda { Agenda, Side }
 import ./calls { Calls, Traced }
 import ./connections { Call, Network }
 import ./descriptor_index { DescriptorIndex, PipeHolders }
@@ -15,10 +16,6 @@ import ./roster { Role }
 import ./survey { Survey }
 import ./unseen
 
-// A process is downstream if it only matters because it takes another's output, as a logger does.
-// It has less to do when one of its inputs ends, but isn't assumed to fail.
-type Side = upstream | downstream
-
 type Builder {
   survey: read Survey,
   filter: read PartnerFilter,
@@ -27,10 +24,7 @@ type Builder {
   ledger: Ledger,
   names: OtherNames,
   relays: Relays = Relays.new(),
-  upstream: Deque<Pid> = Deque(),
-  downstream: Deque<Pid> = Deque(),
-  visited: Set<Pid> = Set(),
-  visited_upstream: Set<Pid> = Set(),
+  agenda: Agenda = Agenda.new(),
   devices: Set<ResourceId> = Set(),
   mounted: Set<ResourceId> = Set(),  // the file systems whose mounts have been seen
 }
@@ -40,25 +34,17 @@ type Builder {
 // Each process that something relies on has been visited, or will be.
 spec fn misses_no_process(builder: Builder) -> Bool {
   every identity, id in builder.ledger.ids {
-    if identity is :process(pid) and is_needed(builder.ledger.graph, id) {
-      is_scheduled(builder, pid)
-    }
+    if identity is :process(pid) and is_needed(builder.ledger.graph, id) { builder.agenda.has(pid) }
   }
 }
 
 spec fn continues(after: Builder, before: Builder) -> Bool {
   ledger.extends(after.ledger, before.ledger)
     and identical(after.survey, before.survey)
-    and identical(after.visited, before.visited)
+    and identical(after.agenda.visited, before.agenda.visited)
     and every pid: Pid {
-      if is_scheduled(before, pid) { is_scheduled(after, pid) }
+      if before.agenda.has(pid) { after.agenda.has(pid) }
     }
-}
-
-spec fn is_scheduled(builder: Builder, pid: Pid) -> Bool {
-  builder.visited.has(pid)
-    or builder.upstream.items().has(pid)
-    or builder.downstream.items().has(pid)
 }
 
 // Some reliance on the resource isn't struck out.
@@ -117,20 +103,22 @@ pub fn infer(
   }
 
   for pid in filter.copies {
-    invariant every named in filter.copies { _rest.has(named) or is_scheduled(builder, named) }
+    invariant every named in filter.copies { _rest.has(named) or builder.agenda.has(named) }
 
     _ = builder.process_id(pid)
-    builder.schedule(pid, :upstream)
+    builder.agenda.add(pid, :upstream)
   }
 
   while builder.next_to_visit() is some((pid, side)) {
-    invariant every named in filter.copies { is_scheduled(builder, named) }
-    invariant every done in builder.visited { is_followed(builder.ledger, seen.processes, done) }
+    invariant every named in filter.copies { builder.agenda.has(named) }
+    invariant every done in builder.agenda.visited {
+      is_followed(builder.ledger, seen.processes, done)
+    }
 
     // A visit only adds to the ledger, so the earlier processes stay followed.
     spec before = builder.ledger
     builder.visit(pid, side)
-    prove every done in builder.visited {
+    prove every done in builder.agenda.visited {
       if is_followed(before, seen.processes, done) {
         is_followed(builder.ledger, seen.processes, done)
       }
@@ -141,7 +129,9 @@ pub fn infer(
 
   for (id, warning) in builder.doubts_between(roles, accepts) {
     invariant misses_no_process(builder)
-    invariant every done in builder.visited { is_followed(builder.ledger, seen.processes, done) }
+    invariant every done in builder.agenda.visited {
+      is_followed(builder.ledger, seen.processes, done)
+    }
 
     builder.ledger.add_blind_spot(id, warning)
   }
@@ -157,30 +147,10 @@ fn Builder.doubts_between(self, roles: [Role], accepts: [Accept]) -> List<(Resou
     + @names.warnings_about_accepts(accepts, roles, @ledger)
 }
 
-fn Builder.schedule(edit self, pid: Pid, side: Side) {
-  match side {
-    :upstream => @upstream.push_back(pid)
-    :downstream => @downstream.push_back(pid)
-  }
-}
-
-// Upstream processes go first, so one that's on both sides is seldom visited twice. It is if it's
-// only found to be upstream later, as a logger's server is, since its inputs then count.
 fn Builder.next_to_visit(edit self) -> (Pid, Side)? {
-  claim if result is none { @upstream.is_empty() and @downstream.is_empty() }
-  claim every pid in @visited { (old @visited).has(pid) or result?.0 == pid }
-  claim every pid: Pid {
-    if is_scheduled(old self, pid) { is_scheduled(self, pid) }
-  }
-
   claim identical(@ledger, old @ledger) and identical(@survey, old @survey)
 
-  loop {
-    side: Side = if @upstream.is_empty() { :downstream } else { :upstream }
-    pid = try (@upstream.pop_front() else @downstream.pop_front())
-    is_newly_upstream = side is :upstream and @visited_upstream.add(pid)
-    if @visited.add(pid) or is_newly_upstream { return (pid, side) }
-  }
+  @agenda.next()
 }
 
 fn Builder.visit(edit self, pid: Pid, side: Side) {
@@ -376,7 +346,7 @@ fn Builder.assume_on_process(
 
   target = @process_id(pid)
   if not @ledger.is_struck(statement) {
-    @schedule(pid, side)
+    @agenda.add(pid, side)
     @relays.add_reliance(from, ProcessReliance { target, is_upstream: side is :upstream, is_call })
   }
 
