@@ -3,27 +3,18 @@ import ./agenda { Side }
 import ./calls { Calls, Traced }
 import ./connections { Call, Network }
 import ./descriptor_index { DescriptorIndex, PipeHolders }
+import ./file_reliances { FileRecorder, statement_of }
 import ./graph_builder { Builder, continues, is_needed, leads_to }
 import ./ledger { Ledger }
-import ./machine { Address, Details, DeviceKey, FileKey, FileSystem, Holding, Pid, Processes }
-import ./mounts { Mount }
-import ./other_names { OtherNames, Placement, Sighting, Viewer }
+import ./machine { Address, Details, Holding, Pid, Processes }
 import ./partners { HeldEnd, PartnerFilter }
 import ./plan { Accept, Strike }
-import ./printable
 import ./reliance { ResourceId }
 import ./roster { Role }
 import ./survey { Survey }
 import ./unseen
 
-type Explorer {
-  survey: read Survey,
-  network: Network,
-  index: DescriptorIndex,
-  names: OtherNames,
-  devices: Set<ResourceId> = Set(),
-  mounted: Set<ResourceId> = Set(),  // the file systems whose mounts have been seen
-}
+type Explorer { survey: read Survey, network: Network, index: DescriptorIndex, files: FileRecorder }
 
 // The graph has the process's reliance on its parent, or says that the process can't be seen.
 spec fn is_followed(made: Ledger, processes: Processes, pid: Pid) -> Bool {
@@ -69,7 +60,7 @@ pub fn infer(
     survey: seen,
     network: Network.scan(),
     index,
-    names: OtherNames.new(roles),
+    files: FileRecorder.new(seen, roles),
   }
 
   while builder.next_to_visit() is some((pid, side)) {
@@ -110,8 +101,8 @@ fn Explorer.doubts_between(
 ) -> List<(ResourceId, Text)> {
   if roles.size < 2 { return [] }
   builder.relays.warnings(builder.filter, roles, builder.ledger)
-    + @names.warnings_about_strikes(builder.ledger)
-    + @names.warnings_about_accepts(accepts, roles, builder.ledger)
+    + @files.names.warnings_about_strikes(builder.ledger)
+    + @files.names.warnings_about_accepts(accepts, roles, builder.ledger)
 }
 
 fn Explorer.visit(edit self, edit builder: Builder, pid: Pid, side: Side) {
@@ -155,12 +146,7 @@ fn Explorer.add_details(edit self, edit builder: Builder, pid: Pid, side: Side, 
     if holding.kind is :pipe {
       @add_pipe(edit builder, pid, side, holding)
     } else {
-      _ = @assume_on_file(
-        edit builder,
-        id,
-        holding,
-        "{title} {holding.how.verb} {name_of(holding)}",
-      )
+      _ = @files.assume_on_file(edit builder, id, holding, statement_of(title, holding))
     }
   }
 }
@@ -178,7 +164,7 @@ fn Explorer.add_pipe(edit self, edit builder: Builder, pid: Pid, side: Side, hol
   if is_reading and side is :downstream and not builder.filter.counts_all_pipes { return }
 
   id = builder.record_process(pid)
-  statement = "{builder.title(pid)} {holding.how.verb} {name_of(holding)}"
+  statement = statement_of(builder.title(pid), holding)
   PipeHolders { readers, writers } = take @index.pipe_holders(holding.key)
   end = if is_reading {
     HeldEnd { holder: pid, way: :reading, near: readers, far: writers, statement }
@@ -188,7 +174,7 @@ fn Explorer.add_pipe(edit self, edit builder: Builder, pid: Pid, side: Side, hol
 
   builder.warn(id, unseen.pipe_partner(builder.ledger, end, @index.is_complete))
   relied_on = builder.choose_partners(id, end) else return
-  pipe = @assume_on_file(edit builder, id, holding, statement)
+  pipe = @files.assume_on_file(edit builder, id, holding, statement)
   builder.assume_on_partners(id, end, relied_on, holding.source)
   builder.warn(pipe, unseen.end_of_pipe(end, @index.is_complete))
 }
@@ -284,135 +270,4 @@ fn Explorer.assume_on_host(
   host = address.endpoint.address
   target = builder.ledger.ids.get(:host(host)) else builder.add(:host(host), "host {host}")
   builder.assume(from, target, "{address.endpoint} is on host {host}", source)
-}
-
-fn Explorer.assume_on_file(
-  edit self,
-  edit builder: Builder,
-  from: ResourceId,
-  holding: Holding,
-  statement: Str,
-) -> ResourceId {
-  claim builder.ledger.ids.get(:file(holding.key)) == result
-  claim ledger.states(builder.ledger.graph, from, result, statement)
-
-  file = @file_id(edit builder, holding, viewer: :process(from))
-  builder.assume(from, file, statement, holding.source)
-  file
-}
-
-// Processes see different mounts, so a later sighting may say where a file is when the first
-// didn't.
-fn Explorer.file_id(
-  edit self,
-  edit builder: Builder,
-  holding: Holding,
-  viewer: Viewer,
-) -> ResourceId {
-  claim builder.ledger.ids.get(:file(holding.key)) == result
-
-  id = builder.ledger.ids.get(:file(holding.key)) else @add_file(edit builder, holding)
-  if holding.kind is :device { @devices.add(id) }  // A mapping of it may pass for a file.
-  if holding.stands_for is some(device) { @assume_on_device(edit builder, id, holding, device) }
-
-  name = name_of(holding)
-  is_placed = holding.file_system is not none and not @devices.has(id)
-  wording = if is_placed { some(name) } else { none }
-  @names.add_sighting(id, Sighting { viewer, label: file_label(holding), wording })
-  if is_placed and holding.file_system is some(file_system) {
-    target = @file_system_id(edit builder, file_system, viewer)
-    if builder.ledger.graph.resources[id].reliances.is_empty() {
-      @names.add_placement(id, :file)
-      builder.assume(
-        id,
-        target,
-        Placement.file.statement(name, builder.label(target)),
-        holding.source,
-      )
-    }
-  }
-
-  id
-}
-
-fn Explorer.assume_on_device(
-  edit self,
-  edit builder: Builder,
-  node: ResourceId,
-  holding: Holding,
-  device: DeviceKey,
-) {
-  target = builder.ledger.ids.get(:device(device)) else builder.add(:device(device), device.name())
-  builder.assume(node, target, "{name_of(holding)} stands for {device.name()}", holding.source)
-}
-
-fn Explorer.add_file(edit self, edit builder: Builder, holding: Holding) -> ResourceId {
-  builder.add(
-    :file(holding.key),
-    label: file_label(holding),
-    detail: "inode {holding.key.inode} on {holding.key.device.name()}",
-  )
-}
-
-fn file_label(holding: Holding) -> Text {
-  name = name_of(holding)
-  if holding.path is none { name } else { "{holding.kind.noun} {name}" }
-}
-
-fn name_of(holding: Holding) -> Text {
-  path = holding.path else return "unnamed {holding.kind.noun} {holding.key.inode}"
-  printable.escape(path)
-}
-
-fn Explorer.file_system_id(
-  edit self,
-  edit builder: Builder,
-  file_system: FileSystem,
-  viewer: Viewer,
-) -> ResourceId {
-  claim builder.ledger.ids.get(:file_system(file_system.device)) == result
-
-  id = builder.ledger.ids.get(:file_system(file_system.device))
-    else @add_file_system(edit builder, file_system)
-  label = label_of(file_system)
-  @names.add_sighting(id, Sighting { viewer, label, wording: label })
-  if file_system.mount is some(mount) and @mounted.add(id) { @add_layers(edit builder, id, mount) }
-  id
-}
-
-fn Explorer.add_file_system(
-  edit self,
-  edit builder: Builder,
-  file_system: FileSystem,
-) -> ResourceId {
-  device = file_system.device
-  detail = file_system.mount.map(mount => "{printable.escape(mount.kind)} on {device.name()}")
-  builder.add(:file_system(device), label_of(file_system), detail else "no mount was found")
-}
-
-fn label_of(file_system: FileSystem) -> Text {
-  mount = file_system.mount else return "file system {file_system.device.name()}"
-  "file system {printable.escape(mount.point)}"
-}
-
-// Each container has an overlay of its own, which hides that they're all on one disk of the host's.
-fn Explorer.add_layers(edit self, edit builder: Builder, overlay: ResourceId, mount: Mount) {
-  label = builder.label(overlay)
-  for layer in mount.layers {
-    invariant continues(builder, old builder)
-
-    host = @survey.locate(layer)
-    if host is some(below) and below.device != mount.device {
-      target = @file_system_id(
-        edit builder,
-        FileSystem { device: below.device, mount: below },
-        viewer: :overlay(overlay),
-      )
-      statement = Placement.overlay.statement(label, builder.label(target))
-      @names.add_placement(overlay, :overlay)
-      builder.assume(overlay, target, statement, "/proc/*/mountinfo, mount {mount.id}")
-    } else {
-      builder.warn(overlay, "a layer of {label} couldn't be located")
-    }
-  }
 }
