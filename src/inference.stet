@@ -150,14 +150,12 @@ fn Explorer.record_details(
   id = builder.record_process(pid)
   title = builder.title(pid)
   for at, reason in details.blind_spots {
-    invariant continues(builder, old builder)
     invariant are_recorded(builder.ledger, id, details.blind_spots[..at], [])
 
     builder.warn(id, reason)
   }
 
   for at, holding in details.holdings {
-    invariant continues(builder, old builder)
     invariant builder.ledger.ids.get(:process(pid)) == id
     invariant are_recorded(builder.ledger, id, details.blind_spots, details.holdings[..at])
 
