@@ -8,10 +8,8 @@ import sys
 import time
 
 sys.dont_write_bytecode = True
-from stage import Stage, check, role, singles, unix_call, warnings
+from stage import HERE, NO_DISKS, expect, role, run_tests, unix_call, warnings
 
-HERE = os.getcwd()
-NO_DISKS = "strike * is on file system *\n"
 MANY_CALLS = 5000
 
 
@@ -38,14 +36,6 @@ def hand_over(stage, name, held, setup=lambda: None):
     return pid
 
 
-def expect(plan, code, failures, pairs, options=()):
-    result = check(plan + NO_DISKS, options)
-    assert singles(result) == sorted(failures), result.stdout
-    assert re.search(rf" and {pairs} paired failures?\.", result.stdout), result.stdout
-    assert result.returncode == code, result.stdout
-    return result
-
-
 def has_ipv6():
     try:
         listen("::1").close()
@@ -61,24 +51,25 @@ def share_a_database(stage, host, first_calls):
     calls = [connect(listener) for _ in range(first_calls + 1)]
     db = hand_over(stage, "db", [listener, open("units.db", "w")] + [far for _, far in calls])
     groups = (calls[1:], calls[:1])
-    plan = role([hand_over(stage, "pagerd", [near for near, _ in group]) for group in groups])
+    copies = [hand_over(stage, "pagerd", [near for near, _ in group]) for group in groups]
+    plan = role(copies) + NO_DISKS
     started = time.monotonic()
-    expect(plan, 1, [address, f"process db[{db}]", f"file {HERE}/units.db"], pairs=1)
+    expect(plan, [address, f"process db[{db}]", f"file {HERE}/units.db"], code=1, pairs=1)
     assert time.monotonic() - started < 10
-    expect(plan + "strike * served by db[*]\n", 1, [address], pairs=1)
-    expect(plan + "strike * calls *\n", 0, [], pairs=1)
+    expect(plan + "strike * served by db[*]\n", [address], code=1, pairs=1)
+    expect(plan + "strike * calls *\n", [], code=0, pairs=1)
 
 
 def a_database_is_shared(stage):
     share_a_database(stage, "127.0.0.1", first_calls=1)
 
 
-def so_is_one_that_listens_on_ipv6(stage):
+def a_database_that_listens_on_ipv6_is_shared(stage):
     if has_ipv6():
         share_a_database(stage, "::", first_calls=1)
 
 
-def so_is_one_with_many_calls(stage):
+def a_database_with_many_calls_is_shared(stage):
     _, limit = resource.getrlimit(resource.RLIMIT_NOFILE)
     needed = 2 * MANY_CALLS + 100
     resource.setrlimit(resource.RLIMIT_NOFILE, (needed, max(limit, needed)))
@@ -109,7 +100,7 @@ def a_database_hands_each_call_to_a_child(stage):
     groups = [[far] for far in accepted]
     db = hand_over(stage, "db", [listener] + accepted, lambda: fork_holders("backend", groups))
     copies = [hand_over(stage, "pagerd", [near]) for near, _ in calls]
-    expect(role(copies), 1, [address, f"process db[{db}]"], pairs=4)
+    expect(role(copies) + NO_DISKS, [address, f"process db[{db}]"], code=1, pairs=4)
 
 
 def a_console_is_no_reliance(stage):
@@ -117,7 +108,7 @@ def a_console_is_no_reliance(stage):
     calls = [connect(listener) for listener in listeners]
     hand_over(stage, "console", [near for near, _ in calls])
     copies = [hand_over(stage, "pagerd", [own, far]) for own, (_, far) in zip(listeners, calls)]
-    result = expect(role(copies), 0, [], pairs=1, options=["--graph"])
+    result = expect(role(copies) + NO_DISKS, [], code=0, pairs=1, options=["--graph"])
     assert "console" not in result.stdout, result.stdout
 
 
@@ -126,8 +117,9 @@ def a_heartbeat_counts(stage):
     port = port_of(listener)
     near, far = connect(listener)
     copies = [hand_over(stage, "pagera", [near]), hand_over(stage, "pagerb", [listener, far])]
-    expect(role(copies), 1, [f"process pagerb[{copies[1]}]"], pairs=0)
-    expect(role(copies) + f"strike pagera[*] calls 127.0.0.1:{port}*\n", 0, [], pairs=1)
+    plan = role(copies) + NO_DISKS
+    expect(plan, [f"process pagerb[{copies[1]}]"], code=1, pairs=0)
+    expect(plan + f"strike pagera[*] calls 127.0.0.1:{port}*\n", [], code=0, pairs=1)
 
 
 def health_checks_are_left_out(stage):
@@ -145,10 +137,11 @@ def health_checks_are_left_out(stage):
                 near.close()
 
     sup = hand_over(stage, "sup", [*listeners, *calls[0], *calls[1]], run_copies)
-    plan = f"role paging needs 1\nname {name}\n"
-    result = expect(plan, 1, [f"process sup[{sup}]"], pairs=1)
+    plan = f"role paging needs 1\nname {name}\n" + NO_DISKS
+    result = expect(plan, [f"process sup[{sup}]"], code=1, pairs=1)
     copies = [f"process {title}" for title in set(re.findall(rf"{name}\[\d+\]", result.stdout))]
-    expect(plan, 1, [f"process sup[{sup}]"] + copies + addresses, pairs=0, options=["--all-pipes"])
+    everything = [f"process sup[{sup}]"] + copies + addresses
+    expect(plan, everything, code=1, pairs=0, options=["--all-pipes"])
 
 
 def unseen_servers_are_warnings(stage):
@@ -167,19 +160,17 @@ def unseen_servers_are_warnings(stage):
     unserved = f"pagerd[{first}] calls 127.0.0.1:{port}, but no process was seen at its far end"
     strike = f"strike pagerd[{second}] calls an unknown Unix socket\n"
     for extra, expected in (("", [unserved, unix_call(second)]), (strike, [unserved])):
-        result = expect(role([first, second]) + extra, 3, [], pairs=2)
+        result = expect(role([first, second]) + NO_DISKS + extra, [], code=3, pairs=2)
         assert [line for line in warnings(result) if "] calls " in line] == expected, result.stdout
 
 
-for test in (
+run_tests(
     a_database_is_shared,
-    so_is_one_that_listens_on_ipv6,
+    a_database_that_listens_on_ipv6_is_shared,
     a_database_hands_each_call_to_a_child,
     a_console_is_no_reliance,
     a_heartbeat_counts,
     health_checks_are_left_out,
     unseen_servers_are_warnings,
-    so_is_one_with_many_calls,
-):
-    with Stage() as stage:
-        test(stage)
+    a_database_with_many_calls_is_shared,
+)

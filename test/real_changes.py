@@ -12,10 +12,8 @@ import threading
 import time
 
 sys.dont_write_bytecode = True
-from stage import Stage, check, role, singles, warnings
+from stage import HERE, NO_DISKS, check, create, forever, role, run_tests, singles, warnings
 
-HERE = os.getcwd()
-NO_DISKS = "strike * is on file system *\n"
 IS_FULL = "--full" in sys.argv
 UNITS = f"file {HERE}/units.db"
 
@@ -25,14 +23,6 @@ def run_often(plan, runs):
     counts = collections.Counter((each.returncode, len(singles(each))) for each in results)
     print("  runs by exit code and single failures:", dict(counts))
     return results
-
-
-def forever(step):
-    def loop():
-        while True:
-            step()
-
-    threading.Thread(target=loop, daemon=True).start()
 
 
 def renew(make, seconds):
@@ -46,10 +36,6 @@ def renew(make, seconds):
         os.close(held.pop(0))
 
     forever(step)
-
-
-def create(name):
-    return os.open(name, os.O_RDWR | os.O_CREAT)
 
 
 def hold_memfds():
@@ -147,15 +133,12 @@ def a_file_keeps_its_name(stage, seconds):
         assert "\nAccepted 0 single failures.\n" in result.stdout, result.stdout
 
 
-for test, *arguments in (
+run_tests(
     (renewed_calls_are_followed, 1),
     (renewed_calls_are_followed, 0.02),
     (a_reopened_file_is_found, 0.1),
     (a_reopened_file_is_found, 0),
-    (busy_copies_that_share_nothing_pass,),
+    busy_copies_that_share_nothing_pass,
     (a_file_keeps_its_name, 0.0001),
     (a_file_keeps_its_name, 0),
-):
-    print(test.__name__, *arguments)
-    with Stage() as stage:
-        test(stage, *arguments)
+)

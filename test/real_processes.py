@@ -15,22 +15,10 @@ import threading
 import time
 
 sys.dont_write_bytecode = True
-from stage import LIFETIME_SECONDS, OUTSIDE, Stage, check, role, singles, unix_call, warnings
-
-HERE = os.getcwd()
-NO_DISKS = "strike * is on file system *\n"
-
-
-def create(name):
-    descriptor = os.open(name, os.O_RDWR | os.O_CREAT)
-    os.ftruncate(descriptor, 4096)
-    return descriptor
-
-
-def expect_singles(plan, expected):
-    result = check(plan)
-    assert singles(result) == sorted(expected), result.stdout
-    return result
+from stage import (
+    HERE, LIFETIME_SECONDS, NO_DISKS, OUTSIDE,
+    check, create, expect, forever, role, run_tests, singles, unix_call, warnings,
+)
 
 
 def kernel_objects_are_not_shared(stage):
@@ -38,22 +26,22 @@ def kernel_objects_are_not_shared(stage):
         return open("/dev/null"), select.epoll(), socket.socketpair(), os.memfd_create("own")
 
     copies = [stage.start("pagerd", setup=setup) for _ in range(2)]
-    result = expect_singles(role(copies), [])
+    result = expect(role(copies), [])
     assert result.returncode == 3 and warnings(result) == [unix_call(pid) for pid in copies]
-    assert expect_singles(role(copies) + "strike * Unix socket\n", []).returncode == 0
+    expect(role(copies) + "strike * Unix socket\n", [], code=0)
 
 
 def only_a_new_failure_fails_the_check(stage):
     copies = [stage.start("pagerd", keep=[create("units")]) for _ in range(2)]
     plan = role(copies) + f"accept file {HERE}/units\naccept file system /*\n"
-    result = expect_singles(plan, [])
+    result = expect(plan, [])
     assert result.returncode == 0 and "\nAccepted 2 single failures.\n" in result.stdout
     assert f"\n  file {HERE}/units (inode {os.stat('units').st_ino} on " in result.stdout
 
     # Once it has been replaced, the old file has another name.
     os.link("units", "kept")
     os.remove("units")
-    assert expect_singles(plan, [f"file {HERE}/units (deleted)"]).returncode == 1
+    expect(plan, [f"file {HERE}/units (deleted)"], code=1)
 
 
 def separate_files_share_a_file_system(stage):
@@ -67,27 +55,27 @@ def a_file_is_known_by_its_inode(stage):
     first = stage.start("pagerd", keep=[create("units")])
     os.link("units", "alias")
     linked = stage.start("pagerd", keep=[create("alias")])
-    expect_singles(role([first, linked]) + NO_DISKS, [f"file {HERE}/units"])
+    expect(role([first, linked]) + NO_DISKS, [f"file {HERE}/units"])
 
     os.remove("units")
     replaced = stage.start("pagerd", keep=[create("units")])
-    expect_singles(role([first, replaced]) + NO_DISKS, [])
-    expect_singles(role([first, linked]) + NO_DISKS, [f"file {HERE}/units (deleted)"])
+    expect(role([first, replaced]) + NO_DISKS, [])
+    expect(role([first, linked]) + NO_DISKS, [f"file {HERE}/units (deleted)"])
 
     inode = os.stat("alias").st_ino
     os.remove("alias")
-    expect_singles(role([first, linked]) + NO_DISKS, [f"unnamed file {inode}"])
+    expect(role([first, linked]) + NO_DISKS, [f"unnamed file {inode}"])
 
 
 def a_mapping_and_a_descriptor_are_one_file(stage):
     def map_and_close():
         # Python's own mmap would keep a descriptor.
-        descriptor = create("tiles")
+        descriptor = create("tiles", size=4096)
         ctypes.CDLL(None).mmap(None, 4096, mmap.PROT_READ, mmap.MAP_SHARED, descriptor, 0)
         os.close(descriptor)
 
     copies = [stage.start("mapd", setup=map_and_close), stage.start("mapd", keep=[create("tiles")])]
-    expect_singles(role(copies) + NO_DISKS, [f"file {HERE}/tiles"])
+    expect(role(copies) + NO_DISKS, [f"file {HERE}/tiles"])
 
 
 def a_system_v_segment_is_shared(stage):
@@ -100,8 +88,8 @@ def a_system_v_segment_is_shared(stage):
             stage.start("pagerd", setup=lambda: libc.shmat(segment, None, 0))
             for segment in (first, first, second)
         ]
-        assert expect_singles(role([a, b]), ["file /SYSV00000000 (deleted)"]).returncode == 1
-        assert expect_singles(role([a, c]), []).returncode == 0
+        expect(role([a, b]), ["file /SYSV00000000 (deleted)"], code=1)
+        expect(role([a, c]), [], code=0)
     finally:
         for segment in segments:
             libc.shmctl(segment, ipc_rmid, None)
@@ -129,7 +117,7 @@ def may_make_devices():
 def two_nodes_are_one_modem(stage):
     if may_make_devices():
         copies = [hold_device(stage, stat.S_IFCHR, 240, 7) for _ in range(2)]
-        expect_singles(role(copies), ["character device 240:7"])
+        expect(role(copies), ["character device 240:7"])
 
 
 def nodes_are_shared_just_when_their_device_is(stage):
@@ -167,7 +155,7 @@ def a_supervisor_is_shared(stage):
     script = os.getpid()
     supervisor = stage.start("a) S 1 (\n", setup=fork_copies)
     plan = f"role paging needs 1\nname copy{script}\n"
-    expect_singles(plan, [f"process a) S 1 (%0a[{supervisor}]"])
+    expect(plan, [f"process a) S 1 (%0a[{supervisor}]"])
 
 
 def pipes_are_followed_and_left_unread(stage):
@@ -184,7 +172,7 @@ def pipes_are_followed_and_left_unread(stage):
     for descriptor in (log_out, log_in, feed_out, feed_in):
         os.close(descriptor)
 
-    expect_singles(
+    expect(
         role(copies) + NO_DISKS + "strike radio[*] writes to *, read by *\n",
         [
             f"unnamed pipe {log_inode}",
@@ -209,7 +197,7 @@ def a_copy_outlives_its_main_thread(stage):
     while ") Z " not in open(f"/proc/{copies[0]}/stat").read():
         os.kill(copies[0], signal.SIGUSR1)
         time.sleep(0.05)
-    result = expect_singles(role(copies) + NO_DISKS, [f"file {HERE}/calls"])
+    result = expect(role(copies) + NO_DISKS, [f"file {HERE}/calls"])
     assert "Warnings" not in result.stdout, result.stdout
 
 
@@ -258,7 +246,7 @@ def what_started_the_check_is_doubted(stage):
         command = ["timeout", "20", *between, f"{name}.plan"]
         result = subprocess.run(command, capture_output=True, text=True)
         assert result.returncode == 3 and "needs 1 of 2" in result.stdout, result.stdout
-        [warning] = result.stdout.partition("Warnings\n")[2].partition("\n\n")[0].splitlines()
+        [warning] = warnings(result)
         assert "matches timeout[" in warning and "which started this check" in warning, warning
 
 
@@ -280,26 +268,22 @@ def an_old_pid_file_is_doubted(stage):
 
 def other_processes_come_and_go(stage):
     def churn():
-        def forever():
-            while True:
-                descriptors = os.pipe()
-                if os.fork() == 0:
-                    os._exit(0)
-                os.wait()
-                for descriptor in descriptors:
-                    os.close(descriptor)
-
-        threading.Thread(target=forever, daemon=True).start()
+        descriptors = os.pipe()
+        if os.fork() == 0:
+            os._exit(0)
+        os.wait()
+        for descriptor in descriptors:
+            os.close(descriptor)
 
     for _ in range(2):
-        stage.start("churn", setup=churn)
+        stage.start("churn", setup=lambda: forever(churn))
     copies = [stage.start("pagerd") for _ in range(2)]
     for _ in range(50):
         result = check(role(copies) + "command no such command\n")
         assert result.returncode == 3 and "matches no running process" in result.stdout, result.stdout
 
 
-for test in (
+run_tests(
     other_processes_come_and_go,
     the_tool_is_no_copy,
     what_reads_the_report_is_doubted,
@@ -317,8 +301,4 @@ for test in (
     a_deleted_program_is_still_run,
     a_supervisor_is_shared,
     pipes_are_followed_and_left_unread,
-):
-    with Stage() as stage:
-        test(stage)
-        for pid in stage.pids:
-            assert os.waitpid(pid, os.WNOHANG | os.WUNTRACED) == (0, 0), "a process was stopped"
+)

@@ -3,6 +3,7 @@ import os
 import re
 import signal
 import subprocess
+import threading
 import time
 
 # The scene ends at this script. What's above it, and the interpreter's own files, are struck out.
@@ -13,6 +14,8 @@ strike * maps /usr/*
 strike * runs *
 strike * works in *
 """
+NO_DISKS = "strike * is on file system *\n"
+HERE = os.getcwd()
 LIFETIME_SECONDS = 120
 
 
@@ -52,6 +55,35 @@ class Stage:
         return pid
 
 
+def run_tests(*tests):
+    """Runs each test on a stage of its own. One that has arguments is given as a tuple."""
+    for entry in tests:
+        test, *arguments = entry if isinstance(entry, tuple) else (entry,)
+        print(test.__name__, *arguments, flush=True)
+        with Stage() as stage:
+            test(stage, *arguments)
+            for pid in stage.pids:
+                assert os.waitpid(pid, os.WNOHANG | os.WUNTRACED) == (0, 0), "a process was stopped"
+
+
+def create(name, size=0):
+    """Opens a file, and makes it if it's missing. Returns the descriptor."""
+    descriptor = os.open(name, os.O_RDWR | os.O_CREAT)
+    if size:
+        os.ftruncate(descriptor, size)
+    return descriptor
+
+
+def forever(step):
+    """Repeats `step` in the background."""
+
+    def loop():
+        while True:
+            step()
+
+    threading.Thread(target=loop, daemon=True).start()
+
+
 def role(pids, needs=1):
     return f"role paging needs {needs}\n" + "".join(f"pid {pid}\n" for pid in pids)
 
@@ -73,6 +105,15 @@ def singles(result):
 def warnings(result):
     section = result.stdout.partition("Warnings\n")[2].partition("\n\n")[0]
     return [line.strip() for line in section.splitlines()]
+
+
+def expect(plan, failures, code=None, pairs=None, options=()):
+    """Checks the plan's single failures, and its exit code and number of pairs if they're given."""
+    result = check(plan, options)
+    assert singles(result) == sorted(failures), result.stdout
+    assert code is None or result.returncode == code, result.stdout
+    assert pairs is None or re.search(rf" and {pairs} paired failures?\.", result.stdout), result.stdout
+    return result
 
 
 def unix_call(pid):
