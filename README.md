@@ -1,53 +1,188 @@
 # How Independent Are the Spares
 
-`spares` finds the supervisors, servers, pipes, files and file systems that supposedly redundant Linux
-processes share. It lists each resource, and each pair, whose loss would leave a role short, with the
-evidence. It only reads: nothing is ever stopped to test a finding, and it never uses the network, even
-to look up a name.
+If you run two copies of a service, you probably assume that either one can carry on alone. `spares`
+checks that on a running Linux machine. You name the copies, and say how many have to survive. It reads
+/proc to find the supervisors, servers, pipes, files and file systems that they rely on. Then it lists
+each one, and each pair, whose loss would leave too few copies, along with the evidence.
+
+It only reads. Nothing is ever stopped to test a finding, and it never uses the network, even to look up
+a name.
+
+Build it, and put it on your path:
 
     stet release -o out/spares
-    out/spares [--graph] [--all-pipes] PLAN    # or - for standard input
+    export PATH="$PWD/out:$PATH"
 
 Run it as root, on the host if there are containers. As another user it warns of what it can't see.
 
-## Try it
-Two "copies" that one shell started, and that log to one file:
+## A first check
+Paste these steps into a terminal, one at a time. Your process ids and other numbers will differ, and
+`...` marks lines that are left out here.
 
-    sleep 60 </dev/null >>pager.log 2>&1 & a=$!
-    sleep 60 </dev/null >>pager.log 2>&1 & b=$!
-    out/spares - <<END
-    role paging needs 1
-      pid $a
-      pid $b
-    strike * is a child of *
-    strike * runs *
-    strike * maps *
-    strike * works in *
-    strike * pipe *
-    strike * is on file system *
-    END
+**1. Start two copies.** Here `sleep` stands in for a paging service. Both copies read one database,
+and both write to one log.
 
-The strikes leave only the open files, so the report begins like this. Take them out to see the rest.
+```sh
+mkdir /tmp/spares-demo && cd /tmp/spares-demo
+touch units.db
+nohup sleep 600 <units.db >>debug.log 2>&1 & echo $! >a.pid
+nohup sleep 600 <units.db >>debug.log 2>&1 & echo $! >b.pid
+```
 
-    Roles
-      paging needs 1 of 2: sleep[101], sleep[102]
+**2. Name the copies, and read the failures.** A *plan* gives each service a *role*, and says how many of
+its copies that role needs.
 
-    Single failures
-      Losing any one of these leaves paging with 0 (needs 1).
-      Each takes down sleep[101], sleep[102]:
-        file /srv/pager.log (inode 4711 on 8:1)
-          assumed from /proc/101/fd/1: sleep[101] has open /srv/pager.log
-          assumed from /proc/102/fd/1: sleep[102] has open /srv/pager.log
+```sh
+cat >paging.plan <<END
+role paging needs 1
+  pidfile a.pid
+  pidfile b.pid
+END
+spares paging.plan
+```
+```text
+Roles
+  paging needs 1 of 2: sleep[101], sleep[102]
 
-    Paired failures
-      Losing one from group 1 and one from group 2 leaves paging with 0 (needs 1).
+Single failures
+  Losing any one of these leaves paging with 0 (needs 1).
+  Each takes down sleep[101], sleep[102]:
+    process bash[90]
+      assumed from /proc/101/stat: sleep[101] is a child of bash[90]
+      assumed from /proc/102/stat: sleep[102] is a child of bash[90]
+    file /tmp/spares-demo/units.db (inode 4711 on 8:1)
+      assumed from /proc/101/fd/0: sleep[101] has open /tmp/spares-demo/units.db
+      assumed from /proc/102/fd/0: sleep[102] has open /tmp/spares-demo/units.db
+    file /tmp/spares-demo/debug.log (inode 4712 on 8:1)
+      assumed from /proc/101/fd/1: sleep[101] has open /tmp/spares-demo/debug.log
+      assumed from /proc/102/fd/1: sleep[102] has open /tmp/spares-demo/debug.log
+...
+Paired failures
+  Losing one from group 1 and one from group 2 leaves paging with 0 (needs 1).
+...
+```
+
+A *single failure* is one thing whose loss would leave a role short. The first list is long, since it also
+has the program, its libraries, the working folder, the file systems and all that your shell relies on.
+Below each failure are the *reliances* that lead to it. They're marked as assumed, because /proc shows
+what a process holds, and not whether it needs it. A *paired failure* takes two losses, such as both copies.
+
+**3. Strike the reliances that are false.** These copies would outlive your shell, and would carry on
+without their log. Copy those statements from the report, with a `*` for the parts that vary.
+
+```sh
+cat >>paging.plan <<END
+strike sleep[*] is a child of *
+strike sleep[*] has open */debug.log
+END
+spares paging.plan
+```
+```text
+...
+Struck out
+  line 4 matches 2 assumptions: sleep[*] is a child of *
+  line 5 matches 2 assumptions: sleep[*] has open */debug.log
+...
+```
+
+The log and the shell are no longer listed, and nor is anything that only the shell led to.
+
+**4. Accept the failures that you know of, and can live with.** The copies really do need their program,
+its libraries, their folder and the file systems that those are on.
+
+```sh
+cat >>paging.plan <<END
+accept file /usr/*
+accept folder /tmp/spares-demo
+accept file system *
+END
+spares paging.plan
+```
+```text
+...
+Single failures
+  Losing any one of these leaves paging with 0 (needs 1).
+  Each takes down sleep[101], sleep[102]:
+    file /tmp/spares-demo/units.db (inode 4711 on 8:1)
+...
+Accepted
+...
+Found 1 single failure and 1 paired failure.
+...
+```
+
+That leaves the database, which is the finding that matters. If you see more, your shell may have passed
+an open file or a pipe of its own to both copies. Strike or accept that in the same way.
+
+**5. Check every night.** The exit code says whether anything needs your attention. This script is silent
+when nothing does, so cron would only send mail for something new.
+
+```sh
+cat >nightly.sh <<END
+cd /tmp/spares-demo
+$(command -v spares) paging.plan >report.txt
+case \$? in
+  0) exit 0 ;;
+  1) echo "There's a single failure, or a role is short. See report.txt." ;;
+  3) echo "Something may have been missed. See the warnings in report.txt." ;;
+  *) echo "The check couldn't run." ;;
+esac
+exit 1
+END
+sh nightly.sh
+```
+```text
+There's a single failure, or a role is short. See report.txt.
+```
+
+Now mend the failure, by restarting the second copy with a database of its own:
+
+```sh
+kill $(cat b.pid)
+cp units.db units-b.db
+nohup sleep 600 <units-b.db >>debug.log 2>&1 & echo $! >b.pid
+```
+
+The check then passes:
+
+```sh
+sh nightly.sh && echo passed
+```
+```text
+passed
+```
+
+When you've finished, stop the copies and remove their folder:
+
+```sh
+kill $(cat a.pid b.pid)
+cd / && rm -r /tmp/spares-demo
+```
+
+## How far you can trust it
+The tool first builds a graph of reliances from /proc, and then searches that graph.
+
+**The search is proved.** For any graph, it finds exactly the single failures that would leave a role
+short, and the pairs that would though neither member is a single failure. Strikes and accepts apply to
+just what they match, and the exit code follows from the findings and the warnings. The build also
+enforces that the tool can't write a file, use the network, or start or signal a process.
+
+**That the graph has every reliance, or else a warning, is only tested.** So are reading the plan, finding
+the copies and printing the report. The tests use made-up machines, and some real processes.
+There are also things that the tool doesn't look at, such as UDP and a copy's workers.
+
+So exit 0 means that nothing was flagged. It doesn't prove that the copies are independent. See
+[Limits](#limits), and [the full account of the proofs and tests](#whats-proved-and-whats-tested).
+
+## The command and its report
+    spares [--graph] [--all-pipes] PLAN    # or - for standard input
 
 Resources that take down the same copies are shown as a group. A chain of evidence that passes
 through another member of the group starts at that member.
 
 | Exit code | Meaning |
 |-|-|
-| 0 | No warning, and no single failure but those accepted. There may be pairs: losing both of two copies is always one. |
+| 0 | There's no warning, and no single failure but those accepted. There may be pairs: losing both of two copies is always one. |
 | 1 | There's a single failure that isn't accepted, or a role is short already. |
 | 2 | The command line or the plan is wrong, or /proc couldn't be read. |
 | 3 | No single failure was found but those accepted. There's a warning, so some may have been missed. |
@@ -234,15 +369,22 @@ by a process or an overlay in the graph.
 - An overlay's layer with a colon in its path, given by `lowerdir+`, gets a false warning that it
   couldn't be located.
 
-Holders of both ends of a pipe each rely on all the others, so the cost grows with the square of their
-number. Two servers with 800 such workers each took 4 seconds and 1.3 GB.
+**These can be costly.** By hand, 1,000 copies with 100,000 open files of their own took 3 seconds. 200
+copies with 20,000 calls took 1, or 8 when each renewed a call every second. But some machines cost more:
+- Copies that share files unevenly are slow to search. 1,000 copies that each held 100 files, drawn from
+  50,000, took 83 seconds. 300 copies drawing from 15,000 took 2.
+- Accepting a server can make the report huge, since each of its files then shows every caller's chain.
+  For a server with 10,000 files and 200 callers, the report grew from 1.4 MB to 219 MB.
+- Very busy servers seldom get exit 0. Copies that each served 1,000 short calls a second nearly always got
+  the warning that their connections changed. At 100 a second they got none, unless they also held 1,000
+  other descriptors.
+- Holders of both ends of a pipe each rely on all the others, so the cost grows with the square of their
+  number. Two servers with 800 such workers each took 4 seconds and 1.3 GB.
 
 ## What's proved, and what's tested
-The tool reads /proc, records the reliances that it finds in a graph, and then searches the graph. The
-search is proved, and so is some of the recording. **That it finds every reliance, or else warns, is only
-tested.** So exit 0 doesn't prove that the copies are independent. See Limits.
+This is the full account, which [How far you can trust it](#how-far-you-can-trust-it) sums up.
 
-Proved about building the graph, whatever is read from /proc:
+These are proved about building the graph, whatever is read from /proc:
 - Each copy was seen alive, and counts once in its role. Different copies are different resources.
 - A reliance is struck out exactly when one of the plan's strikes matches its statement. Once a
   reliance is in the graph, nothing changes it or takes it out.
@@ -253,7 +395,7 @@ Proved about building the graph, whatever is read from /proc:
   to go to another machine also adds the host. For any other, the caller gets a warning if no process
   was seen at the far end. Only a strike stops the host or the warning.
 
-Proved about the search, for any graph:
+These are proved about the search, for any graph:
 - A copy counts as lost with a resource exactly when a chain of reliances leads from it to that
   resource, with no link struck out.
 - The single failures are exactly the resources whose loss takes a role from enough copies to too few.
@@ -275,7 +417,7 @@ All that feeds those steps, or words their answers, is only tested:
 The proofs are about runs that finish. They don't show that the tool never panics or hangs. The build
 enforces that it can't write a file, use the network, or start or signal a process.
 
-Only tested, on generated cases:
+These are only tested, on generated cases:
 - **Which reliances there are.** The whole tool runs on small drawn machines, with families, files,
   overlays, pipes, calls, network namespaces, roles and strikes, with and without `--all-pipes`. Its
   reliances, failures and exit code have to be those of a slow model (src/model.tests).
@@ -299,10 +441,18 @@ Only tested, on generated cases:
   pairs, groups and totals have to be a model's, each link has to be marked as assumed, and the links
   have to lead from every lost copy to each single failure that isn't accepted, and each pair's members.
 
-Only tested, on chosen cases: reading the plan and the formats of /proc, finding the copies, hard
-links, deleted files, devices, shared memory, unnamed pipes and ids that are reused during a run.
+These are only tested, on chosen cases: reading the plan and the formats of /proc, finding the copies,
+hard links, deleted files, devices, shared memory, unnamed pipes and ids that are reused during a run.
 Some of those tests use real processes. Overlays, btrfs, detached disks, mapped devices, network
 namespaces, other machines and unreadable processes are tested only on made-up /proc files. The tests
 of device numbers need root, and are skipped without it. slow/many_runs.sh makes thousands of runs on
-real processes that keep changing. By hand, 1,000 copies with 100,000 open files took 3 seconds. 200
-copies with 20,000 calls took 1, or 8 when each renewed a call every second.
+real processes that keep changing.
+
+## Where things are
+src/main.stet shows a whole run. src/inference.stet visits each process that matters, and builds the
+graph. src/failures.stet searches it, and src/report.stet words the result. For how a process that keeps
+changing is read, start at src/rereading.stet.
+
+src/end_to_end/ has a file of tests for each subject, which run the whole tool on a made-up /proc. The
+scripts in test/ try it on real processes, and one of them runs the example above. NOTES.md has the rules
+that must always hold, and the small ones that this page leaves out.
